@@ -1,0 +1,171 @@
+// The picture of the directory tree. It's two trees over one set of nodes: the *live* tree, which
+// is the disk as the notifications describe it, and the *reported* tree, which is what the
+// instructions so far have made. Whatever differs between them has yet to be reported.
+
+import idmap { IdMap }
+import ./timers { Millis }
+
+// Anything that isn't a directory, such as a symbolic link, counts as a file.
+pub type Kind = file | directory
+
+pub type NodeId = idmap.Id<Node>
+pub type SlotId = idmap.Id<Slot>
+
+// A file or a directory. It's *new* until it has a place in the reported tree, and *deleted* once
+// it has none in the live tree. One that's in neither is freed.
+pub data Node {
+  kind: Kind,
+  live: SlotId?,
+  reported: SlotId? = none,
+  changed_since: Millis? = none,  // When its oldest unreported write was made, or it was created.
+  children: Map<List<u8>, SlotId> = Map(),
+}
+
+// A name in a directory, and what each tree has there. The root's slot has no parent.
+pub data Slot { parent: NodeId?, name: List<u8>, live: NodeId? = none, reported: NodeId? = none }
+
+pub type Tree {
+  pub readonly nodes: IdMap<Node>,
+  pub readonly slots: IdMap<Slot>,
+  pub readonly root: SlotId,
+}
+
+pub fn Tree.new() -> Tree {
+  var nodes = IdMap<Node>.new(), slots = IdMap<Slot>.new()
+  root = add_top_directory(edit nodes, edit slots)
+  Tree { nodes, slots, root }
+}
+
+fn add_top_directory(edit nodes: IdMap<Node>, edit slots: IdMap<Slot>) -> SlotId {
+  slot = slots.add(Slot { parent: none, name: [] })
+  node = nodes.add(Node { kind: :directory, live: slot, reported: slot })
+  slots.at(slot).live = node
+  slots.at(slot).reported = node
+  slot
+}
+
+pub fn Tree.node(self, id: NodeId) -> read Node { @nodes.at(id) }
+pub fn Tree.slot(self, id: SlotId) -> read Slot { @slots.at(id) }
+
+pub fn Tree.live_slot(self, node: NodeId) -> SlotId {
+  @node(node).live else panic("the node isn't in the live tree")
+}
+
+pub fn Tree.reported_slot(self, node: NodeId) -> SlotId {
+  @node(node).reported else panic("the node isn't in the reported tree")
+}
+
+pub fn Tree.live_kind(self, slot: SlotId) -> Kind? { @node(try @slot(slot).live).kind }
+
+// Returns the slot for a name in a directory, which is added if there's none.
+pub fn Tree.child_slot(edit self, directory: NodeId, name: [u8]) -> SlotId {
+  if @node(directory).children.get(name) is some(slot) { return slot }
+  slot = @slots.add(Slot { parent: directory, name })
+  @nodes.at(directory).children.put(name, slot)
+  slot
+}
+
+// How far a path could be followed. If it's not complete, `slot` should have held a directory.
+pub data Lookup { slot: SlotId, is_complete: Bool }
+
+// Follows a path through the live tree. The slot that it ends at may be empty.
+pub fn Tree.look_up(edit self, path: [u8]) -> Lookup {
+  var slot = @root
+  if path.is_empty() { return Lookup { slot, is_complete: true } }
+  for name in path.split('/') {
+    directory = @slot(slot).live else return Lookup { slot, is_complete: false }
+    if @node(directory).kind == :file { return Lookup { slot, is_complete: false } }
+    slot = @child_slot(directory, name)
+  }
+
+  Lookup { slot, is_complete: true }
+}
+
+// The slot of the directory that holds this one: where it is, or where it was if it's deleted.
+pub fn Tree.slot_above(self, slot: SlotId) -> SlotId? {
+  parent = try @slot(slot).parent
+  @node(parent).live else @reported_slot(parent)
+}
+
+// A slot's path in the reported tree, which has to have its directory.
+pub fn Tree.reported_path(self, slot: SlotId) -> List<u8> {
+  @path(slot, directory => @reported_slot(directory))
+}
+
+fn Tree.path(self, slot: SlotId, slot_of: fn(NodeId) -> SlotId) -> List<u8> {
+  var backwards = List<u8>(), at = slot
+  while @slot(at).parent is some(parent) {
+    if at != slot { backwards.push('/') }
+    for _, byte in reverse @slot(at).name { backwards.push(byte) }
+    at = slot_of(parent)
+  }
+
+  backwards.reverse()
+  backwards
+}
+
+// Changes to the live tree.
+
+pub fn Tree.create(edit self, slot: SlotId, kind: Kind, now: Millis) -> NodeId {
+  require @slot(slot).live is none
+
+  node = @nodes.add(Node { kind, live: slot, changed_since: now })
+  @slots.at(slot).live = node
+  node
+}
+
+pub fn Tree.mark_changed(edit self, node: NodeId, now: Millis) {
+  if @node(node).changed_since is none { @nodes.at(node).changed_since = now }
+}
+
+// Takes whatever is in a slot out of the live tree, with all that's below it.
+pub fn Tree.delete(edit self, slot: SlotId) {
+  top = @slots.at(slot).live.take() else return
+  var doomed: List<NodeId> = [top]
+  while doomed.pop() is some(node) {
+    for _, child in @nodes.at(node).children {
+      if @slots.at(child).live.take() is some(inner) { doomed.push(inner) }
+    }
+
+    if @node(node).reported is none { @free_node(node) } else { @nodes.at(node).live = none }
+  }
+}
+
+// Changes to the reported tree.
+
+// Puts a node where the live tree has it. These are the conditions for the instruction to apply.
+pub fn Tree.report_arrival(edit self, node: NodeId) {
+  slot = @live_slot(node)
+  if @slot(slot).reported is not none { panic("an instruction would overwrite a path") }
+  @slots.at(slot).reported = node
+  @nodes.at(node).reported = slot
+}
+
+pub fn Tree.report_contents(edit self, node: NodeId) { @nodes.at(node).changed_since = none }
+
+// Takes a deleted node out of the reported tree, with all that's below it.
+pub fn Tree.report_deletion(edit self, top: NodeId) {
+  @slots.at(@reported_slot(top)).reported = none
+  var doomed: List<NodeId> = [top]
+  while doomed.pop() is some(node) {
+    if @node(node).live is not none { panic("an instruction would delete what still exists") }
+    for _, child in @node(node).children {
+      if @slot(child).reported is some(inner) { doomed.push(inner) }
+    }
+
+    @free_node(node)
+  }
+}
+
+// Freeing.
+
+fn Tree.free_node(edit self, id: NodeId) {
+  node = @nodes.remove(id) else panic("a node is freed once")
+  for _, child in node.children { _ = @slots.remove(child) }
+}
+
+pub fn Tree.free_if_empty(edit self, id: SlotId) {
+  if @slot(id).live is not none or @slot(id).reported is not none { return }
+  slot = @slots.remove(id) else panic("a slot is freed once")
+  if slot.parent is some(parent) { @nodes.at(parent).children.swap_remove(slot.name) }
+}
