@@ -157,6 +157,26 @@ pub fn Tree.report_deletion(edit self, top: NodeId) {
   }
 }
 
+// A slot of a deleted directory, and the one with its name in the directory that replaced it.
+pub data Merge { from: SlotId, into: SlotId, above: SlotId }
+
+// Lets a new node stand for the deleted one that the reported tree has in its slot. If they're
+// directories, the new one gets the old one's reported entries, and the slots are added to
+// `merges`.
+pub fn Tree.report_replacement(edit self, node: NodeId, edit merges: List<Merge>) {
+  above = @live_slot(node)
+  replaced = @slots.at(above).reported.take() else panic("there's nothing to replace")
+  @report_arrival(node)
+  for name, from in copy @node(replaced).children {
+    into = @child_slot(node, name)
+    @slots.at(into).reported = @slot(from).reported
+    if @slot(from).reported is some(inner) { @nodes.at(inner).reported = into }
+    merges.push(Merge { from, into, above })
+  }
+
+  @free_node(replaced)
+}
+
 // Freeing.
 
 fn Tree.free_node(edit self, id: NodeId) {

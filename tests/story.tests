@@ -1,0 +1,65 @@
+// Runs a story that's written as text. A directory's path ends in a slash. The quiet period is 10,
+// and the maximum wait is 100.
+
+import ../settler { Event, Notification, Settings, Settler }
+import ../src/plan { Instruction }
+import ../src/tree { Kind }
+
+pub const settings = Settings { quiet_ms: 10, max_wait_ms: 100 }
+
+// Takes notifications such as "5 created a", polls whenever the library asks, and returns the
+// instructions with their times, such as "15 create a".
+pub fn settle(old_tree: [Str], story: [Text]) -> List<Text> {
+  var settler = start(old_tree), log = List<Text>()
+  for line in story {
+    (time, rest) = line.cut(' ')
+    now = time.to_int() else panic("a line starts with a time")
+    poll_before(edit settler, now, edit log)
+    send(edit settler, now, rest else panic("a line has a notification"))
+  }
+
+  poll_before(edit settler, Int.max_value(), edit log)
+  log
+}
+
+pub fn start(old_tree: [Str]) -> Settler {
+  var settler = Settler(settings)
+  for path in old_tree { send(edit settler, 0, "created {path}") }
+  _ = settler.poll(10)
+  settler
+}
+
+fn poll_before(edit settler: Settler, end: Int, edit log: List<Text>) {
+  while settler.next_poll() is some(now) and now < end {
+    for line in poll(edit settler, now) { log.push("{now} {line}") }
+  }
+}
+
+pub fn poll(edit settler: Settler, now: Int) -> List<Text> { settler.poll(now).map(describe) }
+
+pub fn send(edit settler: Settler, now: Int, line: Str) {
+  [name, path] = line.words().list() else panic("can't read {line}")
+  event = Event.from_name(name) else panic("can't read {line}")
+  settler.notify(Notification { event, path: path.trim_suffix("/"), kind: kind_of(path) }, now)
+}
+
+fn kind_of(path: Str) -> Kind {
+  if path.ends_with("/") { :directory } else { :file }
+}
+
+fn spell(path: [u8], kind: Kind) -> Text {
+  path.utf8_lossy() + if kind == :directory { "/" } else { "" }
+}
+
+fn describe(instruction: Instruction) -> Text {
+  match instruction {
+    :create(item) => "create {spell(item.path, item.kind)}"
+    :update(item) => "update {spell(item.path, item.kind)}"
+    :delete(item) => "delete {spell(item.path, item.kind)}"
+  }
+}
+
+// The given notifications, in turn, one for each time in a range.
+pub fn repeated(from: Int, to: Int, lines: [Str]) -> List<Text> {
+  List.filled_by(to - from, i => "{from + i} {lines[i % lines.size]}")
+}
