@@ -10,10 +10,19 @@ import ./src/tree { Kind, SlotId, Tree }
 // first unreported change, whichever is sooner.
 pub data Settings { quiet_ms: Int, max_wait_ms: Int }
 
-pub type Event = created | modified | deleted
+pub type Event =
+  | created
+  // A file's contents changed, or the attributes of a file or a directory.
+  | modified
+  | deleted
+  // The first half of a rename. Without the second, the path has left the tree.
+  | moved_from
+  // The second half of a rename. Without the first, the path has come from outside.
+  | moved_to
 
 // One raw notification. Its path is relative to the watched directory, as in "docs/a.txt".
-pub data Notification { event: Event, path: [u8], kind: Kind = :file }
+// The two halves of a rename have the same cookie, which other events don't use.
+pub data Notification { event: Event, path: [u8], kind: Kind = :file, cookie: u64 = 0 }
 
 // Why a call was refused. A refused call changes nothing.
 pub type Problem =
@@ -46,6 +55,8 @@ export fn Settler.notify(edit self, notification: Notification, now: Int) fails 
   match notification.event {
     :created | :modified => @write(found.slot, notification.kind)
     :deleted => @tree.delete(found.slot)
+    :moved_from => @depart(found.slot, notification.cookie)
+    :moved_to => @arrive(found.slot, notification.kind, notification.cookie)
   }
 }
 
@@ -77,6 +88,30 @@ fn Settler.write(edit self, slot: SlotId, kind: Kind) {
   }
 }
 
+fn Settler.depart(edit self, slot: SlotId, cookie: u64) {
+  transit = @tree.transit_slot(cookie)
+  @tree.move(slot, transit)
+  @touch(transit)
+}
+
+fn Settler.arrive(edit self, slot: SlotId, kind: Kind, cookie: u64) {
+  transit = @tree.transit_slot(cookie)
+  if @tree.slot(transit).live is some(node) {
+    @tree.move(transit, slot)
+
+    // Renaming a file doesn't put off the report of what was written to it.
+    if @tree.node(node).changed_since is some(first) {
+      @timers.touch(slot, Wait { first, last: @now })
+    }
+  } else {
+    @tree.delete(slot)
+    @write(slot, kind)
+  }
+
+  @timers.stop(transit)
+  @tree.free_if_empty(transit)
+}
+
 // Postpones the timer of a slot that isn't due, or else takes a step toward settling it.
 fn Settler.wake(edit self, slot: SlotId, edit plan: Plan) {
   if not @tree.slots.has(slot) { return @timers.stop(slot) }  // It went with its directory.
@@ -100,8 +135,23 @@ fn Settler.wake(edit self, slot: SlotId, edit plan: Plan) {
   }
 }
 
-// When a slot's path will have gone quiet. That includes each directory above it that came or went.
+// When a slot will have gone quiet, along with the other end of each move into or out of it.
 fn Settler.quiet_at(self, slot: SlotId) -> Int {
+  var time = @path_quiet_at(slot)
+  if @tree.slot(slot).live == @tree.slot(slot).reported { return time }
+  if @tree.slot(slot).live is some(node) and @tree.node(node).reported is some(source) {
+    time = max(time, @path_quiet_at(source))
+  }
+
+  if @tree.slot(slot).reported is some(node) and @tree.node(node).live is some(destination) {
+    time = max(time, @path_quiet_at(destination))
+  }
+
+  time
+}
+
+// When a slot's path will have gone quiet. That includes each directory above it that came or went.
+fn Settler.path_quiet_at(self, slot: SlotId) -> Int {
   var time = 0, next: SlotId? = slot
   while next is some(at) {
     is_changing = at == slot or @tree.slot(at).live != @tree.slot(at).reported

@@ -4,6 +4,7 @@
 import ./tree { Kind, Merge, NodeId, SlotId, Tree }
 
 pub data Item { path: List<u8>, kind: Kind }
+pub data Move { from: List<u8>, to: List<u8>, kind: Kind }
 
 // Something for the daemon to do to its backup.
 pub type Instruction =
@@ -11,31 +12,49 @@ pub type Instruction =
   | create(Item)
   // Copy a file again, or a directory's own attributes.
   | update(Item)
+  // Rename a file, or a directory and all that it holds. `to` is free, and its directory exists.
+  | move(Move)
   // Remove a file, or a directory and all that it holds.
   | delete(Item)
 
 pub data Plan { instructions: List<Instruction> = [], merges: List<Merge> = [] }
 
+type Goal =
+  // Get a node, and the directories above it, to where the live tree has them.
+  | place(NodeId)
+  // Get a deleted node out of the reported tree.
+  | delete(NodeId)
+
 // Takes a step toward settling a slot, and returns true if nothing is left to do there. A step may
 // free the slot, or settle others that are in the way.
 pub fn Plan.advance(edit self, edit tree: Tree, slot: SlotId) -> Bool {
-  if deleted_ancestor(tree, slot) is some(directory) {
-    match tree.slot(tree.reported_slot(directory)).live {
-      some(successor) if replaces(tree, successor, directory) => @place(edit tree, successor)
-      else => @delete(edit tree, directory)
-    }
-
+  if next_goal(tree, slot) is some(goal) {
+    @reach(edit tree, goal)
     return false
   }
 
-  if tree.slot(slot).live is some(node) {
-    @place(edit tree, node)
-    if tree.node(node).changed_since is not none { @update(edit tree, node) }
-  } else if tree.slot(slot).reported is some(node) {
-    @delete(edit tree, node)
+  if tree.slot(slot).live is some(node) and tree.node(node).changed_since is not none {
+    @update(edit tree, node)
   }
 
   true
+}
+
+fn next_goal(tree: Tree, slot: SlotId) -> Goal? {
+  if deleted_ancestor(tree, slot) is some(directory) {
+    return match tree.slot(tree.reported_slot(directory)).live {
+      some(successor) if replaces(tree, successor, directory) => :place(successor)
+      else => :delete(directory)
+    }
+  }
+
+  node = tree.slot(slot).live else return eviction(tree, try tree.slot(slot).reported)
+  if first_misplaced(tree, node) is none { none } else { :place(node) }
+}
+
+// The goal that gets a node out of the slot where it was reported.
+fn eviction(tree: Tree, node: NodeId) -> Goal {
+  if tree.node(node).live is none { :delete(node) } else { :place(node) }
 }
 
 // The top of the deleted directories that hold a slot. One instruction deletes them all.
@@ -57,18 +76,119 @@ fn replaces(tree: Tree, node: NodeId, occupant: NodeId) -> Bool {
     and tree.node(node).kind == tree.node(occupant).kind
 }
 
-// Gets a node, and the directories above it, to where the live tree has them.
-fn Plan.place(edit self, edit tree: Tree, goal: NodeId) {
-  while first_misplaced(tree, goal) is some(node) {
-    match tree.slot(tree.live_slot(node)).reported {
-      none => @arrive(edit tree, node)
-      some(occupant) if replaces(tree, node, occupant) => {
-        tree.report_replacement(node, edit @merges)
-        @update(edit tree, node)
-      }
-      some(occupant) => @delete(edit tree, occupant)
+// The goals under way. They're in a list, since a chain of renames can be longer than a stack.
+type Search {
+  goals: List<Goal>,
+  // The nodes whose goals wait for one that's later in the list. Needing one of them is a cycle.
+  waiting: Set<NodeId> = Set(),
+  // The nodes that were moved to a spare name to break a cycle. They're in nobody's way there.
+  set_aside: Map<NodeId, SlotId> = Map(),
+}
+
+fn Plan.reach(edit self, edit tree: Tree, goal: Goal) {
+  var search = Search { goals: [goal] }
+  @pursue(edit tree, edit search)
+
+  // No spare name outlasts the goal. Placing one node may set more aside.
+  var done = 0
+  while done < search.set_aside.size {
+    search.goals.push(:place(search.set_aside.key_at(done)))
+    @pursue(edit tree, edit search)
+    done += 1
+  }
+
+  for _, spare in search.set_aside { tree.free_if_empty(spare) }
+}
+
+fn Plan.pursue(edit self, edit tree: Tree, edit search: Search) {
+  while search.goals.last() is some(goal) {
+    (:place(node) | :delete(node)) = goal
+    search.waiting.add(node)
+    is_over = not tree.nodes.has(node) or match goal {
+      :place(_) => @try_to_place(edit tree, node, edit search)
+      :delete(_) => @try_to_delete(edit tree, node, edit search)
+    }
+
+    if is_over {
+      _ = search.goals.pop()
+      search.waiting.swap_remove(node)
     }
   }
+}
+
+// Returns false if it has to be tried again, once the goals that it added are over.
+fn Plan.try_to_place(edit self, edit tree: Tree, node: NodeId, edit search: Search) -> Bool {
+  if tree.node(node).live is none { return true }
+  first = first_misplaced(tree, node) else return true
+  slot = tree.live_slot(first)
+
+  // The second half of its rename hasn't come in time, so it has left the tree.
+  if tree.is_transit_slot(slot) {
+    tree.delete(slot)
+    return true
+  }
+
+  if first != node {
+    if not search.waiting.has(first) {
+      search.goals.push(:place(first))
+      return false
+    }
+
+    @set_aside(edit tree, node, edit search)
+    return true
+  }
+
+  match tree.slot(slot).reported {
+    none => @arrive(edit tree, node)
+    some(occupant) if replaces(tree, node, occupant) => {
+      tree.report_replacement(node, edit @merges)
+      @update(edit tree, node)
+    }
+    some(occupant) => {
+      @evict(edit tree, occupant, edit search)
+      return false
+    }
+  }
+
+  true
+}
+
+fn Plan.try_to_delete(edit self, edit tree: Tree, node: NodeId, edit search: Search) -> Bool {
+  moved_out = survivors(tree, node)
+  for _, survivor in reverse moved_out { @evict(edit tree, survivor, edit search) }
+  if not moved_out.is_empty() { return false }
+
+  @instructions.push(:delete(item(tree, node)))
+  tree.report_deletion(node)
+  true
+}
+
+fn Plan.evict(edit self, edit tree: Tree, node: NodeId, edit search: Search) {
+  if search.waiting.has(node) {
+    @set_aside(edit tree, node, edit search)
+  } else {
+    search.goals.push(eviction(tree, node))
+  }
+}
+
+fn Plan.set_aside(edit self, edit tree: Tree, node: NodeId, edit search: Search) {
+  if search.set_aside.has(node) { return }
+  before = item(tree, node)
+  search.set_aside[node] = tree.report_aside(node, search.set_aside.size)
+  @add_move(before, item(tree, node))
+}
+
+// What was moved out of a deleted directory, and is still inside it in the reported tree.
+fn survivors(tree: Tree, directory: NodeId) -> List<NodeId> {
+  var found = List<NodeId>(), deleted: List<NodeId> = [directory]
+  while deleted.pop() is some(node) {
+    for _, slot in tree.node(node).children {
+      inner = tree.slot(slot).reported else continue
+      if tree.node(inner).live is none { deleted.push(inner) } else { found.push(inner) }
+    }
+  }
+
+  found
 }
 
 // The first node on the way down to this one that the two trees have in different places.
@@ -83,19 +203,24 @@ fn first_misplaced(tree: Tree, node: NodeId) -> NodeId? {
 }
 
 fn Plan.arrive(edit self, edit tree: Tree, node: NodeId) {
-  tree.report_arrival(node)
-  tree.report_contents(node)
-  @instructions.push(:create(item(tree, node)))
+  if tree.node(node).reported is none {
+    tree.report_arrival(node)
+    tree.report_contents(node)
+    @instructions.push(:create(item(tree, node)))
+  } else {
+    before = item(tree, node)
+    tree.report_arrival(node)
+    @add_move(before, item(tree, node))
+  }
+}
+
+fn Plan.add_move(edit self, take before: Item, take after: Item) {
+  @instructions.push(:move(Move { from: before.path, to: after.path, kind: after.kind }))
 }
 
 fn Plan.update(edit self, edit tree: Tree, node: NodeId) {
   tree.report_contents(node)
   @instructions.push(:update(item(tree, node)))
-}
-
-fn Plan.delete(edit self, edit tree: Tree, node: NodeId) {
-  @instructions.push(:delete(item(tree, node)))
-  tree.report_deletion(node)
 }
 
 fn item(tree: Tree, node: NodeId) -> Item {

@@ -28,20 +28,23 @@ pub type Tree {
   pub readonly nodes: IdMap<Node>,
   pub readonly slots: IdMap<Slot>,
   pub readonly root: SlotId,
+  // A directory outside the root, which holds what's between the two halves of a rename.
+  transit: NodeId,
 }
 
 pub fn Tree.new() -> Tree {
   var nodes = IdMap<Node>.new(), slots = IdMap<Slot>.new()
-  root = add_top_directory(edit nodes, edit slots)
-  Tree { nodes, slots, root }
+  (root, _) = add_top_directory(edit nodes, edit slots)
+  (_, transit) = add_top_directory(edit nodes, edit slots)
+  Tree { nodes, slots, root, transit }
 }
 
-fn add_top_directory(edit nodes: IdMap<Node>, edit slots: IdMap<Slot>) -> SlotId {
+fn add_top_directory(edit nodes: IdMap<Node>, edit slots: IdMap<Slot>) -> (SlotId, NodeId) {
   slot = slots.add(Slot { parent: none, name: [] })
   node = nodes.add(Node { kind: :directory, live: slot, reported: slot })
   slots.at(slot).live = node
   slots.at(slot).reported = node
-  slot
+  (slot, node)
 }
 
 pub fn Tree.node(self, id: NodeId) -> read Node { @nodes.at(id) }
@@ -64,6 +67,13 @@ pub fn Tree.child_slot(edit self, directory: NodeId, name: [u8]) -> SlotId {
   @nodes.at(directory).children.put(name, slot)
   slot
 }
+
+// Returns the slot where the subject of a rename waits for the rename's second half.
+pub fn Tree.transit_slot(edit self, cookie: u64) -> SlotId {
+  @child_slot(@transit, cookie.le_bytes())
+}
+
+pub fn Tree.is_transit_slot(self, slot: SlotId) -> Bool { @slot(slot).parent == @transit }
 
 // How far a path could be followed. If it's not complete, `slot` should have held a directory.
 pub data Lookup { slot: SlotId, is_complete: Bool }
@@ -118,6 +128,14 @@ pub fn Tree.mark_changed(edit self, node: NodeId, now: Millis) {
   if @node(node).changed_since is none { @nodes.at(node).changed_since = now }
 }
 
+// Moves whatever is in a slot, in place of whatever is in another. Neither may be below the other.
+pub fn Tree.move(edit self, from: SlotId, to: SlotId) {
+  @delete(to)
+  node = @slots.at(from).live.take() else return
+  @slots.at(to).live = node
+  @nodes.at(node).live = to
+}
+
 // Takes whatever is in a slot out of the live tree, with all that's below it.
 pub fn Tree.delete(edit self, slot: SlotId) {
   top = @slots.at(slot).live.take() else return
@@ -133,10 +151,22 @@ pub fn Tree.delete(edit self, slot: SlotId) {
 
 // Changes to the reported tree.
 
-// Puts a node where the live tree has it. These are the conditions for the instruction to apply.
-pub fn Tree.report_arrival(edit self, node: NodeId) {
-  slot = @live_slot(node)
+// Puts a node where the live tree has it.
+pub fn Tree.report_arrival(edit self, node: NodeId) { @report_in(node, @live_slot(node)) }
+
+// Puts a node at the top of the tree, under a name that neither tree uses, and returns that slot.
+pub fn Tree.report_aside(edit self, node: NodeId, first_number: Int) -> SlotId {
+  top = @slot(@root).live else panic("the root is never deleted")
+  var number = first_number
+  while @node(top).children.has(".settler-{number}".bytes) { number += 1 }
+  slot = @child_slot(top, ".settler-{number}")
+  @report_in(node, slot)
+  slot
+}
+
+fn Tree.report_in(edit self, node: NodeId, slot: SlotId) {
   if @slot(slot).reported is not none { panic("an instruction would overwrite a path") }
+  if @node(node).reported is some(source) { @slots.at(source).reported = none }
   @slots.at(slot).reported = node
   @nodes.at(node).reported = slot
 }

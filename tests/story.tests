@@ -37,10 +37,26 @@ fn poll_before(edit settler: Settler, end: Int, edit log: List<Text>) {
 
 pub fn poll(edit settler: Settler, now: Int) -> List<Text> { settler.poll(now).map(describe) }
 
+// Sends a line such as "created a" or "moved_from a 7". "renamed a b" is both halves of a rename.
 pub fn send(edit settler: Settler, now: Int, line: Str) {
-  [name, path] = line.words().list() else panic("can't read {line}")
-  event = Event.from_name(name) else panic("can't read {line}")
-  settler.notify(Notification { event, path: path.trim_suffix("/"), kind: kind_of(path) }, now)
+  match line.words().list() {
+    ["renamed", from, to] => {
+      notify(edit settler, now, "moved_from", from, 0)
+      notify(edit settler, now, "moved_to", to, 0)
+    }
+    [name, path] => notify(edit settler, now, name, path, 0)
+    [name, path, cookie] =>
+      notify(edit settler, now, name, path, cookie.to_u64() else panic("{line}"))
+    else => panic("can't read {line}")
+  }
+}
+
+fn notify(edit settler: Settler, now: Int, name: Str, path: Str, cookie: u64) {
+  event = Event.from_name(name) else panic("there's no event {name}")
+  settler.notify(
+    Notification { event, path: path.trim_suffix("/"), kind: kind_of(path), cookie },
+    now,
+  )
 }
 
 fn kind_of(path: Str) -> Kind {
@@ -55,6 +71,7 @@ fn describe(instruction: Instruction) -> Text {
   match instruction {
     :create(item) => "create {spell(item.path, item.kind)}"
     :update(item) => "update {spell(item.path, item.kind)}"
+    :move(move) => "move {spell(move.from, move.kind)} {spell(move.to, move.kind)}"
     :delete(item) => "delete {spell(item.path, item.kind)}"
   }
 }
