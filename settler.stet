@@ -76,7 +76,19 @@ fn Settler.check_time(self, now: Int) -> Millis fails Problem {
   Millis.of(now) else fail :bad_time
 }
 
-fn Settler.touch(edit self, slot: SlotId) { @timers.touch(slot, Wait { first: @now, last: @now }) }
+// Notes that a slot is about to change.
+fn Settler.touch(edit self, slot: SlotId) {
+  if @tree.is_empty(slot) and @timers.wait_of(slot) is some(wait) and was_short_lived(wait, @now) {
+    @timers.stop(slot)
+  }
+
+  @timers.touch(slot, Wait { first: @now, last: @now })
+}
+
+// Whether an unreported path has been gone for longer than it was there, as a lock or a temporary
+// file is. The next file there then gets a wait of its own. A path that's only briefly missing, as
+// during a save, is one file that keeps changing.
+fn was_short_lived(wait: Wait, now: Millis) -> Bool { now - wait.last > wait.last - wait.first }
 
 // Records that a slot has a file or a directory with new contents.
 fn Settler.write(edit self, slot: SlotId, kind: Kind) {
@@ -120,6 +132,7 @@ fn Settler.wake(edit self, slot: SlotId, edit plan: Plan) {
   quiet_at = @quiet_at(slot)
   if @now < min(quiet_at, @timers.deadline(wait)) { return @timers.postpone(slot, quiet_at) }
 
+  if @now < quiet_at { @hurry_contents(slot, wait) }
   is_settled = plan.advance(edit @tree, slot)
   for merge in replace(edit plan.merges, []) {
     // A slot without a timer was emptied along with its directory.
@@ -132,6 +145,18 @@ fn Settler.wake(edit self, slot: SlotId, edit plan: Plan) {
   if is_settled {
     @timers.stop(slot)
     @tree.free_if_empty(slot)
+  }
+}
+
+// A directory that's replaced again and again never lasts long enough for its files to go quiet. So
+// when its path reaches the maximum wait, they share that deadline.
+fn Settler.hurry_contents(edit self, slot: SlotId, wait: Wait) {
+  id = @tree.slot(slot).live else return
+  node = @tree.node(id)
+  if node.reported is none
+      and node.changed_since is some(created)
+      and @now < created + @timers.quiet {
+    for _, child in node.children { @timers.touch(child, wait) }
   }
 }
 

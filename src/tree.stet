@@ -58,6 +58,10 @@ pub fn Tree.reported_slot(self, node: NodeId) -> SlotId {
   @node(node).reported else panic("the node isn't in the reported tree")
 }
 
+pub fn Tree.is_empty(self, slot: SlotId) -> Bool {
+  @slot(slot).live is none and @slot(slot).reported is none
+}
+
 pub fn Tree.live_kind(self, slot: SlotId) -> Kind? { @node(try @slot(slot).live).kind }
 
 // Returns the slot for a name in a directory, which is added if there's none.
@@ -215,7 +219,7 @@ fn Tree.free_node(edit self, id: NodeId) {
 }
 
 pub fn Tree.free_if_empty(edit self, id: SlotId) {
-  if @slot(id).live is not none or @slot(id).reported is not none { return }
+  if not @is_empty(id) { return }
   slot = @slots.remove(id) else panic("a slot is freed once")
   if slot.parent is some(parent) { @nodes.at(parent).children.swap_remove(slot.name) }
 }

@@ -1,0 +1,43 @@
+// Paths that are removed and made again, too often to ever go quiet.
+
+import ./story { settle }
+
+// Repeats some notifications every 7 ms until time 1300. Each has its delay within the round.
+fn rounds(start: Int, round: [(Int, Str)]) -> List<Text> {
+  var story = List<Text>()
+  for time in start..1300 by 7 {
+    for (delay, line) in round { story.push("{time + delay} {line}") }
+  }
+
+  story
+}
+
+test "a lock that's taken again and again produces nothing" {
+  expect settle([], rounds(1000, [(0, "created lock"), (3, "deleted lock")])).is_empty()
+}
+
+test "saves that reuse one temporary name are only updates" {
+  log = settle(["doc"], rounds(1000, [(0, "created tmp"), (3, "renamed tmp doc")]))
+  expect log == ["1100 update doc", "1198 update doc", "1296 update doc", "1307 update doc"]
+}
+
+test "a new file that's saved again and again is reported by the maximum wait" {
+  backup = each([(1, "deleted doc~")], [(1, "modified doc")])
+  saves = rounds(1005, [(0, "renamed doc doc~"), (1, "created doc")] + backup)
+  expect settle([], ["1000 created doc"] + saves).has("1100 create doc")
+}
+
+test "a file in a directory that's replaced again and again is reported by the maximum wait" {
+  swap = rounds(1000, [
+    (0, "created new/"),
+    (0, "created new/a"),
+    (0, "renamed d/ old/"),
+    (0, "renamed new/ d/"),
+    (0, "deleted old/"),
+  ])
+  expect settle(["d/"], swap)[..2] == ["1100 update d/", "1100 create d/a"]
+
+  rebuild =
+    rounds(1000, [(0, "deleted d/"), (0, "created d/"), (0, "created d/e/"), (1, "created d/e/a")])
+  expect settle(each([], ["d/"], ["d/", "d/b"], ["d/", "d/e/"]), rebuild).has("1100 create d/e/a")
+}
