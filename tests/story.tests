@@ -67,7 +67,7 @@ fn spell(path: [u8], kind: Kind) -> Text {
   path.utf8_lossy() + if kind == :directory { "/" } else { "" }
 }
 
-fn describe(instruction: Instruction) -> Text {
+pub fn describe(instruction: Instruction) -> Text {
   match instruction {
     :create(item) => "create {spell(item.path, item.kind)}"
     :update(item) => "update {spell(item.path, item.kind)}"

@@ -1,0 +1,48 @@
+// A plain model of a file system, for the disk and for the backup. It panics on any operation that
+// a real one would refuse, and on one that would overwrite a path.
+
+import ../src/tree { Kind }
+
+// `inode` follows a file through renames, and `version` is the number of its last write.
+pub data File { kind: Kind, inode: Int, version: Int, born: Int }
+
+pub data Disk { files: Map<Text, File> = Map() }
+
+pub fn is_within(path: Str, top: Str) -> Bool {
+  top == "" or path == top or (path.starts_with(top) and path[top.size] == '/')
+}
+
+pub fn join(directory: Str, name: Str) -> Text {
+  if directory == "" { name } else { "{directory}/{name}" }
+}
+
+pub fn Disk.kind(self, path: Str) -> Kind? {
+  if path == "" { :directory } else { @files.get(path)?.kind }
+}
+
+pub fn Disk.has_parent(self, path: Str) -> Bool {
+  @kind(path[..path.find_last('/') else 0]) == :directory
+}
+
+// A path and all that's below it, with each directory before its contents.
+pub fn Disk.within(self, top: Str) -> List<Text> {
+  @files.keys().filter(path => is_within(path, top)).sorted()
+}
+
+pub fn Disk.add(edit self, path: Str, file: File) {
+  if @files.has(path) or not @has_parent(path) { panic("can't create {path}") }
+  @files[path] = file
+}
+
+pub fn Disk.remove(edit self, top: Str) {
+  if not @files.has(top) { panic("can't delete {top}") }
+  @files.retain((path, _) => not is_within(path, top))
+}
+
+pub fn Disk.rename(edit self, from: Str, to: Str) {
+  if not @files.has(from) or is_within(to, from) { panic("can't move {from} to {to}") }
+  for path in @within(from) {
+    file = @files.swap_remove(path) else panic("it was just listed")
+    @add("{to}{path[from.size..]}", file)
+  }
+}
