@@ -1,6 +1,7 @@
 // Turns raw file notifications into a short list of settled changes. The daemon keeps the watches,
 // the clock and all file access.
 
+import ./src/listing { Entry }
 import ./src/path
 import ./src/plan { Instruction, Plan }
 import ./src/timers { Millis, Timers, Wait }
@@ -32,15 +33,30 @@ pub type Problem =
   | bad_time
   // A path has a zero byte, or a name that's empty, "." or "..".
   | bad_path
+  // An entry isn't below the listed path, comes before its directory, or is listed with two kinds.
+  | bad_listing
 
 pub type Settler { tree: Tree, timers: Timers<SlotId>, now: Millis = 0 }
 
-// Starts with an empty tree.
-export fn Settler.new(settings: Settings) -> Settler fails Problem {
+// Starts from `old_tree`, which lists all that the backup has, with each directory before what it
+// holds. The disk is taken to be the same.
+export fn Settler.new(settings: Settings, old_tree: [Entry]) -> Settler fails Problem {
   quiet = Millis.of(settings.quiet_ms) else fail :bad_settings
   max_wait = Millis.of(settings.max_wait_ms) else fail :bad_settings
   if quiet > max_wait { fail :bad_settings }
-  Settler { tree: Tree(), timers: Timers.new(quiet, max_wait) }
+  check_listing([], old_tree)
+
+  var picture = Tree()
+  for entry in old_tree {
+    slot = picture.look_up(entry.path).slot
+    if not picture.is_empty(slot) { continue }
+    node = picture.create(slot, entry.kind, 0)
+    picture.set_stamp(node, entry.stamp)
+    picture.report_arrival(node)
+    picture.report_contents(node)
+  }
+
+  Settler { tree: picture, timers: Timers.new(quiet, max_wait) }
 }
 
 // Takes in a notification. `now` is in milliseconds, on any clock that never goes back.
@@ -74,6 +90,11 @@ export fn Settler.next_poll(self) -> Int? { @timers.next_wake() }
 fn Settler.check_time(self, now: Int) -> Millis fails Problem {
   if now < @now { fail :bad_time }
   Millis.of(now) else fail :bad_time
+}
+
+fn check_listing(top: [u8], entries: [Entry]) fails Problem {
+  if entries.any(entry => not path.is_valid(entry.path)) { fail :bad_path }
+  if not listing.is_tree(top, entries) { fail :bad_listing }
 }
 
 // Notes that a slot is about to change.

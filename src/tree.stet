@@ -18,6 +18,7 @@ pub data Node {
   live: SlotId?,
   reported: SlotId? = none,
   changed_since: Millis? = none,  // When its oldest unreported write was made, or it was created.
+  stamp: u64? = none,             // From the last listing that had it.
   children: Map<List<u8>, SlotId> = Map(),
 }
 
@@ -61,8 +62,6 @@ pub fn Tree.reported_slot(self, node: NodeId) -> SlotId {
 pub fn Tree.is_empty(self, slot: SlotId) -> Bool {
   @slot(slot).live is none and @slot(slot).reported is none
 }
-
-pub fn Tree.live_kind(self, slot: SlotId) -> Kind? { @node(try @slot(slot).live).kind }
 
 // Returns the slot for a name in a directory, which is added if there's none.
 pub fn Tree.child_slot(edit self, directory: NodeId, name: [u8]) -> SlotId {
@@ -131,6 +130,8 @@ pub fn Tree.create(edit self, slot: SlotId, kind: Kind, now: Millis) -> NodeId {
 pub fn Tree.mark_changed(edit self, node: NodeId, now: Millis) {
   if @node(node).changed_since is none { @nodes.at(node).changed_since = now }
 }
+
+pub fn Tree.set_stamp(edit self, node: NodeId, stamp: u64) { @nodes.at(node).stamp = stamp }
 
 // Moves whatever is in a slot, in place of whatever is in another. Neither may be below the other.
 pub fn Tree.move(edit self, from: SlotId, to: SlotId) {

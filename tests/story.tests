@@ -2,6 +2,7 @@
 // and the maximum wait is 100.
 
 import ../settler { Event, Notification, Settings, Settler }
+import ../src/listing { Entry }
 import ../src/plan { Instruction }
 import ../src/tree { Kind }
 
@@ -22,11 +23,12 @@ pub fn settle(old_tree: [Str], story: [Text]) -> List<Text> {
   log
 }
 
-pub fn start(old_tree: [Str]) -> Settler {
-  var settler = Settler(settings)
-  for path in old_tree { send(edit settler, 0, "created {path}") }
-  _ = settler.poll(10)
-  settler
+pub fn start(old_tree: [Str]) -> Settler { Settler(settings, old_tree.map(entry)) }
+
+// Reads a path, which may have a stamp after it, as in "a=2".
+pub fn entry(text: Str) -> Entry {
+  (path, stamp) = text.cut('=')
+  Entry { path: path.trim_suffix("/"), kind: kind_of(path), stamp: stamp?.to_u64() else 0 }
 }
 
 fn poll_before(edit settler: Settler, end: Int, edit log: List<Text>) {

@@ -52,9 +52,9 @@ test "a late poll reports all that's due" {
 }
 
 test "bad settings, times and paths are refused" {
-  expect Settler(Settings { quiet_ms: -1, max_wait_ms: 5 }) fails :bad_settings
-  expect Settler(Settings { quiet_ms: 6, max_wait_ms: 5 }) fails :bad_settings
-  expect Settler(Settings { quiet_ms: 6, max_wait_ms: Int.max_value() }) fails :bad_settings
+  expect Settler(Settings { quiet_ms: -1, max_wait_ms: 5 }, []) fails :bad_settings
+  expect Settler(Settings { quiet_ms: 6, max_wait_ms: 5 }, []) fails :bad_settings
+  expect Settler(Settings { quiet_ms: 6, max_wait_ms: Int.max_value() }, []) fails :bad_settings
 
   var settler = start([])
   expect poll(edit settler, 1000).is_empty()
@@ -62,4 +62,10 @@ test "bad settings, times and paths are refused" {
   expect settler.notify(Notification { event: :created, path: "a" }, 999) fails :bad_time
   expect settler.notify(Notification { event: :created, path: "../a" }, 1000) fails :bad_path
   expect settler.next_poll() is none
+}
+
+test "an old tree has to be a tree" {
+  expect start(["d/", "d/a", "d/a", "b"]).next_poll() is none
+  expect start(each(["d/a"], ["d/a", "d/"], ["d", "d/a"], ["d/", "d"])) fails :bad_listing
+  expect start(each([""], ["d/", "d/.."], ["/a"])) fails :bad_path
 }

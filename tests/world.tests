@@ -36,7 +36,7 @@ pub type World {
 // The backup is owed a change until it has, at that path, something that the disk has had since.
 type Change { path: Text, time: Int, states_since: List<File?> = [] }
 
-pub fn World.new(settings: Settings) -> World { World { settler: Settler(settings), settings } }
+pub fn World.new(settings: Settings) -> World { World { settler: Settler(settings, []), settings } }
 
 // Does nothing, and returns false, if the disk would refuse the action.
 pub fn World.act(edit self, action: Action) -> Bool {

@@ -1,0 +1,22 @@
+// What the daemon found by walking a tree.
+
+import ./path
+import ./tree { Kind }
+
+// A file or a directory, by its whole path from the watched directory. Its stamp is any number that
+// changes when it's written to or replaced, such as a hash of its inode, size and ctime.
+pub data Entry { path: [u8], kind: Kind, stamp: u64 }
+
+// Whether the entries are a tree at `top`, with each directory before what it holds. An entry may
+// be repeated, as it can be when a directory is read while it changes.
+pub fn is_tree(top: [u8], entries: [Entry]) -> Bool {
+  var kinds = Map<[u8], Kind>()
+  for entry in entries {
+    parent = path.parent(entry.path)
+    has_place =
+      entry.path == top or kinds.get(parent) == :directory or (top.is_empty() and parent.is_empty())
+    if not has_place or kinds.get_or_insert(entry.path, entry.kind) != entry.kind { return false }
+  }
+
+  true
+}
