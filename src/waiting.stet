@@ -1,0 +1,69 @@
+// Decides when a path's changes are reported.
+
+part of settler
+
+// Postpones the timer of a slot that isn't due, or else takes a step toward settling it.
+fn Settler.wake(edit self, slot: SlotId, edit plan: Plan) {
+  if not @tree.slots.has(slot) { return @timers.stop(slot) }  // It went with its directory.
+
+  wait = @timers.wait_of(slot) else panic("only a running timer wakes")
+  quiet_at = @quiet_at(slot)
+  if @now < min(quiet_at, @timers.deadline(wait)) { return @timers.postpone(slot, quiet_at) }
+
+  if @now < quiet_at { @hurry_contents(slot, wait) }
+  is_settled = plan.advance(edit @tree, slot)
+  for merge in replace(edit plan.merges, []) {
+    // A slot without a timer was emptied along with its directory.
+    changes = @timers.wait_of(merge.from)
+      else @timers.wait_of(merge.above)
+      else panic("a replaced directory has a timer")
+    @timers.touch(merge.into, changes)
+  }
+
+  if is_settled {
+    @timers.stop(slot)
+    @tree.free_if_empty(slot)
+  }
+}
+
+// A directory that's replaced again and again never lasts long enough for its files to go quiet. So
+// when its path reaches the maximum wait, they share that deadline.
+fn Settler.hurry_contents(edit self, slot: SlotId, wait: Wait) {
+  id = @tree.slot(slot).live else return
+  node = @tree.node(id)
+  if node.reported is none
+      and node.changed_since is some(created)
+      and @now < created + @timers.quiet {
+    for _, child in node.children { @timers.touch(child, wait) }
+  }
+}
+
+// When a slot will have gone quiet, along with the other end of each move into or out of it.
+fn Settler.quiet_at(self, slot: SlotId) -> Int {
+  var time = @path_quiet_at(slot)
+  if @tree.slot(slot).live == @tree.slot(slot).reported { return time }
+  if @tree.slot(slot).live is some(node) and @tree.node(node).reported is some(source) {
+    time = max(time, @path_quiet_at(source))
+  }
+
+  if @tree.slot(slot).reported is some(node) and @tree.node(node).live is some(destination) {
+    time = max(time, @path_quiet_at(destination))
+  }
+
+  time
+}
+
+// When a slot's path will have gone quiet. That includes each directory above it that came or went.
+fn Settler.path_quiet_at(self, slot: SlotId) -> Int {
+  var time = 0, next: SlotId? = slot
+  while next is some(at) {
+    is_changing = at == slot or @tree.slot(at).live != @tree.slot(at).reported
+    if is_changing and @timers.wait_of(at) is some(wait) {
+      time = max(time, @timers.quiet_at(wait))
+    }
+
+    next = @tree.slot_above(at)
+  }
+
+  time
+}
