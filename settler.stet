@@ -1,13 +1,13 @@
 // Turns raw file notifications into a short list of settled changes. The daemon keeps the watches,
 // the clock and all file access.
 
-part src/recording, src/waiting
+part src/recording, src/rescans, src/waiting
 
 import ./src/listing { Entry }
 import ./src/path
 import ./src/plan { Instruction, Plan }
 import ./src/timers { Millis, Timers, Wait }
-import ./src/tree { Kind, SlotId, Tree }
+import ./src/tree { Kind, Lookup, NodeId, SlotId, Tree }
 
 // A path is reported once it has had no notification for `quiet_ms`, or `max_wait_ms` after its
 // first unreported change, whichever is sooner.
@@ -22,9 +22,11 @@ pub type Event =
   | moved_from
   // The second half of a rename. Without the first, the path has come from outside.
   | moved_to
+  // Notifications were lost at this path or below it. For the whole tree, give the empty path.
+  | lost
 
 // One raw notification. Its path is relative to the watched directory, as in "docs/a.txt".
-// The two halves of a rename have the same cookie, which other events don't use.
+// Only `created` and `moved_to` need a kind. The two halves of a rename have the same cookie.
 pub data Notification { event: Event, path: [u8], kind: Kind = :file, cookie: u64 = 0 }
 
 // Why a call was refused. A refused call changes nothing.
@@ -38,7 +40,14 @@ pub type Problem =
   // An entry isn't below the listed path, comes before its directory, or is listed with two kinds.
   | bad_listing
 
-pub type Settler { tree: Tree, timers: Timers<SlotId>, now: Millis = 0 }
+pub type Settler {
+  tree: Tree,
+  timers: Timers<SlotId>,
+  now: Millis = 0,
+  departures: Map<SlotId, Departure> = Map(),  // By their slots in transit.
+  doubted: Set<SlotId> = Set(),                // Each is waiting for a listing.
+  needs_poll: Bool = false,                    // There's work that no timer stands for.
+}
 
 // Starts from `old_tree`, which lists all that the backup has, with each directory before what it
 // holds. The disk is taken to be the same.
@@ -64,10 +73,23 @@ export fn Settler.new(settings: Settings, old_tree: [Entry]) -> Settler fails Pr
 // Takes in a notification. `now` is in milliseconds, on any clock that never goes back.
 export fn Settler.notify(edit self, notification: Notification, now: Int) fails Problem {
   time = @check_time(now)
-  if not path.is_valid(notification.path) { fail :bad_path }
+  is_whole_tree = notification.event == :lost and notification.path.is_empty()
+  if not is_whole_tree and not path.is_valid(notification.path) { fail :bad_path }
 
   @now = time
   @record(notification)
+}
+
+// Takes in all that the disk has at `top` and below it, with each directory before what it holds.
+// That includes `top` itself, unless it's missing or is the empty path. This answers a `rescan`,
+// and may also be called unasked.
+export fn Settler.rescanned(edit self, top: [u8], entries: [Entry], now: Int) fails Problem {
+  time = @check_time(now)
+  if not top.is_empty() and not path.is_valid(top) { fail :bad_path }
+  check_listing(top, entries)
+
+  @now = time
+  @record_listing(top, entries)
 }
 
 // Returns the instructions for all that has settled by `now`. Apply them in order.
@@ -75,11 +97,16 @@ export fn Settler.poll(edit self, now: Int) -> List<Instruction> fails Problem {
   @now = @check_time(now)
   var plan = Plan {}
   while @timers.first_awake(@now) is some(slot) { @wake(slot, edit plan) }
+  @request_rescans(edit plan)
+  @needs_poll = false
   plan.instructions
 }
 
 // When to poll next, unless a notification comes first. It's none if nothing is waiting.
-export fn Settler.next_poll(self) -> Int? { @timers.next_wake() }
+export fn Settler.next_poll(self) -> Int? {
+  wake = @timers.next_wake()
+  if @needs_poll { min(@now, wake else @now) } else { wake }
+}
 
 fn Settler.check_time(self, now: Int) -> Millis fails Problem {
   if now < @now { fail :bad_time }

@@ -6,16 +6,24 @@ import ./tests/world { Action, World }
 fn World.expect_no_leaks(self) {
   expect @settler.tree.nodes.size() == @disk.files.size + 2
   expect @settler.tree.slots.size() == @disk.files.size + 2
+  expect @settler.departures.is_empty() and @settler.doubted.is_empty()
 }
 
-test "the backup follows a disk that changes at random" (seed: u64) {
-  set_time_limit(120s)
+fn run_at_random(seed: u64, may_lose: Bool) {
   var rng = random.new(seed)
   quiet_ms = [0, 4, 4, 10][rng.below(4)]
   var world = World(Settings { quiet_ms, max_wait_ms: quiet_ms + [0, 3, 10, 1000][rng.below(4)] })
-  for _ in 0..150 { _ = world.act(world.random_action(edit rng)) }
+  for _ in 0..150 { _ = world.act(world.random_action(edit rng, may_lose)) }
   world.finish()
   world.expect_no_leaks()
+}
+
+test "the backup follows a disk that changes at random" (seed: u64) {
+  run_at_random(seed, may_lose: false)
+}
+
+test "the backup catches up after notifications are lost at random" (seed: u64) {
+  run_at_random(seed, may_lose: true)
 }
 
 fn try_all(world: World, actions: [Action], depth: Int) -> Int {

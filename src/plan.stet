@@ -16,6 +16,9 @@ pub type Instruction =
   | move(Move)
   // Remove a file, or a directory and all that it holds.
   | delete(Item)
+  // List this path on the disk, with all that's below it, and pass that to `rescanned`. It may be
+  // a file, or missing. The empty path is the whole watched directory.
+  | rescan(List<u8>)
 
 pub data Plan { instructions: List<Instruction> = [], merges: List<Merge> = [] }
 

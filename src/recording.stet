@@ -2,15 +2,26 @@
 
 part of settler
 
+// The first half of a rename.
+type Departure { was_doubted: Bool }
+
 fn Settler.record(edit self, notification: Notification) {
-  found = @tree.look_up(notification.path)
-  @touch(found.slot)
-  if not found.is_complete { return }
+  Lookup { slot, is_complete } = @tree.look_up(notification.path)
+
+  // A notification that doesn't fit the picture shows that others were missed.
+  if not is_complete { return @doubt(slot) }
+
+  @touch(slot)
   match notification.event {
-    :created | :modified => @write(found.slot, notification.kind)
-    :deleted => @tree.delete(found.slot)
-    :moved_from => @depart(found.slot, notification.cookie)
-    :moved_to => @arrive(found.slot, notification.kind, notification.cookie)
+    :created => _ = @write(slot, notification.kind)
+    :modified => match @tree.slot(slot).live {
+      some(node) => @tree.mark_changed(node, @now)
+      none => @doubt(slot)
+    }
+    :deleted => @tree.delete(slot)
+    :moved_from => @depart(slot, notification.cookie)
+    :moved_to => @arrive(slot, notification.kind, notification.cookie)
+    :lost => @doubt(slot)
   }
 }
 
@@ -29,35 +40,39 @@ fn Settler.touch(edit self, slot: SlotId) {
 fn was_short_lived(wait: Wait, now: Millis) -> Bool { now - wait.last > wait.last - wait.first }
 
 // Records that a slot has a file or a directory with new contents.
-fn Settler.write(edit self, slot: SlotId, kind: Kind) {
+fn Settler.write(edit self, slot: SlotId, kind: Kind) -> NodeId {
   if @tree.slot(slot).live is some(node) and @tree.node(node).kind == kind {
     @tree.mark_changed(node, @now)
-  } else {
-    @tree.delete(slot)
-    _ = @tree.create(slot, kind, @now)
+    return node
   }
+
+  @tree.delete(slot)
+  @tree.create(slot, kind, @now)
 }
 
 fn Settler.depart(edit self, slot: SlotId, cookie: u64) {
   transit = @tree.transit_slot(cookie)
+  @departures[transit] = Departure { was_doubted: @is_within_doubt(slot) }
   @tree.move(slot, transit)
   @touch(transit)
 }
 
 fn Settler.arrive(edit self, slot: SlotId, kind: Kind, cookie: u64) {
   transit = @tree.transit_slot(cookie)
-  if @tree.slot(transit).live is some(node) {
+  if @tree.slot(transit).live is some(node) and @tree.node(node).kind == kind {
     @tree.move(transit, slot)
+    if @departures[transit].was_doubted { @doubt(slot) }
 
     // Renaming a file doesn't put off the report of what was written to it.
     if @tree.node(node).changed_since is some(first) {
       @timers.touch(slot, Wait { first, last: @now })
     }
   } else {
+    @tree.delete(transit)
     @tree.delete(slot)
-    @write(slot, kind)
+    _ = @tree.create(slot, kind, @now)
+    if kind == :directory { @doubt(slot) }  // No notification says what it holds.
   }
 
-  @timers.stop(transit)
-  @tree.free_if_empty(transit)
+  @end_wait(transit)
 }

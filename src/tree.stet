@@ -100,6 +100,32 @@ pub fn Tree.slot_above(self, slot: SlotId) -> SlotId? {
   @node(parent).live else @reported_slot(parent)
 }
 
+// Whether a slot is one of `tops`, or is below one.
+pub fn Tree.is_within_any(self, slot: SlotId, tops: Set<SlotId>) -> Bool {
+  var next: SlotId? = slot
+  while not tops.is_empty() and next is some(at) {
+    if tops.has(at) { return true }
+    next = @slot_above(at)
+  }
+
+  false
+}
+
+pub fn Tree.is_in_transit(self, slot: SlotId) -> Bool {
+  var top = slot
+  while @slot_above(top) is some(above) { top = above }
+  top != @root
+}
+
+pub fn Tree.is_in_deleted_directory(self, slot: SlotId) -> Bool {
+  @slot(slot).parent is some(parent) and @node(parent).live is none
+}
+
+// A slot's path in the live tree, which has to have its directory.
+pub fn Tree.live_path(self, slot: SlotId) -> List<u8> {
+  @path(slot, directory => @live_slot(directory))
+}
+
 // A slot's path in the reported tree, which has to have its directory.
 pub fn Tree.reported_path(self, slot: SlotId) -> List<u8> {
   @path(slot, directory => @reported_slot(directory))

@@ -20,10 +20,13 @@ fn Settler.wake(edit self, slot: SlotId, edit plan: Plan) {
     @timers.touch(merge.into, changes)
   }
 
-  if is_settled {
-    @timers.stop(slot)
-    @tree.free_if_empty(slot)
-  }
+  if is_settled { @end_wait(slot) }
+}
+
+fn Settler.end_wait(edit self, slot: SlotId) {
+  @timers.stop(slot)
+  @departures.swap_remove(slot)
+  if not @doubted.has(slot) { @tree.free_if_empty(slot) }
 }
 
 // A directory that's replaced again and again never lasts long enough for its files to go quiet. So
@@ -57,6 +60,9 @@ fn Settler.quiet_at(self, slot: SlotId) -> Int {
 fn Settler.path_quiet_at(self, slot: SlotId) -> Int {
   var time = 0, next: SlotId? = slot
   while next is some(at) {
+    // The picture may be wrong until the listing comes, so only the maximum wait ends this one.
+    if @awaits_listing(at) { return @now + max(@timers.quiet, 1) }
+
     is_changing = at == slot or @tree.slot(at).live != @tree.slot(at).reported
     if is_changing and @timers.wait_of(at) is some(wait) {
       time = max(time, @timers.quiet_at(wait))

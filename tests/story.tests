@@ -39,12 +39,16 @@ fn poll_before(edit settler: Settler, end: Int, edit log: List<Text>) {
 
 pub fn poll(edit settler: Settler, now: Int) -> List<Text> { settler.poll(now).map(describe) }
 
-// Sends a line such as "created a" or "moved_from a 7". "renamed a b" is both halves of a rename.
+// Sends a line such as "created a" or "moved_from a 7". "renamed a b" is both halves of a rename,
+// and "listed /d d/ d/a=2" is a listing of d.
 pub fn send(edit settler: Settler, now: Int, line: Str) {
   match line.words().list() {
     ["renamed", from, to] => {
       notify(edit settler, now, "moved_from", from, 0)
       notify(edit settler, now, "moved_to", to, 0)
+    }
+    ["listed", top, ..] => {
+      settler.rescanned(top.trim_prefix("/"), line.words().list()[2..].map(entry), now)
     }
     [name, path] => notify(edit settler, now, name, path, 0)
     [name, path, cookie] =>
@@ -74,6 +78,7 @@ pub fn describe(instruction: Instruction) -> Text {
     :create(item) => "create {spell(item.path, item.kind)}"
     :update(item) => "update {spell(item.path, item.kind)}"
     :move(move) => "move {spell(move.from, move.kind)} {spell(move.to, move.kind)}"
+    :rescan(path) => "rescan /{path.utf8_lossy()}"
     :delete(item) => "delete {spell(item.path, item.kind)}"
   }
 }

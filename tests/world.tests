@@ -4,6 +4,7 @@
 import random
 
 import ../settler { Event, Notification, Settings, Settler }
+import ../src/listing { Entry }
 import ../src/plan { Instruction, Item }
 import ../src/tree { Kind }
 import ./disk { Disk, File, is_within, join }
@@ -15,8 +16,10 @@ pub type Action =
   | delete(Text)
   | rename(Text, Text)
   | move_out(Text)
-  | move_in(Text)
+  | move_in(Text, Kind)
   | sleep(Int)
+  // The queue takes this many more notifications, and drops the rest until it's drained.
+  | overflow(Int)
 
 type Queued { event: Event, path: Text, kind: Kind, cookie: u64 }
 
@@ -28,6 +31,10 @@ pub type World {
   now: Int = 0,
   counter: Int = 0,
   queue: Deque<Queued> = Deque(),
+  room: Int? = none,
+  listed_at: Int? = none,
+  // While the library can't know what's on the disk, only the final state is checked.
+  is_blind: Bool = false,
   // When each version was written, for as long as the backup is owed it.
   owed_writes: List<(File, Int)> = [],
   owed_changes: List<Change> = [],
@@ -75,12 +82,18 @@ pub fn World.act(edit self, action: Action) -> Bool {
       @emit(:moved_from, path)
       @disk.remove(path)
     }
-    :move_in(path) => {
+    :move_in(path, kind) => {
       if @disk.files.has(path) or not @disk.has_parent(path) { return false }
-      @add(path, :file)
+      @add(path, kind)
       @emit(:moved_to, path)
+      if kind == :directory {
+        @is_blind = true
+        @counter += 1
+        @add("{path}/a", :file)
+      }
     }
     :sleep(time) => @sleep(time)
+    :overflow(room) => if @room is none { @room = room }
   }
 
   @review_changes()
@@ -96,7 +109,15 @@ fn World.add(edit self, path: Str, kind: Kind) {
 fn World.emit(edit self, event: Event, path: Str) {
   kind = @disk.kind(path) else panic("{path} isn't there")
   Log.line("{@now}: {event} {path}")  // The log is shown if the test fails.
-  @queue.push_back(Queued { event, path, kind, cookie: u64(@counter) })
+  if @room == 0 {
+    Log.line("(lost)")
+    @queue.push_back(Queued { event: :lost, path: "", kind, cookie: 0 })
+    @is_blind = true
+  } else if (@room else 1) > 0 {
+    @queue.push_back(Queued { event, path, kind, cookie: u64(@counter) })
+  }
+
+  @room = @room.map(room => room - 1)
 
   // A change inside a directory that has come or gone is no longer a change to that path.
   if event != :modified {
@@ -121,6 +142,7 @@ fn World.sleep(edit self, time: Int) {
   while @settler.next_poll() is some(due) and due <= end {
     @pass_time(due)
     for instruction in @settler.poll(@now) { @apply(instruction) }
+    if @is_blind { (@is_blind, @owed_changes, @owed_writes) = (false, [], []) }
     @review_changes()
     @owed_writes.retain(((write, _)) => {
       @disk.files.any((_, file) => file.inode == write.inode)
@@ -150,6 +172,7 @@ fn World.pass_time(edit self, now: Int) {
 }
 
 fn World.drain(edit self) {
+  @room = none
   while @queue.pop_front() is some(next) {
     @settler.notify(
       Notification { event: next.event, path: next.path, kind: next.kind, cookie: next.cookie },
@@ -168,6 +191,15 @@ fn World.apply(edit self, instruction: Instruction) {
     }
     :move(move) => @backup.rename(@in_backup(move.from, move.kind), move.to.utf8_lossy())
     :delete(item) => @backup.remove(@in_backup(item.path, item.kind))
+    :rescan(top) => {
+      paths = @disk.within(top.utf8_lossy())
+      entries = paths.map(path => {
+        Entry { path, kind: @disk.files[path].kind, stamp: u64(@disk.files[path].version) }
+      })
+
+      @settler.rescanned(top, entries, @now)
+      @listed_at = @now
+    }
   }
 }
 
@@ -179,21 +211,27 @@ fn World.in_backup(self, bytes: [u8], kind: Kind) -> Text {
 
 fn World.read(self, item: Item) -> File {
   path = item.path.utf8_lossy()
-  if @disk.kind(path) != item.kind { panic("the disk has no {item.kind} at {path}") }
+  if @disk.kind(path) != item.kind {
+    if not @is_blind { panic("the disk has no {item.kind} at {path}") }
+    return File { kind: item.kind, inode: 0, version: 0, born: 0 }  // An empty stand-in.
+  }
 
   // A file with a name of its own lasts for a quiet period before it's reported. The exception is
-  // in a directory that's just as new, at a path that has reached the maximum wait.
+  // in a directory that's just as new, at a path that has reached the maximum wait. To the library,
+  // a directory that it first saw in a listing is as new as that listing.
   young = @disk.files.filter(
     (other, file) => is_within(path, other) and @now < file.born + @settings.quiet_ms
   )
-  is_excused = @now >= @settings.max_wait_ms and young.size > 1
+  may_be_in_new_directory =
+    young.size > 1 or (@listed_at is some(time) and @now < time + @settings.quiet_ms)
+  is_excused = @is_blind or (@now >= @settings.max_wait_ms and may_be_in_new_directory)
   if path.contains("unique") and young.has(path) and not is_excused { panic("{path} is too new") }
   @disk.files[path]
 }
 
 // Once the disk has been still for a quiet period, the backup has to equal it.
 pub fn World.finish(edit self) {
-  @sleep(@settings.quiet_ms)
+  @sleep(max(@settings.quiet_ms, 1))  // What waited for a listing is looked at 1 ms later at best.
   if @backup != @disk {
     panic("the backup has {@backup.files}, and the disk {@disk.files}")
   }
@@ -202,11 +240,15 @@ pub fn World.finish(edit self) {
 }
 
 // Chooses among few names, so that actions often collide.
-pub fn World.random_action(self, edit rng: random.Rng) -> Action {
+pub fn World.random_action(self, edit rng: random.Rng, may_lose: Bool) -> Action {
   directories: List<Text> = [""] + @disk.within("").filter(path => @disk.kind(path) == :directory)
   directory = directories[rng.below(directories.size)]
   place = join(directory, ["a", "b", "c"][rng.below(3)])
   existing = rng.choice(@disk.within("").filter(path => not path.contains("unique"))) else place
+  if may_lose and rng.below(20) == 0 {
+    return if rng.below(2) == 0 { :overflow(rng.below(4)) } else { :move_in(place, :directory) }
+  }
+
   match rng.below(20) {
     0..=1 => :create(place, :file)
     2..=4 => :create(place, :directory)
@@ -214,7 +256,7 @@ pub fn World.random_action(self, edit rng: random.Rng) -> Action {
     6..=7 => :write(existing)
     8 => :delete(existing)
     9..=15 => :rename(existing, place)
-    16 => if rng.below(2) == 0 { :move_out(existing) } else { :move_in(place) }
+    16 => if rng.below(2) == 0 { :move_out(existing) } else { :move_in(place, :file) }
     17..=18 => :sleep(rng.below(@settings.quiet_ms + 1))
     else => :sleep(rng.below(3 * @settings.quiet_ms + 1))
   }

@@ -1,0 +1,57 @@
+import ./story { poll, send, settle, start }
+
+test "lost notifications ask for a rescan, and only its differences are reported" {
+  story = ["1000 lost /", "1001 listed / d/ d/same d/changed=2 new was_file/"]
+  expect settle(["d/", "d/same", "d/changed", "d/gone", "was_file"], story.map(line => Text(line)))
+    == [
+      "1000 rescan /",
+      "1011 update d/changed",
+      "1011 create new",
+      "1011 delete was_file",
+      "1011 create was_file/",
+      "1011 delete d/gone",
+    ]
+}
+
+test "a directory that comes from outside is rescanned, and nothing else is" {
+  expect settle(["a"], ["1000 moved_to d/ 1", "1001 listed /d d/ d/b"])
+    == ["1000 rescan /d", "1011 create d/", "1011 create d/b"]
+}
+
+test "a notification that doesn't fit the picture asks for a rescan of what's unknown" {
+  var settler = start(["d/", "file"])
+  for line in ["created d/x/y/z", "modified d/a", "deleted file/a", "deleted never_seen"] {
+    send(edit settler, 1000, line)
+  }
+
+  expect poll(edit settler, 1000) == ["rescan /d/x", "rescan /d/a", "rescan /file"]
+}
+
+test "a rescan is asked for until it comes, follows renames, and covers those below it" {
+  var settler = start(["d/", "d/e/", "x/"])
+  for line in ["lost d/e", "lost d", "lost x"] { send(edit settler, 1000, line) }
+  expect poll(edit settler, 1000) == ["rescan /d", "rescan /x"]
+  send(edit settler, 1001, "listed /x x/")
+  send(edit settler, 1001, "renamed d/e/ x/e/")
+  expect poll(edit settler, 1001) == ["rescan /d", "rescan /x/e"]
+}
+
+test "changes wait for a rescan, but not past the maximum wait" {
+  expect settle(["a"], ["1000 deleted a", "1001 lost /", "1050 listed / a"]).last()
+    == "1060 update a"
+  log = settle(["a"], ["1000 modified a", "1001 lost /"])
+  expect log.filter(line => not line.contains("rescan")) == ["1100 update a"]
+}
+
+test "a rescan isn't waited for once its directory is gone" {
+  gone = each("1001 deleted d/", "1001 moved_from d/ 1")
+  expect settle(["d/", "a"], ["1001 renamed a d/a", "1001 lost d/a", gone])
+    == ["1011 delete a", "1011 delete d/"]
+}
+
+test "a listing has to be of the path that it's given for" {
+  var settler = start(["d/", "d/a", "b"])
+  expect send(edit settler, 1000, each("listed /d d/ b", "listed /d d/a")) fails :bad_listing
+  expect send(edit settler, 1000, "listed /d/..") fails :bad_path
+  expect settler.next_poll() is none
+}
