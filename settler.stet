@@ -1,7 +1,7 @@
 // Turns raw file notifications into a short list of settled changes. The daemon keeps the watches,
 // the clock and all file access.
 
-part src/recording, src/rescans, src/waiting
+part src/overlap, src/recording, src/rescans, src/waiting
 
 import ./src/listing { Entry }
 import ./src/path
@@ -46,7 +46,8 @@ pub type Settler {
   now: Millis = 0,
   departures: Map<SlotId, Departure> = Map(),  // By their slots in transit.
   doubted: Set<SlotId> = Set(),                // Each is waiting for a listing.
-  needs_poll: Bool = false,                    // There's work that no timer stands for.
+  overlap: Overlap = Overlap {},
+  needs_poll: Bool = false,  // There's work that no timer stands for.
 }
 
 // Starts from `old_tree`, which lists all that the backup has, with each directory before what it
@@ -92,13 +93,18 @@ export fn Settler.rescanned(edit self, top: [u8], entries: [Entry], now: Int) fa
   @record_listing(top, entries)
 }
 
-// Returns the instructions for all that has settled by `now`. Apply them in order.
+// Returns the instructions for all that has settled by `now`. Apply them in order, and then pass
+// in every notification that's queued before you poll again. That's how the library learns of a
+// rename that got in the way of a copy or a listing.
 export fn Settler.poll(edit self, now: Int) -> List<Instruction> fails Problem {
   @now = @check_time(now)
+  @redo_overlapped_work()
+
   var plan = Plan {}
   while @timers.first_awake(@now) is some(slot) { @wake(slot, edit plan) }
   @request_rescans(edit plan)
-  @needs_poll = false
+  @overlap.copied = plan.copied
+  @needs_poll = not @overlap.is_empty()
   plan.instructions
 }
 

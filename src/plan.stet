@@ -20,7 +20,11 @@ pub type Instruction =
   // a file, or missing. The empty path is the whole watched directory.
   | rescan(List<u8>)
 
-pub data Plan { instructions: List<Instruction> = [], merges: List<Merge> = [] }
+pub data Plan {
+  instructions: List<Instruction> = [],
+  copied: List<NodeId> = [],  // What the instructions have the daemon read from the disk.
+  merges: List<Merge> = [],
+}
 
 type Goal =
   // Get a node, and the directories above it, to where the live tree has them.
@@ -209,6 +213,7 @@ fn Plan.arrive(edit self, edit tree: Tree, node: NodeId) {
   if tree.node(node).reported is none {
     tree.report_arrival(node)
     tree.report_contents(node)
+    @copied.push(node)
     @instructions.push(:create(item(tree, node)))
   } else {
     before = item(tree, node)
@@ -223,6 +228,7 @@ fn Plan.add_move(edit self, take before: Item, take after: Item) {
 
 fn Plan.update(edit self, edit tree: Tree, node: NodeId) {
   tree.report_contents(node)
+  @copied.push(node)
   @instructions.push(:update(item(tree, node)))
 }
 

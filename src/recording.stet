@@ -21,7 +21,10 @@ fn Settler.record(edit self, notification: Notification) {
     :deleted => @tree.delete(slot)
     :moved_from => @depart(slot, notification.cookie)
     :moved_to => @arrive(slot, notification.kind, notification.cookie)
-    :lost => @doubt(slot)
+    :lost => {
+      @note_move(slot)
+      @doubt(slot)
+    }
   }
 }
 
@@ -52,7 +55,11 @@ fn Settler.write(edit self, slot: SlotId, kind: Kind) -> NodeId {
 
 fn Settler.depart(edit self, slot: SlotId, cookie: u64) {
   transit = @tree.transit_slot(cookie)
-  @departures[transit] = Departure { was_doubted: @is_within_doubt(slot) }
+
+  // A listing may already show what came after this rename, and then it's the wrong thing to move.
+  was_doubted = @is_within_doubt(slot) or @tree.is_within_any(slot, @overlap.listed)
+  @departures[transit] = Departure { was_doubted }
+  @note_move(slot)
   @tree.move(slot, transit)
   @touch(transit)
 }

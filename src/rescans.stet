@@ -32,6 +32,9 @@ fn Settler.record_listing(edit self, top_path: [u8], entries: [Entry]) {
   top = @tree.look_up(top_path)
   if not top.is_complete { return @doubt(top.slot) }
 
+  @overlap.listed.add(top.slot)
+  @needs_poll = true
+
   var listed = Set.of([@tree.root])
   for entry in entries {
     slot = @tree.look_up(entry.path).slot

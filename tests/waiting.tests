@@ -48,6 +48,7 @@ test "a late poll reports all that's due" {
   send(edit settler, 1000, "modified a")
   send(edit settler, 1001, "created b")
   expect poll(edit settler, 1 << 61) == ["update a", "create b"]
+  expect poll(edit settler, 1 << 61).is_empty()
   expect settler.next_poll() is none
 }
 

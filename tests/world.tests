@@ -20,6 +20,8 @@ pub type Action =
   | sleep(Int)
   // The queue takes this many more notifications, and drops the rest until it's drained.
   | overflow(Int)
+  // Some random actions will happen in the middle of the daemon's next copies and listings.
+  | race(Int)
 
 type Queued { event: Event, path: Text, kind: Kind, cookie: u64 }
 
@@ -32,6 +34,8 @@ pub type World {
   counter: Int = 0,
   queue: Deque<Queued> = Deque(),
   room: Int? = none,
+  races_left: Int = 0,
+  rng: random.Rng,
   listed_at: Int? = none,
   // While the library can't know what's on the disk, only the final state is checked.
   is_blind: Bool = false,
@@ -43,7 +47,9 @@ pub type World {
 // The backup is owed a change until it has, at that path, something that the disk has had since.
 type Change { path: Text, time: Int, states_since: List<File?> = [] }
 
-pub fn World.new(settings: Settings) -> World { World { settler: Settler(settings, []), settings } }
+pub fn World.new(settings: Settings, seed: u64) -> World {
+  World { settler: Settler(settings, []), settings, rng: random.new(seed) }
+}
 
 // Does nothing, and returns false, if the disk would refuse the action.
 pub fn World.act(edit self, action: Action) -> Bool {
@@ -93,6 +99,7 @@ pub fn World.act(edit self, action: Action) -> Bool {
       }
     }
     :sleep(time) => @sleep(time)
+    :race(count) => @races_left = count
     :overflow(room) => if @room is none { @room = room }
   }
 
@@ -135,14 +142,16 @@ fn World.review_changes(edit self) {
   @owed_changes.retain(change => not change.states_since.has(@backup.files.get(change.path)))
 }
 
-// The daemon runs while the disk is still. It polls only when the library asks it to.
+// The daemon polls only when the library asks it to.
 fn World.sleep(edit self, time: Int) {
   end = @now + time
   @drain()
   while @settler.next_poll() is some(due) and due <= end {
     @pass_time(due)
-    for instruction in @settler.poll(@now) { @apply(instruction) }
-    if @is_blind { (@is_blind, @owed_changes, @owed_writes) = (false, [], []) }
+    instructions = @settler.poll(@now)
+    for instruction in instructions { @apply(instruction) }
+    @drain()
+    if @is_blind { (@owed_changes, @owed_writes) = ([], []) }
     @review_changes()
     @owed_writes.retain(((write, _)) => {
       @disk.files.any((_, file) => file.inode == write.inode)
@@ -153,10 +162,12 @@ fn World.sleep(edit self, time: Int) {
   }
 
   @pass_time(end)
+  if @settler.next_poll() is none { @is_blind = false }
 }
 
 fn World.pass_time(edit self, now: Int) {
   @now = max(@now, now)
+  if @is_blind { return }
   for change in @owed_changes {
     if @now > change.time + @settings.max_wait_ms {
       panic("{change.path} is stale after the maximum wait")
@@ -183,6 +194,7 @@ fn World.drain(edit self) {
 
 fn World.apply(edit self, instruction: Instruction) {
   Log.line("{@now}:     {story.describe(instruction)}")
+  @race()
   match instruction {
     :create(item) => @backup.add(item.path.utf8_lossy(), @read(item))
     :update(item) => {
@@ -192,15 +204,37 @@ fn World.apply(edit self, instruction: Instruction) {
     :move(move) => @backup.rename(@in_backup(move.from, move.kind), move.to.utf8_lossy())
     :delete(item) => @backup.remove(@in_backup(item.path, item.kind))
     :rescan(top) => {
-      paths = @disk.within(top.utf8_lossy())
-      entries = paths.map(path => {
-        Entry { path, kind: @disk.files[path].kind, stamp: u64(@disk.files[path].version) }
-      })
-
+      found = @list(top.utf8_lossy())
+      entries =
+        found.map(((path, file)) => Entry { path, kind: file.kind, stamp: u64(file.version) })
       @settler.rescanned(top, entries, @now)
       @listed_at = @now
     }
   }
+}
+
+fn World.race(edit self) {
+  while @races_left > 0 and @rng.below(2) == 0 {
+    @races_left -= 1
+    @is_blind = true
+    _ = @act(@random_change())
+  }
+}
+
+// Walks the disk, which may change between any two steps.
+fn World.list(edit self, top: Str) -> List<(Text, File)> {
+  var found = List<(Text, File)>(), unvisited: List<Text> = [top]
+  while unvisited.pop() is some(path) {
+    @race()
+    if @disk.files.get(path) is some(file) { found.push((path, file)) }
+    if @disk.kind(path) != :directory { continue }
+
+    @race()
+    unvisited += @disk.within(path)
+      .filter(inner => inner != path and not inner[path.size + 1..].has('/'))
+  }
+
+  found
 }
 
 fn World.in_backup(self, bytes: [u8], kind: Kind) -> Text {
@@ -231,6 +265,7 @@ fn World.read(self, item: Item) -> File {
 
 // Once the disk has been still for a quiet period, the backup has to equal it.
 pub fn World.finish(edit self) {
+  @races_left = 0
   @sleep(max(@settings.quiet_ms, 1))  // What waited for a listing is looked at 1 ms later at best.
   if @backup != @disk {
     panic("the backup has {@backup.files}, and the disk {@disk.files}")
@@ -239,25 +274,37 @@ pub fn World.finish(edit self) {
   if @settler.next_poll() is not none { panic("something is still waiting") }
 }
 
-// Chooses among few names, so that actions often collide.
-pub fn World.random_action(self, edit rng: random.Rng, may_lose: Bool) -> Action {
-  directories: List<Text> = [""] + @disk.within("").filter(path => @disk.kind(path) == :directory)
-  directory = directories[rng.below(directories.size)]
-  place = join(directory, ["a", "b", "c"][rng.below(3)])
-  existing = rng.choice(@disk.within("").filter(path => not path.contains("unique"))) else place
-  if may_lose and rng.below(20) == 0 {
-    return if rng.below(2) == 0 { :overflow(rng.below(4)) } else { :move_in(place, :directory) }
-  }
+// What can keep the library from knowing what's on the disk.
+pub data Troubles { losses: Bool = false, races: Bool = false }
 
-  match rng.below(20) {
+pub fn World.random_action(edit self, troubles: Troubles) -> Action {
+  match @rng.below(40) {
+    0 if troubles.losses => :overflow(@rng.below(4))
+    1 if troubles.losses => :move_in(@random_place(), :directory)
+    2..=3 if troubles.races => :race(@rng.below(12))
+    4..=7 => :sleep(@rng.below(@settings.quiet_ms + 1))
+    8..=9 => :sleep(@rng.below(3 * @settings.quiet_ms + 1))
+    else => @random_change()
+  }
+}
+
+fn World.random_change(edit self) -> Action {
+  place = @random_place()
+  reusable = @disk.within("").filter(path => not path.contains("unique"))
+  existing = @rng.choice(reusable) else place
+  match @rng.below(17) {
     0..=1 => :create(place, :file)
     2..=4 => :create(place, :directory)
-    5 => :create(join(directory, "unique{@counter}"), :file)
+    5 => :create("{place}-unique{@counter}", :file)
     6..=7 => :write(existing)
     8 => :delete(existing)
-    9..=15 => :rename(existing, place)
-    16 => if rng.below(2) == 0 { :move_out(existing) } else { :move_in(place, :file) }
-    17..=18 => :sleep(rng.below(@settings.quiet_ms + 1))
-    else => :sleep(rng.below(3 * @settings.quiet_ms + 1))
+    9 => if @rng.below(2) == 0 { :move_out(existing) } else { :move_in(place, :file) }
+    else => :rename(existing, place)
   }
+}
+
+// Chooses among few names, so that actions often collide.
+fn World.random_place(edit self) -> Text {
+  directories: List<Text> = [""] + @disk.within("").filter(path => @disk.kind(path) == :directory)
+  join(directories[@rng.below(directories.size)], ["a", "b", "c"][@rng.below(3)])
 }

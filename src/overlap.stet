@@ -1,0 +1,41 @@
+// The disk goes on changing while the daemon copies and lists it, so a path may by then hold
+// another file, or none. If that's because of a rename, nothing else would ask for the work again.
+// The notifications that could have overlapped it are those that come before the next poll.
+
+part of settler
+
+// What the daemon has read from the disk since the last poll began, and what has moved since.
+type Overlap { copied: List<NodeId> = [], listed: Set<SlotId> = Set(), moved: Set<NodeId> = Set() }
+
+fn Overlap.is_empty(self) -> Bool { @copied.is_empty() and @listed.is_empty() }
+
+// Notes that what's in a slot has moved, or may have.
+fn Settler.note_move(edit self, slot: SlotId) {
+  if not @overlap.is_empty() and @tree.slot(slot).live is some(node) { @overlap.moved.add(node) }
+}
+
+// Asks again for each copy and listing whose path moved while it may have been under way.
+fn Settler.redo_overlapped_work(edit self) {
+  work = replace(edit @overlap, Overlap {})
+  if work.moved.is_empty() { return }
+
+  var moved = Set<SlotId>()
+  for node in work.moved {
+    if @tree.nodes.get(node)?.live is some(slot) { moved.add(slot) }
+  }
+
+  for node in work.copied {
+    if @tree.nodes.get(node)?.live is some(slot) and @tree.is_within_any(slot, moved) {
+      @touch(slot)
+      @tree.mark_changed(node, @now)
+    }
+  }
+
+  for slot in work.listed {
+    if @tree.slots.has(slot)
+        and @tree.slot_above(slot) is some(above)
+        and @tree.is_within_any(above, moved) {
+      @doubt(slot)
+    }
+  }
+}
