@@ -45,7 +45,9 @@ pub type Settler {
   timers: Timers<SlotId>,
   now: Millis = 0,
   departures: Map<SlotId, Departure> = Map(),  // By their slots in transit.
-  doubted: Set<SlotId> = Set(),                // Each is waiting for a listing.
+  // Each waiting slot that a rename overwrote, with the rename's source if that's known.
+  overwritten_from: Map<SlotId, SlotId?> = Map(),
+  doubted: Set<SlotId> = Set(),  // Each is waiting for a listing.
   overlap: Overlap = Overlap {},
   needs_poll: Bool = false,  // There's work that no timer stands for.
 }

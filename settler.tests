@@ -7,6 +7,7 @@ fn World.expect_no_leaks(self) {
   expect @settler.tree.nodes.size() == @disk.files.size + 2
   expect @settler.tree.slots.size() == @disk.files.size + 2
   expect @settler.departures.is_empty() and @settler.doubted.is_empty()
+  expect @settler.overwritten_from.is_empty()
 }
 
 fn run_at_random(seed: u64, troubles: Troubles) {

@@ -3,7 +3,7 @@
 part of settler
 
 // The first half of a rename.
-type Departure { was_doubted: Bool }
+type Departure { source: SlotId, was_doubted: Bool }
 
 fn Settler.record(edit self, notification: Notification) {
   Lookup { slot, is_complete } = @tree.look_up(notification.path)
@@ -56,9 +56,12 @@ fn Settler.write(edit self, slot: SlotId, kind: Kind) -> NodeId {
 fn Settler.depart(edit self, slot: SlotId, cookie: u64) {
   transit = @tree.transit_slot(cookie)
 
+  // This may be an exchange with a path that the picture doesn't have, so it can't be matched up.
+  if @overwritten_from.get(slot) is some(none) { @doubt(slot) }
+
   // A listing may already show what came after this rename, and then it's the wrong thing to move.
   was_doubted = @is_within_doubt(slot) or @tree.is_within_any(slot, @overlap.listed)
-  @departures[transit] = Departure { was_doubted }
+  @departures[transit] = Departure { source: slot, was_doubted }
   @note_move(slot)
   @tree.move(slot, transit)
   @touch(transit)
@@ -66,6 +69,7 @@ fn Settler.depart(edit self, slot: SlotId, cookie: u64) {
 
 fn Settler.arrive(edit self, slot: SlotId, kind: Kind, cookie: u64) {
   transit = @tree.transit_slot(cookie)
+  @watch_for_exchange(@departures.get(transit)?.source, slot)
   if @tree.slot(transit).live is some(node) and @tree.node(node).kind == kind {
     @tree.move(transit, slot)
     if @departures[transit].was_doubted { @doubt(slot) }
@@ -82,4 +86,18 @@ fn Settler.arrive(edit self, slot: SlotId, kind: Kind, cookie: u64) {
   }
 
   @end_wait(transit)
+}
+
+// Linux reports an atomic exchange of two paths as a rename over one and a rename back, which would
+// leave one of them deleted. Only a listing can tell the two apart.
+fn Settler.watch_for_exchange(edit self, source: SlotId?, destination: SlotId) {
+  if source is some(slot)
+      and @overwritten_from.get(slot) is some(some(origin))
+      and origin == destination
+      and @tree.slots.has(slot) {
+    @doubt(slot)
+    @doubt(destination)
+  }
+
+  if @tree.slot(destination).live is not none { @overwritten_from[destination] = source }
 }

@@ -4,7 +4,7 @@ part of settler
 
 // Postpones the timer of a slot that isn't due, or else takes a step toward settling it.
 fn Settler.wake(edit self, slot: SlotId, edit plan: Plan) {
-  if not @tree.slots.has(slot) { return @timers.stop(slot) }  // It went with its directory.
+  if not @tree.slots.has(slot) { return @end_wait(slot) }  // It went with its directory.
 
   wait = @timers.wait_of(slot) else panic("only a running timer wakes")
   quiet_at = @quiet_at(slot)
@@ -26,7 +26,8 @@ fn Settler.wake(edit self, slot: SlotId, edit plan: Plan) {
 fn Settler.end_wait(edit self, slot: SlotId) {
   @timers.stop(slot)
   @departures.swap_remove(slot)
-  if not @doubted.has(slot) { @tree.free_if_empty(slot) }
+  @overwritten_from.swap_remove(slot)
+  if @tree.slots.has(slot) and not @doubted.has(slot) { @tree.free_if_empty(slot) }
 }
 
 // A directory that's replaced again and again never lasts long enough for its files to go quiet. So

@@ -55,3 +55,21 @@ test "a listing has to be of the path that it's given for" {
   expect send(edit settler, 1000, "listed /d/..") fails :bad_path
   expect settler.next_poll() is none
 }
+
+test "a save by an atomic exchange isn't taken for a deletion" {
+  story: List<Text> = [
+    "1000 created tmp",
+    "1001 renamed tmp doc",
+    "1001 renamed doc tmp",
+    "1001 deleted tmp",
+    "1002 listed /doc doc=2",
+    "1002 listed /tmp",
+  ]
+  expect settle(["doc"], story) == ["1001 rescan /doc", "1001 rescan /tmp", "1012 update doc"]
+}
+
+test "an exchange with a path that isn't in the picture yet rescans both" {
+  var settler = start(["a"])
+  for line in ["renamed new/b a", "renamed a new/b"] { send(edit settler, 1000, line) }
+  expect poll(edit settler, 1000) == ["rescan /new", "rescan /a"]
+}

@@ -15,6 +15,7 @@ pub type Action =
   | write(Text)
   | delete(Text)
   | rename(Text, Text)
+  | exchange(Text, Text)
   | move_out(Text)
   | move_in(Text, Kind)
   | sleep(Int)
@@ -82,6 +83,22 @@ pub fn World.act(edit self, action: Action) -> Bool {
       @emit(:moved_from, from)
       @disk.rename(from, to)
       @emit(:moved_to, to)
+    }
+    :exchange(a, b) => {
+      if not @disk.files.has(a) or not @disk.files.has(b) or is_within(a, b) or is_within(b, a) {
+        return false
+      }
+
+      @is_blind = true
+      @emit(:moved_from, a)
+      for (from, to) in [(a[..], "spare"), (b[..], a[..]), ("spare", b[..])] {
+        @disk.rename(from, to)
+      }
+
+      @emit(:moved_to, b)
+      @counter += 1
+      @emit(:moved_from, b)
+      @emit(:moved_to, a)
     }
     :move_out(path) => {
       if not @disk.files.has(path) { return false }
@@ -282,6 +299,7 @@ pub fn World.random_action(edit self, troubles: Troubles) -> Action {
     0 if troubles.losses => :overflow(@rng.below(4))
     1 if troubles.losses => :move_in(@random_place(), :directory)
     2..=3 if troubles.races => :race(@rng.below(12))
+    10 if troubles.losses => :exchange(@random_place(), @random_place())
     4..=7 => :sleep(@rng.below(@settings.quiet_ms + 1))
     8..=9 => :sleep(@rng.below(3 * @settings.quiet_ms + 1))
     else => @random_change()
