@@ -51,10 +51,19 @@ pub type Settler {
   overlap: Overlap = Overlap {},
   needs_poll: Bool = false,  // There's work that no timer stands for.
 }
+  claim every pub method {
+    @timers.quiet == old @timers.quiet and @timers.max_wait == old @timers.max_wait
+  }
 
 // Starts from `old_tree`, which lists all that the backup has, with each directory before what it
 // holds. The disk is taken to be the same.
 export fn Settler.new(settings: Settings, old_tree: [Entry]) -> Settler fails Problem {
+  claim if succeeds {
+    result.timers.quiet == settings.quiet_ms
+      and result.timers.max_wait == settings.max_wait_ms
+      and every entry in old_tree { path.is_valid(entry.path) }
+  }
+
   quiet = Millis.of(settings.quiet_ms) else fail :bad_settings
   max_wait = Millis.of(settings.max_wait_ms) else fail :bad_settings
   if quiet > max_wait { fail :bad_settings }
@@ -75,6 +84,12 @@ export fn Settler.new(settings: Settings, old_tree: [Entry]) -> Settler fails Pr
 
 // Takes in a notification. `now` is in milliseconds, on any clock that never goes back.
 export fn Settler.notify(edit self, notification: Notification, now: Int) fails Problem {
+  claim succeeds
+    == (old @now <= now <= 1 << 61
+      and (path.is_valid(notification.path)
+        or (notification.path.size == 0 and notification.event == :lost)))
+  claim if fails { identical(self, old self) }
+
   time = @check_time(now)
   is_whole_tree = notification.event == :lost and notification.path.is_empty()
   if not is_whole_tree and not path.is_valid(notification.path) { fail :bad_path }
@@ -87,6 +102,12 @@ export fn Settler.notify(edit self, notification: Notification, now: Int) fails 
 // That includes `top` itself, unless it's missing or is the empty path. This answers a `rescan`,
 // and may also be called unasked.
 export fn Settler.rescanned(edit self, top: [u8], entries: [Entry], now: Int) fails Problem {
+  claim if succeeds {
+    (top.size == 0 or path.is_valid(top)) and every entry in entries { path.is_valid(entry.path) }
+  }
+
+  claim if fails { identical(self, old self) }
+
   time = @check_time(now)
   if not top.is_empty() and not path.is_valid(top) { fail :bad_path }
   check_listing(top, entries)
@@ -99,6 +120,12 @@ export fn Settler.rescanned(edit self, top: [u8], entries: [Entry], now: Int) fa
 // in every notification that's queued before you poll again. That's how the library learns of a
 // rename that got in the way of a copy or a listing.
 export fn Settler.poll(edit self, now: Int) -> List<Instruction> fails Problem {
+  claim succeeds == (old @now <= now <= 1 << 61)
+  claim if fails { identical(self, old self) }
+
+  // No path is left waiting past the maximum wait.
+  claim if succeeds { @timers.has_no_deadline_by(now) }
+
   @now = @check_time(now)
   @redo_overlapped_work()
 
@@ -112,6 +139,12 @@ export fn Settler.poll(edit self, now: Int) -> List<Instruction> fails Problem {
 
 // When to poll next, unless a notification comes first. It's none if nothing is waiting.
 export fn Settler.next_poll(self) -> Int? {
+  // A daemon that sleeps until then, or for good, misses no maximum wait.
+  claim match result {
+    some(time) => @timers.has_no_deadline_by(time - 1)
+    none => every slot: SlotId { @timers.wait_of(slot) is none }
+  }
+
   wake = @timers.next_wake()
   if @needs_poll { min(@now, wake else @now) } else { wake }
 }
