@@ -1,0 +1,161 @@
+// Calls the built library from C: refusals, raw bytes, and trees and storms of a real size.
+#include <stdarg.h>
+#include <stdio.h>
+#include <stdlib.h>
+#include <string.h>
+#include <time.h>
+#include "settler.h"
+
+#define EXPECT(condition) \
+  ((condition) ? (void)0 : (fprintf(stderr, "%s:%d: failed: %s\n", __FILE__, __LINE__, #condition), exit(1)))
+
+enum { DIRECTORIES = 1000, FILES_EACH = 1000, FILES = DIRECTORIES * FILES_EACH, MANY = 200000, DEPTH = 2000 };
+
+static const settler_Settings settings = {.quiet_ms = 500, .max_wait_ms = 10000};
+static settler_Settler settler;
+static int64_t now;
+
+static settler_Bytes bytes(const char *text) { return (settler_Bytes){(const uint8_t *)text, strlen(text)}; }
+
+// The result lasts until this has been called twice more.
+static const char *path(const char *format, ...) {
+  static char buffers[2][64];
+  static int turn;
+  va_list arguments;
+  va_start(arguments, format);
+  vsnprintf(buffers[turn ^= 1], sizeof buffers[0], format, arguments);
+  va_end(arguments);
+  return buffers[turn];
+}
+
+static settler_NothingOrProblem try_notify(settler_Event event, settler_Bytes at, settler_Kind kind) {
+  settler_Notification notification = {.event = event, .path = at, .kind = kind, .cookie = 1};
+  return settler_Settler_notify(&settler, &notification, now);
+}
+
+static void notify(settler_Event event, const char *at, settler_Kind kind) {
+  EXPECT(try_notify(event, bytes(at), kind).kind == settler_NothingOrProblem_ok);
+}
+
+static void renamed(const char *from, const char *to, settler_Kind kind) {
+  notify(settler_Event_moved_from, from, kind);
+  notify(settler_Event_moved_to, to, kind);
+}
+
+typedef struct { long creates, updates, moves, deletes, rescans; } Counts;
+
+static Counts poll_once(void) {
+  long counts[5] = {0};
+  settler_InstructionListOrProblem polled = settler_Settler_poll(&settler, now);
+  EXPECT(polled.kind == settler_InstructionListOrProblem_ok);
+  for (size_t i = 0; i < polled.ok.size; i++) counts[polled.ok.data[i].kind]++;
+  settler_drop_InstructionList(&polled.ok);
+  return (Counts){counts[settler_Instruction_create], counts[settler_Instruction_update],
+                  counts[settler_Instruction_move], counts[settler_Instruction_delete],
+                  counts[settler_Instruction_rescan]};
+}
+
+// Checks what one quiet period brings, and prints the time taken since the last such check.
+static void expect_settled(const char *title, Counts expected) {
+  static clock_t start;
+  now += settings.quiet_ms;
+  Counts counts = poll_once(), nothing = {0}, later = poll_once();
+  EXPECT(memcmp(&counts, &expected, sizeof counts) == 0 && memcmp(&later, &nothing, sizeof later) == 0);
+  EXPECT(!settler_Settler_next_poll(&settler).is_some);
+  printf("%6.2f s  %s\n", (double)(clock() - start) / CLOCKS_PER_SEC, title);
+  start = clock();
+}
+
+static void test_refusals_and_raw_names(void) {
+  settler_SettlerOrProblem made = settler_Settler_new(&(settler_Settings){2, 1}, (settler_EntrySlice){NULL, 0});
+  EXPECT(made.kind == settler_SettlerOrProblem_failed && made.failed == settler_Problem_bad_settings);
+
+  settler_Bytes bad_paths[] = {bytes("../a"), bytes("/a"), {NULL, 0}, {(const uint8_t *)"a\0b", 3}};
+  for (int i = 0; i < 4; i++) {
+    settler_NothingOrProblem result = try_notify(settler_Event_created, bad_paths[i], settler_Kind_file);
+    EXPECT(result.kind == settler_NothingOrProblem_failed && result.failed == settler_Problem_bad_path);
+  }
+
+  settler_InstructionListOrProblem polled = settler_Settler_poll(&settler, INT64_MIN);
+  EXPECT(polled.kind == settler_InstructionListOrProblem_failed && polled.failed == settler_Problem_bad_time);
+
+  // The library keeps its own copy of a name, which needn't be UTF-8.
+  char name[] = "\xff\n";
+  notify(settler_Event_created, name, settler_Kind_file);
+  name[0] = 'x';
+  polled = settler_Settler_poll(&settler, now += settings.quiet_ms);
+  EXPECT(polled.kind == settler_InstructionListOrProblem_ok && polled.ok.size == 1);
+  EXPECT(polled.ok.data[0].create.path.size == 2 && memcmp(polled.ok.data[0].create.path.data, "\xff\n", 2) == 0);
+  settler_drop_InstructionList(&polled.ok);
+
+  notify(settler_Event_deleted, "\xff\n", settler_Kind_file);
+  expect_settled("refusals and raw names", (Counts){.deletes = 1});
+}
+
+static void rescan_large_tree(void) {
+  static char paths[1 + DIRECTORIES + FILES][24];
+  static settler_Entry entries[1 + DIRECTORIES + FILES];
+  size_t count = 0;
+  entries[count++] = (settler_Entry){bytes("top"), settler_Kind_directory, 0};
+  for (int directory = 0; directory < DIRECTORIES; directory++) {
+    for (int file = -1; file < FILES_EACH; file++, count++) {
+      strcpy(paths[count], file < 0 ? path("top/%d", directory) : path("top/%d/%d.txt", directory, file));
+      entries[count] = (settler_Entry){bytes(paths[count]), file < 0 ? settler_Kind_directory : settler_Kind_file, 0};
+    }
+  }
+
+  notify(settler_Event_lost, "", settler_Kind_directory);
+  EXPECT(poll_once().rescans == 1);
+  settler_EntrySlice listing = {entries, count};
+  EXPECT(settler_Settler_rescanned(&settler, bytes(""), listing, now).kind == settler_NothingOrProblem_ok);
+}
+
+static void test_large_tree(void) {
+  rescan_large_tree();
+  expect_settled("a million new files in a listing", (Counts){.creates = 1 + DIRECTORIES + FILES});
+  rescan_large_tree();
+  expect_settled("the same listing again", (Counts){0});
+
+  for (int i = 0; i < FILES; i++) notify(settler_Event_modified, path("top/7/%d.txt", i % 100), settler_Kind_file);
+  expect_settled("a million writes to 100 files", (Counts){.updates = 100});
+
+  for (int i = 0; i < MANY; i++) {
+    const char *temporary = path("top/%d/.tmp", i % DIRECTORIES);
+    notify(settler_Event_created, temporary, settler_Kind_file);
+    renamed(temporary, path("top/%d/%d.txt", i % DIRECTORIES, i / DIRECTORIES), settler_Kind_file);
+  }
+  expect_settled("200,000 saves", (Counts){.updates = MANY});
+
+  for (int i = 0; i < MANY; i++) renamed(i ? path("top%d", i) : "top", path("top%d", i + 1), settler_Kind_directory);
+  expect_settled("200,000 renames of the whole tree", (Counts){.moves = 1});
+
+  for (int i = 0; i < MANY; i++) {
+    renamed(path("top%d/%d/%d.txt", MANY, i % DIRECTORIES, i / DIRECTORIES), path("%d", i), settler_Kind_file);
+  }
+  notify(settler_Event_deleted, path("top%d", MANY), settler_Kind_directory);
+  expect_settled("200,000 files moved out of a deleted tree", (Counts){.moves = MANY, .deletes = 1});
+
+  for (int i = MANY; i > 0; i--) renamed(path("%d", i - 1), path("%d", i), settler_Kind_file);
+  renamed(path("%d", MANY), "0", settler_Kind_file);
+  expect_settled("a cycle of 200,000 renames", (Counts){.moves = MANY + 1});
+}
+
+// As deep as a Linux path can be.
+static void test_deep_tree(void) {
+  static char deep[2 * DEPTH + 1];
+  for (int depth = 0; depth < DEPTH; depth++) {
+    strcat(deep, depth ? "/d" : "d");
+    notify(settler_Event_created, deep, settler_Kind_directory);
+  }
+  expect_settled("2,000 nested directories", (Counts){.creates = DEPTH});
+}
+
+int main(void) {
+  settler_SettlerOrProblem made = settler_Settler_new(&settings, (settler_EntrySlice){NULL, 0});
+  EXPECT(made.kind == settler_SettlerOrProblem_ok);
+  settler = made.ok;
+  test_refusals_and_raw_names();
+  test_large_tree();
+  test_deep_tree();
+  settler_drop_Settler(&settler);
+}
