@@ -3,9 +3,10 @@
 set -eu
 
 stet build --lib c settler.stet -o dist/c
-for program in save test_library; do
+for program in save test_library mirror; do
   cc -O2 -Wall -Wextra -iquote dist/c "hosts/c/$program.c" dist/c/libsettler.a -pthread -o "dist/$program"
 done
 
 test "$(dist/save)" = "502 ms: update notes.txt"
 dist/test_library
+python3 -B hosts/c/test_mirror.py dist/mirror

@@ -8,7 +8,9 @@
 static settler_Bytes bytes(const char *text) { return (settler_Bytes){(const uint8_t *)text, strlen(text)}; }
 
 static void notify(settler_Settler *settler, int64_t now, settler_Event event, const char *path, uint64_t cookie) {
-  settler_Notification notification = {.event = event, .path = bytes(path), .kind = settler_Kind_file, .cookie = cookie};
+  settler_Notification notification = {
+    .event = event, .path = bytes(path), .kind = settler_Kind_file, .cookie = cookie,
+  };
   if (settler_Settler_notify(settler, &notification, now).kind != settler_NothingOrProblem_ok) exit(1);
 }
 

@@ -1,0 +1,315 @@
+// A small backup daemon for Linux, which keeps a copy of a directory and prints each instruction.
+// It has the watches, the clock and all file access, and the library decides what to do and when.
+#define _GNU_SOURCE
+#include <dirent.h>
+#include <err.h>
+#include <errno.h>
+#include <fcntl.h>
+#include <ftw.h>
+#include <inttypes.h>
+#include <limits.h>
+#include <poll.h>
+#include <stdarg.h>
+#include <stdio.h>
+#include <stdlib.h>
+#include <string.h>
+#include <sys/inotify.h>
+#include <sys/ioctl.h>
+#include <sys/stat.h>
+#include <time.h>
+#include <unistd.h>
+#include "settler.h"
+
+static const char *source, *backup;
+static settler_Settler settler;
+
+static int64_t now_ms(void) {
+  struct timespec time;
+  clock_gettime(CLOCK_MONOTONIC, &time);
+  return time.tv_sec * INT64_C(1000) + time.tv_nsec / 1000000;
+}
+
+static char *format(const char *pattern, ...) {
+  char *text;
+  va_list arguments;
+  va_start(arguments, pattern);
+  if (vasprintf(&text, pattern, arguments) < 0) errx(1, "out of memory");
+  va_end(arguments);
+  return text;
+}
+
+static char *join(const char *directory, const char *name) {
+  return format(*directory ? "%s/%s" : "%s%s", directory, name);
+}
+
+static char *string(settler_U8List path) { return format("%.*s", (int)path.size, path.size ? (char *)path.data : ""); }
+static settler_Bytes bytes(const char *text) { return (settler_Bytes){(const uint8_t *)text, strlen(text)}; }
+
+// Whether a call failed only because the path has changed. A notification of that is on its way.
+static bool has_changed(void) { return errno == ENOENT || errno == ENOTDIR || errno == ELOOP; }
+
+static void notify(settler_Event event, const char *path, bool is_directory, uint32_t cookie) {
+  settler_Kind kind = is_directory ? settler_Kind_directory : settler_Kind_file;
+  settler_Notification notification = {.event = event, .path = bytes(path), .kind = kind, .cookie = cookie};
+  settler_NothingOrProblem result = settler_Settler_notify(&settler, &notification, now_ms());
+  if (result.kind != settler_NothingOrProblem_ok) errx(1, "refused %s", path);
+}
+
+// ---- Watches ----
+
+// A watch's path is NULL if it's unknown. After the first half of a rename, it starts with "/COOKIE".
+typedef struct { char *path; bool has_missed_events; } Watch;
+
+static int inotify = -1;
+static Watch *watches;  // By their descriptors.
+static int watch_count;
+
+// Gives a new path, or none, to each watch at or below `from`. Returns whether any has missed events.
+static bool move_watches(const char *from, const char *to) {
+  bool has_missed_events = false;
+  size_t size = strlen(from);
+  for (Watch *watch = watches; watch < watches + watch_count; watch++) {
+    char *path = watch->path;
+    if (!path || strncmp(path, from, size) != 0 || (size && path[size] && path[size] != '/')) continue;
+    has_missed_events |= watch->has_missed_events;
+    *watch = (Watch){to ? format("%s%s", to, path + size) : NULL, false};
+    free(path);
+  }
+  return has_missed_events;
+}
+
+static void add_watch(const char *path, const char *on_disk) {
+  uint32_t events = IN_CREATE | IN_MODIFY | IN_ATTRIB | IN_DELETE | IN_MOVE;
+  int descriptor = inotify_add_watch(inotify, on_disk, events | IN_ONLYDIR | IN_DONT_FOLLOW | IN_EXCL_UNLINK);
+  if (descriptor < 0 && has_changed()) return;
+  if (descriptor < 0) err(1, "can't watch %s", on_disk);
+  while (watch_count <= descriptor) {
+    if (!(watches = realloc(watches, ++watch_count * sizeof *watches))) errx(1, "out of memory");
+    watches[watch_count - 1] = (Watch){NULL, false};
+  }
+
+  // If it has just moved here, its queued events will no longer be put down to its old path.
+  char *old_path = watches[descriptor].path;
+  if (old_path && *old_path != '/') notify(settler_Event_lost, old_path, true, 0);
+  free(old_path);
+  watches[descriptor] = (Watch){format("%s", path), false};
+}
+
+// Starts afresh, with no watches. The rescan adds them.
+static void reset_watches(void) {
+  if (inotify >= 0) close(inotify);
+  if ((inotify = inotify_init1(IN_NONBLOCK)) < 0) err(1, "inotify");
+  move_watches("", NULL);
+  notify(settler_Event_lost, "", true, 0);
+}
+
+static void pass_on(const struct inotify_event *event) {
+  Watch *watch = &watches[event->wd];
+  if (event->mask & IN_IGNORED) {
+    free(watch->path);
+    watch->path = NULL;
+  }
+  if (!event->len || !watch->path) return;  // What happens to a directory is also sent to its parent.
+  if (*watch->path == '/') {
+    watch->has_missed_events = true;
+    return;
+  }
+
+  bool is_directory = event->mask & IN_ISDIR;
+  char *path = join(watch->path, event->name), *in_transit = format("/%u", event->cookie);
+  if (event->mask & IN_CREATE) {
+    notify(settler_Event_created, path, is_directory, 0);
+    if (is_directory) notify(settler_Event_lost, path, true, 0);  // It has had no watch so far.
+  } else if (event->mask & IN_MOVED_FROM) {
+    notify(settler_Event_moved_from, path, is_directory, event->cookie);
+    if (is_directory) move_watches(path, in_transit);
+  } else if (event->mask & IN_MOVED_TO) {
+    notify(settler_Event_moved_to, path, is_directory, event->cookie);
+    if (is_directory && move_watches(in_transit, path)) notify(settler_Event_lost, path, true, 0);
+  } else {
+    notify(event->mask & IN_DELETE ? settler_Event_deleted : settler_Event_modified, path, is_directory, 0);
+  }
+  free(path);
+  free(in_transit);
+}
+
+// Passes on all that's queued now, but not what comes meanwhile, so a storm can't hold up the poll.
+static void drain(void) {
+  int size;
+  if (ioctl(inotify, FIONREAD, &size) < 0) err(1, "inotify");
+  if (size == 0) return;
+  char *buffer = malloc(size);
+  if (!buffer || (size = read(inotify, buffer, size)) < 0) err(1, "inotify");
+  for (char *at = buffer; at < buffer + size;) {
+    const struct inotify_event *event = (const void *)at;
+    if (event->mask & IN_Q_OVERFLOW) {
+      reset_watches();
+      break;
+    }
+    pass_on(event);
+    at += sizeof *event + event->len;
+  }
+  free(buffer);
+}
+
+// ---- Listings ----
+
+typedef struct { settler_Entry *entries; size_t size, capacity; } Listing;
+
+static uint64_t stamp(const struct stat *file) {
+  uint64_t changed = S_ISDIR(file->st_mode) ? 0 : file->st_ctim.tv_sec * UINT64_C(1000000000) + file->st_ctim.tv_nsec;
+  uint64_t parts[] = {file->st_ino, file->st_mode, S_ISDIR(file->st_mode) ? 0 : file->st_size, changed}, hash = 0;
+  for (int i = 0; i < 4; i++) hash = (hash ^ parts[i] ^ hash >> 32) * UINT64_C(0x9e3779b97f4a7c15);
+  return hash;
+}
+
+// Each directory is watched before it's read, so that nothing falls between the two.
+static void list(const char *path, Listing *listing) {
+  char *on_disk = join(source, path);
+  struct stat file;
+  bool exists = lstat(on_disk, &file) == 0;
+  if (!exists && (!*path || !has_changed())) err(1, "%s", on_disk);
+  if (exists && *path) {
+    if (listing->size == listing->capacity) {
+      listing->capacity = 2 * listing->capacity + 1;
+      listing->entries = realloc(listing->entries, listing->capacity * sizeof(settler_Entry));
+      if (!listing->entries) errx(1, "out of memory");
+    }
+    settler_Kind kind = S_ISDIR(file.st_mode) ? settler_Kind_directory : settler_Kind_file;
+    settler_Entry entry = {.path = bytes(format("%s", path)), .kind = kind, .stamp = stamp(&file)};
+    listing->entries[listing->size++] = entry;
+  }
+
+  if (exists && S_ISDIR(file.st_mode)) {
+    add_watch(path, on_disk);
+    struct dirent **names = NULL;
+    int count = scandir(on_disk, &names, NULL, alphasort);
+    if (count < 0 && !has_changed()) err(1, "%s", on_disk);
+    for (int i = 0; i < count; i++) {
+      char *name = names[i]->d_name, *child = join(path, name);
+      if (strcmp(name, ".") != 0 && strcmp(name, "..") != 0) list(child, listing);
+      free(child);
+      free(names[i]);
+    }
+    free(names);
+  }
+  free(on_disk);
+}
+
+static void rescan(const char *top) {
+  Listing listing = {0};
+  move_watches(top, NULL);
+  list(top, &listing);
+
+  // A path that changes its kind during the walk can be listed as both. The next poll asks again.
+  settler_EntrySlice entries = {listing.entries, listing.size};
+  settler_NothingOrProblem result = settler_Settler_rescanned(&settler, bytes(top), entries, now_ms());
+  if (result.kind != settler_NothingOrProblem_ok) notify(settler_Event_lost, top, true, 0);
+  for (size_t i = 0; i < listing.size; i++) free((void *)listing.entries[i].path.data);
+  free(listing.entries);
+}
+
+// ---- The backup ----
+
+// If the source has changed, this leaves an empty stand-in, so that later instructions still apply.
+// So does anything that's not a directory, a regular file or a symbolic link.
+static void copy(const char *from, const char *to, settler_Kind kind) {
+  struct stat file = {0};
+  if (lstat(from, &file) < 0 && !has_changed()) err(1, "%s", from);
+  if (kind == settler_Kind_directory) {
+    if ((mkdir(to, 0700) < 0 && errno != EEXIST) || chmod(to, (file.st_mode & 0777) | 0700) < 0) err(1, "%s", to);
+    return;
+  }
+
+  static char buffer[1 << 16];
+  if (unlink(to) < 0 && errno != ENOENT) err(1, "%s", to);
+  ssize_t size = S_ISLNK(file.st_mode) ? readlink(from, buffer, sizeof buffer - 1) : 0;
+  if (size > 0) {
+    buffer[size] = 0;
+    if (symlink(buffer, to) < 0) err(1, "%s", to);
+    return;
+  }
+
+  int input = S_ISREG(file.st_mode) ? open(from, O_RDONLY | O_NOFOLLOW | O_NONBLOCK) : -1;
+  if (input < 0 && S_ISREG(file.st_mode) && !has_changed()) err(1, "%s", from);
+  int output = open(to, O_WRONLY | O_CREAT | O_EXCL, 0600);
+  if (output < 0 || fchmod(output, file.st_mode & 0777) < 0) err(1, "%s", to);
+  while (input >= 0 && (size = read(input, buffer, sizeof buffer)) > 0) {
+    if (write(output, buffer, size) != size) err(1, "%s", to);
+  }
+  if (input >= 0 && size < 0 && errno != EISDIR) err(1, "%s", from);
+  if (input >= 0) close(input);
+  if (close(output) < 0) err(1, "%s", to);
+}
+
+static int remove_entry(const char *path, const struct stat *file, int type, struct FTW *position) {
+  (void)file, (void)type, (void)position;
+  return remove(path);
+}
+
+static void apply(const settler_Instruction *instruction) {
+  char *path = NULL, *original = NULL, *copied = NULL, *new_path = NULL, *moved = NULL;
+  switch (instruction->kind) {
+    case settler_Instruction_create:
+    case settler_Instruction_update: {
+      bool is_new = instruction->kind == settler_Instruction_create;
+      const settler_Item *item = is_new ? &instruction->create : &instruction->update;
+      path = string(item->path);
+      copy(original = join(source, path), copied = join(backup, path), item->kind);
+      printf("%s %s\n", is_new ? "create" : "update", path);
+      break;
+    }
+    case settler_Instruction_move:
+      path = string(instruction->move.from);
+      new_path = string(instruction->move.to);
+      if (rename(copied = join(backup, path), moved = join(backup, new_path)) < 0) err(1, "can't move %s", path);
+      printf("move %s %s\n", path, new_path);
+      break;
+    case settler_Instruction_delete:
+      path = string(instruction->delete_.path);
+      copied = join(backup, path);
+      if (nftw(copied, remove_entry, 16, FTW_DEPTH | FTW_PHYS) < 0) err(1, "can't delete %s", path);
+      printf("delete %s\n", path);
+      break;
+    case settler_Instruction_rescan:
+      rescan(path = string(instruction->rescan));
+      printf("rescan %s\n", *path ? path : ".");
+      break;
+  }
+  free(path), free(original), free(copied), free(new_path), free(moved);
+}
+
+int main(int count, char **arguments) {
+  settler_Settings settings = {.quiet_ms = 500, .max_wait_ms = 10000};
+  char extra;
+  if (count == 5 && sscanf(arguments[3], "%" SCNd64 "%c", &settings.quiet_ms, &extra) == 1 &&
+      sscanf(arguments[4], "%" SCNd64 "%c", &settings.max_wait_ms, &extra) == 1) count = 3;
+  if (count != 3) errx(2, "usage: mirror SOURCE NEW_BACKUP [QUIET_MS MAX_WAIT_MS]");
+
+  settler_SettlerOrProblem made = settler_Settler_new(&settings, (settler_EntrySlice){NULL, 0});
+  if (made.kind != settler_SettlerOrProblem_ok) errx(2, "the quiet period has to be from 0 to the maximum wait");
+  settler = made.ok;
+
+  if (!(source = realpath(arguments[1], NULL))) err(1, "%s", arguments[1]);
+  if (mkdir(arguments[2], 0700) < 0 || !(backup = realpath(arguments[2], NULL))) err(1, "%s", arguments[2]);
+  size_t size = strlen(source);
+  if (size == 1 || (strncmp(backup, source, size) == 0 && backup[size] == '/')) {
+    rmdir(backup);
+    errx(2, "the backup can't be inside the source");
+  }
+  reset_watches();
+
+  for (;;) {
+    drain();
+    settler_InstructionListOrProblem polled = settler_Settler_poll(&settler, now_ms());
+    if (polled.kind != settler_InstructionListOrProblem_ok) errx(1, "the clock went back");
+    for (size_t i = 0; i < polled.ok.size; i++) apply(&polled.ok.data[i]);
+    settler_drop_InstructionList(&polled.ok);
+    fflush(stdout);
+
+    settler_IntOrNone next = settler_Settler_next_poll(&settler);
+    int64_t wait = next.is_some ? next.value - now_ms() : 0;
+    int timeout = !next.is_some ? -1 : wait < 0 ? 0 : wait < INT_MAX ? wait : INT_MAX;
+    poll(&(struct pollfd){.fd = inotify, .events = POLLIN}, 1, timeout);
+  }
+}

@@ -1,0 +1,124 @@
+"""Runs the mirror daemon on real directories, with the kernel's own notifications."""
+import contextlib
+import ctypes
+import os
+import random
+import shutil
+import signal
+import subprocess
+import sys
+import tempfile
+import threading
+import time
+import unittest
+from pathlib import Path
+
+PROGRAM = os.path.abspath(sys.argv.pop(1))
+
+
+def contents(top):
+    return {str(path.relative_to(top)): None if path.is_dir() else path.read_bytes() for path in top.rglob("*")}
+
+
+def exchange(a, b):
+    at_cwd, rename_exchange = -100, 2
+    if ctypes.CDLL(None, use_errno=True).renameat2(at_cwd, bytes(a), at_cwd, bytes(b), rename_exchange) != 0:
+        raise OSError(ctypes.get_errno(), "can't exchange")
+
+
+class MirrorTest(unittest.TestCase):
+    def start(self, quiet_ms, max_wait_ms):
+        self.top = Path(self.enterContext(tempfile.TemporaryDirectory()))
+        self.source, self.backup = self.top / "source", self.top / "backup"
+        (self.source / "dir").mkdir(parents=True)
+        (self.source / "dir/a").write_text("a")
+        (self.source / "doc").write_text("first")
+        self.log = self.enterContext(open(self.top / "log", "w"))
+        self.daemon = subprocess.Popen(
+            [PROGRAM, self.source, self.backup, str(quiet_ms), str(max_wait_ms)],
+            stdout=self.log, preexec_fn=lambda: signal.alarm(120))
+        self.addCleanup(self.daemon.wait)
+        self.addCleanup(self.daemon.kill)
+        self.lines_read = 0
+        self.wait_for_backup()
+
+    def wait_for_backup(self):
+        """Waits until the backup equals the source and the daemon sleeps, and returns its new lines."""
+        end = time.monotonic() + 30
+        while time.monotonic() < end:
+            self.assertIsNone(self.daemon.poll(), "the daemon stopped")
+            with contextlib.suppress(OSError):  # The backup may be changing.
+                if contents(self.backup) == contents(self.source) and self.state() == "S":
+                    break
+            time.sleep(0.02)
+        else:
+            self.assertEqual(contents(self.backup), contents(self.source))
+        lines = (self.top / "log").read_text().splitlines()[self.lines_read:]
+        self.lines_read += len(lines)
+        return lines
+
+    def state(self):
+        return Path(f"/proc/{self.daemon.pid}/stat").read_text().rpartition(")")[2].split()[0]
+
+    @contextlib.contextmanager
+    def paused(self):
+        """The daemon gets these changes all at once, however slow the machine is."""
+        self.daemon.send_signal(signal.SIGSTOP)
+        os.waitpid(self.daemon.pid, os.WUNTRACED)
+        yield
+        self.daemon.send_signal(signal.SIGCONT)
+
+    def test_a_save_and_a_moved_directory(self):
+        self.start(300, 5000)
+        with self.paused():
+            (self.source / "lock").touch()
+            (self.source / "doc.tmp").write_text("second")
+            (self.source / "doc.tmp").rename(self.source / "doc")
+            (self.source / "lock").unlink()
+        self.assertEqual(self.wait_for_backup(), ["update doc"])
+
+        with self.paused():
+            (self.source / "dir").rename(self.source / "moved")
+            (self.source / "moved/b").write_text("b")
+        self.assertEqual(self.wait_for_backup(), ["move dir moved", "create moved/b"])
+
+    def test_an_overflow(self):
+        self.start(50, 5000)
+        with self.paused():
+            for turn in range(int(Path("/proc/sys/fs/inotify/max_queued_events").read_text()) + 1):
+                os.utime(self.source / ("doc" if turn % 2 else "dir/a"))
+            (self.source / "dir").rename(self.source / "unseen")
+            (self.source / "doc").write_text("unseen")
+        self.assertIn("rescan .", self.wait_for_backup())
+
+    def test_several_writers_at_once(self):
+        self.start(2, 10)
+        for storm in range(int(os.environ.get("STORMS", 15))):
+            writers = [threading.Thread(target=self.change_at_random, args=(3 * storm + i,)) for i in range(3)]
+            for writer in writers:
+                writer.start()
+            for writer in writers:
+                writer.join()
+            self.wait_for_backup()
+
+    def change_at_random(self, seed):
+        rng = random.Random(seed)
+        for step in range(400):
+            a, b = (self.source.joinpath(*rng.choices("abc", k=rng.randint(1, 3))) for _ in range(2))
+            outside = self.top / f"outside{rng.randrange(3)}"
+            action = rng.choice([
+                lambda: a.mkdir(parents=True),
+                lambda: a.write_text(f"{seed} {step}"),
+                lambda: a.write_text(f"{seed} {step}"),
+                lambda: a.rename(b),
+                lambda: a.rename(b),
+                lambda: exchange(a, b),
+                lambda: a.rename(outside) if step % 2 else outside.rename(a),
+                lambda: shutil.rmtree(a) if a.is_dir() else a.unlink(),
+                lambda: time.sleep(rng.random() / 500),
+            ])
+            with contextlib.suppress(OSError):  # Many of them aren't possible.
+                action()
+
+
+unittest.main()
