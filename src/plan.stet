@@ -179,7 +179,6 @@ fn Plan.evict(edit self, edit tree: Tree, node: NodeId, edit search: Search) {
 }
 
 fn Plan.set_aside(edit self, edit tree: Tree, node: NodeId, edit search: Search) {
-  if search.set_aside.has(node) { return }
   before = item(tree, node)
   search.set_aside[node] = tree.report_aside(node, search.set_aside.size)
   @add_move(before, item(tree, node))

@@ -73,3 +73,9 @@ test "an exchange with a path that isn't in the picture yet rescans both" {
   for line in ["renamed new/b a", "renamed a new/b"] { send(edit settler, 1000, line) }
   expect poll(edit settler, 1000) == ["rescan /new", "rescan /a"]
 }
+
+test "a listing below an unknown directory asks for that directory's" {
+  var settler = start([])
+  send(edit settler, 1000, "listed /d/e d/e")
+  expect poll(edit settler, 1000) == ["rescan /d"]
+}
