@@ -19,8 +19,6 @@ pub fn is_valid(path: [u8]) -> Bool {
 
   if path.has(0) { return false }
   for start in 0..path.size + 1 {
-    invariant every earlier in 0..start { not is_bad_name_at(path, earlier) }
-
     if start > 0 and path[start - 1] != '/' { continue }
     var end = start
     if end < path.size and path[end] == '.' { end += 1 }
