@@ -74,6 +74,9 @@ fn Settler.arrive(edit self, slot: SlotId, kind: Kind, cookie: u64) {
     @tree.move(transit, slot)
     if @departures[transit].was_doubted { @doubt(slot) }
 
+    // A poll between the two halves had no path to give for a doubted slot in this directory.
+    if kind == :directory and not @doubted.is_empty() { @needs_poll = true }
+
     // Renaming a file doesn't put off the report of what was written to it.
     if @tree.node(node).changed_since is some(first) {
       @timers.touch(slot, Wait { first, last: @now })

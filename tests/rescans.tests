@@ -79,3 +79,12 @@ test "a listing below an unknown directory asks for that directory's" {
   send(edit settler, 1000, "listed /d/e d/e")
   expect poll(edit settler, 1000) == ["rescan /d"]
 }
+
+test "a rescan that a poll couldn't place, halfway through a rename, is due after the second half" {
+  var settler = start(["b/"])
+  for line in ["moved_to b/c/ 9", "moved_from b/ 13"] { send(edit settler, 0, line) }
+  expect poll(edit settler, 0).is_empty()
+  send(edit settler, 1, "moved_to c/ 13")
+  expect settler.next_poll() == 1
+  expect poll(edit settler, 1) == ["rescan /c/c"]
+}
