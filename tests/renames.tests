@@ -51,6 +51,17 @@ test "half a rename is a deletion or a creation" {
     == ["1010 delete a", "1021 create b"]
 }
 
+test "halves of different kinds aren't paired, whatever their cookie" {
+  expect burst(["d/", "d/a"], ["moved_from d/ 1", "moved_to b 1"]) == ["delete d/", "create b"]
+  expect burst(["a"], ["moved_from a 1", "moved_to d/ 1", "listed /d d/ d/b"])
+    == ["rescan /d", "delete a", "create d/", "create d/b"]
+}
+
+test "a cookie that's used again belongs to the later first half, and pairs only once" {
+  expect burst(["a", "b"], ["moved_from a 1", "moved_from b 1", "moved_to x 1", "moved_to y 1"])
+    == ["delete a", "move b x", "create y"]
+}
+
 test "a directory moves with one instruction, and changes in it use its new path" {
   expect burst(["d/", "d/a", "d/b"], ["modified d/a", "renamed d/ e/", "created e/c"])
     == ["move d/ e/", "update e/a", "create e/c"]
