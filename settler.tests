@@ -1,23 +1,27 @@
 import random
 
+import ./tests/disk { Disk }
+import ./tests/nonsense { Babbler }
 import ./tests/world { Action, Troubles, World }
 
 // Only the root and the directory for renames in transit are kept besides what's on the disk.
-fn World.expect_no_leaks(self) {
-  expect @settler.tree.nodes.size() == @disk.files.size + 2
-  expect @settler.tree.slots.size() == @disk.files.size + 2
-  expect @settler.departures.is_empty() and @settler.doubted.is_empty()
-  expect @settler.overwritten_from.is_empty()
+fn Settler.expect_no_leaks(self, on_disk: Disk) {
+  expect @tree.nodes.size() == on_disk.files.size + 2
+  expect @tree.slots.size() == on_disk.files.size + 2
+  expect @departures.is_empty() and @doubted.is_empty() and @overwritten_from.is_empty()
+}
+
+fn random_settings(seed: u64) -> Settings {
+  var rng = random.new(seed)
+  quiet_ms = [0, 4, 4, 10][rng.below(4)]
+  Settings { quiet_ms, max_wait_ms: quiet_ms + [0, 3, 10, 1000][rng.below(4)] }
 }
 
 fn run_at_random(seed: u64, troubles: Troubles) {
-  var rng = random.new(seed)
-  quiet_ms = [0, 4, 4, 10][rng.below(4)]
-  var world =
-    World(Settings { quiet_ms, max_wait_ms: quiet_ms + [0, 3, 10, 1000][rng.below(4)] }, seed)
+  var world = World(random_settings(seed), seed)
   for _ in 0..150 { _ = world.act(world.random_action(troubles)) }
   world.finish()
-  world.expect_no_leaks()
+  world.settler.expect_no_leaks(world.disk)
 }
 
 test "the backup follows a disk that changes at random" (seed: u64) {
@@ -32,10 +36,40 @@ test "the backup catches up when the disk changes during copies and listings" (s
   run_at_random(seed, Troubles { losses: each(false, true), races: true })
 }
 
+// Each path of the live tree, in order, with a slash after a directory's.
+fn Settler.spelled(self) -> List<Text> {
+  var found = List<Text>(), unvisited: List<(Text, SlotId)> = [("", @tree.root)]
+  while unvisited.pop() is some((path, slot)) {
+    node = @tree.node(@tree.slot(slot).live else continue)
+    spelling: Text = if node.kind == :directory and path != "" { "{path}/" } else { path }
+    if path != "" { found.push(spelling) }
+    for name, child in node.children { unvisited.push(("{spelling}{name.utf8_lossy()}", child)) }
+  }
+
+  found.sorted()
+}
+
+test "input that fits no real disk gives instructions that fit the backup" (seed: u64) {
+  var babbler = Babbler(random_settings(seed), seed)
+  for _ in 0..5 {
+    for _ in 0..100 { babbler.babble() }
+
+    var ended = copy babbler
+    ended.wait_in_silence()
+    expect ended.backup.spelled() == ended.settler.spelled()
+    ended.finish()
+    expect ended.backup.spelled() == ended.settler.spelled()
+    ended.settler.expect_no_leaks(ended.backup)
+  }
+
+  babbler.start_afresh()
+  babbler.settler.expect_no_leaks(babbler.backup)
+}
+
 fn try_all(world: World, actions: [Action], depth: Int) -> Int {
   var finished = copy world
   finished.finish()
-  finished.expect_no_leaks()
+  finished.settler.expect_no_leaks(finished.disk)
 
   var stories = 1
   for action in if depth > 0 { actions } else { [] } {

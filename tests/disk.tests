@@ -29,6 +29,18 @@ pub fn Disk.within(self, top: Str) -> List<Text> {
   @files.keys().filter(path => is_within(path, top)).sorted()
 }
 
+// Each path, in order, with a slash after a directory's.
+pub fn Disk.spelled(self) -> List<Text> {
+  @files.map((path, file) => if file.kind == :directory { "{path}/" } else { path }).sorted()
+}
+
+// The path that an instruction names, which has to hold what the instruction says.
+pub fn Disk.path_of(self, bytes: [u8], kind: Kind) -> Text {
+  path = bytes.utf8_lossy()
+  if @kind(path) != kind { panic("there's no {kind} at {path}") }
+  path
+}
+
 pub fn Disk.add(edit self, path: Str, file: File) {
   if @files.has(path) or not @has_parent(path) { panic("can't create {path}") }
   @files[path] = file

@@ -91,6 +91,11 @@ test "a directory can trade places with one inside it" {
     == ["move a/b/ b/", "move a/ b/a/"]
 }
 
+test "a directory that's said to move below itself is rescanned" {
+  expect burst(["d/", "d/e/"], ["renamed d/ d/e/d/", "listed /d d/ d/a"])
+    == ["rescan /d", "update d/", "create d/a", "delete d/e/"]
+}
+
 test "a file that's saved or renamed without a pause is reported by the maximum wait" {
   saves = List
     .filled_by(100, i => 1000 + i)

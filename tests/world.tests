@@ -216,10 +216,10 @@ fn World.apply(edit self, instruction: Instruction) {
     :create(item) => @backup.add(item.path.utf8_lossy(), @read(item))
     :update(item) => {
       file = @read(item)
-      @backup.files[@in_backup(item.path, item.kind)] = file
+      @backup.files[@backup.path_of(item.path, item.kind)] = file
     }
-    :move(move) => @backup.rename(@in_backup(move.from, move.kind), move.to.utf8_lossy())
-    :delete(item) => @backup.remove(@in_backup(item.path, item.kind))
+    :move(move) => @backup.rename(@backup.path_of(move.from, move.kind), move.to.utf8_lossy())
+    :delete(item) => @backup.remove(@backup.path_of(item.path, item.kind))
     :rescan(top) => {
       found = @list(top.utf8_lossy())
       entries =
@@ -252,12 +252,6 @@ fn World.list(edit self, top: Str) -> List<(Text, File)> {
   }
 
   found
-}
-
-fn World.in_backup(self, bytes: [u8], kind: Kind) -> Text {
-  path = bytes.utf8_lossy()
-  if @backup.kind(path) != kind { panic("the backup has no {kind} at {path}") }
-  path
 }
 
 fn World.read(self, item: Item) -> File {
