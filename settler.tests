@@ -36,6 +36,11 @@ test "the backup catches up when the disk changes during copies and listings" (s
   run_at_random(seed, Troubles { losses: each(false, true), races: true })
 }
 
+test "the backup follows a daemon that polls unasked, even halfway through a rename" (seed: u64) {
+  (losses, races) = each((false, false), (true, false), (true, true))
+  run_at_random(seed, Troubles { losses, races, odd_polls: true })
+}
+
 // Each path of the live tree, in order, with a slash after a directory's.
 fn Settler.spelled(self) -> List<Text> {
   var found = List<Text>(), unvisited: List<(Text, SlotId)> = [("", @tree.root)]

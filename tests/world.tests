@@ -15,10 +15,14 @@ pub type Action =
   | write(Text)
   | delete(Text)
   | rename(Text, Text)
+  // The daemon polls after the first half, and the second comes this much later.
+  | slow_rename(Text, Text, Int)
   | exchange(Text, Text)
   | move_out(Text)
   | move_in(Text, Kind)
   | sleep(Int)
+  // The daemon polls, whether or not the library has asked it to.
+  | poll
   // The queue takes this many more notifications, and drops the rest until it's drained.
   | overflow(Int)
   // Some random actions will happen in the middle of the daemon's next copies and listings.
@@ -40,6 +44,8 @@ pub type World {
   listed_at: Int? = none,
   // While the library can't know what's on the disk, only the final state is checked.
   is_blind: Bool = false,
+  // Since the last poll, a directory has arrived that the library may have given up on.
+  has_late_directory: Bool = false,
   // When each version was written, for as long as the backup is owed it.
   owed_writes: List<(File, Int)> = [],
   owed_changes: List<Change> = [],
@@ -73,15 +79,12 @@ pub fn World.act(edit self, action: Action) -> Bool {
       @disk.remove(path)
     }
     :rename(from, to) => {
-      kind = @disk.kind(from) else return false
-      if is_within(to, from) or not @disk.has_parent(to) { return false }
-      if @disk.kind(to) is some(other) {
-        if other != kind or @disk.within(to).size > 1 { return false }
-        @disk.remove(to)
-      }
-
-      @emit(:moved_from, from)
-      @disk.rename(from, to)
+      if not @start_rename(from, to) { return false }
+      @emit(:moved_to, to)
+    }
+    :slow_rename(from, to, pause) => {
+      if not @start_rename(from, to) { return false }
+      @pause_in_rename(to, pause)
       @emit(:moved_to, to)
     }
     :exchange(a, b) => {
@@ -116,12 +119,43 @@ pub fn World.act(edit self, action: Action) -> Bool {
       }
     }
     :sleep(time) => @sleep(time)
+    :poll => @poll()
     :race(count) => @races_left = count
     :overflow(room) => if @room is none { @room = room }
   }
 
   @review_changes()
   true
+}
+
+// Renames a path on the disk, and queues the first half.
+fn World.start_rename(edit self, from: Str, to: Str) -> Bool {
+  kind = @disk.kind(from) else return false
+  if is_within(to, from) or not @disk.has_parent(to) { return false }
+  if @disk.kind(to) is some(other) {
+    if other != kind or @disk.within(to).size > 1 { return false }
+    @disk.remove(to)
+  }
+
+  @emit(:moved_from, from)
+  @disk.rename(from, to)
+  true
+}
+
+// The disk is still meanwhile, as the kernel has the rename's directories locked. The library may
+// give up on the second half, so the writes to what moved are only owed from when that comes.
+fn World.pause_in_rename(edit self, to: Str, pause: Int) {
+  moved = @disk.within(to).map(path => @disk.files[path].inode)
+  for edit owed in @owed_writes {
+    if moved.has(owed.0.inode) { owed.1 = @now + pause }
+  }
+
+  races = replace(edit @races_left, 0)
+  @review_changes()
+  @poll()
+  @sleep(pause)
+  @races_left = races
+  @has_late_directory = @disk.kind(to) == :directory
 }
 
 fn World.add(edit self, path: Str, kind: Kind) {
@@ -159,27 +193,40 @@ fn World.review_changes(edit self) {
   @owed_changes.retain(change => not change.states_since.has(@backup.files.get(change.path)))
 }
 
-// The daemon polls only when the library asks it to.
+// Meanwhile the daemon polls only when the library asks it to.
 fn World.sleep(edit self, time: Int) {
   end = @now + time
   @drain()
   while @settler.next_poll() is some(due) and due <= end {
     @pass_time(due)
-    instructions = @settler.poll(@now)
-    for instruction in instructions { @apply(instruction) }
-    @drain()
-    if @is_blind { (@owed_changes, @owed_writes) = ([], []) }
-    @review_changes()
-    @owed_writes.retain(((write, _)) => {
-      @disk.files.any((_, file) => file.inode == write.inode)
-        and not @backup.files.any(
-          (_, file) => file.inode == write.inode and file.version >= write.version
-        )
-    })
+    @poll()
   }
 
   @pass_time(end)
   if @settler.next_poll() is none { @is_blind = false }
+}
+
+fn World.poll(edit self) {
+  @drain()
+  is_asked = @settler.next_poll() is some(due) and due <= @now
+  instructions = @settler.poll(@now)
+  for instruction in instructions { @apply(instruction) }
+  if not is_asked and not instructions.is_empty() { panic("next_poll was late for that") }
+
+  // If it did give up, that directory is as unknown as one from outside.
+  if replace(edit @has_late_directory, false) and instructions.any(each => each is :rescan(_)) {
+    @is_blind = true
+  }
+
+  @drain()
+  if @is_blind { (@owed_changes, @owed_writes) = ([], []) }
+  @review_changes()
+  @owed_writes.retain(((write, _)) => {
+    @disk.files.any((_, file) => file.inode == write.inode)
+      and not @backup.files.any(
+        (_, file) => file.inode == write.inode and file.version >= write.version
+      )
+  })
 }
 
 fn World.pass_time(edit self, now: Int) {
@@ -286,7 +333,7 @@ pub fn World.finish(edit self) {
 }
 
 // What can keep the library from knowing what's on the disk.
-pub data Troubles { losses: Bool = false, races: Bool = false }
+pub data Troubles { losses: Bool = false, races: Bool = false, odd_polls: Bool = false }
 
 pub fn World.random_action(edit self, troubles: Troubles) -> Action {
   match @rng.below(40) {
@@ -296,6 +343,12 @@ pub fn World.random_action(edit self, troubles: Troubles) -> Action {
     10 if troubles.losses => :exchange(@random_place(), @random_place())
     4..=7 => :sleep(@rng.below(@settings.quiet_ms + 1))
     8..=9 => :sleep(@rng.below(3 * @settings.quiet_ms + 1))
+    11..=13 if troubles.odd_polls => :poll
+    14..=20 if troubles.odd_polls => match @random_change() {
+      :rename(from, to) =>
+        :slow_rename(from, to, @rng.below(2) * @rng.below(@settings.quiet_ms + 2))
+      other => other
+    }
     else => @random_change()
   }
 }
