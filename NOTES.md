@@ -1,7 +1,7 @@
 # Notes
 
 ## Open questions
-- **Which wins, "produces nothing" or the maximum wait?** A path that's removed and made again without a quiet pause is both a series of short-lived files and one file that keeps changing. If it's gone for longer than it was there, as a lock or a temporary file is, it counts as short-lived files and produces nothing. Otherwise the maximum wait wins, since missing a file is worse for a backup than copying a needless one: whatever is at the path then is reported, however new, and a new directory with all that it holds.
+- **Which wins, "produces nothing" or the maximum wait?** A path that's removed and made again without a quiet pause is both a series of short-lived files and one file that keeps changing. If it's gone for longer than it was there, as a lock or a temporary file is, it counts as short-lived files and produces nothing. (A file that leaves with its directory counts as gone since its own last notification.) Otherwise the maximum wait wins, since missing a file is worse for a backup than copying a needless one: whatever is at the path then is reported, however new, and a new directory with all that it holds.
 
 ## Rules that must always hold
 1. **The backup ends up with the same paths as the disk.** Each instruction can be applied as it comes, and once things go quiet, no path is missing or left over.

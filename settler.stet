@@ -7,7 +7,7 @@ import ./src/listing { Entry }
 import ./src/path
 import ./src/plan { Instruction, Plan }
 import ./src/timers { Millis, Timers, Wait }
-import ./src/tree { Kind, Lookup, NodeId, SlotId, Tree }
+import ./src/tree { Kind, Lookup, Merge, NodeId, SlotId, Tree }
 
 // A path is reported once it has had no notification for `quiet_ms`, or `max_wait_ms` after its
 // first unreported change, whichever is sooner.

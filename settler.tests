@@ -41,6 +41,10 @@ test "the backup follows a daemon that polls unasked, even halfway through a ren
   run_at_random(seed, Troubles { losses, races, odd_polls: true })
 }
 
+test "a short-lived file produces nothing, however often its name is used" (seed: u64) {
+  run_at_random(seed, Troubles { locks: true, odd_polls: each(false, true) })
+}
+
 // Each path of the live tree, in order, with a slash after a directory's.
 fn Settler.spelled(self) -> List<Text> {
   var found = List<Text>(), unvisited: List<(Text, SlotId)> = [("", @tree.root)]

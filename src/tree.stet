@@ -219,7 +219,7 @@ pub fn Tree.report_deletion(edit self, top: NodeId) {
 }
 
 // A slot of a deleted directory, and the one with its name in the directory that replaced it.
-pub data Merge { from: SlotId, into: SlotId, above: SlotId }
+pub data Merge { from: SlotId, into: SlotId, above: SlotId, was_reported: Bool }
 
 // Lets a new node stand for the deleted one that the reported tree has in its slot. If they're
 // directories, the new one gets the old one's reported entries, and the slots are added to
@@ -232,7 +232,7 @@ pub fn Tree.report_replacement(edit self, node: NodeId, edit merges: List<Merge>
     into = @child_slot(node, name)
     @slots.at(into).reported = @slot(from).reported
     if @slot(from).reported is some(inner) { @nodes.at(inner).reported = into }
-    merges.push(Merge { from, into, above })
+    merges.push(Merge { from, into, above, was_reported: @slot(from).reported is not none })
   }
 
   @free_node(replaced)

@@ -12,15 +12,20 @@ fn Settler.wake(edit self, slot: SlotId, edit plan: Plan) {
 
   if @now < quiet_at { @hurry_contents(slot, wait) }
   is_settled = plan.advance(edit @tree, slot)
-  for merge in replace(edit plan.merges, []) {
-    // A slot without a timer was emptied along with its directory.
-    changes = @timers.wait_of(merge.from)
-      else @timers.wait_of(merge.above)
-      else panic("a replaced directory has a timer")
-    @timers.touch(merge.into, changes)
-  }
-
+  for merge in replace(edit plan.merges, []) { inherit_wait(edit @timers, merge) }
   if is_settled { @end_wait(slot) }
+}
+
+// A path in a replaced directory keeps its wait, unless all that it had there was short-lived.
+fn inherit_wait(edit timers: Timers<SlotId>, merge: Merge) {
+  // A slot without a timer was emptied along with its directory.
+  changes = timers.wait_of(merge.from)
+    else timers.wait_of(merge.above)
+    else panic("a replaced directory has a timer")
+  starts_afresh = not merge.was_reported
+    and timers.wait_of(merge.into) is some(next)
+    and was_short_lived(changes, next.first)
+  if not starts_afresh { timers.touch(merge.into, changes) }
 }
 
 fn Settler.end_wait(edit self, slot: SlotId) {

@@ -1,6 +1,6 @@
 // Paths that are removed and made again, too often to ever go quiet.
 
-import ./story { settle }
+import ./story { repeated, settle }
 
 // Repeats some notifications every 7 ms until time 1300. Each has its delay within the round.
 fn rounds(start: Int, round: [(Int, Str)]) -> List<Text> {
@@ -40,4 +40,19 @@ test "a file in a directory that's replaced again and again is reported by the m
   rebuild =
     rounds(1000, [(0, "deleted d/"), (0, "created d/"), (0, "created d/e/"), (1, "created d/e/a")])
   expect settle(each([], ["d/"], ["d/", "d/b"], ["d/", "d/e/"]), rebuild).has("1100 create d/e/a")
+}
+
+test "a lock in a replaced directory doesn't get the deadline of one that came and went before" {
+  story = ["1000 created d/lock", "1001 deleted d/lock"].map(line => Text(line))
+    + rounds(1002, [(0, "deleted d/"), (0, "created d/")]).first_items(26)
+    + ["1095 created d/lock", "1104 deleted d/lock"]
+  expect settle(["d/"], story) == ["1096 update d/"]
+}
+
+test "a file that keeps changing keeps its deadline when its directory is replaced" {
+  story = ["1000 created d/a"].map(line => Text(line))
+    + repeated(1001, 1050, ["modified d/a"])
+    + ["1050 moved_from d/ 1", "1050 created d/", "1051 created d/a"]
+    + repeated(1052, 1105, ["modified d/a"])
+  expect settle(["d/"], story) == ["1060 update d/", "1100 create d/a", "1114 update d/a"]
 }

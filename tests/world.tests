@@ -49,7 +49,12 @@ pub type World {
   // When each version was written, for as long as the backup is owed it.
   owed_writes: List<(File, Int)> = [],
   owed_changes: List<Change> = [],
+  lock: Lock = :free_from(0),
 }
+
+// The disk has at most one file named "lock". It's always gone for longer than it was there, so
+// each one counts as a file of its own, however often the name is used.
+type Lock = held_since(Int) | free_from(Int)
 
 // The backup is owed a change until it has, at that path, something that the disk has had since.
 type Change { path: Text, time: Int, states_since: List<File?> = [] }
@@ -128,6 +133,18 @@ pub fn World.act(edit self, action: Action) -> Bool {
   true
 }
 
+fn World.lock_path(self) -> Text? {
+  @disk.files.keys().first_where(path => path.ends_with("lock"))
+}
+
+fn World.review_lock(edit self) {
+  match (@lock, @lock_path()) {
+    (:free_from(_), some(_)) => @lock = :held_since(@now)
+    (:held_since(start), none) => @lock = :free_from(@now + (@now - start) + 1)
+    else => {}
+  }
+}
+
 // Renames a path on the disk, and queues the first half.
 fn World.start_rename(edit self, from: Str, to: Str) -> Bool {
   kind = @disk.kind(from) else return false
@@ -186,6 +203,7 @@ fn World.emit(edit self, event: Event, path: Str) {
 }
 
 fn World.review_changes(edit self) {
+  @review_lock()
   for edit change in @owed_changes {
     change.states_since.push_unique(@disk.files.get(change.path))
   }
@@ -308,16 +326,17 @@ fn World.read(self, item: Item) -> File {
     return File { kind: item.kind, inode: 0, version: 0, born: 0 }  // An empty stand-in.
   }
 
-  // A file with a name of its own lasts for a quiet period before it's reported. The exception is
-  // in a directory that's just as new, at a path that has reached the maximum wait. To the library,
-  // a directory that it first saw in a listing is as new as that listing.
+  // A lock, or a file with a name of its own, lasts for a quiet period before it's reported. The
+  // exception is in a directory that's just as new, at a path that has reached the maximum wait. To
+  // the library, a directory that it first saw in a listing is as new as that listing.
   young = @disk.files.filter(
     (other, file) => is_within(path, other) and @now < file.born + @settings.quiet_ms
   )
   may_be_in_new_directory =
     young.size > 1 or (@listed_at is some(time) and @now < time + @settings.quiet_ms)
   is_excused = @is_blind or (@now >= @settings.max_wait_ms and may_be_in_new_directory)
-  if path.contains("unique") and young.has(path) and not is_excused { panic("{path} is too new") }
+  is_own_file = path.contains("unique") or path.ends_with("lock")
+  if is_own_file and young.has(path) and not is_excused { panic("{path} is too new") }
   @disk.files[path]
 }
 
@@ -332,8 +351,14 @@ pub fn World.finish(edit self) {
   if @settler.next_poll() is not none { panic("something is still waiting") }
 }
 
-// What can keep the library from knowing what's on the disk.
-pub data Troubles { losses: Bool = false, races: Bool = false, odd_polls: Bool = false }
+// What a story has besides plain changes. Losses and races keep the library from knowing what's on
+// the disk.
+pub data Troubles {
+  losses: Bool = false,
+  races: Bool = false,
+  odd_polls: Bool = false,
+  locks: Bool = false,
+}
 
 pub fn World.random_action(edit self, troubles: Troubles) -> Action {
   match @rng.below(40) {
@@ -349,8 +374,25 @@ pub fn World.random_action(edit self, troubles: Troubles) -> Action {
         :slow_rename(from, to, @rng.below(2) * @rng.below(@settings.quiet_ms + 2))
       other => other
     }
+    21..=31 if troubles.locks => @random_lock_action()
     else => @random_change()
   }
+}
+
+// The lock is released by deleting it, or as a temporary file is, by renaming it.
+fn World.random_lock_action(edit self) -> Action {
+  if @lock_path() is some(path) {
+    return match @rng.below(4) {
+      0 => :sleep(1)
+      1 => :rename(path, @random_place())
+      else => :delete(path)
+    }
+  }
+
+  is_free = @lock is :free_from(time)
+    and time <= @now
+    and not @backup.files.any((path, _) => path.ends_with("lock"))
+  if is_free { :create(join(@random_directory(), "lock"), :file) } else { :sleep(1) }
 }
 
 fn World.random_change(edit self) -> Action {
@@ -370,6 +412,11 @@ fn World.random_change(edit self) -> Action {
 
 // Chooses among few names, so that actions often collide.
 fn World.random_place(edit self) -> Text {
+  directory = @random_directory()
+  join(directory, ["a", "b", "c"][@rng.below(3)])
+}
+
+fn World.random_directory(edit self) -> Text {
   directories: List<Text> = [""] + @disk.within("").filter(path => @disk.kind(path) == :directory)
-  join(directories[@rng.below(directories.size)], ["a", "b", "c"][@rng.below(3)])
+  directories[@rng.below(directories.size)]
 }
