@@ -2,6 +2,8 @@
 // is the disk as the notifications describe it, and the *reported* tree, which is what the
 // instructions so far have made. Whatever differs between them has yet to be reported.
 
+part proofs/links
+
 import idmap { IdMap }
 import ./timers { Millis }
 
@@ -32,6 +34,11 @@ pub type Tree {
   // A directory outside the root, which holds what's between the two halves of a rename.
   transit: NodeId,
 }
+  // A node and its slots agree, in both trees, and so do a directory and the slots in it.
+  claim @live_links_agree([])
+  claim @reported_links_agree([])
+  claim children_agree(@nodes, @slots)
+  claim @has_tops()
 
 pub fn Tree.new() -> Tree {
   var nodes = IdMap<Node>.new(), slots = IdMap<Slot>.new()
@@ -64,10 +71,21 @@ pub fn Tree.is_empty(self, slot: SlotId) -> Bool {
 }
 
 // Returns the slot for a name in a directory, which is added if there's none.
-pub fn Tree.child_slot(edit self, directory: NodeId, name: [u8]) -> SlotId {
-  if @node(directory).children.get(name) is some(slot) { return slot }
-  slot = @slots.add(Slot { parent: directory, name })
-  @nodes.at(directory).children.put(name, slot)
+fn Tree.child_slot(edit self, directory: NodeId, name: [u8]) -> SlotId {
+  proved require @nodes.get(directory)?.kind == :directory
+
+  find_or_add_slot(edit @nodes, edit @slots, directory, name)
+}
+
+fn find_or_add_slot(
+  edit nodes: IdMap<Node>,
+  edit slots: IdMap<Slot>,
+  directory: NodeId,
+  name: [u8],
+) -> SlotId {
+  if nodes.at(directory).children.get(name) is some(slot) { return slot }
+  slot = slots.add(Slot { parent: directory, name })
+  nodes.at(directory).children.put(name, slot)
   slot
 }
 
@@ -146,7 +164,7 @@ fn Tree.path(self, slot: SlotId, slot_of: fn(NodeId) -> SlotId) -> List<u8> {
 // Changes to the live tree.
 
 pub fn Tree.create(edit self, slot: SlotId, kind: Kind, now: Millis) -> NodeId {
-  require @slot(slot).live is none
+  require @slot(slot).live is none and not @is_in_deleted_directory(slot)
 
   node = @nodes.add(Node { kind, live: slot, changed_since: now })
   @slots.at(slot).live = node
@@ -161,7 +179,10 @@ pub fn Tree.set_stamp(edit self, node: NodeId, stamp: u64) { @nodes.at(node).sta
 
 // Moves whatever is in a slot, in place of whatever is in another. Neither may be below the other.
 pub fn Tree.move(edit self, from: SlotId, to: SlotId) {
+  require @slot(from).parent is not none
+
   @delete(to)
+  if @is_in_deleted_directory(to) { panic("a move would end in a deleted directory") }
   node = @slots.at(from).live.take() else return
   @slots.at(to).live = node
   @nodes.at(node).live = to
@@ -169,14 +190,32 @@ pub fn Tree.move(edit self, from: SlotId, to: SlotId) {
 
 // Takes whatever is in a slot out of the live tree, with all that's below it.
 pub fn Tree.delete(edit self, slot: SlotId) {
+  require @slot(slot).parent is not none
+  claim @slots.get(slot)?.live is none
+  claim @has_only_lost_live_nodes(old self)
+
   top = @slots.at(slot).live.take() else return
   var doomed: List<NodeId> = [top]
   while doomed.pop() is some(node) {
-    for _, child in @nodes.at(node).children {
+    invariant @is_well_formed(doomed, [])
+    invariant not doomed.has(@transit)
+    invariant @slots.get(slot)?.live is none and @has_only_lost_live_nodes(old self)
+
+    children = @nodes.at(node).children
+    for _, child in children {
+      invariant @is_well_formed(doomed + [node], [])
+      invariant not doomed.has(@transit)
+      invariant @slots.get(slot)?.live is none and @has_only_lost_live_nodes(old self)
+      invariant every name, done in children { _rest.has(name) or @slots.get(done)?.live is none }
+
       if @slots.at(child).live.take() is some(inner) { doomed.push(inner) }
     }
 
-    if @node(node).reported is none { @free_node(node) } else { @nodes.at(node).live = none }
+    if @nodes.at(node).reported is none {
+      free_node(edit @nodes, edit @slots, node)
+    } else {
+      @nodes.at(node).live = none
+    }
   }
 }
 
@@ -196,6 +235,11 @@ pub fn Tree.report_aside(edit self, node: NodeId, first_number: Int) -> SlotId {
 }
 
 fn Tree.report_in(edit self, node: NodeId, slot: SlotId) {
+  require @slot(slot).parent is some(parent)
+    and parent != @transit
+    and @node(parent).reported is not none
+  require @node(node).reported != @root and node != @transit
+
   if @slot(slot).reported is not none { panic("an instruction would overwrite a path") }
   if @node(node).reported is some(source) { @slots.at(source).reported = none }
   @slots.at(slot).reported = node
@@ -206,16 +250,37 @@ pub fn Tree.report_contents(edit self, node: NodeId) { @nodes.at(node).changed_s
 
 // Takes a deleted node out of the reported tree, with all that's below it.
 pub fn Tree.report_deletion(edit self, top: NodeId) {
+  require @node(top).live is none
+
   @slots.at(@reported_slot(top)).reported = none
   var doomed: List<NodeId> = [top]
   while doomed.pop() is some(node) {
-    if @node(node).live is not none { panic("an instruction would delete what still exists") }
-    for _, child in @node(node).children {
-      if @slot(child).reported is some(inner) { doomed.push(inner) }
+    invariant @is_well_formed([], doomed)
+
+    if @nodes.at(node).live is not none { panic("an instruction would delete what still exists") }
+    children = @nodes.at(node).children
+    for _, child in children {
+      invariant @is_well_formed([], doomed + [node])
+      invariant every name, done in children {
+        _rest.has(name) or @slots.get(done)?.reported is none
+      }
+
+      if @slots.at(child).reported.take() is some(inner) { doomed.push(inner) }
     }
 
-    @free_node(node)
+    free_node(edit @nodes, edit @slots, node)
   }
+}
+
+// Whether a node is new, and the reported tree has a deleted one of its kind in its place.
+pub spec fn Tree.can_replace(self, id: NodeId) -> Bool {
+  @nodes.get(id) is some(node)
+    and node.reported is none
+    and node.live is some(slot)
+    and @slots.get(slot)?.reported is some(occupant)
+    and @nodes.get(occupant) is some(replaced)
+    and replaced.live is none
+    and replaced.kind == node.kind
 }
 
 // A slot of a deleted directory, and the one with its name in the directory that replaced it.
@@ -225,24 +290,70 @@ pub data Merge { from: SlotId, into: SlotId, above: SlotId, was_reported: Bool }
 // directories, the new one gets the old one's reported entries, and the slots are added to
 // `merges`.
 pub fn Tree.report_replacement(edit self, node: NodeId, edit merges: List<Merge>) {
+  proved require @can_replace(node)
+
   above = @live_slot(node)
-  replaced = @slots.at(above).reported.take() else panic("there's nothing to replace")
-  @report_arrival(node)
-  for name, from in copy @node(replaced).children {
-    into = @child_slot(node, name)
-    @slots.at(into).reported = @slot(from).reported
-    if @slot(from).reported is some(inner) { @nodes.at(inner).reported = into }
-    merges.push(Merge { from, into, above, was_reported: @slot(from).reported is not none })
+  replaced = @slot(above).reported else panic("there's nothing to replace")
+  @slots.at(above).reported = node
+  @nodes.at(node).reported = above
+
+  children = copy @nodes.at(replaced).children
+  for name, from in children {
+    invariant @is_well_formed([], [replaced])
+    invariant identical(@nodes.get(replaced), (old @nodes).get(replaced))
+    invariant @nodes.get(node) is some(new)
+      and new.reported == above
+      and new.kind == (old @nodes).at(node).kind
+    invariant every other, slot in @nodes.at(node).children {
+      not _rest.has(other) or @slots.get(slot)?.reported is none
+    }
+
+    invariant every other, slot in children {
+      _rest.has(other) or @slots.get(slot)?.reported is none
+    }
+
+    into = find_or_add_slot(edit @nodes, edit @slots, node, name)
+    inner = @slots.at(from).reported.take()
+    @slots.at(into).reported = inner
+    if inner is some(id) { @nodes.at(id).reported = into }
+    merges.push(Merge { from, into, above, was_reported: inner is not none })
   }
 
-  @free_node(replaced)
+  free_node(edit @nodes, edit @slots, replaced)
 }
 
 // Freeing.
 
-fn Tree.free_node(edit self, id: NodeId) {
-  node = @nodes.remove(id) else panic("a node is freed once")
-  for _, child in node.children { _ = @slots.remove(child) }
+fn free_node(edit nodes: IdMap<Node>, edit slots: IdMap<Slot>, id: NodeId) {
+  proved require children_agree(nodes, slots)
+  claim every other: NodeId {
+    identical(nodes.get(other), if other == id { none } else { (old nodes).get(other) })
+  }
+
+  claim every slot: SlotId {
+    identical(
+      slots.get(slot),
+      if (old slots).get(slot)?.parent == id { none } else { (old slots).get(slot) },
+    )
+  }
+
+  node = nodes.remove(id) else panic("a node is freed once")
+  for _, child in node.children {
+    invariant every slot: SlotId {
+      identical(
+        slots.get(slot),
+        if (old slots).get(slot) is some(before)
+            and before.parent == id
+            and not _rest.has(before.name) {
+          none
+        } else {
+          (old slots).get(slot)
+        },
+      )
+    }
+
+    _ = slots.remove(child)
+  }
 }
 
 pub fn Tree.free_if_empty(edit self, id: SlotId) {
