@@ -51,6 +51,11 @@ pub type Settler {
   overlap: Overlap = Overlap {},
   needs_poll: Bool = false,  // There's work that no timer stands for.
 }
+  // Each change that's yet to be reported has a timer, and no timer starts in the future.
+  claim every slot: SlotId {
+    if @tree.is_pending(slot) { @timers.wait_of(slot) is not none }
+  }
+  claim @timers.have_started_by(@now)
   claim every pub method {
     @timers.quiet == old @timers.quiet and @timers.max_wait == old @timers.max_wait
   }
@@ -71,12 +76,10 @@ export fn Settler.new(settings: Settings, old_tree: [Entry]) -> Settler fails Pr
 
   var picture = Tree()
   for entry in old_tree {
+    invariant every slot: SlotId { not picture.is_pending(slot) }
+
     slot = picture.look_up(entry.path).slot
-    if not picture.is_empty(slot) { continue }
-    node = picture.create(slot, entry.kind, 0)
-    picture.set_stamp(node, entry.stamp)
-    picture.report_arrival(node)
-    picture.report_contents(node)
+    if picture.is_empty(slot) { picture.add_settled(slot, entry.kind, entry.stamp) }
   }
 
   Settler { tree: picture, timers: Timers.new(quiet, max_wait) }
@@ -126,11 +129,22 @@ export fn Settler.poll(edit self, now: Int) -> List<Instruction> fails Problem {
   // No path is left waiting past the maximum wait.
   claim if succeeds { @timers.has_no_deadline_by(now) }
 
+  // The harm: a change is still unreported, a maximum wait after the library was last told
+  // anything. A copy that a rename overlapped is asked for again, and has a wait of its own.
+  claim if succeeds and now >= old @now + @timers.max_wait and (old @overlap.moved).is_empty() {
+    every slot: SlotId { not @tree.is_pending(slot) }
+  }
+
   @now = @check_time(now)
   @redo_overlapped_work()
 
   var plan = Plan {}
-  while @timers.first_awake(@now) is some(slot) { @wake(slot, edit plan) }
+  while @timers.first_awake(@now) is some(slot) {
+    invariant if (old @overlap.moved).is_empty() { @timers.have_started_by(old @now) }
+
+    @wake(slot, edit plan)
+  }
+
   @request_rescans(edit plan)
   @overlap.copied = plan.copied
   @needs_poll = not @overlap.is_empty()
@@ -142,7 +156,7 @@ export fn Settler.next_poll(self) -> Int? {
   // A daemon that sleeps until then, or for good, misses no maximum wait.
   claim match result {
     some(time) => @timers.has_no_deadline_by(time - 1)
-    none => every slot: SlotId { @timers.wait_of(slot) is none }
+    none => every slot: SlotId { @timers.wait_of(slot) is none and not @tree.is_pending(slot) }
   }
 
   wake = @timers.next_wake()

@@ -1,7 +1,7 @@
 // Works out the instructions that bring one slot of the reported tree up to date, in an order in
 // which each can be applied. It knows nothing of time.
 
-import ./tree { Kind, Merge, NodeId, SlotId, Tree }
+import ./tree { Kind, Merge, NodeId, SlotId, Tree, fills }
 
 pub data Item { path: List<u8>, kind: Kind }
 pub data Move { from: List<u8>, to: List<u8>, kind: Kind }
@@ -35,6 +35,11 @@ type Goal =
 // Takes a step toward settling a slot, and returns true if nothing is left to do there. A step may
 // free the slot, or settle others that are in the way.
 pub fn Plan.advance(edit self, edit tree: Tree, slot: SlotId) -> Bool {
+  claim if result { not tree.is_pending(slot) }
+
+  // No step leaves new work behind, apart from that of its merges.
+  claim @accounts_for(old tree, tree, [])
+
   if next_goal(tree, slot) is some(goal) {
     @reach(edit tree, goal)
     return false
@@ -89,26 +94,52 @@ type Search {
   // The nodes whose goals wait for one that's later in the list. Needing one of them is a cycle.
   waiting: Set<NodeId> = Set(),
   // The nodes that were moved to a spare name to break a cycle. They're in nobody's way there.
-  set_aside: Map<NodeId, SlotId> = Map(),
+  set_aside: List<NodeId> = [],
+  spares: List<SlotId> = [],
+}
+
+// Whether each pending slot was pending `before`, or is one that the plan or the search knows of.
+spec fn Plan.accounts_for(self, before: Tree, tree: Tree, spares: [SlotId]) -> Bool {
+  every id: SlotId {
+    if tree.is_pending(id) {
+      before.is_pending(id) or fills(@merges, id) or spares.has(id)
+    }
+  }
 }
 
 fn Plan.reach(edit self, edit tree: Tree, goal: Goal) {
+  claim @accounts_for(old tree, tree, [])
+
   var search = Search { goals: [goal] }
   @pursue(edit tree, edit search)
 
   // No spare name outlasts the goal. Placing one node may set more aside.
   var done = 0
   while done < search.set_aside.size {
-    search.goals.push(:place(search.set_aside.key_at(done)))
+    invariant @accounts_for(old tree, tree, search.spares)
+
+    search.goals.push(:place(search.set_aside[done]))
     @pursue(edit tree, edit search)
     done += 1
   }
 
-  for _, spare in search.set_aside { tree.free_if_empty(spare) }
+  for freed, spare in search.spares {
+    invariant @accounts_for(old tree, tree, search.spares[freed..])
+
+    if not tree.is_empty(spare) { panic("a spare name would be left in the backup") }
+    tree.free_if_empty(spare)
+  }
 }
 
 fn Plan.pursue(edit self, edit tree: Tree, edit search: Search) {
+  claim @accounts_for(old tree, tree, search.spares)
+  claim (old @merges).is_prefix_of(@merges) and (old search.spares).is_prefix_of(search.spares)
+
   while search.goals.last() is some(goal) {
+    invariant @accounts_for(old tree, tree, search.spares)
+    invariant (old @merges).is_prefix_of(@merges)
+      and (old search.spares).is_prefix_of(search.spares)
+
     (:place(node) | :delete(node)) = goal
     search.waiting.add(node)
     is_over = not tree.nodes.has(node) or match goal {
@@ -125,6 +156,9 @@ fn Plan.pursue(edit self, edit tree: Tree, edit search: Search) {
 
 // Returns false if it has to be tried again, once the goals that it added are over.
 fn Plan.try_to_place(edit self, edit tree: Tree, node: NodeId, edit search: Search) -> Bool {
+  claim @accounts_for(old tree, tree, search.spares)
+  claim (old @merges).is_prefix_of(@merges) and (old search.spares).is_prefix_of(search.spares)
+
   if tree.node(node).live is none { return true }
   first = first_misplaced(tree, node) else return true
   slot = tree.live_slot(first)
@@ -161,8 +195,18 @@ fn Plan.try_to_place(edit self, edit tree: Tree, node: NodeId, edit search: Sear
 }
 
 fn Plan.try_to_delete(edit self, edit tree: Tree, node: NodeId, edit search: Search) -> Bool {
+  claim @accounts_for(old tree, tree, search.spares)
+  claim (old @merges).is_prefix_of(@merges) and (old search.spares).is_prefix_of(search.spares)
+
   moved_out = survivors(tree, node)
-  for _, survivor in reverse moved_out { @evict(edit tree, survivor, edit search) }
+  for _, survivor in reverse moved_out {
+    invariant @accounts_for(old tree, tree, search.spares)
+    invariant (old @merges).is_prefix_of(@merges)
+      and (old search.spares).is_prefix_of(search.spares)
+
+    @evict(edit tree, survivor, edit search)
+  }
+
   if not moved_out.is_empty() { return false }
 
   @instructions.push(:delete(item(tree, node)))
@@ -180,7 +224,8 @@ fn Plan.evict(edit self, edit tree: Tree, node: NodeId, edit search: Search) {
 
 fn Plan.set_aside(edit self, edit tree: Tree, node: NodeId, edit search: Search) {
   before = item(tree, node)
-  search.set_aside[node] = tree.report_aside(node, search.set_aside.size)
+  search.spares.push(tree.report_aside(node, search.spares.size))
+  search.set_aside.push(node)
   @add_move(before, item(tree, node))
 }
 
@@ -199,8 +244,12 @@ fn survivors(tree: Tree, directory: NodeId) -> List<NodeId> {
 
 // The first node on the way down to this one that the two trees have in different places.
 fn first_misplaced(tree: Tree, node: NodeId) -> NodeId? {
+  claim if result is none { tree.node(node).reported == tree.node(node).live }
+
   var first: NodeId? = none, next: NodeId? = node
   while next is some(at) {
+    invariant first is not none or next == node or tree.node(node).reported == tree.node(node).live
+
     if tree.node(at).reported != tree.node(at).live { first = at }
     next = tree.slot(tree.live_slot(at)).parent
   }

@@ -30,8 +30,13 @@ fn Settler.record(edit self, notification: Notification) {
 
 // Notes that a slot is about to change.
 fn Settler.touch(edit self, slot: SlotId) {
+  claim @timers.wait_of(slot) is not none
+  claim every other: SlotId {
+    other == slot or @timers.wait_of(other) == (old @timers).wait_of(other)
+  }
+
   if @tree.is_empty(slot) and @timers.wait_of(slot) is some(wait) and was_short_lived(wait, @now) {
-    @timers.stop(slot)
+    @stop_timer(slot)
   }
 
   @timers.touch(slot, Wait { first: @now, last: @now })
@@ -44,6 +49,8 @@ fn was_short_lived(wait: Wait, now: Millis) -> Bool { now - wait.last > wait.las
 
 // Records that a slot has a file or a directory with new contents.
 fn Settler.write(edit self, slot: SlotId, kind: Kind) -> NodeId {
+  proved require @timers.wait_of(slot) is not none
+
   if @tree.slot(slot).live is some(node) and @tree.node(node).kind == kind {
     @tree.mark_changed(node, @now)
     return node
@@ -54,6 +61,8 @@ fn Settler.write(edit self, slot: SlotId, kind: Kind) -> NodeId {
 }
 
 fn Settler.depart(edit self, slot: SlotId, cookie: u64) {
+  proved require @timers.wait_of(slot) is not none
+
   transit = @tree.transit_slot(cookie)
 
   // This may be an exchange with a path that the picture doesn't have, so it can't be matched up.
@@ -63,12 +72,16 @@ fn Settler.depart(edit self, slot: SlotId, cookie: u64) {
   was_doubted = @is_within_doubt(slot) or @tree.is_within_any(slot, @overlap.listed)
   @departures[transit] = Departure { source: slot, was_doubted }
   @note_move(slot)
-  @tree.move(slot, transit)
   @touch(transit)
+  @tree.move(slot, transit)
 }
 
 fn Settler.arrive(edit self, slot: SlotId, kind: Kind, cookie: u64) {
+  proved require @timers.wait_of(slot) is not none
+  proved require @tree.slots.has(slot) and not @tree.is_transit_slot(slot)
+
   transit = @tree.transit_slot(cookie)
+  prove transit != slot
   @watch_for_exchange(@departures.get(transit)?.source, slot)
   if @tree.slot(transit).live is some(node) and @tree.node(node).kind == kind {
     @tree.move(transit, slot)

@@ -48,6 +48,13 @@ pub spec fn Timers.has_no_deadline_by(self, time: Int) -> Bool {
   every _, timer in @timers { time < timer.wait.first + @max_wait }
 }
 
+// Whether every running timer is for a change that was made by `time`.
+pub spec fn Timers.have_started_by(self, time: Int) -> Bool {
+  every key: K {
+    if @wait_of(key) is some(wait) { wait.first <= time }
+  }
+}
+
 // Starts a timer, or widens a running one to cover these changes too.
 pub fn Timers.touch(edit self, key: K, changes: Wait) {
   // More changes never put off the deadline, and never bring the quiet time closer.

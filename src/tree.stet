@@ -2,7 +2,7 @@
 // is the disk as the notifications describe it, and the *reported* tree, which is what the
 // instructions so far have made. Whatever differs between them has yet to be reported.
 
-part proofs/links
+part proofs/links, proofs/pending
 
 import idmap { IdMap }
 import ./timers { Millis }
@@ -73,6 +73,8 @@ pub fn Tree.is_empty(self, slot: SlotId) -> Bool {
 // Returns the slot for a name in a directory, which is added if there's none.
 fn Tree.child_slot(edit self, directory: NodeId, name: [u8]) -> SlotId {
   proved require @nodes.get(directory)?.kind == :directory
+  claim @slots.get(result) is some(slot) and slot.parent == directory and slot.name == name
+  claim @adds_pending(old self, []) and @keeps_slots(old self)
 
   find_or_add_slot(edit @nodes, edit @slots, directory, name)
 }
@@ -83,6 +85,11 @@ fn find_or_add_slot(
   directory: NodeId,
   name: [u8],
 ) -> SlotId {
+  proved require children_agree(nodes, slots) and nodes.get(directory)?.kind == :directory
+  claim children_agree(nodes, slots)
+  claim slots.get(result) is some(slot) and slot.parent == directory and slot.name == name
+  claim only_adds_slot(old nodes, old slots, nodes, slots, result)
+
   if nodes.at(directory).children.get(name) is some(slot) { return slot }
   slot = slots.add(Slot { parent: directory, name })
   nodes.at(directory).children.put(name, slot)
@@ -91,6 +98,9 @@ fn find_or_add_slot(
 
 // Returns the slot where the subject of a rename waits for the rename's second half.
 pub fn Tree.transit_slot(edit self, cookie: u64) -> SlotId {
+  claim @slots.has(result) and @is_transit_slot(result)
+  claim @adds_pending(old self, []) and @keeps_slots(old self)
+
   @child_slot(@transit, cookie.le_bytes())
 }
 
@@ -101,9 +111,17 @@ pub data Lookup { slot: SlotId, is_complete: Bool }
 
 // Follows a path through the live tree. The slot that it ends at may be empty.
 pub fn Tree.look_up(edit self, path: [u8]) -> Lookup {
+  claim @adds_pending(old self, [])
+  claim @slots.has(result.slot) and not @is_transit_slot(result.slot)
+
   var slot = @root
   if path.is_empty() { return Lookup { slot, is_complete: true } }
   for name in path.split('/') {
+    invariant @adds_pending(old self, [])
+    invariant @slots.get(slot) is some(at)
+      and at.parent != @transit
+      and (slot == @root or at.parent is not none)
+
     directory = @slot(slot).live else return Lookup { slot, is_complete: false }
     if @node(directory).kind == :file { return Lookup { slot, is_complete: false } }
     slot = @child_slot(directory, name)
@@ -165,6 +183,7 @@ fn Tree.path(self, slot: SlotId, slot_of: fn(NodeId) -> SlotId) -> List<u8> {
 
 pub fn Tree.create(edit self, slot: SlotId, kind: Kind, now: Millis) -> NodeId {
   require @slot(slot).live is none and not @is_in_deleted_directory(slot)
+  claim @adds_pending(old self, [slot])
 
   node = @nodes.add(Node { kind, live: slot, changed_since: now })
   @slots.at(slot).live = node
@@ -180,6 +199,8 @@ pub fn Tree.set_stamp(edit self, node: NodeId, stamp: u64) { @nodes.at(node).sta
 // Moves whatever is in a slot, in place of whatever is in another. Neither may be below the other.
 pub fn Tree.move(edit self, from: SlotId, to: SlotId) {
   require @slot(from).parent is not none
+  claim @adds_pending(old self, [from, to])
+  claim if (old self).is_transit_slot(from) and from != to { not @is_pending(from) }
 
   @delete(to)
   if @is_in_deleted_directory(to) { panic("a move would end in a deleted directory") }
@@ -193,6 +214,8 @@ pub fn Tree.delete(edit self, slot: SlotId) {
   require @slot(slot).parent is not none
   claim @slots.get(slot)?.live is none
   claim @has_only_lost_live_nodes(old self)
+  claim @adds_pending(old self, [slot])
+  claim if (old self).is_transit_slot(slot) { not @is_pending(slot) }
 
   top = @slots.at(slot).live.take() else return
   var doomed: List<NodeId> = [top]
@@ -200,12 +223,19 @@ pub fn Tree.delete(edit self, slot: SlotId) {
     invariant @is_well_formed(doomed, [])
     invariant not doomed.has(@transit)
     invariant @slots.get(slot)?.live is none and @has_only_lost_live_nodes(old self)
+    invariant @adds_pending(old self, [slot])
 
     children = @nodes.at(node).children
     for _, child in children {
       invariant @is_well_formed(doomed + [node], [])
       invariant not doomed.has(@transit)
       invariant @slots.get(slot)?.live is none and @has_only_lost_live_nodes(old self)
+      invariant every id: SlotId {
+        if @is_pending(id) {
+          (old self).is_pending(id) or id == slot or @slots.at(id).parent == node
+        }
+      }
+
       invariant every name, done in children { _rest.has(name) or @slots.get(done)?.live is none }
 
       if @slots.at(child).live.take() is some(inner) { doomed.push(inner) }
@@ -226,6 +256,9 @@ pub fn Tree.report_arrival(edit self, node: NodeId) { @report_in(node, @live_slo
 
 // Puts a node at the top of the tree, under a name that neither tree uses, and returns that slot.
 pub fn Tree.report_aside(edit self, node: NodeId, first_number: Int) -> SlotId {
+  require @node(node).reported != @node(node).live
+  claim @adds_pending(old self, [result])
+
   top = @slot(@root).live else panic("the root is never deleted")
   var number = first_number
   while @node(top).children.has(".settler-{number}".bytes) { number += 1 }
@@ -248,19 +281,32 @@ fn Tree.report_in(edit self, node: NodeId, slot: SlotId) {
 
 pub fn Tree.report_contents(edit self, node: NodeId) { @nodes.at(node).changed_since = none }
 
+// Puts what the backup already has in both trees.
+pub fn Tree.add_settled(edit self, slot: SlotId, kind: Kind, stamp: u64) {
+  claim @adds_pending(old self, [])
+
+  node = @create(slot, kind, 0)
+  @set_stamp(node, stamp)
+  @report_arrival(node)
+  @report_contents(node)
+}
+
 // Takes a deleted node out of the reported tree, with all that's below it.
 pub fn Tree.report_deletion(edit self, top: NodeId) {
   require @node(top).live is none
+  claim @adds_pending(old self, [])
 
   @slots.at(@reported_slot(top)).reported = none
   var doomed: List<NodeId> = [top]
   while doomed.pop() is some(node) {
     invariant @is_well_formed([], doomed)
+    invariant @adds_pending(old self, [])
 
     if @nodes.at(node).live is not none { panic("an instruction would delete what still exists") }
     children = @nodes.at(node).children
     for _, child in children {
       invariant @is_well_formed([], doomed + [node])
+      invariant @adds_pending(old self, [])
       invariant every name, done in children {
         _rest.has(name) or @slots.get(done)?.reported is none
       }
@@ -291,6 +337,10 @@ pub data Merge { from: SlotId, into: SlotId, above: SlotId, was_reported: Bool }
 // `merges`.
 pub fn Tree.report_replacement(edit self, node: NodeId, edit merges: List<Merge>) {
   proved require @can_replace(node)
+  claim (old merges).is_prefix_of(merges)
+  claim every id: SlotId {
+    if @is_pending(id) { (old self).is_pending(id) or fills(merges, id) }
+  }
 
   above = @live_slot(node)
   replaced = @slot(above).reported else panic("there's nothing to replace")
@@ -300,18 +350,29 @@ pub fn Tree.report_replacement(edit self, node: NodeId, edit merges: List<Merge>
   children = copy @nodes.at(replaced).children
   for name, from in children {
     invariant @is_well_formed([], [replaced])
-    invariant identical(@nodes.get(replaced), (old @nodes).get(replaced))
+    invariant (old merges).is_prefix_of(merges)
+    invariant every id: SlotId {
+      if @is_pending(id) { (old self).is_pending(id) or fills(merges, id) }
+    }
+
+    invariant @nodes.get(replaced) is some(was) and was.live is none and was.reported is not none
     invariant @nodes.get(node) is some(new)
       and new.reported == above
-      and new.kind == (old @nodes).at(node).kind
-    invariant every other, slot in @nodes.at(node).children {
-      not _rest.has(other) or @slots.get(slot)?.reported is none
+      and new.kind == (old @nodes).at(replaced).kind
+    invariant every id: SlotId {
+      if (old @slots).get(id) is some(was) {
+        @slots.get(id) is some(slot) and slot.parent == was.parent and slot.name == was.name
+      }
     }
 
-    invariant every other, slot in children {
-      _rest.has(other) or @slots.get(slot)?.reported is none
+    invariant every id: SlotId {
+      if @slots.get(id) is some(slot) and slot.reported is not none {
+        slot.parent != if _rest.has(slot.name) { node } else { replaced }
+      }
     }
 
+    prove (old @slots).get(from) is some(was) and was.parent == replaced and was.name == name
+    prove (old @nodes).at(replaced).kind == :directory
     into = find_or_add_slot(edit @nodes, edit @slots, node, name)
     inner = @slots.at(from).reported.take()
     @slots.at(into).reported = inner

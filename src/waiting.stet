@@ -4,6 +4,10 @@ part of settler
 
 // Postpones the timer of a slot that isn't due, or else takes a step toward settling it.
 fn Settler.wake(edit self, slot: SlotId, edit plan: Plan) {
+  claim every time: Int {
+    if (old @timers).have_started_by(time) { @timers.have_started_by(time) }
+  }
+
   if not @tree.slots.has(slot) { return @end_wait(slot) }  // It went with its directory.
 
   wait = @timers.wait_of(slot) else panic("only a running timer wakes")
@@ -12,7 +16,21 @@ fn Settler.wake(edit self, slot: SlotId, edit plan: Plan) {
 
   if @now < quiet_at { @hurry_contents(slot, wait) }
   is_settled = plan.advance(edit @tree, slot)
-  for merge in replace(edit plan.merges, []) { inherit_wait(edit @timers, merge) }
+  merges = replace(edit plan.merges, [])
+  for done, merge in merges {
+    invariant every id: SlotId {
+      if @tree.is_pending(id) {
+        @timers.wait_of(id) is not none or tree.fills(merges[done..], id)
+      }
+    }
+
+    invariant every time: Int {
+      if (old @timers).have_started_by(time) { @timers.have_started_by(time) }
+    }
+
+    inherit_wait(edit @timers, merge)
+  }
+
   if is_settled { @end_wait(slot) }
 }
 
@@ -28,8 +46,19 @@ fn inherit_wait(edit timers: Timers<SlotId>, merge: Merge) {
   if not starts_afresh { timers.touch(merge.into, changes) }
 }
 
-fn Settler.end_wait(edit self, slot: SlotId) {
+// A deadline can only be put off by stopping its timer, so this is the one place that does.
+claim never uses Timers.stop except [Settler.stop_timer]
+
+fn Settler.stop_timer(edit self, slot: SlotId) {
+  proved require not @tree.is_pending(slot)
+
   @timers.stop(slot)
+}
+
+fn Settler.end_wait(edit self, slot: SlotId) {
+  proved require not @tree.is_pending(slot)
+
+  @stop_timer(slot)
   @departures.swap_remove(slot)
   @overwritten_from.swap_remove(slot)
   if @tree.slots.has(slot) and not @doubted.has(slot) { @tree.free_if_empty(slot) }
@@ -38,12 +67,27 @@ fn Settler.end_wait(edit self, slot: SlotId) {
 // A directory that's replaced again and again never lasts long enough for its files to go quiet. So
 // when its path reaches the maximum wait, they share that deadline.
 fn Settler.hurry_contents(edit self, slot: SlotId, wait: Wait) {
+  proved require @timers.wait_of(slot) == wait
+  claim every time: Int {
+    if (old @timers).have_started_by(time) { @timers.have_started_by(time) }
+  }
+
   id = @tree.slot(slot).live else return
   node = @tree.node(id)
   if node.reported is none
       and node.changed_since is some(created)
       and @now < created + @timers.quiet {
-    for _, child in node.children { @timers.touch(child, wait) }
+    for _, child in node.children {
+      invariant every time: Int {
+        if (old @timers).have_started_by(time) { @timers.have_started_by(time) }
+      }
+
+      invariant every key: SlotId {
+        (old @timers).wait_of(key) is none or @timers.wait_of(key) is not none
+      }
+
+      @timers.touch(child, wait)
+    }
   }
 }
 

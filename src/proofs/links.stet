@@ -56,8 +56,10 @@ spec fn children_agree(nodes: IdMap<Node>, slots: IdMap<Slot>) -> Bool {
 
   nodes_agree = every id: NodeId {
     if nodes.get(id) is some(node) {
-      every name, child in node.children {
-        slots.get(child) is some(slot) and slot.parent == id and slot.name == name
+      every name: List<u8> {
+        if node.children.get(name) is some(child) {
+          slots.get(child) is some(slot) and slot.parent == id and slot.name == name
+        }
       }
     }
   }
@@ -110,6 +112,43 @@ spec fn Tree.has_only_lost_live_nodes(self, before: Tree) -> Bool {
         and node.changed_since == was.changed_since
         and node.reported == was.reported
         and (node.live is none or node.live == was.live)
+    }
+  }
+
+  slots_are_kept and nodes_are_kept
+}
+
+// Each slot that there was `before` is as it was.
+spec fn Tree.keeps_slots(self, before: Tree) -> Bool {
+  every id: SlotId {
+    if before.slots.has(id) { identical(@slots.get(id), before.slots.get(id)) }
+  }
+}
+
+// Nothing has changed, apart from the lists of children, and an empty slot that may be new.
+spec fn only_adds_slot(
+  old_nodes: IdMap<Node>,
+  old_slots: IdMap<Slot>,
+  nodes: IdMap<Node>,
+  slots: IdMap<Slot>,
+  added: SlotId,
+) -> Bool {
+  slots_are_kept = every id: SlotId {
+    if id == added and not old_slots.has(id) {
+      slots.get(id) is some(slot) and slot.live is none and slot.reported is none
+    } else {
+      identical(slots.get(id), old_slots.get(id))
+    }
+  }
+
+  nodes_are_kept = every id: NodeId {
+    match nodes.get(id) {
+      some(node) => old_nodes.get(id) is some(was)
+        and node.kind == was.kind
+        and node.live == was.live
+        and node.reported == was.reported
+        and node.changed_since == was.changed_since
+      none => not old_nodes.has(id)
     }
   }
 
