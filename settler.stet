@@ -56,6 +56,8 @@ pub type Settler {
     if @tree.is_pending(slot) { @timers.wait_of(slot) is not none }
   }
   claim @timers.have_started_by(@now)
+  // Only a poll changes what the backup is taken to have.
+  claim every method except [poll, wake] { @tree.reports_same_paths(old @tree) }
   claim every pub method {
     @timers.quiet == old @timers.quiet and @timers.max_wait == old @timers.max_wait
   }
@@ -132,7 +134,9 @@ export fn Settler.poll(edit self, now: Int) -> List<Instruction> fails Problem {
   // The harm: a change is still unreported, a maximum wait after the library was last told
   // anything. A copy that a rename overlapped is asked for again, and has a wait of its own.
   claim if succeeds and now >= old @now + @timers.max_wait and (old @overlap.moved).is_empty() {
-    every slot: SlotId { not @tree.is_pending(slot) }
+    @tree.is_settled() and every slot: SlotId { not @tree.is_pending(slot) }
+  } by {
+    tree.settles_when_nothing_is_pending(@tree)
   }
 
   @now = @check_time(now)
@@ -158,6 +162,9 @@ export fn Settler.next_poll(self) -> Int? {
     some(time) => @timers.has_no_deadline_by(time - 1)
     none => every slot: SlotId { @timers.wait_of(slot) is none and not @tree.is_pending(slot) }
   }
+
+  // Once nothing is waiting, the backup has exactly the paths that the notifications describe.
+  claim if result is none { @tree.is_settled() } by { tree.settles_when_nothing_is_pending(@tree) }
 
   wake = @timers.next_wake()
   if @needs_poll { min(@now, wake else @now) } else { wake }

@@ -2,13 +2,16 @@
 // is the disk as the notifications describe it, and the *reported* tree, which is what the
 // instructions so far have made. Whatever differs between them has yet to be reported.
 
-part proofs/links, proofs/pending
+part proofs/links, proofs/paths, proofs/pending
 
 import idmap { IdMap }
 import ./timers { Millis }
 
 // Anything that isn't a directory, such as a symbolic link, counts as a file.
 pub type Kind = file | directory
+
+// One of the two trees.
+pub type View = live | reported
 
 pub type NodeId = idmap.Id<Node>
 pub type SlotId = idmap.Id<Slot>
@@ -39,6 +42,15 @@ pub type Tree {
   claim @reported_links_agree([])
   claim children_agree(@nodes, @slots)
   claim @has_tops()
+  // Only these change which paths the reported tree has.
+  claim every method except [
+    add_settled,
+    report_arrival,
+    report_aside,
+    report_in,
+    report_deletion,
+    report_replacement,
+  ] { @reports_same_paths(old self) }
 
 pub fn Tree.new() -> Tree {
   var nodes = IdMap<Node>.new(), slots = IdMap<Slot>.new()
@@ -117,7 +129,7 @@ pub fn Tree.look_up(edit self, path: [u8]) -> Lookup {
   var slot = @root
   if path.is_empty() { return Lookup { slot, is_complete: true } }
   for name in path.split('/') {
-    invariant @adds_pending(old self, [])
+    invariant @adds_pending(old self, []) and @reports_same_paths(old self)
     invariant @slots.get(slot) is some(at)
       and at.parent != @transit
       and (slot == @root or at.parent is not none)
