@@ -5,7 +5,7 @@ part src/overlap, src/recording, src/rescans, src/waiting
 
 import ./src/listing { Entry }
 import ./src/path
-import ./src/plan { Instruction, Plan }
+import ./src/plan { Instruction, Plan, lead_to }
 import ./src/timers { Millis, Timers, Wait }
 import ./src/tree { Kind, Lookup, Merge, NodeId, SlotId, Tree }
 
@@ -128,6 +128,10 @@ export fn Settler.poll(edit self, now: Int) -> List<Instruction> fails Problem {
   claim succeeds == (old @now <= now <= 1 << 61)
   claim if fails { identical(self, old self) }
 
+  // Each instruction can be applied as it comes, and together they give the backup exactly the
+  // paths that the library then takes it to have.
+  claim if succeeds { lead_to(old @tree, result, @tree) }
+
   // No path is left waiting past the maximum wait.
   claim if succeeds { @timers.has_no_deadline_by(now) }
 
@@ -140,10 +144,11 @@ export fn Settler.poll(edit self, now: Int) -> List<Instruction> fails Problem {
   }
 
   @now = @check_time(now)
+  var plan = Plan(@tree)
   @redo_overlapped_work()
 
-  var plan = Plan {}
   while @timers.first_awake(@now) is some(slot) {
+    invariant plan.leads_to(@tree)
     invariant if (old @overlap.moved).is_empty() { @timers.have_started_by(old @now) }
 
     @wake(slot, edit plan)

@@ -1,7 +1,9 @@
 // Works out the instructions that bring one slot of the reported tree up to date, in an order in
 // which each can be applied. It knows nothing of time.
 
-import ./tree { Kind, Merge, NodeId, SlotId, Tree, fills }
+part proofs/backup
+
+import ./tree as picture { Kind, Merge, NodeId, Place, SlotId, Tree, fills, names_of }
 
 pub data Item { path: List<u8>, kind: Kind }
 pub data Move { from: List<u8>, to: List<u8>, kind: Kind }
@@ -21,9 +23,16 @@ pub type Instruction =
   | rescan(List<u8>)
 
 pub data Plan {
+  start: ProofOnly<Tree>,  // The picture before the first instruction.
   instructions: List<Instruction> = [],
   copied: List<NodeId> = [],  // What the instructions have the daemon read from the disk.
   merges: List<Merge> = [],
+}
+
+pub fn Plan.new(tree: Tree) -> Plan {
+  claim identical(result.start, tree) and result.leads_to(tree)
+
+  Plan { start: proof_only(tree) }
 }
 
 type Goal =
@@ -35,6 +44,8 @@ type Goal =
 // Takes a step toward settling a slot, and returns true if nothing is left to do there. A step may
 // free the slot, or settle others that are in the way.
 pub fn Plan.advance(edit self, edit tree: Tree, slot: SlotId) -> Bool {
+  proved require @leads_to(tree)
+  claim @leads_to(tree)
   claim if result { not tree.is_pending(slot) }
 
   // No step leaves new work behind, apart from that of its merges.
@@ -108,6 +119,8 @@ spec fn Plan.accounts_for(self, before: Tree, tree: Tree, spares: [SlotId]) -> B
 }
 
 fn Plan.reach(edit self, edit tree: Tree, goal: Goal) {
+  proved require @leads_to(tree)
+  claim @leads_to(tree)
   claim @accounts_for(old tree, tree, [])
 
   var search = Search { goals: [goal] }
@@ -116,6 +129,7 @@ fn Plan.reach(edit self, edit tree: Tree, goal: Goal) {
   // No spare name outlasts the goal. Placing one node may set more aside.
   var done = 0
   while done < search.set_aside.size {
+    invariant @leads_to(tree)
     invariant @accounts_for(old tree, tree, search.spares)
 
     search.goals.push(:place(search.set_aside[done]))
@@ -124,6 +138,7 @@ fn Plan.reach(edit self, edit tree: Tree, goal: Goal) {
   }
 
   for freed, spare in search.spares {
+    invariant @leads_to(tree)
     invariant @accounts_for(old tree, tree, search.spares[freed..])
 
     if not tree.is_empty(spare) { panic("a spare name would be left in the backup") }
@@ -132,10 +147,13 @@ fn Plan.reach(edit self, edit tree: Tree, goal: Goal) {
 }
 
 fn Plan.pursue(edit self, edit tree: Tree, edit search: Search) {
+  proved require @leads_to(tree)
+  claim @leads_to(tree)
   claim @accounts_for(old tree, tree, search.spares)
   claim (old @merges).is_prefix_of(@merges) and (old search.spares).is_prefix_of(search.spares)
 
   while search.goals.last() is some(goal) {
+    invariant @leads_to(tree)
     invariant @accounts_for(old tree, tree, search.spares)
     invariant (old @merges).is_prefix_of(@merges)
       and (old search.spares).is_prefix_of(search.spares)
@@ -156,6 +174,8 @@ fn Plan.pursue(edit self, edit tree: Tree, edit search: Search) {
 
 // Returns false if it has to be tried again, once the goals that it added are over.
 fn Plan.try_to_place(edit self, edit tree: Tree, node: NodeId, edit search: Search) -> Bool {
+  proved require @leads_to(tree)
+  claim @leads_to(tree)
   claim @accounts_for(old tree, tree, search.spares)
   claim (old @merges).is_prefix_of(@merges) and (old search.spares).is_prefix_of(search.spares)
 
@@ -180,7 +200,8 @@ fn Plan.try_to_place(edit self, edit tree: Tree, node: NodeId, edit search: Sear
   }
 
   match tree.slot(slot).reported {
-    none => @arrive(edit tree, node)
+    none if tree.node(node).reported is none => @create(edit tree, node)
+    none => @move(edit tree, node)
     some(occupant) if replaces(tree, node, occupant) => {
       tree.report_replacement(node, edit @merges)
       @update(edit tree, node)
@@ -195,11 +216,14 @@ fn Plan.try_to_place(edit self, edit tree: Tree, node: NodeId, edit search: Sear
 }
 
 fn Plan.try_to_delete(edit self, edit tree: Tree, node: NodeId, edit search: Search) -> Bool {
+  proved require @leads_to(tree)
+  claim @leads_to(tree)
   claim @accounts_for(old tree, tree, search.spares)
   claim (old @merges).is_prefix_of(@merges) and (old search.spares).is_prefix_of(search.spares)
 
   moved_out = survivors(tree, node)
   for _, survivor in reverse moved_out {
+    invariant @leads_to(tree)
     invariant @accounts_for(old tree, tree, search.spares)
     invariant (old @merges).is_prefix_of(@merges)
       and (old search.spares).is_prefix_of(search.spares)
@@ -209,12 +233,13 @@ fn Plan.try_to_delete(edit self, edit tree: Tree, node: NodeId, edit search: Sea
 
   if not moved_out.is_empty() { return false }
 
-  @instructions.push(:delete(item(tree, node)))
-  tree.report_deletion(node)
+  @delete(edit tree, node)
   true
 }
 
 fn Plan.evict(edit self, edit tree: Tree, node: NodeId, edit search: Search) {
+  proved require @leads_to(tree)
+
   if search.waiting.has(node) {
     @set_aside(edit tree, node, edit search)
   } else {
@@ -223,10 +248,15 @@ fn Plan.evict(edit self, edit tree: Tree, node: NodeId, edit search: Search) {
 }
 
 fn Plan.set_aside(edit self, edit tree: Tree, node: NodeId, edit search: Search) {
-  before = item(tree, node)
+  proved require @leads_to(tree)
+  claim @leads_to(tree)
+  claim @accounts_for(old tree, tree, search.spares)
+  claim (old search.spares).is_prefix_of(search.spares)
+
+  from = item(tree, node)
   search.spares.push(tree.report_aside(node, search.spares.size))
   search.set_aside.push(node)
-  @add_move(before, item(tree, node))
+  @add_move(tree, node, from, proof_only(old tree))
 }
 
 // What was moved out of a deleted directory, and is still inside it in the reported tree.
@@ -257,29 +287,81 @@ fn first_misplaced(tree: Tree, node: NodeId) -> NodeId? {
   first
 }
 
-fn Plan.arrive(edit self, edit tree: Tree, node: NodeId) {
-  if tree.node(node).reported is none {
-    tree.report_arrival(node)
-    tree.report_contents(node)
-    @copied.push(node)
-    @instructions.push(:create(item(tree, node)))
-  } else {
-    before = item(tree, node)
-    tree.report_arrival(node)
-    @add_move(before, item(tree, node))
-  }
+// The instructions.
+
+fn Plan.create(edit self, edit tree: Tree, node: NodeId) {
+  proved require tree.nodes.get(node)?.reported is none
+  proved require @leads_to(tree)
+  claim @leads_to(tree)
+  claim tree.adds_pending(old tree, [])
+
+  tree.report_contents(node)
+  spec before = tree
+  tree.report_arrival(node)
+  created = item(tree, node)
+  proof picture.creates_one_path(tree, before, node, names_of(created.path))
+  proof one_more_step(@start, @instructions, before, :create(created), tree)
+  @copied.push(node)
+  @instructions.push(:create(created))
 }
 
-fn Plan.add_move(edit self, take before: Item, take after: Item) {
-  @instructions.push(:move(Move { from: before.path, to: after.path, kind: after.kind }))
+fn Plan.move(edit self, edit tree: Tree, node: NodeId) {
+  proved require @leads_to(tree)
+  claim @leads_to(tree)
+  claim tree.adds_pending(old tree, [])
+
+  from = item(tree, node)
+  tree.report_arrival(node)
+  @add_move(tree, node, from, proof_only(old tree))
+}
+
+fn Plan.add_move(edit self, tree: Tree, node: NodeId, take from: Item, before: ProofOnly<Tree>) {
+  proved require @leads_to(before)
+    and before.reports_at(node, names_of(from.path))
+    and tree.has_placed(before, node)
+  claim @leads_to(tree)
+
+  to = item(tree, node)
+  proof picture.moves_one_subtree(tree, before, node, names_of(from.path), names_of(to.path))
+  instruction = Instruction.move(Move { from: from.path, to: to.path, kind: to.kind })
+  proof one_more_step(@start, @instructions, before, instruction, tree)
+  @instructions.push(instruction)
 }
 
 fn Plan.update(edit self, edit tree: Tree, node: NodeId) {
+  proved require @leads_to(tree)
+  claim @leads_to(tree)
+
   tree.report_contents(node)
+  updated = item(tree, node)
+  proof one_more_step(@start, @instructions, tree, :update(updated), tree)
   @copied.push(node)
-  @instructions.push(:update(item(tree, node)))
+  @instructions.push(:update(updated))
+}
+
+fn Plan.delete(edit self, edit tree: Tree, node: NodeId) {
+  proved require @leads_to(tree)
+  claim @leads_to(tree)
+  claim tree.adds_pending(old tree, [])
+
+  deleted = item(tree, node)
+  tree.report_deletion(node)
+  proof picture.deletes_one_subtree(tree, old tree, node, names_of(deleted.path))
+  proof one_more_step(@start, @instructions, old tree, :delete(deleted), tree)
+  @instructions.push(:delete(deleted))
+}
+
+pub fn Plan.rescan(edit self, tree: Tree, slot: SlotId) {
+  proved require @leads_to(tree)
+  claim @leads_to(tree)
+
+  instruction = Instruction.rescan(tree.live_path(slot))
+  proof one_more_step(@start, @instructions, tree, instruction, tree)
+  @instructions.push(instruction)
 }
 
 fn item(tree: Tree, node: NodeId) -> Item {
-  Item { path: tree.reported_path(tree.reported_slot(node)), kind: tree.node(node).kind }
+  claim tree.reports_at(node, names_of(result.path)) and tree.nodes.get(node)?.kind == result.kind
+
+  Item { path: tree.reported_path(node), kind: tree.node(node).kind }
 }

@@ -18,12 +18,13 @@ fn Settler.awaits_listing(self, slot: SlotId) -> Bool {
 
 // Each poll asks again for the listings that haven't come. One covers all that's below its path.
 fn Settler.request_rescans(edit self, edit plan: Plan) {
+  proved require plan.leads_to(@tree)
+  claim plan.leads_to(@tree)
+
   @doubted.retain(slot => @tree.slots.has(slot) and not @tree.is_in_deleted_directory(slot))
   for slot in @doubted {
     is_covered = @tree.slot_above(slot) is some(above) and @is_within_doubt(above)
-    if @awaits_listing(slot) and not is_covered {
-      plan.instructions.push(:rescan(@tree.live_path(slot)))
-    }
+    if @awaits_listing(slot) and not is_covered { plan.rescan(@tree, slot) }
   }
 }
 

@@ -2,7 +2,7 @@
 // is the disk as the notifications describe it, and the *reported* tree, which is what the
 // instructions so far have made. Whatever differs between them has yet to be reported.
 
-part proofs/links, proofs/paths, proofs/pending
+part proofs/links, proofs/paths, proofs/pending, proofs/reports
 
 import idmap { IdMap }
 import ./timers { Millis }
@@ -42,6 +42,7 @@ pub type Tree {
   claim @reported_links_agree([])
   claim children_agree(@nodes, @slots)
   claim @has_tops()
+  claim @has_plain_names()
   // Only these change which paths the reported tree has.
   claim every method except [
     add_settled,
@@ -49,7 +50,6 @@ pub type Tree {
     report_aside,
     report_in,
     report_deletion,
-    report_replacement,
   ] { @reports_same_paths(old self) }
 
 pub fn Tree.new() -> Tree {
@@ -85,8 +85,10 @@ pub fn Tree.is_empty(self, slot: SlotId) -> Bool {
 // Returns the slot for a name in a directory, which is added if there's none.
 fn Tree.child_slot(edit self, directory: NodeId, name: [u8]) -> SlotId {
   proved require @nodes.get(directory)?.kind == :directory
+  proved require directory == @transit or not name.has('/')
   claim @slots.get(result) is some(slot) and slot.parent == directory and slot.name == name
   claim @adds_pending(old self, []) and @keeps_slots(old self)
+  claim @has_same_entries(old self)
 
   find_or_add_slot(edit @nodes, edit @slots, directory, name)
 }
@@ -170,21 +172,48 @@ pub fn Tree.is_in_deleted_directory(self, slot: SlotId) -> Bool {
 }
 
 // A slot's path in the live tree, which has to have its directory.
-pub fn Tree.live_path(self, slot: SlotId) -> List<u8> {
-  @path(slot, directory => @live_slot(directory))
+pub fn Tree.live_path(self, slot: SlotId) -> List<u8> { @path(:live, slot) }
+
+// The path of a node in the reported tree. No instruction is about the root.
+pub fn Tree.reported_path(self, node: NodeId) -> List<u8> {
+  claim @reports_at(node, names_of(result))
+
+  slot = @reported_slot(node)
+  if @slot(slot).parent is none { panic("an instruction would be about the root") }
+  @path(:reported, slot)
 }
 
-// A slot's path in the reported tree, which has to have its directory.
-pub fn Tree.reported_path(self, slot: SlotId) -> List<u8> {
-  @path(slot, directory => @reported_slot(directory))
-}
+fn Tree.path(self, view: View, slot: SlotId) -> List<u8> {
+  spec node = @slots.get(slot)?.reported
+  spec is_reported = view == :reported and node is not none and @slots.get(slot)?.parent is not none
+  claim if is_reported {
+    names_of(result).size > 0 and @follow(:reported, @top(), names_of(result)) == node
+  }
 
-fn Tree.path(self, slot: SlotId, slot_of: fn(NodeId) -> SlotId) -> List<u8> {
-  var backwards = List<u8>(), at = slot
+  var backwards = List<u8>(), at = slot, is_last_name = true
   while @slot(at).parent is some(parent) {
-    if at != slot { backwards.push('/') }
-    for _, byte in reverse @slot(at).name { backwards.push(byte) }
-    at = slot_of(parent)
+    invariant if is_last_name { at == slot and backwards.is_empty() }
+    invariant if is_reported and not is_last_name {
+      @slots.get(at)?.reported is some(directory)
+        and directory != @transit
+        and @follow(:reported, directory, names_of(backwards.reversed())) == node
+    }
+
+    spec below = backwards.reversed()
+    if not is_last_name { backwards.push('/') }
+    spec before = backwards
+    name = @slot(at).name
+    for index, byte in reverse name {
+      invariant backwards == before + name[index..].reversed()
+
+      backwards.push(byte)
+    }
+
+    prove backwards.reversed() == if is_last_name { name } else { name + ['/'] + below }
+    proof parts_join(name, '/', below)
+    proof first_step(self, parent, name, if is_last_name { [] } else { names_of(below) })
+    is_last_name = false
+    at = if view == :live { @live_slot(parent) } else { @reported_slot(parent) }
   }
 
   backwards.reverse()
@@ -264,12 +293,17 @@ pub fn Tree.delete(edit self, slot: SlotId) {
 // Changes to the reported tree.
 
 // Puts a node where the live tree has it.
-pub fn Tree.report_arrival(edit self, node: NodeId) { @report_in(node, @live_slot(node)) }
+pub fn Tree.report_arrival(edit self, node: NodeId) {
+  claim @has_placed(old self, node) and @adds_pending(old self, [])
+
+  @report_in(node, @live_slot(node))
+}
 
 // Puts a node at the top of the tree, under a name that neither tree uses, and returns that slot.
 pub fn Tree.report_aside(edit self, node: NodeId, first_number: Int) -> SlotId {
   require @node(node).reported != @node(node).live
   claim @adds_pending(old self, [result])
+  claim @has_placed(old self, node)
 
   top = @slot(@root).live else panic("the root is never deleted")
   var number = first_number
@@ -284,6 +318,7 @@ fn Tree.report_in(edit self, node: NodeId, slot: SlotId) {
     and parent != @transit
     and @node(parent).reported is not none
   require @node(node).reported != @root and node != @transit
+  claim @has_placed(old self, node)
 
   if @slot(slot).reported is not none { panic("an instruction would overwrite a path") }
   if @node(node).reported is some(source) { @slots.at(source).reported = none }
@@ -306,18 +341,21 @@ pub fn Tree.add_settled(edit self, slot: SlotId, kind: Kind, stamp: u64) {
 // Takes a deleted node out of the reported tree, with all that's below it.
 pub fn Tree.report_deletion(edit self, top: NodeId) {
   require @node(top).live is none
+  claim @has_removed(old self, top)
   claim @adds_pending(old self, [])
 
   @slots.at(@reported_slot(top)).reported = none
   var doomed: List<NodeId> = [top]
   while doomed.pop() is some(node) {
     invariant @is_well_formed([], doomed)
+    invariant @is_removing(old self, top, doomed, none)
     invariant @adds_pending(old self, [])
 
     if @nodes.at(node).live is not none { panic("an instruction would delete what still exists") }
     children = @nodes.at(node).children
     for _, child in children {
       invariant @is_well_formed([], doomed + [node])
+      invariant @is_removing(old self, top, doomed + [node], node)
       invariant @adds_pending(old self, [])
       invariant every name, done in children {
         _rest.has(name) or @slots.get(done)?.reported is none
@@ -362,6 +400,7 @@ pub fn Tree.report_replacement(edit self, node: NodeId, edit merges: List<Merge>
   children = copy @nodes.at(replaced).children
   for name, from in children {
     invariant @is_well_formed([], [replaced])
+    invariant @is_replacing(old self, replaced, node, _rest)
     invariant (old merges).is_prefix_of(merges)
     invariant every id: SlotId {
       if @is_pending(id) { (old self).is_pending(id) or fills(merges, id) }
@@ -393,6 +432,7 @@ pub fn Tree.report_replacement(edit self, node: NodeId, edit merges: List<Merge>
   }
 
   free_node(edit @nodes, edit @slots, replaced)
+  proof replacement_keeps_paths(self, old self, replaced, node)
 }
 
 // Freeing.

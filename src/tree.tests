@@ -22,7 +22,7 @@ test "a deleted node is kept only until the reported tree has lost it too" {
   slot = tree.live_slot(directory)
   tree.delete(slot)
   expect not tree.nodes.has(unreported)
-  expect tree.reported_path(tree.reported_slot(reported)) == "dir/reported".bytes
+  expect tree.reported_path(reported) == "dir/reported".bytes
 
   tree.report_deletion(directory)
   tree.free_if_empty(slot)

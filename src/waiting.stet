@@ -4,6 +4,8 @@ part of settler
 
 // Postpones the timer of a slot that isn't due, or else takes a step toward settling it.
 fn Settler.wake(edit self, slot: SlotId, edit plan: Plan) {
+  proved require plan.leads_to(@tree)
+  claim plan.leads_to(@tree)
   claim every time: Int {
     if (old @timers).have_started_by(time) { @timers.have_started_by(time) }
   }

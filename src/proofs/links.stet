@@ -8,6 +8,7 @@ spec fn Tree.is_well_formed(self, left_live: [NodeId], left_reported: [NodeId]) 
     and @reported_links_agree(left_reported)
     and children_agree(@nodes, @slots)
     and @has_tops()
+    and @has_plain_names()
 }
 
 // A node is in a slot just when that slot holds the node, and the slot's directory is then in the
@@ -82,6 +83,13 @@ spec fn Tree.has_tops(self) -> Bool {
         }
       }
     }
+}
+
+// No name has a slash, so a path can be split into its names again. A cookie is never in a path.
+spec fn Tree.has_plain_names(self) -> Bool {
+  every id: SlotId {
+    if @slots.get(id) is some(slot) { slot.parent == @transit or not slot.name.has('/') }
+  }
 }
 
 spec fn Tree.is_top(self, id: NodeId) -> Bool {

@@ -5,6 +5,8 @@ part of tree
 // A path from the watched directory, as the names between its slashes. It may be of any length.
 pub spec data Place { names: List<List<u8>> }
 
+pub spec fn names_of(path: [u8]) -> [List<u8>] { path.parts('/') }
+
 spec fn Slot.node_in(self, view: View) -> NodeId? {
   if view == :live { @live } else { @reported }
 }
@@ -83,6 +85,16 @@ spec fn Tree.entry(self, id: NodeId) -> DirectoryEntry? {
 spec fn Tree.node_at(self, names: [List<u8>]) -> NodeId? {
   opaque
   @follow(:reported, @top(), names)
+}
+
+proof fn first_step(tree: Tree, directory: NodeId, name: [u8], rest: [List<u8>]) {
+  claim tree.follow(:reported, directory, [name] + rest)
+    == tree.follow(:reported, tree.child(:reported, directory, name), rest)
+
+  if rest.size > 0 {
+    prove ([name] + rest)[..rest.size] == [name] + rest[..rest.size - 1]
+    first_step(tree, directory, name, rest[..rest.size - 1])
+  }
 }
 
 // All that the later lemmas need to know about following a path.
