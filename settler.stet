@@ -62,6 +62,9 @@ pub type Settler {
     @timers.quiet == old @timers.quiet and @timers.max_wait == old @timers.max_wait
   }
 
+// A write only counts as reported along with an instruction to copy its file.
+claim never uses Tree.report_contents except [Plan.create, Plan.update, Settler.new]
+
 // Starts from `old_tree`, which lists all that the backup has, with each directory before what it
 // holds. The disk is taken to be the same.
 export fn Settler.new(settings: Settings, old_tree: [Entry]) -> Settler fails Problem {

@@ -293,6 +293,8 @@ fn Plan.create(edit self, edit tree: Tree, node: NodeId) {
   proved require tree.nodes.get(node)?.reported is none
   proved require @leads_to(tree)
   claim @leads_to(tree)
+  claim @instructions.last() is some(:create(copied))
+    and tree.reports_at(node, names_of(copied.path))
   claim tree.adds_pending(old tree, [])
 
   tree.report_contents(node)
@@ -331,6 +333,8 @@ fn Plan.add_move(edit self, tree: Tree, node: NodeId, take from: Item, before: P
 fn Plan.update(edit self, edit tree: Tree, node: NodeId) {
   proved require @leads_to(tree)
   claim @leads_to(tree)
+  claim @instructions.last() is some(:update(copied))
+    and tree.reports_at(node, names_of(copied.path))
 
   tree.report_contents(node)
   updated = item(tree, node)

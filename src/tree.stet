@@ -43,6 +43,8 @@ pub type Tree {
   claim children_agree(@nodes, @slots)
   claim @has_tops()
   claim @has_plain_names()
+  // Nothing else forgets a write to a node that's still there.
+  claim every method except [report_contents, add_settled] { @keeps_writes(old self) }
   // Only these change which paths the reported tree has.
   claim every method except [
     add_settled,
@@ -326,7 +328,13 @@ fn Tree.report_in(edit self, node: NodeId, slot: SlotId) {
   @nodes.at(node).reported = slot
 }
 
-pub fn Tree.report_contents(edit self, node: NodeId) { @nodes.at(node).changed_since = none }
+pub fn Tree.report_contents(edit self, node: NodeId) {
+  claim every other: NodeId {
+    other == node or identical(@nodes.get(other), (old @nodes).get(other))
+  }
+
+  @nodes.at(node).changed_since = none
+}
 
 // Puts what the backup already has in both trees.
 pub fn Tree.add_settled(edit self, slot: SlotId, kind: Kind, stamp: u64) {

@@ -22,3 +22,12 @@ pub spec fn Tree.adds_pending(self, before: Tree, added: [SlotId]) -> Bool {
 pub spec fn fills(merges: [Merge], slot: SlotId) -> Bool {
   any merge in merges { merge.into == slot and merge.was_reported }
 }
+
+// Whether each node that had an unreported write `before` still has it, or has been freed.
+spec fn Tree.keeps_writes(self, before: Tree) -> Bool {
+  every id: NodeId {
+    if before.nodes.get(id)?.changed_since is some(time) and @nodes.get(id) is some(node) {
+      node.changed_since == time
+    }
+  }
+}
