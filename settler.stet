@@ -68,10 +68,10 @@ claim never uses Tree.report_contents except [Plan.create, Plan.update, Settler.
 // Starts from `old_tree`, which lists all that the backup has, with each directory before what it
 // holds. The disk is taken to be the same.
 export fn Settler.new(settings: Settings, old_tree: [Entry]) -> Settler fails Problem {
+  claim succeeds
+    == (0 <= settings.quiet_ms <= settings.max_wait_ms <= 1 << 61 and is_listing([], old_tree))
   claim if succeeds {
-    result.timers.quiet == settings.quiet_ms
-      and result.timers.max_wait == settings.max_wait_ms
-      and every entry in old_tree { path.is_valid(entry.path) }
+    result.timers.quiet == settings.quiet_ms and result.timers.max_wait == settings.max_wait_ms
   }
 
   quiet = Millis.of(settings.quiet_ms) else fail :bad_settings
@@ -110,10 +110,10 @@ export fn Settler.notify(edit self, notification: Notification, now: Int) fails 
 // That includes `top` itself, unless it's missing or is the empty path. This answers a `rescan`,
 // and may also be called unasked.
 export fn Settler.rescanned(edit self, top: [u8], entries: [Entry], now: Int) fails Problem {
-  claim if succeeds {
-    (top.size == 0 or path.is_valid(top)) and every entry in entries { path.is_valid(entry.path) }
-  }
-
+  claim succeeds
+    == (old @now <= now <= 1 << 61
+      and (top.size == 0 or path.is_valid(top))
+      and is_listing(top, entries))
   claim if fails { identical(self, old self) }
 
   time = @check_time(now)
@@ -181,6 +181,10 @@ export fn Settler.next_poll(self) -> Int? {
 fn Settler.check_time(self, now: Int) -> Millis fails Problem {
   if now < @now { fail :bad_time }
   Millis.of(now) else fail :bad_time
+}
+
+spec fn is_listing(top: [u8], entries: [Entry]) -> Bool {
+  (every entry in entries { path.is_valid(entry.path) }) and listing.is_tree(top, entries)
 }
 
 fn check_listing(top: [u8], entries: [Entry]) fails Problem {
