@@ -25,3 +25,13 @@ test "a listing is asked for again if a rename may have come first" {
   send(edit settler, 1000, "renamed d/ x/")
   expect poll(edit settler, 1000) == ["rescan /f", "rescan /x/e"]
 }
+
+test "a copy is asked for again if notifications were lost meanwhile, even if its stamp is the same" {
+  var settler = start(["d/", "d/a"])
+  send(edit settler, 1000, "modified d/a")
+  expect poll(edit settler, 1010) == ["update d/a"]
+  send(edit settler, 1011, "lost d")
+  expect poll(edit settler, 1011) == ["rescan /d"]
+  send(edit settler, 1011, "listed /d d/ d/a")
+  expect poll(edit settler, 1021) == ["update d/a"]
+}

@@ -88,3 +88,14 @@ test "a rescan that a poll couldn't place, halfway through a rename, is due afte
   expect settler.next_poll() == 1
   expect poll(edit settler, 1) == ["rescan /c/c"]
 }
+
+test "a rename that leaves nothing in doubt asks for no early poll" {
+  var settler = start(["a/", "b/"])
+  for line in ["renamed a/ b/", "renamed b/ c/"] { send(edit settler, 1000, line) }
+  expect settler.next_poll() == 1010
+  expect poll(edit settler, 1010) == ["move a/ c/", "delete b/"]
+}
+
+test "a listing doesn't put off a deletion that it confirms" {
+  expect settle(["a"], ["1000 deleted a", "1005 listed /"]) == ["1010 delete a"]
+}

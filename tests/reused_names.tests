@@ -56,3 +56,10 @@ test "a file that keeps changing keeps its deadline when its directory is replac
     + repeated(1052, 1105, ["modified d/a"])
   expect settle(["d/"], story) == ["1060 update d/", "1100 create d/a", "1114 update d/a"]
 }
+
+test "a write to a file in the backup keeps its deadline, however long its path is then empty" {
+  story = ["1000 modified d/a"].map(line => Text(line))
+    + rounds(1002, [(0, "deleted d/"), (0, "created d/")]).first_items(26)
+    + ["1095 created d/a"]
+  expect settle(["d/", "d/a"], story) == ["1096 update d/", "1100 update d/a"]
+}

@@ -36,6 +36,11 @@ test "a directory is created before what it holds, and deleted with it" {
   ) == ["1012 delete d/"]
 }
 
+test "a change to a directory's own attributes holds up nothing in it" {
+  expect settle(["d/", "d/a"], ["1000 modified d/a", "1005 modified d/"])
+    == ["1010 update d/a", "1015 update d/"]
+}
+
 test "what's deleted and made again is updated, unless its kind has changed" {
   expect settle(["a"], ["1000 deleted a", "1005 created a"]) == ["1015 update a"]
   expect settle(["a"], ["1000 deleted a", "1005 created a/"]) == ["1015 delete a", "1015 create a/"]
