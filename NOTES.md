@@ -15,12 +15,12 @@
 - The quiet period may be 0, and can't be longer than the maximum wait.
 - A move waits until both of its paths are quiet, and any change waits for a directory above it that has just come, gone or moved. The maximum wait ends these waits too.
 - A move, a new directory or a deletion is reported early if an instruction that's due can't be applied without it.
-- The first half of a rename waits one quiet period for the second, or less if the maximum wait comes first. Alone, it's a deletion. A second half alone is a creation, with a rescan if it's a directory.
+- The first half of a rename waits one quiet period for the second, or less if the maximum wait comes first. It pairs only with a second half of its own kind, and a later first half with the same cookie takes its place. Alone, it's a deletion. A second half alone is a creation, with a rescan if it's a directory.
 - A save is recognized by what happens, and not by names. One that keeps the old version as `doc~` is `move doc doc~` and `create doc`. A temporary file that lasts long enough to be reported is moved into place, after a `delete`.
 - A cycle of moves, such as a swap, goes through a spare name such as `.settler-0` at the top of the backup. It's gone again by the end of the same poll.
 - A directory gets an `update` when it's modified, or is deleted and made again. That's for its own attributes, and not its contents.
 - Anything that isn't a directory is a file, and hard links to one file are separate files.
 - A notification below an unknown directory, or a write to an unknown file, leads to a rescan of what's unknown. So does a rename over a path that's followed by a rename back, which is how Linux reports an atomic exchange. Creating what already exists counts as a write, and deleting what doesn't is ignored.
-- A rescan is asked for at the next poll, and at each one until its listing comes. Changes below it wait for the listing, up to their maximum wait.
+- A rescan is asked for at the next poll, and at each one until its listing comes. One inside a directory that's halfway through a rename waits for the second half. Changes below it wait for the listing, up to their maximum wait.
 - A rescan compares by path, so a lost rename becomes a deletion and a creation. It updates each file whose stamp isn't the one in the last listing, even if that change was already reported.
 - If a path is renamed between the poll that had it copied or listed and the next poll, that work is asked for again, with a wait of its own.

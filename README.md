@@ -40,14 +40,23 @@ With inotify, use `IN_EXCL_UNLINK`, and notify `lost` for each new directory, si
 A notification takes from under one to a few microseconds, and moving a directory takes the same time whatever it holds. Taking in and reporting a million new files took about 5 s and 500 MB. The process aborts if memory runs out, unless you use the header's `settler_TRY`.
 
 ## What's proved, and what's tested
-**Proved,** for calls that return:
-- After a poll, no path's timer is still running at its maximum wait, and a daemon that sleeps until `next_poll` sleeps past no such deadline. That each change has a timer, and is reported when it ends, is only tested.
-- No path is accepted that's absolute, has a zero byte, or has a name that's empty, `.` or `..`, apart from the empty path for the whole tree. Every notification with a good path and a good time is accepted.
-- A refused notification, listing or poll changes nothing.
+The library keeps two trees: its *picture* of the disk, and its *record* of what the backup has. The proofs are about those. That the record starts as the old tree, and that notifications and listings make the picture match the disk, is only tested.
 
-**Checked on every call:** no `create` or `move` lands on a path that the instructions so far have filled, and no `delete` takes with it a file that was moved elsewhere. A failure there would be a bug, and aborts.
+**Proved,** for calls that return:
+- **The instructions give exactly the picture's paths.** Each instruction of a poll finds the backup as it expects: what it names is there and of that kind, and a `create` or a `move` has a free path in a directory that exists. Applied in order, they take the record from before the poll to the record after it, and no other call changes the record's paths. When `next_poll` is none, the record has the same paths and kinds as the picture. [backup.stet](src/proofs/backup.stet) says what each instruction is taken to do.
+- **A change in the picture is reported by its deadline.** Each difference between the two trees, and each unreported write, has a timer, unless it's in a deleted directory and goes with that. The timer can't be stopped, or its deadline put off, until the change is reported or undone. A poll leaves no timer at its maximum wait, and `next_poll` is never later than one. A poll that comes a maximum wait after the previous call leaves nothing unreported, unless a rename or a loss may have overlapped a copy or a listing. That a write keeps its deadline when its file is renamed, or its directory is replaced, is only tested.
+- A write that's in the picture stays unreported until a `create` or an `update` names its file, or the file is deleted. What the daemon then copies is only tested.
+- A node and its slots agree in both trees, and neither tree has anything in a directory that it lacks.
+- No path is accepted that's absolute, has a zero byte, or has a name that's empty, `.` or `..`, apart from the empty path for the whole tree. A call is refused only for bad settings, a bad time, a bad path or a listing that isn't a tree, and then it changes nothing. Telling whether a listing is a tree is only tested.
+
+**Checked on every call.** Those proofs rely on these checks, which abort if they fail. That would be a bug.
+- No `create` or `move` lands on a filled path or in a missing directory, and no `delete` takes with it a file that was moved elsewhere.
+- Only what's out of place gets a spare name, and no spare name is left behind.
+- Nothing is put in a deleted directory, the watched directory itself is never moved, deleted or named by a change, and each node or slot that's looked up exists.
 
 **Only tested:**
-- Applying the instructions gives exactly the settled tree's paths and contents, short-lived files produce nothing, and each change is reported by the maximum wait. These are checked against a model disk in random stories, and the first and last in every story of up to four steps on a small tree.
-- The backup catches up after lost notifications, atomic exchanges, and changes in the middle of a copy or a listing. This is checked on the model, and with mirror.c on real directories.
+- No call aborts or runs forever. Random stories send well-formed notifications and listings that fit no real disk, with reused cookies, wrong kinds and directories moved below themselves.
+- The backup ends up with the disk's paths and contents, and each change on the disk is reported by the maximum wait. This is checked against a model disk in random stories, which include unasked polls and polls between the halves of a rename, and in every story of up to four steps on a small tree.
+- Short-lived files produce nothing. The random stories check that for names that are used once, and for a lock whose name is used again and again.
+- A rescan is asked for without delay, and the backup catches up after lost notifications, atomic exchanges, and changes in the middle of a copy or a listing. This is checked on the model, and with mirror.c on real directories.
 - Editor saves, paired renames and moved directories give the short instructions above.
