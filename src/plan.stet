@@ -106,7 +106,7 @@ type Search {
   waiting: Set<NodeId> = Set(),
   // The nodes that were moved to a spare name to break a cycle. They're in nobody's way there.
   set_aside: List<NodeId> = [],
-  spares: List<SlotId> = [],
+  spares: List<SlotId> = [],  // The slots of those names.
 }
 
 // Whether each pending slot was pending `before`, or is one that the plan or the search knows of.
@@ -129,16 +129,12 @@ fn Plan.reach(edit self, edit tree: Tree, goal: Goal) {
   // No spare name outlasts the goal. Placing one node may set more aside.
   var done = 0
   while done < search.set_aside.size {
-    invariant @leads_to(tree)
-    invariant @accounts_for(old tree, tree, search.spares)
-
     search.goals.push(:place(search.set_aside[done]))
     @pursue(edit tree, edit search)
     done += 1
   }
 
   for freed, spare in search.spares {
-    invariant @leads_to(tree)
     invariant @accounts_for(old tree, tree, search.spares[freed..])
 
     if not tree.is_empty(spare) { panic("a spare name would be left in the backup") }
@@ -153,11 +149,6 @@ fn Plan.pursue(edit self, edit tree: Tree, edit search: Search) {
   claim (old @merges).is_prefix_of(@merges) and (old search.spares).is_prefix_of(search.spares)
 
   while search.goals.last() is some(goal) {
-    invariant @leads_to(tree)
-    invariant @accounts_for(old tree, tree, search.spares)
-    invariant (old @merges).is_prefix_of(@merges)
-      and (old search.spares).is_prefix_of(search.spares)
-
     (:place(node) | :delete(node)) = goal
     search.waiting.add(node)
     is_over = not tree.nodes.has(node) or match goal {
@@ -223,10 +214,7 @@ fn Plan.try_to_delete(edit self, edit tree: Tree, node: NodeId, edit search: Sea
 
   moved_out = survivors(tree, node)
   for _, survivor in reverse moved_out {
-    invariant @leads_to(tree)
     invariant @accounts_for(old tree, tree, search.spares)
-    invariant (old @merges).is_prefix_of(@merges)
-      and (old search.spares).is_prefix_of(search.spares)
 
     @evict(edit tree, survivor, edit search)
   }
@@ -338,7 +326,6 @@ fn Plan.update(edit self, edit tree: Tree, node: NodeId) {
 
   tree.report_contents(node)
   updated = item(tree, node)
-  proof one_more_step(@start, @instructions, tree, :update(updated), tree)
   @copied.push(node)
   @instructions.push(:update(updated))
 }

@@ -284,6 +284,11 @@ pub fn Tree.delete(edit self, slot: SlotId) {
       if @slots.at(child).live.take() is some(inner) { doomed.push(inner) }
     }
 
+    // Nothing is left in the directory, so it can go. This step keeps the proof short.
+    prove every id: SlotId {
+      if @slots.get(id) is some(inner) and inner.parent == node { inner.live is none }
+    }
+
     if @nodes.at(node).reported is none {
       free_node(edit @nodes, edit @slots, node)
     } else {

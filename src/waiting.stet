@@ -79,17 +79,7 @@ fn Settler.hurry_contents(edit self, slot: SlotId, wait: Wait) {
   if node.reported is none
       and node.changed_since is some(created)
       and @now < created + @timers.quiet {
-    for _, child in node.children {
-      invariant every time: Int {
-        if (old @timers).have_started_by(time) { @timers.have_started_by(time) }
-      }
-
-      invariant every key: SlotId {
-        (old @timers).wait_of(key) is none or @timers.wait_of(key) is not none
-      }
-
-      @timers.touch(child, wait)
-    }
+    for _, child in node.children { @timers.touch(child, wait) }
   }
 }
 

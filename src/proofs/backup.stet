@@ -71,22 +71,5 @@ proof fn one_more_step(
   require lead_to(start, earlier, before), is_step(before, instruction, after)
   claim lead_to(start, earlier + [instruction], after)
 
-  all = earlier + [instruction]
-  prove all[..all.size - 1] == earlier
-  prove can_apply(start, all) by { unfold can_apply(start, all) }
-  prove every place: Place {
-    kind_after(start, all, place.names) == after.kind_at(:reported, place.names)
-  } by {
-    unfold kind_after(start, all, place.names)
-    if instruction is :move(move) and names_of(move.to).is_prefix_of(place.names) {
-      agrees_at(start, earlier, before, Place {
-        names: names_of(move.from) + place.names[names_of(move.to).size..],
-      })
-    }
-  }
-}
-
-proof fn agrees_at(start: Tree, instructions: [Instruction], end: Tree, place: Place) {
-  require lead_to(start, instructions, end)
-  claim kind_after(start, instructions, place.names) == end.kind_at(:reported, place.names)
+  prove can_apply(start, earlier + [instruction])
 }

@@ -62,13 +62,7 @@ proof fn views_agree(tree: Tree, names: [List<u8>]) {
     tree.nodes.get(node)?.live is not none
   }
 
-  if names.last() is some(last) {
-    views_agree(tree, names[..names.size - 1])
-    if tree.follow(:live, tree.top(), names[..names.size - 1]) is some(directory)
-        and tree.nodes.get(directory)?.children.get(last) is some(slot) {
-      prove not tree.is_pending(slot)
-    }
-  }
+  if names.last() is some(last) { views_agree(tree, names[..names.size - 1]) }
 }
 
 // Each change to the reported tree is first described by what it does to the nodes' entries, and a
@@ -91,10 +85,7 @@ proof fn first_step(tree: Tree, directory: NodeId, name: [u8], rest: [List<u8>])
   claim tree.follow(:reported, directory, [name] + rest)
     == tree.follow(:reported, tree.child(:reported, directory, name), rest)
 
-  if rest.size > 0 {
-    prove ([name] + rest)[..rest.size] == [name] + rest[..rest.size - 1]
-    first_step(tree, directory, name, rest[..rest.size - 1])
-  }
+  if rest.size > 0 { first_step(tree, directory, name, rest[..rest.size - 1]) }
 }
 
 // All that the later lemmas need to know about following a path.

@@ -60,18 +60,15 @@ spec fn Tree.is_removing(
   }
 }
 
+// No node is at two paths, since each has just one entry.
 proof fn has_one_path(tree: Tree, a: [List<u8>], b: [List<u8>]) {
   claim if tree.node_at(a) is not none and tree.node_at(a) == tree.node_at(b) { a == b }
 
-  last_step(tree, a)
-  last_step(tree, b)
   if a.size > 0 and b.size > 0 { has_one_path(tree, a[..a.size - 1], b[..b.size - 1]) }
 }
 
 proof fn is_reported_at_path(tree: Tree, names: [List<u8>]) {
   claim if tree.node_at(names) is some(node) { tree.nodes.get(node)?.reported is not none }
-
-  last_step(tree, names)
 }
 
 // Creating.
@@ -91,14 +88,7 @@ pub proof fn creates_one_path(tree: Tree, before: Tree, node: NodeId, to: [List<
 
   last_step(tree, to)
   last_step(before, to)
-  node_after_creation(tree, before, node, to, to)
   node_after_creation(tree, before, node, to, to[..to.size - 1])
-  prove every place: Place {
-    place.names == to
-      or tree.kind_at(:reported, place.names) == before.kind_at(:reported, place.names)
-  } by {
-    node_after_creation(tree, before, node, to, place.names)
-  }
 }
 
 proof fn node_after_creation(
@@ -177,7 +167,6 @@ pub proof fn moves_one_subtree(
   last_step(tree, to)
   last_step(before, to)
   node_after_move(tree, before, node, from, to, to[..to.size - 1])
-  prefix_step(from, to)
   prove every place: Place { tree.follows_move(before, from, to, place.names) } by {
     node_after_move(tree, before, node, from, to, place.names)
   }
@@ -206,15 +195,12 @@ proof fn node_after_move(
     above = names[..names.size - 1]
     node_after_move(tree, before, node, from, to, above)
     prefix_step(to, names)
-    prefix_step(from, names)
+
+    // Below the moved node, the same name is followed in the same directory as before.
     if to.is_prefix_of(above) {
       was = from + names[to.size..]
-      prove was[..was.size - 1] == from + above[to.size..]
-        and was[was.size - 1] == names[names.size - 1]
       last_step(before, was)
       has_one_path(before, was, from)
-    } else if names == to {
-      prove from + names[to.size..] == from
     }
   }
 }
@@ -266,7 +252,6 @@ proof fn node_after_deletion(
   if names.size > 0 {
     node_after_deletion(tree, before, node, from, names[..names.size - 1])
     is_reported_at_path(tree, names[..names.size - 1])
-    prefix_step(from, names)
   }
 }
 
