@@ -99,3 +99,15 @@ test "a rename that leaves nothing in doubt asks for no early poll" {
 test "a listing doesn't put off a deletion that it confirms" {
   expect settle(["a"], ["1000 deleted a", "1005 listed /"]) == ["1010 delete a"]
 }
+
+test "a rename back isn't taken for an exchange once its source's directory is gone" {
+  story: List<Text> = [
+    "1000 created d/",
+    "1000 created d/a",
+    "1000 renamed b d/a",
+    "1000 moved_from d/a 1",
+    "1000 deleted d/",
+    "1000 moved_to b 1",
+  ]
+  expect settle(["b"], story).is_empty()
+}
