@@ -104,3 +104,16 @@ test "a file that's saved or renamed without a pause is reported by the maximum 
   renames = List.filled_by(100, i => "{1001 + i} renamed {i} {i + 1}")
   expect settle([], ["1000 created 0"] + renames) == ["1100 create 100"]
 }
+
+// Linux queues each of these orders when one thread writes to a file while another renames it.
+test "a write that races with a rename is copied, whichever name it's notified under" {
+  story = each(
+    ["modified b", "moved_from a 1", "moved_to b 1"],
+    ["moved_from a 1", "modified b", "moved_to b 1"],
+    ["moved_from a 1", "modified a", "moved_to b 1"],
+    ["moved_from a 1", "moved_to b 1", "modified a"],
+  )
+  listings: List<Str> = ["listed /a"]
+  expect burst(["a", "b"], story + listings).filter(line => not line.starts_with("rescan"))
+    == ["delete b", "move a b", "update b"]
+}
