@@ -17,6 +17,9 @@ pub type Action =
   | rename(Text, Text)
   // The daemon polls after the first half, and the second comes this much later.
   | slow_rename(Text, Text, Int)
+  // Another thread writes to the file meanwhile. That's notified under either name, and before,
+  // between or after the halves.
+  | rename_and_write(Text, Text)
   | exchange(Text, Text)
   | move_out(Text)
   | move_in(Text, Kind)
@@ -73,9 +76,8 @@ pub fn World.act(edit self, action: Action) -> Bool {
       @emit(:created, path)
     }
     :write(path) => {
-      edit file = @disk.files.get(path) else return false
-      file.version = @counter
-      @owed_writes.push((file, @now))
+      if not @disk.files.has(path) { return false }
+      @write(path)
       @emit(:modified, path)
     }
     :delete(path) => {
@@ -91,6 +93,17 @@ pub fn World.act(edit self, action: Action) -> Bool {
       if not @start_rename(from, to) { return false }
       @pause_in_rename(to, pause)
       @emit(:moved_to, to)
+    }
+    :rename_and_write(from, to) => {
+      if @disk.kind(from) != :file or not @can_rename(from, to) { return false }
+      name = if @rng.below(2) == 0 { from } else { to }
+      turn = @rng.below(3)
+      if turn == 0 { @enqueue(:modified, name, :file) }
+      _ = @start_rename(from, to)
+      @write(to)
+      if turn == 1 { @enqueue(:modified, name, :file) }
+      @emit(:moved_to, to)
+      if turn == 2 { @enqueue(:modified, name, :file) }
     }
     :exchange(a, b) => {
       if not @disk.files.has(a) or not @disk.files.has(b) or is_within(a, b) or is_within(b, a) {
@@ -145,15 +158,16 @@ fn World.review_lock(edit self) {
   }
 }
 
-// Renames a path on the disk, and queues the first half.
-fn World.start_rename(edit self, from: Str, to: Str) -> Bool {
+fn World.can_rename(self, from: Str, to: Str) -> Bool {
   kind = @disk.kind(from) else return false
   if is_within(to, from) or not @disk.has_parent(to) { return false }
-  if @disk.kind(to) is some(other) {
-    if other != kind or @disk.within(to).size > 1 { return false }
-    @disk.remove(to)
-  }
+  not @disk.files.has(to) or (@disk.kind(to) == kind and @disk.within(to).size == 1)
+}
 
+// Renames a path on the disk, and queues the first half.
+fn World.start_rename(edit self, from: Str, to: Str) -> Bool {
+  if not @can_rename(from, to) { return false }
+  if @disk.files.has(to) { @disk.remove(to) }
   @emit(:moved_from, from)
   @disk.rename(from, to)
   true
@@ -181,8 +195,12 @@ fn World.add(edit self, path: Str, kind: Kind) {
   @owed_writes.push((file, @now))
 }
 
-fn World.emit(edit self, event: Event, path: Str) {
-  kind = @disk.kind(path) else panic("{path} isn't there")
+fn World.write(edit self, path: Str) {
+  @disk.files[path].version = @counter
+  @owed_writes.push((@disk.files[path], @now))
+}
+
+fn World.enqueue(edit self, event: Event, path: Str, kind: Kind) {
   Log.line("{@now}: {event} {path}")  // The log is shown if the test fails.
   if @room == 0 {
     Log.line("(lost)")
@@ -193,6 +211,10 @@ fn World.emit(edit self, event: Event, path: Str) {
   }
 
   @room = @room.map(room => room - 1)
+}
+
+fn World.emit(edit self, event: Event, path: Str) {
+  @enqueue(event, path, @disk.kind(path) else panic("{path} isn't there"))
 
   // A change inside a directory that has come or gone is no longer a change to that path.
   if event != :modified {
@@ -399,13 +421,14 @@ fn World.random_change(edit self) -> Action {
   place = @random_place()
   reusable = @disk.within("").filter(path => not path.contains("unique"))
   existing = @rng.choice(reusable) else place
-  match @rng.below(17) {
+  match @rng.below(19) {
     0..=1 => :create(place, :file)
     2..=4 => :create(place, :directory)
     5 => :create("{place}-unique{@counter}", :file)
     6..=7 => :write(existing)
     8 => :delete(existing)
     9 => if @rng.below(2) == 0 { :move_out(existing) } else { :move_in(place, :file) }
+    10..=11 => :rename_and_write(existing, place)
     else => :rename(existing, place)
   }
 }
