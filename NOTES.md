@@ -17,6 +17,7 @@
 - A move, a new directory or a deletion is reported early if an instruction that's due can't be applied without it.
 - The first half of a rename waits one quiet period for the second, or less if the maximum wait comes first. It pairs only with a second half of its own kind, and a later first half with the same cookie takes its place. Alone, it's a deletion. A second half alone is a creation, with a rescan if it's a directory.
 - A save is recognized by what happens, and not by names. One that keeps the old version as `doc~` is `move doc doc~` and `create doc`. A temporary file that lasts long enough to be reported is moved into place, after a `delete`.
+- A write that races with a rename may be notified under either name. So a move is followed by an `update` if what it overwrites had an unreported write, or if a write is then notified at the path that it left empty.
 - A cycle of moves, such as a swap, goes through a spare name such as `.settler-0` at the top of the backup. It's gone again by the end of the same poll.
 - A directory gets an `update` when it's modified, or is deleted and made again. That's for its own attributes, and not its contents.
 - Anything that isn't a directory is a file, and hard links to one file are separate files.

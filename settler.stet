@@ -45,6 +45,7 @@ pub type Settler {
   timers: Timers<SlotId>,
   now: Millis = 0,
   departures: Map<SlotId, Departure> = Map(),  // By their slots in transit.
+  last_to_leave: Map<SlotId, NodeId> = Map(),  // What a rename last took from each waiting slot.
   // Each waiting slot that a rename overwrote, with the rename's source if that's known.
   overwritten_from: Map<SlotId, SlotId?> = Map(),
   doubted: Set<SlotId> = Set(),  // Each is waiting for a listing.

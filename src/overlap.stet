@@ -26,8 +26,7 @@ fn Settler.redo_overlapped_work(edit self) {
 
   for node in work.copied {
     if @tree.nodes.get(node)?.live is some(slot) and @tree.is_within_any(slot, moved) {
-      @touch(slot)
-      @tree.mark_changed(node, @now)
+      @copy_again(node)
     }
   }
 

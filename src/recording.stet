@@ -16,7 +16,12 @@ fn Settler.record(edit self, notification: Notification) {
     :created => _ = @write(slot, notification.kind)
     :modified => match @tree.slot(slot).live {
       some(node) => @tree.mark_changed(node, @now)
-      none => @doubt(slot)
+      none => {
+        @doubt(slot)
+
+        // A write that races with a rename may be notified late, under the old name.
+        if @last_to_leave.get(slot) is some(node) { @copy_again(node) }
+      }
     }
     :deleted => @tree.delete(slot)
     :moved_from => @depart(slot, notification.cookie)
@@ -60,6 +65,13 @@ fn Settler.write(edit self, slot: SlotId, kind: Kind) -> NodeId {
   @tree.create(slot, kind, @now)
 }
 
+// Has a node copied from wherever it is now, unless it's been deleted.
+fn Settler.copy_again(edit self, node: NodeId) {
+  slot = @tree.nodes.get(node)?.live else return
+  @touch(slot)
+  @tree.mark_changed(node, @now)
+}
+
 fn Settler.depart(edit self, slot: SlotId, cookie: u64) {
   proved require @timers.wait_of(slot) is not none
 
@@ -71,6 +83,7 @@ fn Settler.depart(edit self, slot: SlotId, cookie: u64) {
   // A listing may already show what came after this rename, and then it's the wrong thing to move.
   was_doubted = @is_within_doubt(slot) or @tree.is_within_any(slot, @overlap.listed)
   @departures[transit] = Departure { source: slot, was_doubted }
+  if @tree.slot(slot).live is some(node) { @last_to_leave[slot] = node }
   @note_move(slot)
   @touch(transit)
   @tree.move(slot, transit)
@@ -84,6 +97,11 @@ fn Settler.arrive(edit self, slot: SlotId, kind: Kind, cookie: u64) {
   prove transit != slot
   @watch_for_exchange(@departures.get(transit)?.source, slot)
   if @tree.slot(transit).live is some(node) and @tree.node(node).kind == kind {
+    // A write that races with a rename may be notified early, under the new name.
+    if @tree.slot(slot).live is some(occupant) and @tree.node(occupant).changed_since is not none {
+      @tree.mark_changed(node, @now)
+    }
+
     @tree.move(transit, slot)
     if @departures[transit].was_doubted { @doubt(slot) }
 

@@ -234,6 +234,10 @@ pub fn Tree.create(edit self, slot: SlotId, kind: Kind, now: Millis) -> NodeId {
 }
 
 pub fn Tree.mark_changed(edit self, node: NodeId, now: Millis) {
+  claim every id: SlotId {
+    if @is_pending(id) { (old self).is_pending(id) or @node(node).live == id }
+  }
+
   if @node(node).changed_since is none { @nodes.at(node).changed_since = now }
 }
 

@@ -109,5 +109,5 @@ test "a rename back isn't taken for an exchange once its source's directory is g
     "1000 deleted d/",
     "1000 moved_to b 1",
   ]
-  expect settle(["b"], story).is_empty()
+  expect settle(["b"], story) == ["1010 update b"]  // It overwrote an unreported write.
 }
