@@ -1,4 +1,4 @@
-import ./story { poll, send, settle, start }
+import ./story { poll, repeated, send, settle, start }
 
 test "lost notifications ask for a rescan, and only its differences are reported" {
   story = ["1000 lost /", "1001 listed / d/ d/same d/changed=2 new was_file/"]
@@ -110,4 +110,18 @@ test "a rename back isn't taken for an exchange once its source's directory is g
     "1000 moved_to b 1",
   ]
   expect settle(["b"], story) == ["1010 update b"]  // It overwrote an unreported write.
+}
+
+test "an exchange isn't taken for a deletion when a poll comes between its two renames" {
+  story = repeated(1000, 1100, ["modified doc"])
+    + [
+      "1099 created tmp",
+      "1099 renamed tmp doc",
+      "1101 renamed doc tmp",
+      "1101 deleted tmp",
+      "1102 listed /doc doc=2",
+      "1102 listed /tmp",
+    ].map(line => Text(line))
+  expect settle(["doc"], story)
+    == ["1100 update doc", "1101 rescan /doc", "1101 rescan /tmp", "1112 update doc"]
 }
