@@ -21,6 +21,8 @@ pub type Action =
   // between or after the halves.
   | rename_and_write(Text, Text)
   | exchange(Text, Text)
+  // The daemon may poll and sleep between any two of the four notifications.
+  | slow_exchange(Text, Text)
   | move_out(Text)
   | move_in(Text, Kind)
   | sleep(Int)
@@ -41,6 +43,7 @@ pub type World {
   now: Int = 0,
   counter: Int = 0,
   queue: Deque<Queued> = Deque(),
+  held: Deque<Queued> = Deque(),  // The rest of an exchange that's under way.
   room: Int? = none,
   races_left: Int = 0,
   rng: random.Rng,
@@ -96,30 +99,22 @@ pub fn World.act(edit self, action: Action) -> Bool {
     }
     :rename_and_write(from, to) => {
       if @disk.kind(from) != :file or not @can_rename(from, to) { return false }
-      name = if @rng.below(2) == 0 { from } else { to }
+      path = if @rng.below(2) == 0 { from } else { to }
+      write = Queued { event: :modified, path, kind: :file, cookie: 0 }
       turn = @rng.below(3)
-      if turn == 0 { @enqueue(:modified, name, :file) }
+      if turn == 0 { @enqueue(write) }
       _ = @start_rename(from, to)
       @write(to)
-      if turn == 1 { @enqueue(:modified, name, :file) }
+      if turn == 1 { @enqueue(write) }
       @emit(:moved_to, to)
-      if turn == 2 { @enqueue(:modified, name, :file) }
+      if turn == 2 { @enqueue(write) }
     }
-    :exchange(a, b) => {
+    :exchange(a, b) | :slow_exchange(a, b) => {
       if not @disk.files.has(a) or not @disk.files.has(b) or is_within(a, b) or is_within(b, a) {
         return false
       }
 
-      @is_blind = true
-      @emit(:moved_from, a)
-      for (from, to) in [(a[..], "spare"), (b[..], a[..]), ("spare", b[..])] {
-        @disk.rename(from, to)
-      }
-
-      @emit(:moved_to, b)
-      @counter += 1
-      @emit(:moved_from, b)
-      @emit(:moved_to, a)
+      @exchange(a, b, is_slow: action is :slow_exchange(_, _))
     }
     :move_out(path) => {
       if not @disk.files.has(path) { return false }
@@ -189,6 +184,31 @@ fn World.pause_in_rename(edit self, to: Str, pause: Int) {
   @has_late_directory = @disk.kind(to) == :directory
 }
 
+// The disk is still until all four notifications are queued.
+fn World.exchange(edit self, a: Str, b: Str, is_slow: Bool) {
+  for (from, to) in [(a, b), (b, a)] {
+    @counter += 1
+    kind = @disk.kind(from) else panic("{from} isn't there")
+    @held.push_back(Queued { event: :moved_from, path: from, kind, cookie: u64(@counter) })
+    @held.push_back(Queued { event: :moved_to, path: to, kind, cookie: u64(@counter) })
+  }
+
+  for (from, to) in [(a, "spare"), (b, a), ("spare", b)] { @disk.rename(from, to) }
+
+  races = replace(edit @races_left, 0)
+  while @held.pop_front() is some(next) {
+    @is_blind = true
+    @enqueue(next)
+    if is_slow and not @held.is_empty() and @rng.below(2) == 0 {
+      @poll()
+      @sleep(@rng.below(2) * @rng.below(@settings.max_wait_ms + 2))
+    }
+  }
+
+  @is_blind = true
+  @races_left = races
+}
+
 fn World.add(edit self, path: Str, kind: Kind) {
   file = File { kind, inode: @counter, version: @counter, born: @now }
   @disk.add(path, file)
@@ -200,21 +220,22 @@ fn World.write(edit self, path: Str) {
   @owed_writes.push((@disk.files[path], @now))
 }
 
-fn World.enqueue(edit self, event: Event, path: Str, kind: Kind) {
-  Log.line("{@now}: {event} {path}")  // The log is shown if the test fails.
+fn World.enqueue(edit self, take next: Queued) {
+  Log.line("{@now}: {next.event} {next.path}")  // The log is shown if the test fails.
   if @room == 0 {
     Log.line("(lost)")
-    @queue.push_back(Queued { event: :lost, path: "", kind, cookie: 0 })
+    @queue.push_back(Queued { event: :lost, path: "", kind: :directory, cookie: 0 })
     @is_blind = true
   } else if (@room else 1) > 0 {
-    @queue.push_back(Queued { event, path, kind, cookie: u64(@counter) })
+    @queue.push_back(next)
   }
 
   @room = @room.map(room => room - 1)
 }
 
 fn World.emit(edit self, event: Event, path: Str) {
-  @enqueue(event, path, @disk.kind(path) else panic("{path} isn't there"))
+  kind = @disk.kind(path) else panic("{path} isn't there")
+  @enqueue(Queued { event, path, kind, cookie: u64(@counter) })
 
   // A change inside a directory that has come or gone is no longer a change to that path.
   if event != :modified {
@@ -333,6 +354,11 @@ fn World.list(edit self, top: Str) -> List<(Text, File)> {
     if @disk.files.get(path) is some(file) { found.push((path, file)) }
     if @disk.kind(path) != :directory { continue }
 
+    // The kernel has a directory locked until an exchange in it is over.
+    if @held.any(next => join(path, next.path.split('/').last() else "") == next.path) {
+      while @held.pop_front() is some(next) { @enqueue(next) }
+    }
+
     @race()
     unvisited += @disk.within(path)
       .filter(inner => inner != path and not inner[path.size + 1..].has('/'))
@@ -396,6 +422,8 @@ pub fn World.random_action(edit self, troubles: Troubles) -> Action {
         :slow_rename(from, to, @rng.below(2) * @rng.below(@settings.quiet_ms + 2))
       other => other
     }
+    32..=34 if troubles.losses and troubles.odd_polls =>
+      :slow_exchange(@random_place(), @random_place())
     21..=31 if troubles.locks => @random_lock_action()
     else => @random_change()
   }
