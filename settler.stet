@@ -1,13 +1,13 @@
 // Turns raw file notifications into a short list of settled changes. The daemon keeps the watches,
 // the clock and all file access.
 
-part src/overlap, src/recording, src/rescans, src/waiting
+part src/exchanges, src/overlap, src/recording, src/rescans, src/waiting
 
 import ./src/listing { Entry }
 import ./src/path
 import ./src/plan { Instruction, Plan, lead_to }
 import ./src/timers { Millis, Timers, Wait }
-import ./src/tree { Kind, Lookup, Merge, NodeId, SlotId, Tree }
+import ./src/tree { Kind, Lookup, Merge, NodeId, Origin, SlotId, Tree }
 
 // A path is reported once it has had no notification for `quiet_ms`, or `max_wait_ms` after its
 // first unreported change, whichever is sooner.
@@ -46,8 +46,8 @@ pub type Settler {
   now: Millis = 0,
   departures: Map<SlotId, Departure> = Map(),  // By their slots in transit.
   last_to_leave: Map<SlotId, NodeId> = Map(),  // What a rename last took from each waiting slot.
-  // Each waiting slot that a rename overwrote, with the rename's source if that's known.
-  overwritten_from: Map<SlotId, SlotId?> = Map(),
+  // The source of each first half, since the last poll, that may yet turn out to end an exchange.
+  suspected: Set<SlotId> = Set(),
   doubted: Set<SlotId> = Set(),  // Each is waiting for a listing.
   overlap: Overlap = Overlap {},
   needs_poll: Bool = false,  // There's work that no timer stands for.
@@ -150,6 +150,7 @@ export fn Settler.poll(edit self, now: Int) -> List<Instruction> fails Problem {
   @now = @check_time(now)
   var plan = Plan(@tree)
   @redo_overlapped_work()
+  @doubted.add_all(replace(edit @suspected, Set()))  // Their second halves haven't come.
 
   while @timers.first_awake(@now) is some(slot) {
     invariant plan.leads_to(@tree)
@@ -176,7 +177,7 @@ export fn Settler.next_poll(self) -> Int? {
   claim if result is none { @tree.is_settled() } by { tree.settles_when_nothing_is_pending(@tree) }
 
   wake = @timers.next_wake()
-  if @needs_poll { min(@now, wake else @now) } else { wake }
+  if @needs_poll or not @suspected.is_empty() { min(@now, wake else @now) } else { wake }
 }
 
 fn Settler.check_time(self, now: Int) -> Millis fails Problem {

@@ -8,7 +8,7 @@ import ./tests/world { Action, Troubles, World }
 fn Settler.expect_no_leaks(self, on_disk: Disk) {
   expect @tree.nodes.size() == on_disk.files.size + 2
   expect @tree.slots.size() == on_disk.files.size + 2
-  expect @departures.is_empty() and @doubted.is_empty() and @overwritten_from.is_empty()
+  expect @departures.is_empty() and @doubted.is_empty() and @suspected.is_empty()
   expect @last_to_leave.is_empty()
 }
 

@@ -76,9 +76,7 @@ fn Settler.depart(edit self, slot: SlotId, cookie: u64) {
   proved require @timers.wait_of(slot) is not none
 
   transit = @tree.transit_slot(cookie)
-
-  // This may be an exchange with a path that the picture doesn't have, so it can't be matched up.
-  if @overwritten_from.get(slot) is some(none) { @doubt(slot) }
+  @suspect_exchange(slot)
 
   // A listing may already show what came after this rename, and then it's the wrong thing to move.
   was_doubted = @is_within_doubt(slot) or @tree.is_within_any(slot, @overlap.listed)
@@ -95,7 +93,18 @@ fn Settler.arrive(edit self, slot: SlotId, kind: Kind, cookie: u64) {
 
   transit = @tree.transit_slot(cookie)
   prove transit != slot
-  @watch_for_exchange(@departures.get(transit)?.source, slot)
+  overwrote_from = @origin_if_overwriting(transit, slot)
+  @recognize_exchange(transit, slot)
+  @tree.set_overwrote_from(@move_in(transit, slot, kind), overwrote_from)
+  @end_wait(transit)
+}
+
+// Fills a slot with what's in transit, or else with something from outside the tree.
+fn Settler.move_in(edit self, transit: SlotId, slot: SlotId, kind: Kind) -> NodeId {
+  proved require @timers.wait_of(slot) is not none
+  proved require @tree.slots.has(transit) and @tree.is_transit_slot(transit) and transit != slot
+  claim not @tree.is_pending(transit)
+
   if @tree.slot(transit).live is some(node) and @tree.node(node).kind == kind {
     // A write that races with a rename may be notified early, under the new name.
     if @tree.slot(slot).live is some(occupant) and @tree.node(occupant).changed_since is not none {
@@ -112,26 +121,13 @@ fn Settler.arrive(edit self, slot: SlotId, kind: Kind, cookie: u64) {
     if @tree.node(node).changed_since is some(first) {
       @timers.touch(slot, Wait { first, last: @now })
     }
-  } else {
-    @tree.delete(transit)
-    @tree.delete(slot)
-    _ = @tree.create(slot, kind, @now)
-    if kind == :directory { @doubt(slot) }  // No notification says what it holds.
+
+    return node
   }
 
-  @end_wait(transit)
-}
-
-// Linux reports an atomic exchange of two paths as a rename over one and a rename back, which would
-// leave one of them deleted. Only a listing can tell the two apart.
-fn Settler.watch_for_exchange(edit self, source: SlotId?, destination: SlotId) {
-  if source is some(slot)
-      and @overwritten_from.get(slot) is some(some(origin))
-      and origin == destination
-      and @tree.slots.has(slot) {
-    @doubt(slot)
-    @doubt(destination)
-  }
-
-  if @tree.slot(destination).live is not none { @overwritten_from[destination] = source }
+  @tree.delete(transit)
+  @tree.delete(slot)
+  node = @tree.create(slot, kind, @now)
+  if kind == :directory { @doubt(slot) }  // No notification says what it holds.
+  node
 }

@@ -22,10 +22,14 @@ pub data Node {
   kind: Kind,
   live: SlotId?,
   reported: SlotId? = none,
-  changed_since: Millis? = none,  // When its oldest unreported write was made, or it was created.
-  stamp: u64? = none,             // From the last listing that had it.
+  changed_since: Millis? = none,   // When its oldest unreported write was made, or it was created.
+  stamp: u64? = none,              // From the last listing that had it.
+  overwrote_from: Origin? = none,  // Where its last rename came from, if that overwrote something.
   children: Map<List<u8>, SlotId> = Map(),
 }
+
+// Where a rename came from. Its slot may be long gone, so this is by directory and name.
+pub type Origin = unknown | entry(NodeId, List<u8>)
 
 // A name in a directory, and what each tree has there. The root's slot has no parent.
 pub data Slot { parent: NodeId?, name: List<u8>, live: NodeId? = none, reported: NodeId? = none }
@@ -82,6 +86,11 @@ pub fn Tree.reported_slot(self, node: NodeId) -> SlotId {
 
 pub fn Tree.is_empty(self, slot: SlotId) -> Bool {
   @slot(slot).live is none and @slot(slot).reported is none
+}
+
+pub fn Tree.origin_at(self, id: SlotId?) -> Origin {
+  slot = @slots.get(id else return :unknown) else return :unknown
+  :entry(slot.parent else panic("the root is never renamed"), slot.name)
 }
 
 // Returns the slot for a name in a directory, which is added if there's none.
@@ -242,6 +251,12 @@ pub fn Tree.mark_changed(edit self, node: NodeId, now: Millis) {
 }
 
 pub fn Tree.set_stamp(edit self, node: NodeId, stamp: u64) { @nodes.at(node).stamp = stamp }
+
+pub fn Tree.set_overwrote_from(edit self, node: NodeId, take origin: Origin?) {
+  claim @adds_pending(old self, []) and identical(@slots, old @slots)
+
+  @nodes.at(node).overwrote_from = origin
+}
 
 // Moves whatever is in a slot, in place of whatever is in another. Neither may be below the other.
 pub fn Tree.move(edit self, from: SlotId, to: SlotId) {

@@ -125,3 +125,21 @@ test "an exchange isn't taken for a deletion when a poll comes between its two r
   expect settle(["doc"], story)
     == ["1100 update doc", "1101 rescan /doc", "1101 rescan /tmp", "1112 update doc"]
 }
+
+test "an exchange with a path outside the tree is rescanned, however late its second rename" {
+  expect settle(["doc"], ["1000 moved_to doc 1", "2000 moved_from doc 2", "2001 listed /doc doc=2"])
+    == ["1010 update doc", "2000 rescan /doc", "2011 update doc"]
+}
+
+test "a file that was saved by a rename is later moved without a rescan" {
+  expect settle(["doc"], ["1000 created tmp", "1000 renamed tmp doc", "2000 renamed doc old"])
+    == ["1010 update doc", "2010 move doc old"]
+}
+
+test "an exchange whose first rename was lost rescans both paths, though a listing came between" {
+  var settler = start(["a", "b"])
+  send(edit settler, 1000, "lost /")
+  expect poll(edit settler, 1000) == ["rescan /"]
+  for line in ["listed / a=1 b=2", "renamed b a"] { send(edit settler, 1000, line) }
+  expect poll(edit settler, 1000) == ["rescan /b", "rescan /a"]
+}

@@ -1,0 +1,39 @@
+// Linux reports an atomic exchange of two paths as a rename over one and a rename back, which would
+// leave one of them deleted. Only a listing can tell the two apart. Any number of polls may come
+// between the renames, so a node remembers the first until it's renamed again.
+
+part of settler
+
+// What to remember of a rename that's about to end. A doubted path may have held something unknown.
+fn Settler.origin_if_overwriting(self, transit: SlotId, destination: SlotId) -> Origin? {
+  if @tree.slot(destination).live is none and not @is_within_doubt(destination) { return none }
+  @tree.origin_at(@departures.get(transit)?.source)
+}
+
+// Notes a first half that may be of a rename back.
+fn Settler.suspect_exchange(edit self, source: SlotId) {
+  node = @tree.slot(source).live else return
+
+  // A listing may have just made up for a first rename that was lost.
+  if @tree.is_within_any(source, @overlap.listed) { return @doubt(source) }
+  match @tree.node(node).overwrote_from {
+    some(:unknown) => @doubt(source)  // No second half could clear it.
+    some(_) => @suspected.add(source)
+    none => {}
+  }
+}
+
+// Its second half shows whether it is one.
+fn Settler.recognize_exchange(edit self, transit: SlotId, destination: SlotId) {
+  claim every slot: SlotId {
+    if (old @timers).wait_of(slot) is not none { @timers.wait_of(slot) is not none }
+  }
+
+  source = @departures.get(transit)?.source else return
+  node = @tree.slot(transit).live else return
+  @suspected.swap_remove(source)
+  if @tree.node(node).overwrote_from == @tree.origin_at(destination) and @tree.slots.has(source) {
+    @doubt(source)
+    @doubt(destination)
+  }
+}
