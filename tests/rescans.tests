@@ -143,3 +143,8 @@ test "an exchange whose first rename was lost rescans both paths, though a listi
   for line in ["listed / a=1 b=2", "renamed b a"] { send(edit settler, 1000, line) }
   expect poll(edit settler, 1000) == ["rescan /b", "rescan /a"]
 }
+
+test "a file that was written since its last listing is copied again, even with the same stamp" {
+  expect settle(["a=1"], ["1000 modified a", "1100 lost /", "1101 listed / a=1"])
+    == ["1010 update a", "1100 rescan /", "1111 update a"]
+}
