@@ -13,6 +13,8 @@ import ./story
 pub type Action =
   | create(Text, Kind)
   | write(Text)
+  // Each file goes back to the version, and so the stamp, that it was last listed with.
+  | restore
   | delete(Text)
   | rename(Text, Text)
   // The daemon polls after the first half, and the second comes this much later.
@@ -48,6 +50,7 @@ pub type World {
   races_left: Int = 0,
   rng: random.Rng,
   listed_at: Int? = none,
+  listed_versions: Map<Int, Int> = Map(),  // By inode.
   // While the library can't know what's on the disk, only the final state is checked.
   is_blind: Bool = false,
   // Since the last poll, a directory has arrived that the library may have given up on.
@@ -83,6 +86,7 @@ pub fn World.act(edit self, action: Action) -> Bool {
       @write(path)
       @emit(:modified, path)
     }
+    :restore => @restore()
     :delete(path) => {
       if not @disk.files.has(path) { return false }
       for _, inner in reverse @disk.within(path) { @emit(:deleted, inner) }
@@ -220,6 +224,16 @@ fn World.write(edit self, path: Str) {
   @owed_writes.push((@disk.files[path], @now))
 }
 
+fn World.restore(edit self) {
+  for path in @disk.within("") {
+    version = @listed_versions.get(@disk.files[path].inode) else continue
+    if version == @disk.files[path].version { continue }
+    @is_blind = true  // What's owed is only tracked for versions that go up.
+    @disk.files[path].version = version
+    @emit(:modified, path)
+  }
+}
+
 fn World.enqueue(edit self, take next: Queued) {
   Log.line("{@now}: {next.event} {next.path}")  // The log is shown if the test fails.
   if @room == 0 {
@@ -334,6 +348,7 @@ fn World.apply(edit self, instruction: Instruction) {
         found.map(((path, file)) => Entry { path, kind: file.kind, stamp: u64(file.version) })
       @settler.rescanned(top, entries, @now)
       @listed_at = @now
+      for (_, file) in found { @listed_versions[file.inode] = file.version }
     }
   }
 }
@@ -424,6 +439,7 @@ pub fn World.random_action(edit self, troubles: Troubles) -> Action {
     }
     32..=34 if troubles.losses and troubles.odd_polls =>
       :slow_exchange(@random_place(), @random_place())
+    35..=36 if troubles.losses => :restore
     21..=31 if troubles.locks => @random_lock_action()
     else => @random_change()
   }
