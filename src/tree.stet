@@ -23,7 +23,7 @@ pub data Node {
   live: SlotId?,
   reported: SlotId? = none,
   changed_since: Millis? = none,   // When its oldest unreported write was made, or it was created.
-  stamp: u64? = none,              // From the last listing that had it.
+  stamp: u64? = none,              // From its last listing, unless it was written since.
   overwrote_from: Origin? = none,  // Where its last rename came from, if that overwrote something.
   children: Map<List<u8>, SlotId> = Map(),
 }
@@ -248,6 +248,9 @@ pub fn Tree.mark_changed(edit self, node: NodeId, now: Millis) {
   }
 
   if @node(node).changed_since is none { @nodes.at(node).changed_since = now }
+
+  // The backup may get what no listing has shown, so the old stamp no longer vouches for it.
+  @nodes.at(node).stamp = none
 }
 
 pub fn Tree.set_stamp(edit self, node: NodeId, stamp: u64) { @nodes.at(node).stamp = stamp }
