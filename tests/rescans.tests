@@ -148,3 +148,15 @@ test "a file that was written since its last listing is copied again, even with 
   expect settle(["a=1"], ["1000 modified a", "1100 lost /", "1101 listed / a=1"])
     == ["1010 update a", "1100 rescan /", "1111 update a"]
 }
+
+test "a directory is rescanned if notifications were lost halfway through its rename" {
+  story: List<Text> = [
+    "1000 moved_from d/ 1",
+    "1000 lost /",
+    "1001 listed / e/ e/a=2",
+    "1002 moved_to e/ 1",
+    "1003 listed /e e/ e/a=2",
+  ]
+  expect settle(["d/", "d/a"], story)
+    == ["1000 rescan /", "1002 rescan /e", "1013 move d/ e/", "1013 update e/a", "1013 update e/"]
+}
