@@ -19,6 +19,8 @@ pub type Action =
   | rename(Text, Text)
   // The daemon polls after the first half, and the second comes this much later.
   | slow_rename(Text, Text, Int)
+  // The same, but all that moves is first written to, and those notifications are lost.
+  | lossy_rename(Text, Text, Int)
   // Another thread writes to the file meanwhile. That's notified under either name, and before,
   // between or after the halves.
   | rename_and_write(Text, Text)
@@ -96,8 +98,9 @@ pub fn World.act(edit self, action: Action) -> Bool {
       if not @start_rename(from, to) { return false }
       @emit(:moved_to, to)
     }
-    :slow_rename(from, to, pause) => {
+    :slow_rename(from, to, pause) | :lossy_rename(from, to, pause) => {
       if not @start_rename(from, to) { return false }
+      if action is :lossy_rename(_, _, _) { @lose_writes(to) }
       @pause_in_rename(to, pause)
       @emit(:moved_to, to)
     }
@@ -222,6 +225,14 @@ fn World.add(edit self, path: Str, kind: Kind) {
 fn World.write(edit self, path: Str) {
   @disk.files[path].version = @counter
   @owed_writes.push((@disk.files[path], @now))
+}
+
+fn World.lose_writes(edit self, top: Str) {
+  @room = min(@room else 0, 0)
+  for path in @disk.within(top) {
+    @write(path)
+    @emit(:modified, path)
+  }
 }
 
 fn World.restore(edit self) {
@@ -433,8 +444,11 @@ pub fn World.random_action(edit self, troubles: Troubles) -> Action {
     8..=9 => :sleep(@rng.below(3 * @settings.quiet_ms + 1))
     11..=13 if troubles.odd_polls => :poll
     14..=20 if troubles.odd_polls => match @random_change() {
-      :rename(from, to) =>
-        :slow_rename(from, to, @rng.below(2) * @rng.below(@settings.quiet_ms + 2))
+      :rename(from, to) => {
+        pause = @rng.below(2) * @rng.below(@settings.quiet_ms + 2)
+        is_lossy = troubles.losses and @rng.below(4) == 0
+        if is_lossy { :lossy_rename(from, to, pause) } else { :slow_rename(from, to, pause) }
+      }
       other => other
     }
     32..=34 if troubles.losses and troubles.odd_polls =>
