@@ -23,6 +23,6 @@
 - Anything that isn't a directory is a file, and hard links to one file are separate files.
 - A notification below an unknown directory, or a write to an unknown file, leads to a rescan of what's unknown. Creating what already exists counts as a write, and deleting what doesn't is ignored.
 - Linux reports an atomic exchange as a rename over a path and a rename back, so those lead to a rescan of both paths, however long they are apart. If either rename has only one half, the path that was overwritten is rescanned in case.
-- A rescan is asked for at the next poll, and at each one until its listing comes. One inside a directory that's halfway through a rename waits for the second half. Changes below it wait for the listing, up to their maximum wait.
+- A rescan is asked for at the next poll, and at each one until its listing comes. One inside a directory that's halfway through a rename waits for the second half, and a loss between the halves has what moved rescanned too. Changes below it wait for the listing, up to their maximum wait.
 - A rescan compares by path, so a lost rename becomes a deletion and a creation. It updates each file whose stamp isn't the one in the last listing, or that was written since that listing, even if the change was already reported.
 - If a path is renamed between the poll that had it copied or listed and the next poll, that work is asked for again, with a wait of its own.

@@ -49,6 +49,7 @@ pub type Settler {
   // The source of each first half, since the last poll, that may yet turn out to end an exchange.
   suspected: Set<SlotId> = Set(),
   doubted: Set<SlotId> = Set(),  // Each is waiting for a listing.
+  doubts_raised: Int = 0,
   overlap: Overlap = Overlap {},
   needs_poll: Bool = false,  // There's work that no timer stands for.
 }

@@ -3,7 +3,7 @@
 part of settler
 
 // The first half of a rename.
-type Departure { source: SlotId, was_doubted: Bool }
+type Departure { source: SlotId, was_doubted: Bool, doubts_raised: Int }
 
 fn Settler.record(edit self, notification: Notification) {
   Lookup { slot, is_complete } = @tree.look_up(notification.path)
@@ -80,7 +80,7 @@ fn Settler.depart(edit self, slot: SlotId, cookie: u64) {
 
   // A listing may already show what came after this rename, and then it's the wrong thing to move.
   was_doubted = @is_within_doubt(slot) or @tree.is_within_any(slot, @overlap.listed)
-  @departures[transit] = Departure { source: slot, was_doubted }
+  @departures[transit] = Departure { source: slot, was_doubted, doubts_raised: @doubts_raised }
   if @tree.slot(slot).live is some(node) { @last_to_leave[slot] = node }
   @note_move(slot)
   @touch(transit)
@@ -112,7 +112,10 @@ fn Settler.move_in(edit self, transit: SlotId, slot: SlotId, kind: Kind) -> Node
     }
 
     @tree.move(transit, slot)
-    if @departures[transit].was_doubted { @doubt(slot) }
+
+    // What's in transit has no path, so no doubt or listing since the first half has reached it.
+    departure = @departures[transit]
+    if departure.was_doubted or departure.doubts_raised != @doubts_raised { @doubt(slot) }
 
     // A poll between the two halves had no path to give for a doubted slot in this directory.
     if kind == :directory and not @doubted.is_empty() { @needs_poll = true }

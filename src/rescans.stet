@@ -6,6 +6,7 @@ part of settler
 fn Settler.doubt(edit self, slot: SlotId) {
   @touch(slot)
   @doubted.add(slot)
+  @doubts_raised += 1
   @needs_poll = true
 }
 

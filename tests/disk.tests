@@ -6,6 +6,8 @@ import ../src/tree { Kind }
 // `inode` follows a file through renames, and `version` is the number of its last write.
 pub data File { kind: Kind, inode: Int, version: Int, born: Int }
 
+pub fn File.stamp(self) -> u64 { u64(@inode * 1_000_000 + @version) }
+
 pub data Disk { files: Map<Text, File> = Map() }
 
 pub fn is_within(path: Str, top: Str) -> Bool {

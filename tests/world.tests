@@ -355,8 +355,7 @@ fn World.apply(edit self, instruction: Instruction) {
     :delete(item) => @backup.remove(@backup.path_of(item.path, item.kind))
     :rescan(top) => {
       found = @list(top.utf8_lossy())
-      entries =
-        found.map(((path, file)) => Entry { path, kind: file.kind, stamp: u64(file.version) })
+      entries = found.map(((path, file)) => Entry { path, kind: file.kind, stamp: file.stamp() })
       @settler.rescanned(top, entries, @now)
       @listed_at = @now
       for (_, file) in found { @listed_versions[file.inode] = file.version }
