@@ -63,3 +63,9 @@ test "a write to a file in the backup keeps its deadline, however long its path 
     + ["1095 created d/a"]
   expect settle(["d/", "d/a"], story) == ["1096 update d/", "1100 update d/a"]
 }
+
+test "a lock that was once held for longer still produces nothing" {
+  story = ["1000 created lock", "1006 deleted lock"].map(line => Text(line))
+    + rounds(1008, [(0, "created lock"), (2, "deleted lock")])
+  expect settle([], story).is_empty()
+}
