@@ -1,5 +1,7 @@
 // Paths that are removed and made again, too often to ever go quiet.
 
+import random
+
 import ./story { repeated, settle }
 
 // Repeats some notifications every 7 ms until time 1300. Each has its delay within the round.
@@ -68,4 +70,41 @@ test "a lock that was once held for longer still produces nothing" {
   story = ["1000 created lock", "1006 deleted lock"].map(line => Text(line))
     + rounds(1008, [(0, "created lock"), (2, "deleted lock")])
   expect settle([], story).is_empty()
+}
+
+// One file's life, which is shorter than a quiet period, as is the gap before the next.
+data Life { born: Int, died: Int }
+
+fn random_lives(seed: u64) -> List<Life> {
+  var rng = random.new(seed), lives = List<Life>(), born = 1000
+  (longest_life, longest_gap) = (rng.below(10), 1 + rng.below(9))
+  while born < 1300 {
+    died = born + rng.below(if rng.below(8) == 0 { 10 } else { longest_life + 1 })
+    lives.push(Life { born, died })
+    born = died + rng.below(longest_gap + 1)
+  }
+
+  lives
+}
+
+// Whether the path was there for at least half of the time from `start` to `end`.
+fn was_mostly_there(lives: [Life], start: Int, end: Int) -> Bool {
+  there = lives.sum(life => max(0, min(life.died, end) - max(life.born, start)))
+  2 * there >= end - start
+}
+
+test "a path that comes and goes is reported only if it's mostly there" (seed: u64) {
+  lives = random_lives(seed)
+  log = settle([], lives.flat_map(life => ["{life.born} created a", "{life.died} deleted a"]))
+  if log.first() is some(line) {
+    time = line.trim_suffix(" create a").to_int() else panic("the first instruction is {line}")
+    life = lives.first_where(life => life.born <= time < life.died) else panic("it wasn't there")
+    expect was_mostly_there(lives, time - 100, life.born)
+  }
+
+  // It keeps changing, so the maximum wait applies.
+  if lives.any(life => life.born <= 1100 < life.died)
+      and lives.all(life => life.born > 1100 or was_mostly_there(lives, 1000, life.born)) {
+    expect log.first() == "1100 create a"
+  }
 }
