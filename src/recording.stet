@@ -40,17 +40,16 @@ fn Settler.touch(edit self, slot: SlotId) {
     other == slot or @timers.wait_of(other) == (old @timers).wait_of(other)
   }
 
-  if @tree.is_empty(slot) and @timers.wait_of(slot) is some(wait) and was_short_lived(wait, @now) {
-    @stop_timer(slot)
+  var changes = Wait { first: @now, last: @now }
+  if @tree.is_empty(slot) and @timers.wait_of(slot) is some(wait) {
+    match wait.resumed_at(@now) {
+      some(resumed) => changes = resumed
+      none => @stop_timer(slot)  // After short-lived files, the next one gets a wait of its own.
+    }
   }
 
-  @timers.touch(slot, Wait { first: @now, last: @now })
+  @timers.touch(slot, changes)
 }
-
-// Whether an unreported path has been gone for longer than it was there, as a lock or a temporary
-// file is. The next file there then gets a wait of its own. A path that's only briefly missing, as
-// during a save, is one file that keeps changing.
-fn was_short_lived(wait: Wait, now: Millis) -> Bool { now - wait.last > wait.last - wait.first }
 
 // Records that a slot has a file or a directory with new contents.
 fn Settler.write(edit self, slot: SlotId, kind: Kind) -> NodeId {

@@ -5,8 +5,21 @@ import sorted { SortedMap }
 // A time on the caller's clock, or a length of time. Two of them add up without overflow.
 pub type Millis = Int where 0 <= it <= 1 << 61
 
-// When the first and the last of some unreported changes were made.
-pub data Wait { first: Millis, last: Millis }
+// When the first and the last of some unreported changes were made, and for how much of the time
+// between them there was nothing at their path.
+pub data Wait { first: Millis, last: Millis, absent: Millis = 0 }
+
+// Carries on a wait whose path has been empty from its last change until `time`. It's none if the
+// path has by then been gone for longer than it was there, as a lock or a temporary file is. A path
+// that's only briefly missing, as during a save, is one file that keeps changing.
+pub fn Wait.resumed_at(self, time: Millis) -> Wait? {
+  claim if result is some(wait) { wait.first == @first }
+
+  last = max(@last, time)
+  absent = @absent + (last - @last)
+  present = last - @first - absent
+  if absent > present { none } else { Wait { first: @first, last, absent } }
+}
 
 // A place in the queue: the time to wake, and then a serial number that keeps ties in order.
 type Ticket = (Int, Int)
@@ -71,6 +84,7 @@ pub fn Timers.touch(edit self, key: K, changes: Wait) {
     wait = Wait {
       first: min(timer.wait.first, changes.first),
       last: max(timer.wait.last, changes.last),
+      absent: max(timer.wait.absent, changes.absent),
     }
 
     if wait.first == timer.wait.first {

@@ -42,10 +42,11 @@ fn inherit_wait(edit timers: Timers<SlotId>, merge: Merge) {
   changes = timers.wait_of(merge.from)
     else timers.wait_of(merge.above)
     else panic("a replaced directory has a timer")
-  starts_afresh = not merge.was_reported
-    and timers.wait_of(merge.into) is some(next)
-    and was_short_lived(changes, next.first)
-  if not starts_afresh { timers.touch(merge.into, changes) }
+  if not merge.was_reported and timers.wait_of(merge.into) is some(next) {
+    timers.touch(merge.into, changes.resumed_at(next.first) else return)
+  } else {
+    timers.touch(merge.into, changes)
+  }
 }
 
 // A deadline can only be put off by stopping its timer, so this is the one place that does.
