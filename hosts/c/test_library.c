@@ -4,12 +4,16 @@
 #include <stdlib.h>
 #include <string.h>
 #include <time.h>
+#include <unistd.h>
 #include "settler.h"
 
 #define EXPECT(condition) \
   ((condition) ? (void)0 : (fprintf(stderr, "%s:%d: failed: %s\n", __FILE__, __LINE__, #condition), exit(1)))
 
 enum { DIRECTORIES = 1000, FILES_EACH = 1000, FILES = DIRECTORIES * FILES_EACH, MANY = 200000, DEPTH = 2000 };
+
+// Each storm takes a few seconds at most. If its time grew with the square of its size, it would take hours.
+enum { STORM_SECONDS = 60 };
 
 static const settler_Settings settings = {.quiet_ms = 500, .max_wait_ms = 10000};
 static settler_Settler settler;
@@ -64,6 +68,7 @@ static void expect_settled(const char *title, Counts expected) {
   EXPECT(!settler_Settler_next_poll(&settler).is_some);
   printf("%6.2f s  %s\n", (double)(clock() - start) / CLOCKS_PER_SEC, title);
   start = clock();
+  alarm(STORM_SECONDS);
 }
 
 static void test_refusals_and_raw_names(void) {
@@ -140,6 +145,19 @@ static void test_large_tree(void) {
   expect_settled("a cycle of 200,000 renames", (Counts){.moves = MANY + 1});
 }
 
+// It starts with the files that the cycle above left, which are named by their numbers.
+static void test_taken_spare_names(void) {
+  for (int i = 0; i < MANY; i++) notify(settler_Event_created, path(".settler-%d", i), settler_Kind_file);
+  expect_settled("200,000 files with spare names", (Counts){.creates = MANY});
+
+  for (int i = 0; i < MANY; i += 2) {
+    renamed(path("%d", i), "swap", settler_Kind_file);
+    renamed(path("%d", i + 1), path("%d", i), settler_Kind_file);
+    renamed("swap", path("%d", i + 1), settler_Kind_file);
+  }
+  expect_settled("100,000 swaps beside them", (Counts){.moves = 3 * MANY / 2});
+}
+
 // As deep as a Linux path can be.
 static void test_deep_tree(void) {
   static char deep[2 * DEPTH + 1];
@@ -156,6 +174,7 @@ int main(void) {
   settler = made.ok;
   test_refusals_and_raw_names();
   test_large_tree();
+  test_taken_spare_names();
   test_deep_tree();
   settler_drop_Settler(&settler);
 }
