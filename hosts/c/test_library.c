@@ -145,6 +145,27 @@ static void test_large_tree(void) {
   expect_settled("a cycle of 200,000 renames", (Counts){.moves = MANY + 1});
 }
 
+// Each step is small, so it mustn't cost more for all else that the picture has or is waiting for.
+static void test_small_steps(void) {
+  for (int i = 0; i < MANY; i++) {
+    notify(settler_Event_created, path("new%d", i), settler_Kind_directory);
+    notify(settler_Event_lost, path("new%d", i), settler_Kind_directory);
+  }
+  EXPECT(poll_once().rescans == MANY);
+  for (int i = 0; i < MANY; i++) {
+    settler_Entry entry = {bytes(path("new%d", i)), settler_Kind_directory, 0};
+    settler_EntrySlice listing = {&entry, 1};
+    EXPECT(settler_Settler_rescanned(&settler, entry.path, listing, now).kind == settler_NothingOrProblem_ok);
+  }
+  expect_settled("200,000 small listings", (Counts){.creates = MANY});
+
+  for (int i = 0; i < MANY; i++) {
+    notify(settler_Event_deleted, path("new%d", i), settler_Kind_directory);
+    EXPECT(poll_once().deletes == 0);
+  }
+  expect_settled("200,000 polls while changes wait", (Counts){.deletes = MANY});
+}
+
 // It starts with the files that the cycle above left, which are named by their numbers.
 static void test_taken_spare_names(void) {
   for (int i = 0; i < MANY; i++) notify(settler_Event_created, path(".settler-%d", i), settler_Kind_file);
@@ -174,6 +195,7 @@ int main(void) {
   settler = made.ok;
   test_refusals_and_raw_names();
   test_large_tree();
+  test_small_steps();
   test_taken_spare_names();
   test_deep_tree();
   settler_drop_Settler(&settler);
