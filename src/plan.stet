@@ -242,7 +242,7 @@ fn Plan.set_aside(edit self, edit tree: Tree, node: NodeId, edit search: Search)
   claim (old search.spares).is_prefix_of(search.spares)
 
   from = item(tree, node)
-  search.spares.push(tree.report_aside(node, search.spares.size))
+  search.spares.push(tree.report_aside(node))
   search.set_aside.push(node)
   @add_move(tree, node, from, proof_only(old tree))
 }

@@ -40,6 +40,7 @@ pub type Tree {
   pub readonly root: SlotId,
   // A directory outside the root, which holds what's between the two halves of a rename.
   transit: NodeId,
+  spare_number: Int = 0,  // It never goes back, so no name that's taken is tried twice.
 }
   // A node and its slots agree, in both trees, and so do a directory and the slots in it.
   claim @live_links_agree([])
@@ -329,15 +330,14 @@ pub fn Tree.report_arrival(edit self, node: NodeId) {
 }
 
 // Puts a node at the top of the tree, under a name that neither tree uses, and returns that slot.
-pub fn Tree.report_aside(edit self, node: NodeId, first_number: Int) -> SlotId {
+pub fn Tree.report_aside(edit self, node: NodeId) -> SlotId {
   require @node(node).reported != @node(node).live
   claim @adds_pending(old self, [result])
   claim @has_placed(old self, node)
 
   top = @slot(@root).live else panic("the root is never deleted")
-  var number = first_number
-  while @node(top).children.has(".settler-{number}".bytes) { number += 1 }
-  slot = @child_slot(top, ".settler-{number}")
+  while @node(top).children.has(".settler-{@spare_number}".bytes) { @spare_number += 1 }
+  slot = @child_slot(top, ".settler-{@spare_number}")
   @report_in(node, slot)
   slot
 }
