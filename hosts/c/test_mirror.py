@@ -82,6 +82,14 @@ class MirrorTest(unittest.TestCase):
             (self.source / "moved/b").write_text("b")
         self.assertEqual(self.wait_for_backup(), ["move dir moved", "create moved/b"])
 
+    def test_the_source_is_renamed(self):
+        self.start(50, 5000)
+        self.source = self.source.rename(self.top / "renamed")
+        (self.source / "doc").write_text("second")
+        (self.source / "new").mkdir()
+        (self.source / "new/b").write_text("b")
+        self.wait_for_backup()
+
     def test_an_overflow(self):
         self.start(50, 5000)
         with self.paused():
