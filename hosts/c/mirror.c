@@ -20,7 +20,9 @@
 #include <unistd.h>
 #include "settler.h"
 
-static const char *source, *backup;
+// The source is the working directory, which follows a rename just as the watches do.
+static const char *const source = ".";
+static const char *backup;
 static settler_Settler settler;
 
 static int64_t now_ms(void) {
@@ -290,13 +292,16 @@ int main(int count, char **arguments) {
   if (made.kind != settler_SettlerOrProblem_ok) errx(2, "the quiet period has to be from 0 to the maximum wait");
   settler = made.ok;
 
-  if (!(source = realpath(arguments[1], NULL))) err(1, "%s", arguments[1]);
+  char *top = realpath(arguments[1], NULL);
+  if (!top) err(1, "%s", arguments[1]);
   if (mkdir(arguments[2], 0700) < 0 || !(backup = realpath(arguments[2], NULL))) err(1, "%s", arguments[2]);
-  size_t size = strlen(source);
-  if (size == 1 || (strncmp(backup, source, size) == 0 && backup[size] == '/')) {
+  size_t size = strlen(top);
+  if (size == 1 || (strncmp(backup, top, size) == 0 && backup[size] == '/')) {
     rmdir(backup);
     errx(2, "the backup can't be inside the source");
   }
+  if (chdir(top) < 0) err(1, "%s", top);
+  free(top);
   reset_watches();
 
   for (;;) {
