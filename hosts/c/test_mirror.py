@@ -1,6 +1,7 @@
 """Runs the mirror daemon on real directories, with the kernel's own notifications."""
 import contextlib
 import ctypes
+import mmap
 import os
 import random
 import shutil
@@ -81,6 +82,12 @@ class MirrorTest(unittest.TestCase):
             (self.source / "dir").rename(self.source / "moved")
             (self.source / "moved/b").write_text("b")
         self.assertEqual(self.wait_for_backup(), ["move dir moved", "create moved/b"])
+
+    def test_a_write_through_a_mapping(self):
+        self.start(50, 5000)
+        with open(self.source / "doc", "r+b") as file, mmap.mmap(file.fileno(), 0) as mapping:
+            mapping[:] = b"other"
+        self.assertEqual(self.wait_for_backup(), ["update doc"])
 
     def test_the_source_is_renamed(self):
         self.start(50, 5000)
