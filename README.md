@@ -35,7 +35,7 @@ Start with `settler_Settler_new`, which takes the quiet period, the maximum wait
    - For `rescan`, list that path and all below it, and pass the listing to `settler_Settler_rescanned`. Each entry has a stamp, such as a hash of its inode, size and ctime, which shows whether it has changed.
 3. Sleep until `settler_Settler_next_poll`, or until a notification comes.
 
-With inotify, use `IN_EXCL_UNLINK`, and notify `lost` for each new directory, since it had no watch at first. Add the watches as you list. [NOTES.md](NOTES.md) has the finer rules.
+With inotify, use `IN_EXCL_UNLINK`, pass on `IN_CLOSE_WRITE` as `modified` for the sake of memory mappings, and notify `lost` for each new directory, since it had no watch at first. Add the watches as you list. [NOTES.md](NOTES.md) has the finer rules.
 
 A notification takes from under one to a few microseconds, and moving a directory takes the same time whatever it holds. Taking in and reporting a million new files took about 5 s and 500 MB. The process aborts if memory runs out, unless you use the header's `settler_TRY`.
 

@@ -82,6 +82,7 @@ static bool move_watches(const char *from, const char *to) {
 
 static void add_watch(const char *path, const char *on_disk) {
   uint32_t events = IN_CREATE | IN_MODIFY | IN_ATTRIB | IN_DELETE | IN_MOVE;
+  events |= IN_CLOSE_WRITE;  // It's the only sign of a write through a memory mapping.
   int descriptor = inotify_add_watch(inotify, on_disk, events | IN_ONLYDIR | IN_DONT_FOLLOW | IN_EXCL_UNLINK);
   if (descriptor < 0 && has_changed()) return;
   if (descriptor < 0) err(1, "can't watch %s", on_disk);
