@@ -108,3 +108,21 @@ test "a path that comes and goes is reported only if it's mostly there" (seed: u
     expect log.first() == "1100 create a"
   }
 }
+
+// These are where NOTES.md's first open question matters.
+
+test "a path that the backup has keeps its deadline, even for a short-lived file" {
+  locks = rounds(1008, [(0, "created lock"), (2, "deleted lock")])
+  expect settle(["lock"], ["1000 deleted lock"].map(line => Text(line)) + locks)
+    == ["1100 update lock", "1201 delete lock"]
+
+  story = ["1000 renamed a b"].map(line => Text(line))
+    + repeated(1001, 1099, ["modified b"])
+    + ["1099 created a", "1102 deleted a"]
+  expect settle(["a"], story)
+    == ["1100 move a b", "1100 create a", "1100 update b", "1112 delete a"]
+}
+
+test "a new path that's gone for more than half of the time isn't reported until it stays" {
+  expect settle([], rounds(1000, [(0, "deleted a"), (4, "created a")])) == ["1308 create a"]
+}
