@@ -1,7 +1,11 @@
 # Notes
 
 ## Open questions
-- **Which wins, "produces nothing" or the maximum wait?** A path that's removed and made again without a quiet pause is both a series of short-lived files and one file that keeps changing. If it's gone for longer than it was there, as a lock or a temporary file is, it counts as short-lived files and produces nothing. (A file that leaves with its directory counts as gone since its own last notification.) Otherwise the maximum wait wins, since missing a file is worse for a backup than copying a needless one: whatever is at the path then is reported, however new, and a new directory with all that it holds.
+- **Which wins, "produces nothing" or the maximum wait?** A path that's removed and made again without a quiet pause is both a series of short-lived files and one file that keeps changing. Either rule could always win, at the other's cost. Today each gives way somewhere:
+  - A path that the backup lacks produces nothing if, since its wait began, it's been gone for longer than it was there, as a lock or a temporary file is. So a new file that's rebuilt without a pause, and is mostly missing, isn't backed up until that stops. (A file that leaves with its directory counts as gone since its own last notification.)
+  - Otherwise the maximum wait wins, since missing a file is worse for a backup than copying a needless one: whatever is at the path then is reported, however new, and a new directory with all that it holds. That includes any path that the backup still has, however long it's been empty, such as the old name of a file whose move is waiting.
+- **Should every moved file be copied again?** Linux may notify a write that races with a rename under either name. The library matches it up, unless one of the paths is reported in between, as is likely at a quiet period of 0, or the old name already has a new file. Then the backup lacks that write until the file's next change or rescan. Only a copy after every move would rule that out.
+- **May the daemon list in the background?** Today it has to hold back notifications until the listing is passed in. One that's passed in meanwhile is undone if the listing is older, so a new file could be missed for good. Allowing it would take a call that says when a listing starts.
 
 ## Rules that must always hold
 1. **The backup ends up with the same paths as the disk.** Each instruction can be applied as it comes, and once things go quiet, no path is missing or left over.
@@ -14,15 +18,15 @@
 ## Other rules
 - The quiet period may be 0, and can't be longer than the maximum wait.
 - A move waits until both of its paths are quiet, and any change waits for a directory above it that has just come, gone or moved. The maximum wait ends these waits too.
-- A move, a new directory or a deletion is reported early if an instruction that's due can't be applied without it.
+- A move, a new directory or a deletion is reported early if an instruction that's due can't be applied without it. So is a directory's deletion or replacement, when a path in it reaches the maximum wait.
 - The first half of a rename waits one quiet period for the second, or less if the maximum wait comes first. It pairs only with a second half of its own kind, and a later first half with the same cookie takes its place. Alone, it's a deletion. A second half alone is a creation, with a rescan if it's a directory.
 - A save is recognized by what happens, and not by names. One that keeps the old version as `doc~` is `move doc doc~` and `create doc`. A temporary file that lasts long enough to be reported is moved into place, after a `delete`.
 - A write that races with a rename may be notified under either name. So a move is followed by an `update` if what it overwrites had an unreported write, or if a write is then notified at the path that it left empty.
 - A cycle of moves, such as a swap, goes through a spare name such as `.settler-0` at the top of the backup. It's gone again by the end of the same poll.
 - A directory gets an `update` when it's modified, or is deleted and made again. That's for its own attributes, and not its contents.
-- Anything that isn't a directory is a file, and hard links to one file are separate files.
+- Anything that isn't a directory is a file, and hard links to one file are separate files. So a write through one link leaves the others' copies as they were.
 - A notification below an unknown directory, or a write to an unknown file, leads to a rescan of what's unknown. Creating what already exists counts as a write, and deleting what doesn't is ignored.
-- Linux reports an atomic exchange as a rename over a path and a rename back, so those lead to a rescan of both paths, however long they are apart. If either rename has only one half, the path that was overwritten is rescanned in case.
-- A rescan is asked for at the next poll, and at each one until its listing comes. One inside a directory that's halfway through a rename waits for the second half, and a loss between the halves has what moved rescanned too. Changes below it wait for the listing, up to their maximum wait.
+- Linux reports an atomic exchange as a rename over a path and a rename back, so those lead to a rescan of both paths, however long they are apart. In case it's an exchange, a rename also has its source rescanned if that was just listed, or was overwritten earlier and one of the two renames has only one half.
+- A rescan is asked for at the next poll, and at each one until its listing comes, though `next_poll` doesn't ask for polls just to repeat it. One inside a directory that's halfway through a rename waits for the second half, and a loss between the halves has what moved rescanned too. Changes below it wait for the listing, up to their maximum wait.
 - A rescan compares by path, so a lost rename becomes a deletion and a creation. It updates each file whose stamp isn't the one in the last listing, or that was written since that listing, even if the change was already reported.
 - If a path is renamed between the poll that had it copied or listed and the next poll, that work is asked for again, with a wait of its own.

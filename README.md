@@ -23,6 +23,7 @@ sleep 0.5; echo hello > tmp/work/a.tmp; mv tmp/work/a.tmp tmp/work/a; wait
 # rescan .
 # create a
 ```
+It's a sample, and has limits that the library doesn't. It stops at a file that it can't read or a path that's too long for Linux, doesn't notice if the watched directory is deleted and made again, and slows down with tens of thousands of directories.
 
 ## Calling it
 The generated `settler.h` documents each call. Paths are bytes, relative to the watched directory, as in `docs/a.txt`. Times are milliseconds on a clock that never goes back. Use a settler from one thread at a time.
@@ -32,20 +33,20 @@ Start with `settler_Settler_new`, which takes the quiet period, the maximum wait
 2. Call `settler_Settler_poll`, apply its instructions in order, and free them with `settler_drop_InstructionList`.
    - `create` and `update` name the path to copy, which is the same on the disk and in the backup. If it's no longer on the disk, leave an empty stand-in. A later instruction mends it.
    - `move` never overwrites. `move` and `delete` take a directory's contents with it.
-   - For `rescan`, list that path and all below it, and pass the listing to `settler_Settler_rescanned`. Each entry has a stamp, such as a hash of its inode, size and ctime, which shows whether it has changed.
+   - For `rescan`, list that path and all below it, and pass the listing to `settler_Settler_rescanned`. Pass in no notification between starting to list and that call, or the listing may undo it. Each entry has a stamp, such as a hash of its inode, size and ctime, which shows whether it has changed.
 3. Sleep until `settler_Settler_next_poll`, or until a notification comes.
 
 With inotify, use `IN_EXCL_UNLINK`, pass on `IN_CLOSE_WRITE` as `modified` for the sake of memory mappings, and notify `lost` for each new directory, since it had no watch at first. Add the watches as you list. [NOTES.md](NOTES.md) has the finer rules.
 
-A notification takes from under one to a few microseconds, and moving a directory takes the same time whatever it holds. Taking in and reporting a million new files took about 5 s and 500 MB. The process aborts if memory runs out, unless you use the header's `settler_TRY`.
+A notification takes from under one to a few microseconds, and moving a directory takes the same time whatever it holds. Taking in and reporting a million new files took about 5 s and 600 MB. The process aborts if memory runs out, unless you use the header's `settler_TRY`.
 
 ## What's proved, and what's tested
 The library keeps two trees: its *picture* of the disk, and its *record* of what the backup has. The proofs are about those. That the record starts as the old tree, and that notifications and listings make the picture match the disk, is only tested.
 
 **Proved,** for calls that return:
-- **The instructions give exactly the picture's paths.** Each instruction of a poll finds the backup as it expects: what it names is there and of that kind, and a `create` or a `move` has a free path in a directory that exists. Applied in order, they take the record from before the poll to the record after it, and no other call changes the record's paths. When `next_poll` is none, the record has the same paths and kinds as the picture. [backup.stet](src/proofs/backup.stet) says what each instruction is taken to do.
+- **The instructions give exactly the picture's paths.** Each instruction of a poll, other than a `rescan`, finds the backup as it expects: what it names is there and of that kind, and a `create` or a `move` has a free path in a directory that exists. Applied in order, they take the record from before the poll to the record after it, and no other call changes the record's paths. When `next_poll` is none, the record has the same paths and kinds as the picture. [backup.stet](src/proofs/backup.stet) says what each instruction is taken to do.
 - **A change in the picture is reported by its deadline.** Each difference between the two trees, and each unreported write, has a timer, unless it's in a deleted directory and goes with that. The timer can't be stopped, or its deadline put off, until the change is reported or undone. A poll leaves no timer at its maximum wait, and `next_poll` is never later than one. A poll that comes a maximum wait after the previous call leaves nothing unreported, unless a rename or a loss may have overlapped a copy or a listing. That a write keeps its deadline when its file is renamed, or its directory is replaced, is only tested.
-- A write that's in the picture stays unreported until a `create` or an `update` names its file, or the file is deleted. What the daemon then copies is only tested.
+- A write that's in the picture stays unreported until a `create` or an `update` is made for its file, or the file is deleted. That the poll goes on to return each `update`, and what the daemon then copies, are only tested.
 - A node and its slots agree in both trees, and neither tree has anything in a directory that it lacks.
 - No path is accepted that's absolute, has a zero byte, or has a name that's empty, `.` or `..`, apart from the empty path for the whole tree. A call is refused only for bad settings, a bad time, a bad path or a listing that isn't a tree, and then it changes nothing. Telling whether a listing is a tree is only tested.
 
@@ -56,7 +57,8 @@ The library keeps two trees: its *picture* of the disk, and its *record* of what
 
 **Only tested:**
 - No call aborts or runs forever. Random stories send well-formed notifications and listings that fit no real disk, with reused cookies, wrong kinds and directories moved below themselves.
-- The backup ends up with the disk's paths and contents, and each change on the disk is reported by the maximum wait. This is checked against a model disk in random stories, which include unasked polls and polls between the halves of a rename, and in every story of up to four steps on a small tree.
-- Short-lived files produce nothing. The random stories check that for names that are used once, and for a lock whose name is used again and again.
-- A rescan is asked for without delay, and the backup catches up after lost notifications, atomic exchanges, and changes in the middle of a copy or a listing. This is checked on the model, and with mirror.c on real directories.
+- The backup ends up with the disk's paths and contents, and each change on the disk is reported by the maximum wait. This is checked against a model disk in random stories, which include unasked polls, polls between the halves of a rename and writes that race with one, and in every story of up to four steps on a small tree.
+- Short-lived files produce nothing. The random stories check that for names that are used once, and for a lock whose name is used again and again. NOTES.md says where the maximum wait wins instead.
+- A change isn't reported before its path is quiet, unless the maximum wait or another instruction calls for it. Only fixed examples check that for files that last.
+- A rescan is asked for without delay, and the backup catches up after lost notifications, atomic exchanges, and changes in the middle of a copy or a listing. This is checked on the model, where polls and losses may come in the middle of a rename or an exchange and stamps may repeat, and with mirror.c on real directories.
 - Editor saves, paired renames and moved directories give the short instructions above.

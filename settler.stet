@@ -110,7 +110,8 @@ export fn Settler.notify(edit self, notification: Notification, now: Int) fails 
 
 // Takes in all that the disk has at `top` and below it, with each directory before what it holds.
 // That includes `top` itself, unless it's missing or is the empty path. This answers a `rescan`,
-// and may also be called unasked.
+// and may also be called unasked. Hold back notifications from when you start to list until this
+// call, since the listing is taken to be newer than all of them.
 export fn Settler.rescanned(edit self, top: [u8], entries: [Entry], now: Int) fails Problem {
   claim succeeds
     == (old @now <= now <= 1 << 61
