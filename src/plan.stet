@@ -337,6 +337,8 @@ fn Plan.delete(edit self, edit tree: Tree, node: NodeId) {
 
   deleted = item(tree, node)
   tree.report_deletion(node)
+
+  // As for a create or a move: first what it does to the paths, and then to the whole plan.
   proof picture.deletes_one_subtree(tree, old tree, node, names_of(deleted.path))
   proof one_more_step(@start, @instructions, old tree, :delete(deleted), tree)
   @instructions.push(:delete(deleted))

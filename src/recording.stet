@@ -91,7 +91,6 @@ fn Settler.arrive(edit self, slot: SlotId, kind: Kind, cookie: u64) {
   proved require @tree.slots.has(slot) and not @tree.is_transit_slot(slot)
 
   transit = @tree.transit_slot(cookie)
-  prove transit != slot
   overwrote_from = @origin_if_overwriting(transit, slot)
   @recognize_exchange(transit, slot)
   @tree.set_overwrote_from(@move_in(transit, slot, kind), overwrote_from)
