@@ -66,6 +66,14 @@ test "a write to a file in the backup keeps its deadline, however long its path 
   expect settle(["d/", "d/a"], story) == ["1096 update d/", "1100 update d/a"]
 }
 
+test "a file that left with its directory is replaced by the maximum wait, though it then changed" {
+  story = ["1000 renamed d/ old/", "1000 created d/"].map(line => Text(line))
+    + repeated(1001, 1090, ["modified d/"])
+    + ["1090 modified old/a", "1091 deleted old/", "1091 created d/a"]
+    + repeated(1092, 1150, ["modified d/a"])
+  expect settle(["d/", "d/a"], story) == ["1099 update d/", "1100 update d/a", "1159 update d/a"]
+}
+
 test "a lock that was once held for longer still produces nothing" {
   story = ["1000 created lock", "1006 deleted lock"].map(line => Text(line))
     + rounds(1008, [(0, "created lock"), (2, "deleted lock")])
