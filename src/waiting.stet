@@ -38,10 +38,13 @@ fn Settler.wake(edit self, slot: SlotId, edit plan: Plan) {
 
 // A path in a replaced directory keeps its wait, unless all that it had there was short-lived.
 fn inherit_wait(edit timers: Timers<SlotId>, merge: Merge) {
+  directory = timers.wait_of(merge.above) else panic("a replaced directory has a timer")
+
   // A slot without a timer was emptied along with its directory.
-  changes = timers.wait_of(merge.from)
-    else timers.wait_of(merge.above)
-    else panic("a replaced directory has a timer")
+  var changes = timers.wait_of(merge.from) else copy directory
+
+  // What the backup has here left with the directory, whatever happened to it afterward.
+  if merge.was_reported { changes.first = min(changes.first, directory.first) }
   if not merge.was_reported and timers.wait_of(merge.into) is some(next) {
     timers.touch(merge.into, changes.resumed_at(next.first) else return)
   } else {
