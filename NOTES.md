@@ -1,11 +1,7 @@
 # Notes
 
 ## Open questions
-- **Which wins, "produces nothing" or the maximum wait?** A path that's removed and made again without a quiet pause is both a series of short-lived files and one file that keeps changing. Either rule could always win, at the other's cost. Today each gives way somewhere:
-  - A path that the backup lacks produces nothing if, since its wait began, it's been gone for longer than it was there, as a lock or a temporary file is. So a new file that's rebuilt without a pause, and is mostly missing, isn't backed up until that stops. (A file that leaves with its directory counts as gone since its own last notification.)
-  - Otherwise the maximum wait wins, since missing a file is worse for a backup than copying a needless one: whatever is at the path then is reported, however new, and a new directory with all that it holds. That includes any path that the backup still has, however long it's been empty, such as the old name of a file whose move is waiting.
-- **Should every moved file be copied again?** Linux may notify a write that races with a rename under either name. The library matches it up, unless one of the paths is reported in between, as is likely at a quiet period of 0, or the old name already has a new file. Then the backup lacks that write until the file's next change or rescan. Only a copy after every move would rule that out.
-- **May the daemon list in the background?** Today it has to hold back notifications until the listing is passed in. One that's passed in meanwhile is undone if the listing is older, so a new file could be missed for good. Allowing it would take a call that says when a listing starts.
+None.
 
 ## Rules that must always hold
 1. **The backup ends up with the same paths as the disk.** Each instruction can be applied as it comes, and once things go quiet, no path is missing or left over.
@@ -14,6 +10,8 @@
 4. **A file that keeps changing is still reported by the maximum wait.**
 5. **Lost notifications lead to a rescan,** and after it the first two rules hold again.
 6. **Bad input is refused and changes nothing.** In particular, no path that leads out of the watched directory is accepted.
+7. **What was only moved isn't copied again,** if its own identity and stamp show that, and both ends are known before either is reported.
+8. **A missing, shared or reused identity never breaks the first four rules.** It may cost extra instructions.
 
 ## Other rules
 - The quiet period may be 0, and can't be longer than the maximum wait.
@@ -24,9 +22,15 @@
 - A write that races with a rename may be notified under either name. So a move is followed by an `update` if what it overwrites had an unreported write, or if a write is then notified at the path that it left empty.
 - A cycle of moves, such as a swap, goes through a spare name such as `.settler-0` at the top of the backup. It's gone again by the end of the same poll.
 - A directory gets an `update` when it's modified, or is deleted and made again. That's for its own attributes, and not its contents.
-- Anything that isn't a directory is a file, and hard links to one file are separate files. So a write through one link leaves the others' copies as they were.
+- Anything that isn't a directory is a file, and each hard link gets a copy of its own. A change that a listing shows at one link is also a write to the links that it doesn't cover, unless they were last listed with that stamp.
 - A notification below an unknown directory, or a write to an unknown file, leads to a rescan of what's unknown. Creating what already exists counts as a write, and deleting what doesn't is ignored.
 - Linux reports an atomic exchange as a rename over a path and a rename back, so those lead to a rescan of both paths, however long they are apart. In case it's an exchange, a rename also has its source rescanned if that was just listed, or was overwritten earlier and one of the two renames has only one half.
 - A rescan is asked for at the next poll, and at each one until its listing comes, though `next_poll` doesn't ask for polls just to repeat it. One inside a directory that's halfway through a rename waits for the second half, and a loss between the halves has what moved rescanned too. Changes below it wait for the listing, up to their maximum wait.
-- A rescan compares by path, so a lost rename becomes a deletion and a creation. It updates each file whose stamp isn't the one in the last listing, or that was written since that listing, even if the change was already reported.
+- Without identities, a rescan compares by path, so a lost rename becomes a deletion and a creation. It updates each file whose stamp isn't the one in the last listing, or that was written since that listing, even if the change was already reported.
 - If a path is renamed between the poll that had it copied or listed and the next poll, that work is asked for again, with a wait of its own.
+- An entry without an identity, or at a path that has none yet, is compared by its stamp, unless the one identity that's given is also at another path. A listing that gives none forgets the one that was known.
+- A directory with another identity at an unchanged path gets an `update`, and what it holds is spared only by an identity of its own.
+- An identity that was shared shows moves again once only one path has it, in the backup as well as on the disk.
+- A rename over a path forgets the identity that was there, unless that path is then rescanned before it's reported, as after an exchange.
+- If a listing has already shown a move, its second half adds nothing. At another path, that second half is a `create` of the same identity. If both halves come after the listing, the new path is rescanned.
+- A file with an identity that's copied while its path waits for a listing counts as written since its last one, as the copy may be a stand-in.
