@@ -1,9 +1,10 @@
 // Turns raw file notifications into a short list of settled changes. The daemon keeps the watches,
 // the clock and all file access.
 
-part src/exchanges, src/overlap, src/recording, src/rescans, src/waiting
+part src/exchanges, src/hard_links, src/overlap, src/recording, src/rescans, src/waiting
 
-import ./src/listing { Entry }
+import ./src/identities { Identity }
+import ./src/listing { Entry, identity_of }
 import ./src/path
 import ./src/plan { Instruction, Plan, lead_to }
 import ./src/timers { Millis, Timers, Wait }
@@ -44,8 +45,8 @@ pub type Settler {
   tree: Tree,
   timers: Timers<SlotId>,
   now: Millis = 0,
-  departures: Map<SlotId, Departure> = Map(),  // By their slots in transit.
-  last_to_leave: Map<SlotId, NodeId> = Map(),  // What a rename last took from each waiting slot.
+  departures: Map<SlotId, Departure> = Map(),    // By their slots in transit.
+  last_to_leave: Map<SlotId, Occupant> = Map(),  // What a rename last took from each waiting slot.
   // The source of each first half, since the last poll, that may yet turn out to end an exchange.
   suspected: Set<SlotId> = Set(),
   doubted: Set<SlotId> = Set(),  // Each is waiting for a listing.
@@ -86,7 +87,9 @@ export fn Settler.new(settings: Settings, old_tree: [Entry]) -> Settler fails Pr
     invariant every slot: SlotId { not picture.is_pending(slot) }
 
     slot = picture.look_up(entry.path).slot
-    if picture.is_empty(slot) { picture.add_settled(slot, entry.kind, entry.stamp) }
+    if not picture.is_empty(slot) { continue }
+    node = picture.add_settled(slot, entry.kind, entry.stamp)
+    if identity_of(entry) is some(identity) { picture.learn_identity(node, identity) }
   }
 
   Settler { tree: picture, timers: Timers.new(quiet, max_wait) }
@@ -162,6 +165,7 @@ export fn Settler.poll(edit self, now: Int) -> List<Instruction> fails Problem {
   }
 
   @request_rescans(edit plan)
+  for node in plan.copied { @tree.note_copy(node) }
   @overlap.copied = plan.copied
   @needs_poll = not @overlap.is_empty()
   plan.instructions

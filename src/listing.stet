@@ -1,11 +1,18 @@
 // What the daemon found by walking a tree.
 
+import ./identities { Identity }
 import ./path
 import ./tree { Kind }
 
 // A file or a directory, by its whole path from the watched directory. Its stamp is any number that
-// changes when it's written to or replaced, such as a hash of its inode, size and ctime.
-pub data Entry { path: [u8], kind: Kind, stamp: u64 }
+// changes when it's written to or replaced, such as a hash of its inode, size and ctime. Its
+// identity is a number that survives a rename, such as a hash of its device and inode, or 0 for
+// none. The same identity with the same stamp has to mean the same contents.
+pub data Entry { path: [u8], kind: Kind, stamp: u64, identity: u64 = 0 }
+
+pub fn identity_of(entry: Entry) -> Identity? {
+  if entry.identity == 0 { none } else { Identity { number: entry.identity, kind: entry.kind } }
+}
 
 // Whether the entries are a tree at `top`, with each directory before what it holds. An entry may
 // be repeated, as it can be when a directory is read while it changes.

@@ -5,6 +5,14 @@ part of settler
 // The first half of a rename.
 type Departure { source: SlotId, was_doubted: Bool, doubts_raised: Int }
 
+// What was in a slot. Its identity may outlast its node.
+type Occupant { node: NodeId, identity: Identity? }
+
+fn Settler.occupant(self, slot: SlotId) -> Occupant? {
+  node = try @tree.slot(slot).live
+  Occupant { node, identity: @tree.identities.of(node) }
+}
+
 fn Settler.record(edit self, notification: Notification) {
   Lookup { slot, is_complete } = @tree.look_up(notification.path)
 
@@ -13,14 +21,20 @@ fn Settler.record(edit self, notification: Notification) {
 
   @touch(slot)
   match notification.event {
-    :created => _ = @write(slot, notification.kind)
+    :created => {
+      node = @write(slot, notification.kind)
+      @write_links(@tree.identities.of(node))
+    }
     :modified => match @tree.slot(slot).live {
-      some(node) => @tree.mark_changed(node, @now)
+      some(node) => @record_write(node)
       none => {
         @doubt(slot)
 
         // A write that races with a rename may be notified late, under the old name.
-        if @last_to_leave.get(slot) is some(node) { @copy_again(node) }
+        if @last_to_leave.get(slot) is some(left) {
+          @copy_again(left.node)
+          @write_links(left.identity)
+        }
       }
     }
     :deleted => @tree.delete(slot)
@@ -80,7 +94,7 @@ fn Settler.depart(edit self, slot: SlotId, cookie: u64) {
   // A listing may already show what came after this rename, and then it's the wrong thing to move.
   was_doubted = @is_within_doubt(slot) or @tree.is_within_any(slot, @overlap.listed)
   @departures[transit] = Departure { source: slot, was_doubted, doubts_raised: @doubts_raised }
-  if @tree.slot(slot).live is some(node) { @last_to_leave[slot] = node }
+  if @occupant(slot) is some(leaving) { @last_to_leave[slot] = leaving }
   @note_move(slot)
   @touch(transit)
   @tree.move(slot, transit)
@@ -106,7 +120,7 @@ fn Settler.move_in(edit self, transit: SlotId, slot: SlotId, kind: Kind) -> Node
   if @tree.slot(transit).live is some(node) and @tree.node(node).kind == kind {
     // A write that races with a rename may be notified early, under the new name.
     if @tree.slot(slot).live is some(occupant) and @tree.node(occupant).changed_since is not none {
-      @tree.mark_changed(node, @now)
+      @record_write(node)
     }
 
     @tree.move(transit, slot)

@@ -37,16 +37,12 @@ fn Settler.record_listing(edit self, top_path: [u8], entries: [Entry]) {
   @overlap.listed.add(top.slot)
   @needs_poll = true
 
-  var listed = Set.of([@tree.root])
+  var listed = Set.of([@tree.root]), stamps = Map<Identity, u64>()
   for entry in entries {
     slot = @tree.look_up(entry.path).slot
     listed.add(slot)
-    is_unchanged = @tree.slot(slot).live is some(node)
-      and @tree.node(node).kind == entry.kind
-      and @tree.node(node).stamp == entry.stamp
-    if not is_unchanged {
-      @touch(slot)
-      @tree.set_stamp(@write(slot, entry.kind), entry.stamp)
+    if @record_entry(slot, entry) and identity_of(entry) is some(identity) {
+      stamps[identity] = entry.stamp
     }
   }
 
@@ -61,4 +57,25 @@ fn Settler.record_listing(edit self, top_path: [u8], entries: [Entry]) {
       @tree.delete(slot)
     }
   }
+
+  @restamp_links(stamps, listed)
+}
+
+// Returns whether the entry shows a change.
+fn Settler.record_entry(edit self, slot: SlotId, entry: Entry) -> Bool {
+  is_unchanged = @tree.slot(slot).live is some(known)
+    and @tree.node(known).kind == entry.kind
+    and @tree.node(known).stamp == entry.stamp
+  if not is_unchanged {
+    @touch(slot)
+    @tree.set_stamp(@write(slot, entry.kind), entry.stamp)
+  }
+
+  node = @tree.slot(slot).live else panic("the entry was just recorded")
+  match identity_of(entry) {
+    some(identity) => @tree.learn_identity(node, identity)
+    none => @tree.forget_identity(node)
+  }
+
+  not is_unchanged
 }

@@ -5,6 +5,7 @@
 part proofs/links, proofs/paths, proofs/pending, proofs/reports
 
 import idmap { IdMap }
+import ./identities { Identities, Identity }
 import ./timers { Millis }
 
 // Anything that isn't a directory, such as a symbolic link, counts as a file.
@@ -38,6 +39,7 @@ pub type Tree {
   pub readonly nodes: IdMap<Node>,
   pub readonly slots: IdMap<Slot>,
   pub readonly root: SlotId,
+  pub readonly identities: Identities = Identities(),
   // A directory outside the root, which holds what's between the two halves of a rename.
   transit: NodeId,
   spare_number: Int = 0,  // It never goes back, so no name that's taken is tried twice.
@@ -313,11 +315,35 @@ pub fn Tree.delete(edit self, slot: SlotId) {
     }
 
     if @nodes.at(node).reported is none {
-      free_node(edit @nodes, edit @slots, node)
+      free_node(edit @nodes, edit @slots, edit @identities, node)
     } else {
       @nodes.at(node).live = none
     }
   }
+}
+
+// Changes to the identities, which leave both trees alone.
+
+pub fn Tree.learn_identity(edit self, node: NodeId, identity: Identity) {
+  @identities.learn(node, identity)
+}
+
+pub fn Tree.forget_identity(edit self, node: NodeId) { @identities.forget(node) }
+pub fn Tree.note_copy(edit self, node: NodeId) { @identities.note_copy(node) }
+
+pub fn Tree.note_write(edit self, identity: Identity, now: Millis) -> Set<NodeId> {
+  @identities.note_write(identity, now)
+}
+
+pub fn Tree.note_stamp(
+  edit self,
+  identity: Identity,
+  stamp: u64,
+  listed: Set<SlotId>,
+) -> Set<NodeId> {
+  @identities.note_stamp(identity, stamp, id => {
+    @nodes.at(id).stamp == stamp or (@nodes.at(id).live is some(slot) and listed.has(slot))
+  })
 }
 
 // Changes to the reported tree.
@@ -364,13 +390,14 @@ pub fn Tree.report_contents(edit self, node: NodeId) {
 }
 
 // Puts what the backup already has in both trees.
-pub fn Tree.add_settled(edit self, slot: SlotId, kind: Kind, stamp: u64) {
+pub fn Tree.add_settled(edit self, slot: SlotId, kind: Kind, stamp: u64) -> NodeId {
   claim @adds_pending(old self, [])
 
   node = @create(slot, kind, 0)
   @set_stamp(node, stamp)
   @report_arrival(node)
   @report_contents(node)
+  node
 }
 
 // Takes a deleted node out of the reported tree, with all that's below it.
@@ -399,7 +426,7 @@ pub fn Tree.report_deletion(edit self, top: NodeId) {
       if @slots.at(child).reported.take() is some(inner) { doomed.push(inner) }
     }
 
-    free_node(edit @nodes, edit @slots, node)
+    free_node(edit @nodes, edit @slots, edit @identities, node)
   }
 }
 
@@ -466,13 +493,13 @@ pub fn Tree.report_replacement(edit self, node: NodeId, edit merges: List<Merge>
     merges.push(Merge { from, into, above, was_reported: inner is not none })
   }
 
-  free_node(edit @nodes, edit @slots, replaced)
+  free_node(edit @nodes, edit @slots, edit @identities, replaced)
   proof replacement_keeps_paths(self, old self, replaced, node)
 }
 
 // Freeing.
 
-fn free_node(edit nodes: IdMap<Node>, edit slots: IdMap<Slot>, id: NodeId) {
+fn free_node(edit nodes: IdMap<Node>, edit slots: IdMap<Slot>, edit known: Identities, id: NodeId) {
   proved require children_agree(nodes, slots)
   claim every other: NodeId {
     identical(nodes.get(other), if other == id { none } else { (old nodes).get(other) })
@@ -485,6 +512,7 @@ fn free_node(edit nodes: IdMap<Node>, edit slots: IdMap<Slot>, id: NodeId) {
     )
   }
 
+  known.forget(id)
   node = nodes.remove(id) else panic("a node is freed once")
   for _, child in node.children {
     invariant every slot: SlotId {

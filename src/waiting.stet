@@ -104,7 +104,8 @@ fn Settler.quiet_at(self, slot: SlotId) -> Int {
 
 // When a slot's path will have gone quiet. That includes each directory above it that came or went.
 fn Settler.path_quiet_at(self, slot: SlotId) -> Int {
-  var time = 0, next: SlotId? = slot
+  var time: Int = @links_quiet_at(slot) else 0
+  var next: SlotId? = slot
   while next is some(at) {
     // The picture may be wrong until the listing comes, so only the maximum wait ends this one.
     if @awaits_listing(at) { return @now + max(@timers.quiet, 1) }

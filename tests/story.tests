@@ -10,8 +10,16 @@ pub const settings = Settings { quiet_ms: 10, max_wait_ms: 100 }
 
 // Takes notifications such as "5 created a", polls whenever the library asks, and returns the
 // instructions with their times, such as "15 create a".
-pub fn settle(old_tree: [Str], story: [Text]) -> List<Text> {
-  var settler = start(old_tree), log = List<Text>()
+pub fn settle(old_tree: [Str], story: [Text]) -> List<Text> { run(start(old_tree), story) }
+
+// The same with a quiet period of 500 and a maximum wait of 10,000, and without the rescans.
+pub fn settle_slowly(old_tree: [Str], story: [Text]) -> List<Text> {
+  settler = Settler(Settings { quiet_ms: 500, max_wait_ms: 10_000 }, old_tree.map(entry))
+  run(settler, story).filter(line => not line.contains("rescan"))
+}
+
+fn run(take started: Settler, story: [Text]) -> List<Text> {
+  var settler = started, log = List<Text>()
   for line in story {
     (time, rest) = line.cut(' ')
     now = time.to_int() else panic("a line starts with a time")
@@ -25,10 +33,16 @@ pub fn settle(old_tree: [Str], story: [Text]) -> List<Text> {
 
 pub fn start(old_tree: [Str]) -> Settler { Settler(settings, old_tree.map(entry)) }
 
-// Reads a path, which may have a stamp after it, as in "a=2".
+// Reads a path, which may have an identity and a stamp after it, as in "a#1=2".
 pub fn entry(text: Str) -> Entry {
-  (path, stamp) = text.cut('=')
-  Entry { path: path.trim_suffix("/"), kind: kind_of(path), stamp: stamp?.to_u64() else 0 }
+  (name, stamp) = text.cut('=')
+  (path, identity) = name.cut('#')
+  Entry {
+    path: path.trim_suffix("/"),
+    kind: kind_of(path),
+    stamp: stamp?.to_u64() else 0,
+    identity: identity?.to_u64() else 0,
+  }
 }
 
 fn poll_before(edit settler: Settler, end: Int, edit log: List<Text>) {

@@ -1,0 +1,40 @@
+// A write to a file is a write to every file that's known by its identity.
+
+part of settler
+
+// Records a write that was notified.
+fn Settler.record_write(edit self, node: NodeId) {
+  proved require if @tree.nodes.get(node)?.live is some(slot) { @timers.wait_of(slot) is not none }
+
+  @tree.mark_changed(node, @now)
+  @write_links(@tree.identities.of(node))
+}
+
+fn Settler.write_links(edit self, identity: Identity?) {
+  links = @tree.note_write(identity else return, @now)
+  for link in links { @write_link(link) }
+}
+
+// Passes on the new stamps in a listing to the links that it didn't cover.
+fn Settler.restamp_links(edit self, stamps: Map<Identity, u64>, listed: Set<SlotId>) {
+  for identity, stamp in stamps {
+    links = @tree.note_stamp(identity, stamp, listed)
+    for link in links { @write_link(link) }
+  }
+}
+
+fn Settler.write_link(edit self, node: NodeId) {
+  if @tree.node(node).live is some(slot) {
+    // This doesn't put off the deletion of a link that has left the tree.
+    last: Millis = if @tree.is_in_transit(slot) { 0 } else { @now }
+    @timers.touch(slot, Wait { first: @now, last })
+  }
+
+  @tree.mark_changed(node, @now)
+}
+
+// When the file in a slot will have gone quiet under its other names.
+fn Settler.links_quiet_at(self, slot: SlotId) -> Int? {
+  written_at = try @tree.identities.written_at(try @tree.slot(slot).live)
+  if @tree.is_in_transit(slot) { none } else { written_at + @timers.quiet }
+}

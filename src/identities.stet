@@ -1,0 +1,78 @@
+// Which nodes of the picture have each identity. Several may, as hard links do, or the two ends of
+// a move that haven't been paired yet.
+
+import ./timers { Millis }
+import ./tree { Kind, NodeId }
+
+// A file and a directory are never the same thing, whatever their numbers.
+pub data Identity { number: u64, kind: Kind }
+
+// The nodes with one identity are linked in the order in which they got it.
+type Member { identity: Identity, earlier: NodeId?, later: NodeId? = none }
+
+type Group {
+  latest: NodeId? = none,
+  written_at: Millis? = none,  // When a write to one of them was last notified.
+  stamp: u64? = none,          // What they were all compared with since then, if anything.
+  // Those that no write has reached since they were listed or copied. A storm skips the others.
+  unwritten: Set<NodeId> = Set(),
+}
+
+pub type Identities { members: Map<NodeId, Member>, groups: Map<Identity, Group> }
+
+pub fn Identities.new() -> Identities { Identities { members: Map(), groups: Map() } }
+
+pub fn Identities.is_empty(self) -> Bool { @groups.is_empty() }
+pub fn Identities.of(self, node: NodeId) -> Identity? { @members.get(node)?.identity }
+
+pub fn Identities.learn(edit self, node: NodeId, identity: Identity) {
+  if @of(node) != identity {
+    @forget(node)
+    earlier = replace(edit @groups.get_or_insert(identity, Group {}).latest, node)
+    if earlier is some(id) { @members[id].later = node }
+    @members[node] = Member { identity, earlier }
+  }
+
+  @groups[identity].unwritten.add(node)
+}
+
+pub fn Identities.forget(edit self, node: NodeId) {
+  Member { identity, earlier, later } = @members.swap_remove(node) else return
+  if earlier is some(id) { @members[id].later = later }
+  if later is some(id) { @members[id].earlier = earlier }
+
+  edit group = @groups[identity]
+  group.unwritten.swap_remove(node)
+  if later is none { group.latest = earlier }
+  if group.latest is none { @groups.swap_remove(identity) }
+}
+
+pub fn Identities.note_copy(edit self, node: NodeId) {
+  if @of(node) is some(identity) { @groups[identity].unwritten.add(node) }
+}
+
+// Returns the files that a notified write has yet to reach.
+pub fn Identities.note_write(edit self, identity: Identity, now: Millis) -> Set<NodeId> {
+  if identity.kind == :directory { return Set() }
+  edit group = @groups.get(identity) else return Set()
+  group.written_at = now
+  group.stamp = none
+  replace(edit group.unwritten, Set())
+}
+
+// The same for a write that only a new stamp shows. It doesn't reach a file that `is_current`.
+pub fn Identities.note_stamp(
+  edit self,
+  identity: Identity,
+  stamp: u64,
+  is_current: fn(NodeId) -> Bool,
+) -> Set<NodeId> {
+  edit group = @groups.get(identity) else return Set()
+  if identity.kind == :directory or group.stamp == stamp { return Set() }
+  group.stamp = stamp
+  stale = group.unwritten.filter(node => not is_current(node))
+  group.unwritten.remove_all(stale)
+  stale
+}
+
+pub fn Identities.written_at(self, node: NodeId) -> Millis? { @groups[try @of(node)].written_at }
