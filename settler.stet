@@ -1,7 +1,7 @@
 // Turns raw file notifications into a short list of settled changes. The daemon keeps the watches,
 // the clock and all file access.
 
-part src/exchanges, src/hard_links, src/overlap, src/recording, src/rescans, src/waiting
+part src/exchanges, src/hard_links, src/moves, src/overlap, src/recording, src/rescans, src/waiting
 
 import ./src/identities { Identity }
 import ./src/listing { Entry, identity_of }
@@ -83,13 +83,16 @@ export fn Settler.new(settings: Settings, old_tree: [Entry]) -> Settler fails Pr
   check_listing([], old_tree)
 
   var picture = Tree()
+  sharing = listing.sharing(old_tree)
   for entry in old_tree {
     invariant every slot: SlotId { not picture.is_pending(slot) }
 
     slot = picture.look_up(entry.path).slot
     if not picture.is_empty(slot) { continue }
     node = picture.add_settled(slot, entry.kind, entry.stamp)
-    if identity_of(entry) is some(identity) { picture.learn_identity(node, identity) }
+    if identity_of(entry) is some(identity) {
+      picture.learn_identity(node, identity, sharing[identity.number])
+    }
   }
 
   Settler { tree: picture, timers: Timers.new(quiet, max_wait) }

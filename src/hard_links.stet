@@ -7,6 +7,7 @@ fn Settler.record_write(edit self, node: NodeId) {
   proved require if @tree.nodes.get(node)?.live is some(slot) { @timers.wait_of(slot) is not none }
 
   @tree.mark_changed(node, @now)
+  @tree.set_written(node)
   @write_links(@tree.identities.of(node))
 }
 
@@ -15,12 +16,12 @@ fn Settler.write_links(edit self, identity: Identity?) {
   for link in links { @write_link(link) }
 }
 
-// Passes on the new stamps in a listing to the links that it didn't cover.
-fn Settler.restamp_links(edit self, stamps: Map<Identity, u64>, listed: Set<SlotId>) {
-  for identity, stamp in stamps {
-    links = @tree.note_stamp(identity, stamp, listed)
-    for link in links { @write_link(link) }
-  }
+// Passes on a change in a listing to the links that it didn't cover.
+fn Settler.restamp_links(edit self, node: NodeId, listed: Set<SlotId>) {
+  identity = @tree.identities.of(node) else return
+  if @tree.node(node).changed_since is none { return }  // It had only moved.
+  links = @tree.note_stamp(identity, @tree.node(node).stamp else return, listed)
+  for link in links { @write_link(link) }
 }
 
 fn Settler.write_link(edit self, node: NodeId) {

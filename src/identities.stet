@@ -12,6 +12,7 @@ type Member { identity: Identity, earlier: NodeId?, later: NodeId? = none }
 
 type Group {
   latest: NodeId? = none,
+  is_shared: Bool = false,     // One listing gave it to several paths, so it shows no move.
   written_at: Millis? = none,  // When a write to one of them was last notified.
   stamp: u64? = none,          // What they were all compared with since then, if anything.
   // Those that no write has reached since they were listed or copied. A storm skips the others.
@@ -25,7 +26,20 @@ pub fn Identities.new() -> Identities { Identities { members: Map(), groups: Map
 pub fn Identities.is_empty(self) -> Bool { @groups.is_empty() }
 pub fn Identities.of(self, node: NodeId) -> Identity? { @members.get(node)?.identity }
 
-pub fn Identities.learn(edit self, node: NodeId, identity: Identity) {
+// Whether a node has this identity, and finding it elsewhere could show a move.
+pub fn Identities.can_move(self, identity: Identity) -> Bool {
+  @groups.get(identity)?.is_shared == false
+}
+
+// The node that this one may have moved from.
+pub fn Identities.earlier(self, node: NodeId) -> NodeId? {
+  member = try @members.get(node)
+  if @can_move(member.identity) { member.earlier } else { none }
+}
+
+pub fn Identities.later(self, node: NodeId) -> NodeId? { @members.get(node)?.later }
+
+pub fn Identities.learn(edit self, node: NodeId, identity: Identity, is_shared: Bool) {
   if @of(node) != identity {
     @forget(node)
     earlier = replace(edit @groups.get_or_insert(identity, Group {}).latest, node)
@@ -33,7 +47,14 @@ pub fn Identities.learn(edit self, node: NodeId, identity: Identity) {
     @members[node] = Member { identity, earlier }
   }
 
-  @groups[identity].unwritten.add(node)
+  stays_shared = not @can_move(identity) and not @is_alone(node)
+  edit group = @groups[identity]
+  group.is_shared = is_shared or stays_shared
+  group.unwritten.add(node)
+}
+
+fn Identities.is_alone(self, node: NodeId) -> Bool {
+  @members[node].earlier is none and @members[node].later is none
 }
 
 pub fn Identities.forget(edit self, node: NodeId) {
@@ -44,7 +65,10 @@ pub fn Identities.forget(edit self, node: NodeId) {
   edit group = @groups[identity]
   group.unwritten.swap_remove(node)
   if later is none { group.latest = earlier }
-  if group.latest is none { @groups.swap_remove(identity) }
+  match group.latest {
+    some(id) => if @is_alone(id) { @groups[identity].is_shared = false }
+    none => _ = @groups.swap_remove(identity)
+  }
 }
 
 pub fn Identities.note_copy(edit self, node: NodeId) {

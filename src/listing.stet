@@ -27,3 +27,14 @@ pub fn is_tree(top: [u8], entries: [Entry]) -> Bool {
 
   true
 }
+
+// For each identity in a listing, whether it's given to several paths.
+pub fn sharing(entries: [Entry]) -> Map<u64, Bool> {
+  var paths = Map<u64, [u8]>(), is_shared = Map<u64, Bool>()
+  for entry in entries {
+    if entry.identity == 0 or is_shared.get(entry.identity) == true { continue }
+    is_shared[entry.identity] = paths.get_or_insert(entry.identity, entry.path) != entry.path
+  }
+
+  is_shared
+}

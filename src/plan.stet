@@ -194,7 +194,7 @@ fn Plan.try_to_place(edit self, edit tree: Tree, node: NodeId, edit search: Sear
     none if tree.node(node).reported is none => @create(edit tree, node)
     none => @move(edit tree, node)
     some(occupant) if replaces(tree, node, occupant) => {
-      tree.report_replacement(node, edit @merges)
+      tree.report_replacement(node, occupant, edit @merges)
       @update(edit tree, node)
     }
     some(occupant) => {

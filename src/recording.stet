@@ -37,7 +37,7 @@ fn Settler.record(edit self, notification: Notification) {
         }
       }
     }
-    :deleted => @tree.delete(slot)
+    :deleted => @record_deletion(slot)
     :moved_from => @depart(slot, notification.cookie)
     :moved_to => @arrive(slot, notification.kind, notification.cookie)
     :lost => {

@@ -37,13 +37,19 @@ fn Settler.record_listing(edit self, top_path: [u8], entries: [Entry]) {
   @overlap.listed.add(top.slot)
   @needs_poll = true
 
-  var listed = Set.of([@tree.root]), stamps = Map<Identity, u64>()
+  sharing = listing.sharing(entries)
+  var listed = Set.of([@tree.root]), changed = List<NodeId>(), lost = List<NodeId>()
   for entry in entries {
     slot = @tree.look_up(entry.path).slot
-    listed.add(slot)
-    if @record_entry(slot, entry) and identity_of(entry) is some(identity) {
-      stamps[identity] = entry.stamp
+
+    // A directory that's listed twice has to keep what was listed in it, whatever its identity.
+    is_first = listed.add(slot)
+    if (is_first or entry.kind == :file) and @holds_another(slot, entry, sharing) {
+      @touch(slot)
+      @lose(slot, edit lost)
     }
+
+    @record_entry(slot, entry, sharing, edit changed)
   }
 
   var unvisited: List<SlotId> = [top.slot]
@@ -54,15 +60,37 @@ fn Settler.record_listing(edit self, top_path: [u8], entries: [Entry]) {
       for _, child in @tree.node(node).children { unvisited.push(child) }
     } else if @tree.slot(slot).live is not none or @timers.wait_of(slot) is none {
       @touch(slot)  // If it's empty already, this timer frees it.
-      @tree.delete(slot)
+      @lose(slot, edit lost)
     }
   }
 
-  @restamp_links(stamps, listed)
+  found = changed + lost.filter_map(node => @tree.identities.later(node))
+  for node in found { @trace_back(node, @now) }
+  for node in changed { @restamp_links(node, listed) }
 }
 
-// Returns whether the entry shows a change.
-fn Settler.record_entry(edit self, slot: SlotId, entry: Entry) -> Bool {
+// Whether a slot holds something other than what's listed there, whatever their stamps.
+fn Settler.holds_another(self, slot: SlotId, entry: Entry, sharing: Map<u64, Bool>) -> Bool {
+  node = @tree.slot(slot).live else return false
+  @tree.node(node).kind != entry.kind or match (@tree.identities.of(node), identity_of(entry)) {
+    (some(known), some(listed)) => known != listed
+    // With only one identity to go by, it's another if that identity is also somewhere else.
+    (some(known), none) => sharing.has(known.number)
+    (none, some(listed)) => @tree.node(node).reported is not none
+      and @tree.identities.can_move(listed)
+      and not sharing[listed.number]
+    (none, none) => false
+  }
+}
+
+// If the entry has an identity and an unreported change, its node is added to `changed`.
+fn Settler.record_entry(
+  edit self,
+  slot: SlotId,
+  entry: Entry,
+  sharing: Map<u64, Bool>,
+  edit changed: List<NodeId>,
+) {
   is_unchanged = @tree.slot(slot).live is some(known)
     and @tree.node(known).kind == entry.kind
     and @tree.node(known).stamp == entry.stamp
@@ -73,9 +101,9 @@ fn Settler.record_entry(edit self, slot: SlotId, entry: Entry) -> Bool {
 
   node = @tree.slot(slot).live else panic("the entry was just recorded")
   match identity_of(entry) {
-    some(identity) => @tree.learn_identity(node, identity)
+    some(identity) => @tree.learn_identity(node, identity, sharing[identity.number])
     none => @tree.forget_identity(node)
   }
 
-  not is_unchanged
+  if entry.identity != 0 and @tree.node(node).changed_since is not none { changed.push(node) }
 }

@@ -68,6 +68,13 @@ pub spec fn Timers.have_started_by(self, time: Int) -> Bool {
   }
 }
 
+// Whether no change later than `time` has started a timer since `before`.
+pub spec fn Timers.adds_none_after(self, before: Timers<K>, time: Int) -> Bool {
+  every later: Int {
+    if time <= later and before.have_started_by(later) { @have_started_by(later) }
+  }
+}
+
 // Starts a timer, or widens a running one to cover these changes too.
 pub fn Timers.touch(edit self, key: K, changes: Wait) {
   // More changes never put off the deadline, and never bring the quiet time closer.

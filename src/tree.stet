@@ -25,6 +25,7 @@ pub data Node {
   reported: SlotId? = none,
   changed_since: Millis? = none,   // When its oldest unreported write was made, or it was created.
   stamp: u64? = none,              // From its last listing, unless it was written since.
+  was_written: Bool = false,       // Whether a write to it has ever been notified.
   overwrote_from: Origin? = none,  // Where its last rename came from, if that overwrote something.
   children: Map<List<u8>, SlotId> = Map(),
 }
@@ -40,7 +41,8 @@ pub type Tree {
   pub readonly slots: IdMap<Slot>,
   pub readonly root: SlotId,
   pub readonly identities: Identities = Identities(),
-  // A directory outside the root, which holds what's between the two halves of a rename.
+  // A directory outside the root, which holds what's between the two halves of a rename, and what
+  // has gone missing from a listing.
   transit: NodeId,
   spare_number: Int = 0,  // It never goes back, so no name that's taken is tried twice.
 }
@@ -51,7 +53,9 @@ pub type Tree {
   claim @has_tops()
   claim @has_plain_names()
   // Nothing else forgets a write to a node that's still there.
-  claim every method except [report_contents, add_settled] { @keeps_writes(old self) }
+  claim every method except [report_contents, inherit_contents, add_settled] {
+    @keeps_writes(old self)
+  }
   // Only these change which paths the reported tree has.
   claim every method except [
     add_settled,
@@ -132,6 +136,13 @@ pub fn Tree.transit_slot(edit self, cookie: u64) -> SlotId {
   @child_slot(@transit, cookie.le_bytes())
 }
 
+// Returns a slot beside those, for a node that has gone missing. Its name is longer than a cookie.
+pub fn Tree.missing_slot(edit self, node: NodeId) -> SlotId {
+  claim @adds_pending(old self, [])
+
+  @child_slot(@transit, concat([node.number().le_bytes(), "?"]))
+}
+
 pub fn Tree.is_transit_slot(self, slot: SlotId) -> Bool { @slot(slot).parent == @transit }
 
 // How far a path could be followed. If it's not complete, `slot` should have held a directory.
@@ -175,10 +186,32 @@ pub fn Tree.is_within_any(self, slot: SlotId, tops: Set<SlotId>) -> Bool {
   false
 }
 
-pub fn Tree.is_in_transit(self, slot: SlotId) -> Bool {
+fn Tree.top_above(self, slot: SlotId) -> SlotId {
   var top = slot
-  while @slot_above(top) is some(above) { top = above }
-  top != @root
+  while not @is_transit_slot(top) and @slot_above(top) is some(above) { top = above }
+  top
+}
+
+pub fn Tree.is_in_transit(self, slot: SlotId) -> Bool { @top_above(slot) != @root }
+
+// Whether it's a listing that put a slot in transit, so that no second half is to come.
+pub fn Tree.is_missing(self, slot: SlotId) -> Bool { @slot(@top_above(slot)).name.size > 8 }
+
+pub fn Tree.has_left(self, node: NodeId) -> Bool {
+  @is_in_transit(@node(node).live else return true)
+}
+
+// The live nodes at or below a slot that have identities, each directory before what it holds.
+pub fn Tree.identified_within(self, top: SlotId) -> List<NodeId> {
+  if @identities.is_empty() { return [] }
+  var found = List<NodeId>(), unvisited: List<SlotId> = [top]
+  while unvisited.pop() is some(slot) {
+    node = @slot(slot).live else continue
+    if @identities.of(node) is not none { found.push(node) }
+    for _, child in @node(node).children { unvisited.push(child) }
+  }
+
+  found
 }
 
 pub fn Tree.is_in_deleted_directory(self, slot: SlotId) -> Bool {
@@ -256,6 +289,23 @@ pub fn Tree.mark_changed(edit self, node: NodeId, now: Millis) {
   @nodes.at(node).stamp = none
 }
 
+// Has a new node go on from the one that it turns out to have moved from.
+pub fn Tree.inherit_contents(edit self, node: NodeId, former: NodeId) {
+  require @node(node).reported is none
+  claim @adds_pending(old self, [])
+
+  was = @node(former)
+  new = @node(node)
+  is_same = new.kind == :directory
+    or (@identities.of(node) is some(identity) and @identities.of(former) == identity)
+  if was.changed_since is some(time) {
+    @nodes.at(node).changed_since = min(time, new.changed_since else time)
+  } else if is_same and was.stamp is not none and was.stamp == new.stamp and not new.was_written {
+    @nodes.at(node).changed_since = none
+  }
+}
+
+pub fn Tree.set_written(edit self, node: NodeId) { @nodes.at(node).was_written = true }
 pub fn Tree.set_stamp(edit self, node: NodeId, stamp: u64) { @nodes.at(node).stamp = stamp }
 
 pub fn Tree.set_overwrote_from(edit self, node: NodeId, take origin: Origin?) {
@@ -324,8 +374,8 @@ pub fn Tree.delete(edit self, slot: SlotId) {
 
 // Changes to the identities, which leave both trees alone.
 
-pub fn Tree.learn_identity(edit self, node: NodeId, identity: Identity) {
-  @identities.learn(node, identity)
+pub fn Tree.learn_identity(edit self, node: NodeId, identity: Identity, is_shared: Bool) {
+  @identities.learn(node, identity, is_shared)
 }
 
 pub fn Tree.forget_identity(edit self, node: NodeId) { @identities.forget(node) }
@@ -430,13 +480,13 @@ pub fn Tree.report_deletion(edit self, top: NodeId) {
   }
 }
 
-// Whether a node is new, and the reported tree has a deleted one of its kind in its place.
-pub spec fn Tree.can_replace(self, id: NodeId) -> Bool {
+// Whether a node is new, and another of its kind is deleted.
+pub fn Tree.can_replace(self, id: NodeId, other: NodeId) -> Bool {
   @nodes.get(id) is some(node)
     and node.reported is none
-    and node.live is some(slot)
-    and @slots.get(slot)?.reported is some(occupant)
-    and @nodes.get(occupant) is some(replaced)
+    and node.live is not none
+    and @nodes.get(other) is some(replaced)
+    and replaced.reported is not none
     and replaced.live is none
     and replaced.kind == node.kind
 }
@@ -444,20 +494,25 @@ pub spec fn Tree.can_replace(self, id: NodeId) -> Bool {
 // A slot of a deleted directory, and the one with its name in the directory that replaced it.
 pub data Merge { from: SlotId, into: SlotId, above: SlotId, was_reported: Bool }
 
-// Lets a new node stand for the deleted one that the reported tree has in its slot. If they're
+// Lets a new node stand for a deleted one, wherever the reported tree has that. If they're
 // directories, the new one gets the old one's reported entries, and the slots are added to
 // `merges`.
-pub fn Tree.report_replacement(edit self, node: NodeId, edit merges: List<Merge>) {
-  proved require @can_replace(node)
+pub fn Tree.report_replacement(
+  edit self,
+  node: NodeId,
+  replaced: NodeId,
+  edit merges: List<Merge>,
+) {
+  proved require @can_replace(node, replaced)
   claim (old merges).is_prefix_of(merges)
   claim every id: SlotId {
     if @is_pending(id) { (old self).is_pending(id) or fills(merges, id) }
   }
 
   above = @live_slot(node)
-  replaced = @slot(above).reported else panic("there's nothing to replace")
-  @slots.at(above).reported = node
-  @nodes.at(node).reported = above
+  place = @reported_slot(replaced)
+  @slots.at(place).reported = node
+  @nodes.at(node).reported = place
 
   children = copy @nodes.at(replaced).children
   for name, from in children {
@@ -470,7 +525,7 @@ pub fn Tree.report_replacement(edit self, node: NodeId, edit merges: List<Merge>
 
     invariant @nodes.get(replaced) is some(was) and was.live is none and was.reported is not none
     invariant @nodes.get(node) is some(new)
-      and new.reported == above
+      and new.reported == place
       and new.kind == (old @nodes).at(replaced).kind
     invariant every id: SlotId {
       if (old @slots).get(id) is some(was) {

@@ -18,22 +18,35 @@ fn Settler.wake(edit self, slot: SlotId, edit plan: Plan) {
 
   if @now < quiet_at { @hurry_contents(slot, wait) }
   is_settled = plan.advance(edit @tree, slot)
-  merges = replace(edit plan.merges, [])
+  inherit_waits(edit @timers, replace(edit plan.merges, []))
+  if is_settled { @end_wait(slot) }
+}
+
+fn inherit_waits(edit timers: Timers<SlotId>, merges: [Merge]) {
+  claim timers.quiet == old timers.quiet and timers.max_wait == old timers.max_wait
+  claim every id: SlotId {
+    if (old timers).wait_of(id) is not none or tree.fills(merges, id) {
+      timers.wait_of(id) is not none
+    }
+  }
+
+  claim every time: Int {
+    if (old timers).have_started_by(time) { timers.have_started_by(time) }
+  }
+
   for done, merge in merges {
     invariant every id: SlotId {
-      if @tree.is_pending(id) {
-        @timers.wait_of(id) is not none or tree.fills(merges[done..], id)
+      if (old timers).wait_of(id) is not none or tree.fills(merges[..done], id) {
+        timers.wait_of(id) is not none
       }
     }
 
     invariant every time: Int {
-      if (old @timers).have_started_by(time) { @timers.have_started_by(time) }
+      if (old timers).have_started_by(time) { timers.have_started_by(time) }
     }
 
-    inherit_wait(edit @timers, merge)
+    inherit_wait(edit timers, merge)
   }
-
-  if is_settled { @end_wait(slot) }
 }
 
 // A path in a replaced directory keeps its wait, unless all that it had there was short-lived.
@@ -95,7 +108,10 @@ fn Settler.quiet_at(self, slot: SlotId) -> Int {
     time = max(time, @path_quiet_at(source))
   }
 
-  if @tree.slot(slot).reported is some(node) and @tree.node(node).live is some(destination) {
+  // What has gone missing is deleted on time, with no wait for a listing that might find it.
+  if @tree.slot(slot).reported is some(node)
+      and @tree.node(node).live is some(destination)
+      and not @tree.is_missing(destination) {
     time = max(time, @path_quiet_at(destination))
   }
 

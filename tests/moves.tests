@@ -1,0 +1,98 @@
+// Moves that only a listing shows.
+
+import ./story { repeated, settle, settle_slowly }
+
+// What a listing of the whole tree leads to, without the times.
+fn relist(old_tree: Str, listing: Str) -> List<Text> {
+  log = settle_slowly(old_tree.words().list(), ["1000 listed / {listing}"])
+  log.map(line => Text(line.strip_prefix("1500 ") else panic("{line} is at the wrong time")))
+}
+
+test "a moved directory is one move, and only what changed in it is copied" {
+  story: List<Text> = ["1000 lost /", "1001 listed / b/#1 b/x#2 b/y#3=8 b/w#5"]
+  expect settle_slowly(["a/#1", "a/x#2", "a/y#3", "a/z#4"], story)
+    == ["1501 move a/ b/", "1501 update b/y", "1501 create b/w", "1501 delete b/z"]
+}
+
+test "what's moved into or out of a moved directory gets a move of its own" {
+  expect relist("a/#1 a/x#2 y#3", each("b/#1 b/x#3 c#2", "c#2 b/#1 b/x#3"))
+      .map(line => Text(line[..4]))
+    == ["move", "move", "move"]
+  expect relist("a/#1 a/b/#2", "b/#2 b/a/#1") == ["move a/b/ b/", "move a/ b/a/"]
+  expect relist("d/#1 d/x#2", "d/#3 d/x#2") == ["update d/"]
+}
+
+test "a swap goes through a spare name" {
+  expect relist("a#1 b#2", "a#2 b#1") == ["move b .settler-0", "move a b", "move .settler-0 a"]
+}
+
+test "a reused identity spares no copy" {
+  expect relist("a#1", "b#1=8") == ["move a b", "update b"]
+  expect relist("a#1", "b/#1") == ["create b/", "delete a"]
+  expect relist("a#1", "a#2") == ["update a"]
+  expect settle_slowly(["a#1"], ["1000 deleted a", "1000 listed / b#1"])
+    == ["1500 delete a", "1500 create b"]
+  expect settle(["d/#1", "d/a#2"], ["1000 deleted d/", "1000 listed / b#2"])
+    == ["1010 delete d/", "1010 create b"]
+}
+
+test "a missing identity spares no copy" {
+  expect relist("a/#1 a/d/ a/d/x", "b/#1 b/d/ b/d/x") == ["move a/ b/", "update b/d/x"]
+  expect relist("a b#2", "a#1 b").is_empty()
+  expect relist("a#1 b", "b#1") == ["delete b", "move a b"]
+  expect relist("a#1", "a b#1") == ["move a b", "create a"]
+}
+
+test "a shared identity shows no move, but its files go along with their directory" {
+  expect relist("a#1", "b#1 c#1") == ["create b", "create c", "delete a"]
+  expect relist("a#1 b#1", "c#1") == ["create c", "delete b", "delete a"]
+  expect relist("d/#1 d/x#2 d/y#2", "e/#1 e/x#2 e/y#2") == ["move d/ e/"]
+  expect settle(["a#1", "b#1"], ["1000 deleted b", "2000 listed / c#1"])
+    == ["1010 delete b", "2010 move a c"]
+}
+
+test "a repeated entry shares its identity with nothing, and may have another" {
+  expect relist("a#1", "b#1 b#1") == ["move a b"]
+  expect relist("", "d/#1 d/e/#2 d/#3 d/e/f#4") == ["create d/", "create d/e/", "create d/e/f"]
+}
+
+test "a file that was written since its last listing is copied after its move" {
+  expect settle(["a/#1", "a/x#2"], ["900 modified a/x", "1000 listed / b/#1 b/x#2"])
+    == ["910 update a/x", "1010 move a/ b/", "1010 update b/x"]
+  expect settle(["a#1"], repeated(1000, 1003, ["listed /b b#1", "modified b", "listed /a"]))
+    == ["1012 move a b", "1012 update b"]
+  expect settle(["a#1"], repeated(1000, 1003, ["moved_to b", "modified b", "listed / b#1"]))
+    == ["1012 move a b", "1012 update b"]
+  expect settle(["a#1"], ["1000 moved_to b", "1001 listed / b#1"]) == ["1011 move a b"]
+}
+
+test "the ends of a move may come in separate listings, in either order" {
+  ends = each(["listed /a", "listed /b b/#1 b/x#2"], ["listed /b b/#1 b/x#2", "listed /a"])
+  expect settle(["a/#1", "a/x#2"], repeated(1000, 1002, ends)) == ["1011 move a/ b/"]
+
+  gone = each(["listed /a", "listed /b"], ["listed /b", "listed /a"])
+  story = repeated(1000, 1002, ["listed /b b#1", "listed /c c#1"]) + repeated(1002, 1004, gone)
+  expect settle(["a#1"], story) == ["1013 move a c"]
+}
+
+test "nothing waits in the hope of a pair" {
+  expect settle_slowly(["a#1"], ["1000 moved_from a 1", "1600 listed / b#1"])
+    == ["1500 delete a", "2100 create b"]
+  expect settle(["a#1"], ["1000 listed /b b#1", "1011 listed /a"])
+    == ["1010 create b", "1021 delete a"]
+  expect settle(["a#1"], ["1000 renamed a b", "1005 listed /"]) == ["1010 delete a"]
+}
+
+test "a move puts off no deadline" {
+  writes = List.filled_by(100, i => "{1000 + 100 * i} modified a")
+  expect settle_slowly(["a#1"], writes + ["10950 listed / b#1=8"])
+    == ["11000 move a b", "11000 update b"]
+
+  hops = List
+    .filled_by(100, i => i)
+    .flat_map(i => ["{1000 + i} listed /{i}", "{1000 + i} listed /{i + 1} {i + 1}#1"])
+  expect settle([], hops) == ["1100 create 100"]
+
+  story = repeated(1000, 1095, ["created a/x"]) + ["1095 listed / b/#1 b/x#2"]
+  expect settle(["a/#1"], story) == ["1100 move a/ b/", "1100 create b/x"]
+}
