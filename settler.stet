@@ -45,8 +45,9 @@ pub type Settler {
   tree: Tree,
   timers: Timers<SlotId>,
   now: Millis = 0,
-  departures: Map<SlotId, Departure> = Map(),    // By their slots in transit.
+  departures: Map<SlotId, Departure> = Map(),  // By their slots in transit.
   last_to_leave: Map<SlotId, Occupant> = Map(),  // What a rename last took from each waiting slot.
+  untraced: Set<SlotId> = Set(),  // The departures that an earlier listing may have the ends of.
   // The source of each first half, since the last poll, that may yet turn out to end an exchange.
   suspected: Set<SlotId> = Set(),
   doubted: Set<SlotId> = Set(),  // Each is waiting for a listing.
@@ -159,6 +160,12 @@ export fn Settler.poll(edit self, now: Int) -> List<Instruction> fails Problem {
   var plan = Plan(@tree)
   @redo_overlapped_work()
   @doubted.add_all(replace(edit @suspected, Set()))  // Their second halves haven't come.
+  while @timers.first_awake(@now) is not none and not @untraced.is_empty() {
+    invariant plan.leads_to(@tree)
+    invariant if (old @overlap.moved).is_empty() { @timers.have_started_by(old @now) }
+
+    @trace_departure(@untraced.key_at(0))
+  }
 
   while @timers.first_awake(@now) is some(slot) {
     invariant plan.leads_to(@tree)

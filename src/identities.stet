@@ -19,7 +19,11 @@ type Group {
   unwritten: Set<NodeId> = Set(),
 }
 
-pub type Identities { members: Map<NodeId, Member>, groups: Map<Identity, Group> }
+pub type Identities {
+  members: Map<NodeId, Member>,
+  groups: Map<Identity, Group>,
+  newcomers: Set<NodeId> = Set(),  // New nodes that would be moves if an earlier one left.
+}
 
 pub fn Identities.new() -> Identities { Identities { members: Map(), groups: Map() } }
 
@@ -38,6 +42,12 @@ pub fn Identities.earlier(self, node: NodeId) -> NodeId? {
 }
 
 pub fn Identities.later(self, node: NodeId) -> NodeId? { @members.get(node)?.later }
+
+pub fn Identities.has_newcomers(self) -> Bool { not @newcomers.is_empty() }
+
+pub fn Identities.note_new(edit self, node: NodeId) {
+  if @earlier(node) is not none { @newcomers.add(node) }
+}
 
 pub fn Identities.learn(edit self, node: NodeId, identity: Identity, is_shared: Bool) {
   if @of(node) != identity {
@@ -61,6 +71,7 @@ pub fn Identities.forget(edit self, node: NodeId) {
   Member { identity, earlier, later } = @members.swap_remove(node) else return
   if earlier is some(id) { @members[id].later = later }
   if later is some(id) { @members[id].earlier = earlier }
+  @newcomers.swap_remove(node)
 
   edit group = @groups[identity]
   group.unwritten.swap_remove(node)
@@ -71,7 +82,9 @@ pub fn Identities.forget(edit self, node: NodeId) {
   }
 }
 
+// Notes that a node has been copied, or has taken over another's copy.
 pub fn Identities.note_copy(edit self, node: NodeId) {
+  @newcomers.swap_remove(node)
   if @of(node) is some(identity) { @groups[identity].unwritten.add(node) }
 }
 

@@ -9,19 +9,19 @@ part of settler
 fn Settler.lose(edit self, slot: SlotId, edit lost: List<NodeId>) {
   proved require @timers.wait_of(slot) is not none
 
-  known = @tree.identified_within(slot)
-  if known.is_empty() { return @tree.delete(slot) }
-  lost.extend(known)
+  identified = @tree.identified_within(slot)
+  if identified.is_empty() { return @tree.delete(slot) }
+  lost.extend(identified)
   if @occupant(slot) is some(leaving) { @last_to_leave[slot] = leaving }
-  @set_missing(slot, @now)
+  @set_missing(slot, @new_wait())
 }
 
-fn Settler.set_missing(edit self, slot: SlotId, time: Millis) {
-  claim @timers.adds_none_after(old @timers, time)
+fn Settler.set_missing(edit self, slot: SlotId, known: Wait) {
+  claim @timers.adds_none_after(old @timers, known.first)
 
   aside = @tree.missing_slot(@tree.slot(slot).live else return)
-  @timers.touch(slot, Wait { first: time, last: time })
-  @timers.touch(aside, Wait { first: time, last: time })
+  @timers.touch(slot, known)
+  @timers.touch(aside, known)
   @tree.move(slot, aside)
 }
 
@@ -29,62 +29,75 @@ fn Settler.set_missing(edit self, slot: SlotId, time: Millis) {
 fn Settler.record_deletion(edit self, slot: SlotId) {
   proved require @timers.wait_of(slot) is not none
 
-  known = @tree.identified_within(slot)
-  for node in known { @tree.forget_identity(node) }
+  identified = @tree.identified_within(slot)
+  for node in identified { @tree.forget_identity(node) }
   @tree.delete(slot)
 }
 
+// Pairs what a first half took with what a listing had already shown elsewhere. That's put off
+// until a timer wakes, since a second half may yet show that the two are links.
+fn Settler.trace_departure(edit self, transit: SlotId) {
+  claim every time: Int {
+    if (old @timers).have_started_by(time) { @timers.have_started_by(time) }
+  }
+
+  if not @untraced.swap_remove(transit) { return }
+  wait = @timers.wait_of(transit) else panic("a first half has a timer")
+  found = @tree.identified_within(transit).filter_map(node => @tree.identities.later(node))
+  for node in found { @trace_back(node, wait) }
+}
+
 // Pairs a new node with what had its identity before it, if that has left. It may have moved more
-// than once. Both ends were known at `time`.
-fn Settler.trace_back(edit self, node: NodeId, time: Millis) {
-  claim @timers.adds_none_after(old @timers, time)
+// than once. `known` is the wait of the end that came last.
+fn Settler.trace_back(edit self, node: NodeId, known: Wait) {
+  claim @timers.adds_none_after(old @timers, known.first)
 
   while @tree.identities.earlier(node) is some(former)
       and @tree.node(node).reported is none
       and @tree.has_left(former)
       and not @tree.has_left(node) {
-    @pair(Ends { former, node }, time)
+    @pair(Ends { former, node }, known)
   }
 }
 
 type Ends { former: NodeId, node: NodeId }
 
-fn Settler.pair(edit self, top: Ends, time: Millis) {
-  claim @timers.adds_none_after(old @timers, time)
+fn Settler.pair(edit self, top: Ends, known: Wait) {
+  claim @timers.adds_none_after(old @timers, known.first)
 
   var pairs: List<Ends> = [top], done = 0
   while done < pairs.size {
-    invariant @timers.adds_none_after(old @timers, time)
+    invariant @timers.adds_none_after(old @timers, known.first)
 
-    @compare(pairs[done], time, edit pairs)
+    @compare(pairs[done], known, edit pairs)
     done += 1
   }
 
   source = @tree.node(top.former).live
-  @timers.touch(@tree.live_slot(top.node), Wait { first: time, last: time })
+  @timers.touch(@tree.live_slot(top.node), known)
   if source is some(slot) {
-    @timers.touch(slot, Wait { first: time, last: time })
+    @timers.touch(slot, known)
     @tree.delete(slot)
   }
 
   for ends in pairs {
-    invariant @timers.adds_none_after(old @timers, time)
+    invariant @timers.adds_none_after(old @timers, known.first)
 
     // One that the backup never had has just been freed, and the other end stays a creation.
-    if @tree.nodes.has(ends.former) { @take_over(ends, time) }
+    if @tree.nodes.has(ends.former) { @take_over(ends, known) }
   }
 }
 
 // Hands on what's unreported about a node, and adds to `pairs` what has gone along in it.
-fn Settler.compare(edit self, ends: Ends, time: Millis, edit pairs: List<Ends>) {
-  claim @timers.adds_none_after(old @timers, time)
+fn Settler.compare(edit self, ends: Ends, known: Wait, edit pairs: List<Ends>) {
+  claim @timers.adds_none_after(old @timers, known.first)
 
-  @keep_deadline(ends, time)
+  @keep_deadline(ends, known)
   @tree.inherit_contents(ends.node, ends.former)
 
   children = copy @tree.node(ends.former).children
   for name, slot in children {
-    invariant @timers.adds_none_after(old @timers, time)
+    invariant @timers.adds_none_after(old @timers, known.first)
 
     former = @tree.slot(slot).live else continue
     if @tree.node(ends.node).children.get(name) is some(twin)
@@ -94,18 +107,21 @@ fn Settler.compare(edit self, ends: Ends, time: Millis, edit pairs: List<Ends>) 
         continue
       }
 
-      @keep_deadline(Ends { former, node }, time)  // The path's wait goes on, as after a save.
+      @keep_deadline(Ends { former, node }, known)  // The path's wait goes on, as after a save.
     }
 
-    @set_missing(slot, time)
+    @set_missing(slot, known)
   }
 }
 
-fn Settler.keep_deadline(edit self, ends: Ends, time: Millis) {
-  claim @timers.adds_none_after(old @timers, time)
+fn Settler.keep_deadline(edit self, ends: Ends, known: Wait) {
+  claim @timers.adds_none_after(old @timers, known.first)
 
   first = @tree.node(ends.former).changed_since else return
-  @timers.touch(@tree.live_slot(ends.node), Wait { first: min(first, time), last: time })
+  @timers.touch(@tree.live_slot(ends.node), Wait {
+    first: min(first, known.first),
+    last: known.last,
+  })
 }
 
 // Whether two nodes with one name, at the two ends of a directory's move, are the same thing.
@@ -118,19 +134,20 @@ fn Settler.went_along(self, ends: Ends) -> Bool {
     }
 }
 
-fn Settler.take_over(edit self, ends: Ends, time: Millis) {
+fn Settler.take_over(edit self, ends: Ends, known: Wait) {
   require @tree.can_replace(ends.node, ends.former)
-  claim @timers.adds_none_after(old @timers, time)
+  claim @timers.adds_none_after(old @timers, known.first)
 
   slot = @tree.live_slot(ends.node)
-  @timers.touch(slot, Wait { first: time, last: time })
+  @timers.touch(slot, known)
   var merges = List<Merge>()
   @tree.report_replacement(ends.node, ends.former, edit merges)
   inherit_waits(edit @timers, merges)
+  @tree.note_copy(ends.node)
 
   @end_needless_wait(slot)
   for merge in merges {
-    invariant @timers.adds_none_after(old @timers, time)
+    invariant @timers.adds_none_after(old @timers, known.first)
 
     @end_needless_wait(merge.into)
   }

@@ -3,7 +3,7 @@
 part of settler
 
 // The first half of a rename.
-type Departure { source: SlotId, was_doubted: Bool, doubts_raised: Int }
+type Departure { source: SlotId, identity: Identity?, was_doubted: Bool, doubts_raised: Int }
 
 // What was in a slot. Its identity may outlast its node.
 type Occupant { node: NodeId, identity: Identity? }
@@ -14,6 +14,7 @@ fn Settler.occupant(self, slot: SlotId) -> Occupant? {
 }
 
 fn Settler.record(edit self, notification: Notification) {
+  @trace_before(notification)
   Lookup { slot, is_complete } = @tree.look_up(notification.path)
 
   // A notification that doesn't fit the picture shows that others were missed.
@@ -47,6 +48,28 @@ fn Settler.record(edit self, notification: Notification) {
   }
 }
 
+// Pairs what's in transit before a first half takes its place, or before its second half overwrites
+// the other end that a listing has shown.
+fn Settler.trace_before(edit self, notification: Notification) {
+  if @untraced.is_empty() or notification.event is not (:moved_from | :moved_to) { return }
+  transit = @tree.find_transit_slot(notification.cookie) else return
+  if notification.event == :moved_to {
+    slot = @tree.look_up(notification.path).slot
+    if not @has_arrived(transit, slot, notification.kind) { return }
+  }
+
+  @trace_departure(transit)
+}
+
+// Whether a listing has shown the subject of a rename in this slot.
+fn Settler.has_arrived(self, transit: SlotId, slot: SlotId, kind: Kind) -> Bool {
+  @departures.get(transit)?.identity is some(identity)
+    and identity.kind == kind
+    and @occupant(slot)?.identity == identity
+}
+
+fn Settler.new_wait(self) -> Wait { Wait { first: @now, last: @now } }
+
 // Notes that a slot is about to change.
 fn Settler.touch(edit self, slot: SlotId) {
   claim @timers.wait_of(slot) is not none
@@ -54,7 +77,7 @@ fn Settler.touch(edit self, slot: SlotId) {
     other == slot or @timers.wait_of(other) == (old @timers).wait_of(other)
   }
 
-  var changes = Wait { first: @now, last: @now }
+  var changes = @new_wait()
   if @tree.is_empty(slot) and @timers.wait_of(slot) is some(wait) {
     match wait.resumed_at(@now) {
       some(resumed) => changes = resumed
@@ -93,7 +116,14 @@ fn Settler.depart(edit self, slot: SlotId, cookie: u64) {
 
   // A listing may already show what came after this rename, and then it's the wrong thing to move.
   was_doubted = @is_within_doubt(slot) or @tree.is_within_any(slot, @overlap.listed)
-  @departures[transit] = Departure { source: slot, was_doubted, doubts_raised: @doubts_raised }
+  @departures[transit] = Departure {
+    source: slot,
+    identity: @occupant(slot)?.identity,
+    was_doubted,
+    doubts_raised: @doubts_raised,
+  }
+
+  if @tree.identities.has_newcomers() { @untraced.add(transit) }
   if @occupant(slot) is some(leaving) { @last_to_leave[slot] = leaving }
   @note_move(slot)
   @touch(transit)
@@ -125,9 +155,7 @@ fn Settler.move_in(edit self, transit: SlotId, slot: SlotId, kind: Kind) -> Node
 
     @tree.move(transit, slot)
 
-    // What's in transit has no path, so no doubt or listing since the first half has reached it.
-    departure = @departures[transit]
-    if departure.was_doubted or departure.doubts_raised != @doubts_raised { @doubt(slot) }
+    if @is_doubtful(transit) { @doubt(slot) }
 
     // A poll between the two halves had no path to give for a doubted slot in this directory.
     if kind == :directory and not @doubted.is_empty() { @needs_poll = true }
@@ -141,8 +169,29 @@ fn Settler.move_in(edit self, transit: SlotId, slot: SlotId, kind: Kind) -> Node
   }
 
   @tree.delete(transit)
+  if @has_arrived(transit, slot, kind) and @tree.slot(slot).live is some(listed) {
+    // A rename can overwrite an empty directory, which may only have had the same identity.
+    is_empty = kind == :directory
+      and not @tree.node(listed).children.any((_, child) => @tree.slot(child).live is not none)
+    if is_empty or @is_doubtful(transit) { @doubt(slot) }
+    return listed
+  }
+
   @tree.delete(slot)
   node = @tree.create(slot, kind, @now)
+
+  // What left was paired with a path that must be another link to it.
+  if @departures.get(transit)?.identity is some(identity) and identity.kind == kind {
+    @tree.learn_identity(node, identity, false)
+    if @is_doubtful(transit) { @doubt(slot) }
+  }
+
   if kind == :directory { @doubt(slot) }  // No notification says what it holds.
   node
+}
+
+// What's in transit has no path, so no doubt or listing since the first half has reached it.
+fn Settler.is_doubtful(self, transit: SlotId) -> Bool {
+  departure = @departures[transit]
+  departure.was_doubted or departure.doubts_raised != @doubts_raised
 }

@@ -65,8 +65,17 @@ fn Settler.record_listing(edit self, top_path: [u8], entries: [Entry]) {
   }
 
   found = changed + lost.filter_map(node => @tree.identities.later(node))
-  for node in found { @trace_back(node, @now) }
+  for node in changed { @confirm_departure(node) }
+  for node in found { @trace_back(node, @new_wait()) }
   for node in changed { @restamp_links(node, listed) }
+}
+
+// If a listed node is what a first half took, its second half needs no other listing.
+fn Settler.confirm_departure(edit self, node: NodeId) {
+  transit = @tree.node(@tree.identities.earlier(node) else return).live else return
+  edit departure = @departures.get(transit) else return
+  departure.was_doubted = false
+  departure.doubts_raised = @doubts_raised
 }
 
 // Whether a slot holds something other than what's listed there, whatever their stamps.

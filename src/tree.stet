@@ -136,6 +136,10 @@ pub fn Tree.transit_slot(edit self, cookie: u64) -> SlotId {
   @child_slot(@transit, cookie.le_bytes())
 }
 
+pub fn Tree.find_transit_slot(self, cookie: u64) -> SlotId? {
+  @node(@transit).children.get(cookie.le_bytes())
+}
+
 // Returns a slot beside those, for a node that has gone missing. Its name is longer than a cookie.
 pub fn Tree.missing_slot(edit self, node: NodeId) -> SlotId {
   claim @adds_pending(old self, [])
@@ -376,6 +380,7 @@ pub fn Tree.delete(edit self, slot: SlotId) {
 
 pub fn Tree.learn_identity(edit self, node: NodeId, identity: Identity, is_shared: Bool) {
   @identities.learn(node, identity, is_shared)
+  if @nodes.at(node).reported is none { @identities.note_new(node) }
 }
 
 pub fn Tree.forget_identity(edit self, node: NodeId) { @identities.forget(node) }

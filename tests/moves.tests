@@ -96,3 +96,36 @@ test "a move puts off no deadline" {
   story = repeated(1000, 1095, ["created a/x"]) + ["1095 listed / b/#1 b/x#2"]
   expect settle(["a/#1"], story) == ["1100 move a/ b/", "1100 create b/x"]
 }
+
+test "a directory that's moved into a new one is a move, whichever end is known first" {
+  start: List<Text> = ["1000 created n/", "1000 lost n"]
+  listing = "1001 listed /n n/#3 n/a/#1 n/a/x#2"
+  expect settle_slowly(
+    ["a/#1", "a/x#2"],
+    start + ["1000 moved_from a/ 1", listing].map(line => Text(line)),
+  ) == ["1501 create n/", "1501 move a/ n/a/"]
+  expect settle_slowly(
+    ["a/#1", "a/x#2"],
+    start + [listing, "1002 moved_from a/ 1"].map(line => Text(line)),
+  ) == ["1501 create n/", "1502 move a/ n/a/"]
+}
+
+test "a first half takes all that its directory holds, even if its cookie is then reused" {
+  story = repeated(1000, 1003, ["listed /b b#2", "moved_from d/ 1", "moved_from e {each(1, 2)}"])
+  expect settle(["d/", "d/a#2"], story) == ["1011 move d/a b", "1011 delete d/"]
+}
+
+test "a second half adds nothing to a move that a listing has shown" {
+  (half, listing) = ("moved_from a/ 1", "listed /b b/#1 b/x#2")
+  story = each([half, listing, "moved_to b/ 1"], [listing, half, "moved_to b/ 1"])
+  expect settle(["a/#1", "a/x#2"], repeated(1000, 1003, story)) == ["1012 move a/ b/"]
+}
+
+test "a second half at another path shows that the listed one is a link" {
+  (half, listing) = ("moved_from a 1", "listed /b b#1")
+  write: List<Text> = ["2000 modified b"]
+  expect settle(["a#1"], repeated(1000, 1003, [listing, half, "moved_to c 1"]) + write)
+    == ["1010 create b", "1012 move a c", "2010 update b", "2010 update c"]
+  expect settle(["a#1"], repeated(1000, 1003, [half, listing, "moved_to c 1"]) + write)
+    == ["1011 move a b", "1012 create c", "2010 update b", "2010 update c"]
+}
