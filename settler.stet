@@ -175,8 +175,7 @@ export fn Settler.poll(edit self, now: Int) -> List<Instruction> fails Problem {
   }
 
   @request_rescans(edit plan)
-  for node in plan.copied { @tree.note_copy(node) }
-  @overlap.copied = plan.copied
+  @note_copies(plan.copied)
   @needs_poll = not @overlap.is_empty()
   plan.instructions
 }

@@ -22,6 +22,7 @@ fn Settler.set_missing(edit self, slot: SlotId, known: Wait) {
   aside = @tree.missing_slot(@tree.slot(slot).live else return)
   @timers.touch(slot, known)
   @timers.touch(aside, known)
+  @note_move(slot)
   @tree.move(slot, aside)
 }
 
@@ -93,6 +94,9 @@ fn Settler.compare(edit self, ends: Ends, known: Wait, edit pairs: List<Ends>) {
   claim @timers.adds_none_after(old @timers, known.first)
 
   @keep_deadline(ends, known)
+
+  // The move may have got in the way of that copy.
+  if @overlap.copied.has(ends.former) { @tree.set_stamp(ends.former, none) }
   @tree.inherit_contents(ends.node, ends.former)
 
   children = copy @tree.node(ends.former).children

@@ -5,9 +5,27 @@
 part of settler
 
 // What the daemon has read from the disk since the last poll began, and what has moved since.
-type Overlap { copied: List<NodeId> = [], listed: Set<SlotId> = Set(), moved: Set<NodeId> = Set() }
+type Overlap {
+  copied: Set<NodeId> = Set(),
+  listed: Set<SlotId> = Set(),
+  moved: Set<NodeId> = Set(),
+}
 
 fn Overlap.is_empty(self) -> Bool { @copied.is_empty() and @listed.is_empty() }
+
+// Notes what a poll has the daemon copy.
+fn Settler.note_copies(edit self, copied: [NodeId]) {
+  @overlap.copied = Set.of(copied)
+  if @tree.identities.is_empty() { return }
+  for node in copied {
+    @tree.note_copy(node)
+
+    // It may have moved already, and the listing mustn't then take a stand-in for the file.
+    if @tree.nodes.get(node)?.live is some(slot) and @is_within_doubt(slot) {
+      @tree.set_stamp(node, none)
+    }
+  }
+}
 
 // Notes that what's in a slot has moved, or may have.
 fn Settler.note_move(edit self, slot: SlotId) {
@@ -17,6 +35,12 @@ fn Settler.note_move(edit self, slot: SlotId) {
 // Asks again for each copy and listing whose path moved while it may have been under way.
 fn Settler.redo_overlapped_work(edit self) {
   work = replace(edit @overlap, Overlap {})
+
+  // What has left the picture can't be copied again, unless a listing finds it.
+  for node in work.copied {
+    if @tree.nodes.has(node) and @tree.node(node).live is none { @tree.set_stamp(node, none) }
+  }
+
   if work.moved.is_empty() { return }
 
   var moved = Set<SlotId>()

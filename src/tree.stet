@@ -310,7 +310,7 @@ pub fn Tree.inherit_contents(edit self, node: NodeId, former: NodeId) {
 }
 
 pub fn Tree.set_written(edit self, node: NodeId) { @nodes.at(node).was_written = true }
-pub fn Tree.set_stamp(edit self, node: NodeId, stamp: u64) { @nodes.at(node).stamp = stamp }
+pub fn Tree.set_stamp(edit self, node: NodeId, stamp: u64?) { @nodes.at(node).stamp = stamp }
 
 pub fn Tree.set_overwrote_from(edit self, node: NodeId, take origin: Origin?) {
   claim @adds_pending(old self, []) and identical(@slots, old @slots)

@@ -35,3 +35,23 @@ test "a copy is asked for again if notifications were lost meanwhile, even if it
   send(edit settler, 1011, "listed /d d/ d/a")
   expect poll(edit settler, 1021) == ["update d/a"]
 }
+
+test "a copy is asked for again if a listing shows a move that may have come first" {
+  var settler = start([])
+  send(edit settler, 1000, "listed / a#1")
+  expect poll(edit settler, 1010) == ["create a"]
+  left: List<Str> = each([], ["listed /a"], ["moved_from a 1", "moved_from other 1"])
+  for line in left { send(edit settler, 1011, line) }
+  if not left.is_empty() { expect poll(edit settler, 1011).is_empty() }
+  send(edit settler, 1011, "listed / b#1")
+  expect poll(edit settler, 1021) == ["move a b", "update b"]
+}
+
+test "a copy that was made while a listing was awaited isn't trusted after a move" {
+  var settler = start([])
+  for line in ["listed / a#1", "lost /"] { send(edit settler, 1000, line) }
+  expect poll(edit settler, 1100) == ["create a", "rescan /"]
+  expect poll(edit settler, 1100) == ["rescan /"]
+  send(edit settler, 1101, "listed / b#1")
+  expect poll(edit settler, 1111) == ["move a b", "update b"]
+}
