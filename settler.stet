@@ -45,8 +45,10 @@ pub type Settler {
   tree: Tree,
   timers: Timers<SlotId>,
   now: Millis = 0,
-  departures: Map<SlotId, Departure> = Map(),  // By their slots in transit.
+  departures: Map<SlotId, Departure> = Map(),    // By their slots in transit.
   last_to_leave: Map<SlotId, Occupant> = Map(),  // What a rename last took from each waiting slot.
+  // And what one overwrote there, if it had an identity.
+  overwritten: Map<SlotId, Occupant> = Map(),
   untraced: Set<SlotId> = Set(),  // The departures that an earlier listing may have the ends of.
   // The source of each first half, since the last poll, that may yet turn out to end an exchange.
   suspected: Set<SlotId> = Set(),

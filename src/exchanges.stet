@@ -37,3 +37,23 @@ fn Settler.recognize_exchange(edit self, transit: SlotId, destination: SlotId) {
     @doubt(destination)
   }
 }
+
+// What a rename overwrites is deleted, so the disk may reuse its identity.
+fn Settler.forget_overwritten(edit self, slot: SlotId) {
+  claim identical(@timers, old @timers)
+  claim identical(@tree.slots, old @tree.slots) and identical(@tree.nodes, old @tree.nodes)
+
+  occupant = @occupant(slot) else return
+  if occupant.identity is none or @tree.node(occupant.node).reported is none { return }
+  @overwritten[slot] = occupant
+  @tree.forget_identity(occupant.node)
+}
+
+// But if the path is then doubted, it may not have been overwritten after all.
+fn Settler.recall_overwritten(edit self, slot: SlotId) {
+  claim identical(@timers, old @timers)
+  claim identical(@tree.slots, old @tree.slots) and identical(@tree.nodes, old @tree.nodes)
+
+  Occupant { node, identity } = @overwritten.swap_remove(slot) else return
+  if identity is some(known) and @tree.nodes.has(node) { @tree.learn_identity(node, known, false) }
+}

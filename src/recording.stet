@@ -137,8 +137,10 @@ fn Settler.arrive(edit self, slot: SlotId, kind: Kind, cookie: u64) {
   transit = @tree.transit_slot(cookie)
   overwrote_from = @origin_if_overwriting(transit, slot)
   @recognize_exchange(transit, slot)
-  @tree.set_overwrote_from(@move_in(transit, slot, kind), overwrote_from)
+  node = @move_in(transit, slot, kind)
+  @tree.set_overwrote_from(node, overwrote_from)
   @end_wait(transit)
+  @trace_back(node, @new_wait())  // Its other end may have left while it was in transit.
 }
 
 // Fills a slot with what's in transit, or else with something from outside the tree.
@@ -153,6 +155,7 @@ fn Settler.move_in(edit self, transit: SlotId, slot: SlotId, kind: Kind) -> Node
       @record_write(node)
     }
 
+    @forget_overwritten(slot)
     @tree.move(transit, slot)
 
     if @is_doubtful(transit) { @doubt(slot) }
@@ -177,8 +180,20 @@ fn Settler.move_in(edit self, transit: SlotId, slot: SlotId, kind: Kind) -> Node
     return listed
   }
 
+  @replace_by_rename(transit, slot, kind)
+}
+
+// Fills a slot for a second half that has nothing in transit.
+fn Settler.replace_by_rename(edit self, transit: SlotId, slot: SlotId, kind: Kind) -> NodeId {
+  proved require @timers.wait_of(slot) is not none
+  claim @tree.adds_pending(old @tree, [slot])
+
+  // If the first half found nothing to take, a listing may have shown the whole rename already.
+  may_be_listed = @departures.has(transit) and @occupant(slot)?.identity is not none
+  @forget_overwritten(slot)
   @tree.delete(slot)
   node = @tree.create(slot, kind, @now)
+  if may_be_listed { @doubt(slot) }
 
   // What left was paired with a path that must be another link to it.
   if @departures.get(transit)?.identity is some(identity) and identity.kind == kind {

@@ -5,6 +5,7 @@ part of settler
 // Notes that the picture may be wrong in this slot, or anywhere below it.
 fn Settler.doubt(edit self, slot: SlotId) {
   @touch(slot)
+  @recall_overwritten(slot)
   @doubted.add(slot)
   @doubts_raised += 1
   @needs_poll = true

@@ -129,3 +129,22 @@ test "a second half at another path shows that the listed one is a link" {
   expect settle(["a#1"], repeated(1000, 1003, [half, listing, "moved_to c 1"]) + write)
     == ["1011 move a b", "1012 create c", "2010 update b", "2010 update c"]
 }
+
+test "a rename over a file forgets its identity, but an exchange doesn't" {
+  expect settle(["a#1", "b#2"], ["1000 renamed a b", "1000 listed / b#1 c#2"])
+    == ["1010 delete b", "1010 move a b", "1010 create c"]
+
+  story = repeated(1000, 1004, ["renamed a b", "renamed b a", "listed /b b#1", "listed /a a#2"])
+  expect settle_slowly(["a#1", "b#2"], story).map(line => Text(line[..9]))
+    == ["1503 move", "1503 move", "1503 move"]
+}
+
+test "a rename that's notified after a listing has shown it is still a move" {
+  story: List<Text> = ["1000 listed / b#1", "1000 renamed a b", "1001 listed /b b#1"]
+  expect settle(["a#1"], story) == ["1000 rescan /b", "1011 move a b"]
+}
+
+test "an old end may leave while the new one is halfway through a rename" {
+  story = repeated(1000, 1004, ["listed /b b#1", "moved_from b 1", "listed /a", "moved_to c 1"])
+  expect settle(["a#1"], story) == ["1013 move a c"]
+}
