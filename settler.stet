@@ -54,6 +54,8 @@ pub type Settler {
   suspected: Set<SlotId> = Set(),
   doubted: Set<SlotId> = Set(),  // Each is waiting for a listing.
   doubts_raised: Int = 0,
+  copies_made: Int = 0,
+  last_cookie: u64? = none,  // That of the latest first half.
   overlap: Overlap = Overlap {},
   needs_poll: Bool = false,  // There's work that no timer stands for.
 }

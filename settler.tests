@@ -2,14 +2,16 @@ import random
 
 import ./tests/disk { Disk }
 import ./tests/nonsense { Babbler }
-import ./tests/world { Action, Troubles, World }
+import ./tests/world { Action, Numbering, Troubles, World }
 
 // Only the root and the directory for renames in transit are kept besides what's on the disk.
 fn Settler.expect_no_leaks(self, on_disk: Disk) {
   expect @tree.nodes.size() == on_disk.files.size + 2
   expect @tree.slots.size() == on_disk.files.size + 2
   expect @departures.is_empty() and @doubted.is_empty() and @suspected.is_empty()
-  expect @last_to_leave.is_empty()
+  expect @last_to_leave.is_empty() and @overwritten.is_empty() and @untraced.is_empty()
+  expect not @tree.identities.has_newcomers()
+  expect @tree.identities.is_empty() or not on_disk.files.is_empty()
 }
 
 fn random_settings(seed: u64) -> Settings {
@@ -18,8 +20,9 @@ fn random_settings(seed: u64) -> Settings {
   Settings { quiet_ms, max_wait_ms: quiet_ms + [0, 3, 10, 1000][rng.below(4)] }
 }
 
-fn run_at_random(seed: u64, troubles: Troubles) {
+fn run_at_random(seed: u64, troubles: Troubles, numbering: Numbering = :absent) {
   var world = World(random_settings(seed), seed)
+  world.numbering = numbering
   for _ in 0..150 { _ = world.act(world.random_action(troubles)) }
   world.finish()
   world.settler.expect_no_leaks(world.disk)
@@ -46,6 +49,56 @@ test "a short-lived file produces nothing, however often its name is used" (seed
   run_at_random(seed, Troubles { locks: true, odd_polls: each(false, true) })
 }
 
+test "the backup follows moves that only listings show, by the maximum wait" (seed: u64) {
+  run_at_random(seed, Troubles { listed_renames: true, odd_polls: each(false, true) }, :exact)
+}
+
+test "the backup catches up after any trouble, whatever the identities" (seed: u64) {
+  troubles = Troubles {
+    losses: true,
+    races: each(false, true),
+    odd_polls: true,
+    listed_renames: true,
+  }
+
+  run_at_random(seed, troubles, each(:exact, :unreliable))
+}
+
+test "the backup follows writes through hard links" (seed: u64) {
+  run_at_random(
+    seed,
+    Troubles { links: true, listed_renames: true, losses: each(false, true) },
+    :exact,
+  )
+}
+
+test "no file is copied for moves alone, however they're made known" (seed: u64) {
+  var world = World(Settings { quiet_ms: 10, max_wait_ms: 100 }, seed), rng = random.new(seed)
+  world.numbering = :exact
+  for path in ["a", "b", "a/a", "a/a/a"] { expect world.act(:create(path, :directory)) }
+  for path in ["c", "a/b", "a/c", "b/a", "a/a/b"] { expect world.act(:create(path, :file)) }
+  world.finish()
+  world.rescan("")
+  world.finish()
+
+  world.files_copied = 0
+  if each(false, true) { expect world.act(:overflow(0)) }
+  for _ in 0..rng.below(30) {
+    paths = world.disk.within("")
+    from = paths[rng.below(paths.size)]
+    to = disk.join(rng.choice(paths + [Text("")]) else "", ["a", "b", "c", "d"][rng.below(4)])
+    if world.disk.files.has(to) { continue }
+    _ = world.act(match rng.below(6) {
+      0 => :create(to, :directory)
+      1 => :listed_rename(from, to)
+      else => :rename(from, to)
+    })
+  }
+
+  world.finish()
+  expect world.files_copied == 0
+}
+
 // Each path of the live tree, in order, with a slash after a directory's.
 fn Settler.spelled(self) -> List<Text> {
   var found = List<Text>(), unvisited: List<(Text, SlotId)> = [("", @tree.root)]
@@ -61,6 +114,7 @@ fn Settler.spelled(self) -> List<Text> {
 
 test "input that fits no real disk gives instructions that fit the backup" (seed: u64) {
   var babbler = Babbler(random_settings(seed), seed)
+  babbler.identities = each(0, 3, 12)
   for _ in 0..5 {
     for _ in 0..100 { babbler.babble() }
 

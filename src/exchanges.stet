@@ -45,6 +45,7 @@ fn Settler.forget_overwritten(edit self, slot: SlotId) {
 
   occupant = @occupant(slot) else return
   if occupant.identity is none or @tree.node(occupant.node).reported is none { return }
+  if @is_within_doubt(slot) { return }  // It may have moved away first.
   @overwritten[slot] = occupant
   @tree.forget_identity(occupant.node)
 }
@@ -56,4 +57,22 @@ fn Settler.recall_overwritten(edit self, slot: SlotId) {
 
   Occupant { node, identity } = @overwritten.swap_remove(slot) else return
   if identity is some(known) and @tree.nodes.has(node) { @tree.learn_identity(node, known, false) }
+}
+
+// Whether a copy may have been made since the first half of a rename that's about to end.
+fn Settler.is_late(self, transit: SlotId, destination: SlotId, cookie: u64) -> Bool {
+  match @departures.get(transit) {
+    some(departure) => departure.copies_made != @copies_made
+    // Its first half may have been given up on, unless a loss explains why it's unknown.
+    none => @last_cookie == cookie or not @is_within_doubt(destination)
+  }
+}
+
+// An exchange is over on the disk before its first half is notified. So what a later half seems to
+// overwrite may by then have been copied from the wrong file, and no stamp vouches for that copy.
+fn Settler.distrust_copies(edit self, slot: SlotId) {
+  claim identical(@timers, old @timers) and identical(@tree.slots, old @tree.slots)
+
+  identified = @tree.identified_within(slot)
+  for node in identified { @tree.set_stamp(node, none) }
 }

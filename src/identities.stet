@@ -63,8 +63,9 @@ pub fn Identities.learn(edit self, node: NodeId, identity: Identity, is_shared: 
   group.unwritten.add(node)
 }
 
-fn Identities.is_alone(self, node: NodeId) -> Bool {
-  @members[node].earlier is none and @members[node].later is none
+pub fn Identities.is_alone(self, node: NodeId) -> Bool {
+  member = @members.get(node) else return true
+  member.earlier is none and member.later is none
 }
 
 pub fn Identities.forget(edit self, node: NodeId) {

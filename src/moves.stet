@@ -77,6 +77,12 @@ fn Settler.pair(edit self, top: Ends, known: Wait) {
   source = @tree.node(top.former).live
   @timers.touch(@tree.live_slot(top.node), known)
   if source is some(slot) {
+    // If a second half brings its directory back, this was only a link, and is still in there.
+    above = @tree.top_above(slot)
+    if above != slot and edit @departures.get(above) is some(departure) {
+      departure.was_doubted = true
+    }
+
     @timers.touch(slot, known)
     @tree.delete(slot)
   }

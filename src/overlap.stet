@@ -16,6 +16,7 @@ fn Overlap.is_empty(self) -> Bool { @copied.is_empty() and @listed.is_empty() }
 // Notes what a poll has the daemon copy.
 fn Settler.note_copies(edit self, copied: [NodeId]) {
   @overlap.copied = Set.of(copied)
+  @copies_made += copied.size
   if @tree.identities.is_empty() { return }
   for node in copied {
     @tree.note_copy(node)

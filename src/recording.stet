@@ -3,7 +3,13 @@
 part of settler
 
 // The first half of a rename.
-type Departure { source: SlotId, identity: Identity?, was_doubted: Bool, doubts_raised: Int }
+type Departure {
+  source: SlotId,
+  identity: Identity?,
+  was_doubted: Bool,
+  doubts_raised: Int,
+  copies_made: Int?,  // It's none if this may end an exchange that a copy was made during.
+}
 
 // What was in a slot. Its identity may outlast its node.
 type Occupant { node: NodeId, identity: Identity? }
@@ -116,13 +122,16 @@ fn Settler.depart(edit self, slot: SlotId, cookie: u64) {
 
   // A listing may already show what came after this rename, and then it's the wrong thing to move.
   was_doubted = @is_within_doubt(slot) or @tree.is_within_any(slot, @overlap.listed)
+  arrived_late = @tree.slot(slot).live is some(node) and @tree.node(node).arrived_late
   @departures[transit] = Departure {
     source: slot,
     identity: @occupant(slot)?.identity,
     was_doubted,
     doubts_raised: @doubts_raised,
+    copies_made: if arrived_late { none } else { @copies_made },
   }
 
+  @last_cookie = cookie
   if @tree.identities.has_newcomers() { @untraced.add(transit) }
   if @occupant(slot) is some(leaving) { @last_to_leave[slot] = leaving }
   @note_move(slot)
@@ -137,8 +146,10 @@ fn Settler.arrive(edit self, slot: SlotId, kind: Kind, cookie: u64) {
   transit = @tree.transit_slot(cookie)
   overwrote_from = @origin_if_overwriting(transit, slot)
   @recognize_exchange(transit, slot)
+  is_late = @is_late(transit, slot, cookie)
+  if is_late and not @has_arrived(transit, slot, kind) { @distrust_copies(slot) }
   node = @move_in(transit, slot, kind)
-  @tree.set_overwrote_from(node, overwrote_from)
+  @tree.set_overwrote_from(node, overwrote_from, is_late)
   @end_wait(transit)
   @trace_back(node, @new_wait())  // Its other end may have left while it was in transit.
 }
@@ -150,10 +161,14 @@ fn Settler.move_in(edit self, transit: SlotId, slot: SlotId, kind: Kind) -> Node
   claim not @tree.is_pending(transit)
 
   if @tree.slot(transit).live is some(node) and @tree.node(node).kind == kind {
-    // A write that races with a rename may be notified early, under the new name.
-    if @tree.slot(slot).live is some(occupant) and @tree.node(occupant).changed_since is not none {
-      @record_write(node)
+    // A write that races with a rename may be notified early, under the new name. If that was
+    // empty, its rescan will show the write, but only while this link lasts.
+    may_be_written = match @tree.slot(slot).live {
+      some(occupant) => @tree.node(occupant).changed_since is not none
+      none => @doubted.has(slot) and not @tree.identities.is_alone(node)
     }
+
+    if may_be_written { @record_write(node) }
 
     @forget_overwritten(slot)
     @tree.move(transit, slot)

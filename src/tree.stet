@@ -27,6 +27,7 @@ pub data Node {
   stamp: u64? = none,              // From its last listing, unless it was written since.
   was_written: Bool = false,       // Whether a write to it has ever been notified.
   overwrote_from: Origin? = none,  // Where its last rename came from, if that overwrote something.
+  arrived_late: Bool = false,      // Whether a copy may have been made during that rename.
   children: Map<List<u8>, SlotId> = Map(),
 }
 
@@ -190,7 +191,8 @@ pub fn Tree.is_within_any(self, slot: SlotId, tops: Set<SlotId>) -> Bool {
   false
 }
 
-fn Tree.top_above(self, slot: SlotId) -> SlotId {
+// The slot in transit that this one is at or below, or else the root.
+pub fn Tree.top_above(self, slot: SlotId) -> SlotId {
   var top = slot
   while not @is_transit_slot(top) and @slot_above(top) is some(above) { top = above }
   top
@@ -312,9 +314,10 @@ pub fn Tree.inherit_contents(edit self, node: NodeId, former: NodeId) {
 pub fn Tree.set_written(edit self, node: NodeId) { @nodes.at(node).was_written = true }
 pub fn Tree.set_stamp(edit self, node: NodeId, stamp: u64?) { @nodes.at(node).stamp = stamp }
 
-pub fn Tree.set_overwrote_from(edit self, node: NodeId, take origin: Origin?) {
+pub fn Tree.set_overwrote_from(edit self, node: NodeId, take origin: Origin?, is_late: Bool) {
   claim @adds_pending(old self, []) and identical(@slots, old @slots)
 
+  @nodes.at(node).arrived_late = is_late and origin is not none
   @nodes.at(node).overwrote_from = origin
 }
 

@@ -40,3 +40,14 @@ test "a write that only a listing shows reaches the links outside it" {
   expect settle(["a#1"], ["1000 listed /b b#1=8"]) == ["1010 create b", "1010 update a"]
   expect settle(["a#1", "b#1"], ["1000 listed / a#1 b#1=8"]) == ["1010 update b"]
 }
+
+test "a write that's notified early reaches the other links, even if its own is then deleted" {
+  story = repeated(1000, 1004, ["modified c", "renamed a c", "deleted c", "listed /c"])
+  expect settle(["a#1", "b#1"], story).has("1011 update b")
+}
+
+test "a link that's listed halfway through a directory's rename doesn't take the file from it" {
+  story = ["moved_from d/ 1", "listed /b b#2", "moved_to e/ 1", "listed /e e/#1 e/a#2"]
+  expect settle(["d/#1", "d/a#2"], repeated(1000, 1004, story))
+    == ["1002 rescan /e", "1012 move d/ e/", "1013 move e/a b", "1013 create e/a"]
+}

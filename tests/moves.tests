@@ -148,3 +148,13 @@ test "an old end may leave while the new one is halfway through a rename" {
   story = repeated(1000, 1004, ["listed /b b#1", "moved_from b 1", "listed /a", "moved_to c 1"])
   expect settle(["a#1"], story) == ["1013 move a c"]
 }
+
+test "a rename over a doubted path doesn't forget what may have moved away" {
+  story = repeated(1000, 1003, ["lost /", "renamed a b", "listed / b#1 c#2"])
+  expect settle_slowly(["a#1", "b#2"], story) == ["1501 move b c", "1501 move a b"]
+}
+
+test "nor does one whose first half was lost" {
+  story = repeated(1000, 1003, ["lost /", "moved_to b 1", "listed / b#1 c#2"])
+  expect settle_slowly(["a#1", "b#2"], story) == ["1502 move b c", "1502 move a b"]
+}

@@ -12,6 +12,7 @@ import ./story
 pub type Babbler {
   pub settler: Settler,
   pub backup: Disk = Disk {},
+  pub identities: Int = 0,  // How many its listings choose among.
   settings: Settings,
   now: Int = 0,
   rescans: List<Text> = [],  // What the last poll asked for.
@@ -84,7 +85,11 @@ fn Babbler.list(edit self, top: Str, stamp: Int? = none) -> List<Text> {
   }
 
   var line = "listed /{top}"
-  for entry in entries { line.add(" {entry}={stamp else @rng.below(2)}") }
+  for entry in entries {
+    identity = if @identities > 0 { @rng.below(@identities + 1) } else { 0 }
+    line.add(" {entry}#{identity}={stamp else @rng.below(2)}")
+  }
+
   @send(line)
   entries
 }

@@ -55,3 +55,13 @@ test "a copy that was made while a listing was awaited isn't trusted after a mov
   send(edit settler, 1101, "listed / b#1")
   expect poll(edit settler, 1111) == ["move a b", "update b"]
 }
+
+test "a copy that was made in the middle of an exchange isn't trusted after its move" {
+  var settler = start(["a#1"])
+  send(edit settler, 1000, "listed /b b#2")
+  send(edit settler, 1009, "moved_from a 1")
+  expect poll(edit settler, 1010) == ["create b"]
+  expect poll(edit settler, 1010).is_empty()
+  for line in ["moved_to b 1", "renamed b a", "listed / a#2 b#1"] { send(edit settler, 1011, line) }
+  expect poll(edit settler, 1021).filter(line => not line.starts_with("move")) == ["update a"]
+}

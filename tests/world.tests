@@ -27,6 +27,10 @@ pub type Action =
   | exchange(Text, Text)
   // The daemon may poll and sleep between any two of the four notifications.
   | slow_exchange(Text, Text)
+  // At most the first half is notified. Listings show the rest at once, with either end first.
+  | listed_rename(Text, Text)
+  // A hard link is made, and listed at once.
+  | link(Text, Text)
   | move_out(Text)
   | move_in(Text, Kind)
   | sleep(Int)
@@ -39,7 +43,17 @@ pub type Action =
 
 type Queued { event: Event, path: Text, kind: Kind, cookie: u64 }
 
+// Which identities the daemon gives.
+pub type Numbering =
+  | absent
+  // Each file has its own for good, and all new files have the same stamp.
+  | exact
+  // A quarter of the files and directories have none, and the others share a few.
+  | unreliable
+
 pub type World {
+  pub numbering: Numbering = :absent,
+  pub files_copied: Int = 0,
   pub settler: Settler,
   pub disk: Disk = Disk {},
   backup: Disk = Disk {},
@@ -123,6 +137,20 @@ pub fn World.act(edit self, action: Action) -> Bool {
 
       @exchange(a, b, is_slow: action is :slow_exchange(_, _))
     }
+    :listed_rename(from, to) => {
+      if not @can_rename(from, to) { return false }
+      @rename_and_list(from, to)
+    }
+    :link(from, to) => {
+      if @disk.kind(from) != :file or @disk.files.has(to) or not @disk.has_parent(to) {
+        return false
+      }
+
+      @drain()
+      @disk.add(to, @disk.files[from])
+      @owe_change(:created, to)
+      @rescan("")
+    }
     :move_out(path) => {
       if not @disk.files.has(path) { return false }
       @emit(:moved_from, path)
@@ -163,6 +191,7 @@ fn World.review_lock(edit self) {
 fn World.can_rename(self, from: Str, to: Str) -> Bool {
   kind = @disk.kind(from) else return false
   if is_within(to, from) or not @disk.has_parent(to) { return false }
+  if @disk.files.get(to)?.inode == @disk.files.get(from)?.inode { return false }
   not @disk.files.has(to) or (@disk.kind(to) == kind and @disk.within(to).size == 1)
 }
 
@@ -173,6 +202,31 @@ fn World.start_rename(edit self, from: Str, to: Str) -> Bool {
   @emit(:moved_from, from)
   @disk.rename(from, to)
   true
+}
+
+fn World.rename_and_list(edit self, from: Str, to: Str) {
+  races = replace(edit @races_left, 0)
+  @drain()
+  @rescan(from)
+  kind = @disk.kind(from) else panic("{from} isn't there")
+  if @disk.files.has(to) { @disk.remove(to) }
+  @disk.rename(from, to)
+  @owe_change(:moved_from, from)
+  @owe_change(:moved_to, to)
+
+  // Without an identity, this is a new file with a new wait.
+  if @numbering != :exact { @is_blind = true }
+
+  for end in if @rng.below(2) == 0 { [from, to] } else { [to, from] } {
+    if end == from and @rng.below(2) == 0 {
+      @enqueue(Queued { event: :moved_from, path: from, kind, cookie: u64(@counter) })
+      @drain()
+    } else {
+      @rescan(end)
+    }
+  }
+
+  @races_left = races
 }
 
 // The disk is still meanwhile, as the kernel has the rename's directories locked. The library may
@@ -223,7 +277,11 @@ fn World.add(edit self, path: Str, kind: Kind) {
 }
 
 fn World.write(edit self, path: Str) {
-  @disk.files[path].version = @counter
+  inode = @disk.files[path].inode
+  for link in @disk.files.keys() {
+    if @disk.files[link].inode == inode { @disk.files[link].version = @counter }
+  }
+
   @owed_writes.push((@disk.files[path], @now))
 }
 
@@ -261,7 +319,10 @@ fn World.enqueue(edit self, take next: Queued) {
 fn World.emit(edit self, event: Event, path: Str) {
   kind = @disk.kind(path) else panic("{path} isn't there")
   @enqueue(Queued { event, path, kind, cookie: u64(@counter) })
+  @owe_change(event, path)
+}
 
+fn World.owe_change(edit self, event: Event, path: Str) {
   // A change inside a directory that has come or gone is no longer a change to that path.
   if event != :modified {
     @owed_changes.retain(change => change.path == path or not is_within(change.path, path))
@@ -353,13 +414,30 @@ fn World.apply(edit self, instruction: Instruction) {
     }
     :move(move) => @backup.rename(@backup.path_of(move.from, move.kind), move.to.utf8_lossy())
     :delete(item) => @backup.remove(@backup.path_of(item.path, item.kind))
-    :rescan(top) => {
-      found = @list(top.utf8_lossy())
-      entries = found.map(((path, file)) => Entry { path, kind: file.kind, stamp: file.stamp() })
-      @settler.rescanned(top, entries, @now)
-      @listed_at = @now
-      for (_, file) in found { @listed_versions[file.inode] = file.version }
-    }
+    :rescan(top) => @rescan(top.utf8_lossy())
+  }
+
+  if instruction is (:create(item) | :update(item)) and item.kind == :file { @files_copied += 1 }
+}
+
+pub fn World.rescan(edit self, top: Str) {
+  found = @list(top)
+  entries = found.map(((path, file)) => {
+    (identity, stamp) = @identity_and_stamp(file)
+    Entry { path, kind: file.kind, stamp, identity }
+  })
+
+  Log.line("{@now}: listed /{top} {found.map(((path, file)) => "{path}#{file.inode}").join(" ")}")
+  @settler.rescanned(top, entries, @now)
+  @listed_at = @now
+  for (_, file) in found { @listed_versions[file.inode] = file.version }
+}
+
+fn World.identity_and_stamp(self, file: File) -> (u64, u64) {
+  match @numbering {
+    :absent => (0, file.stamp())
+    :exact => (u64(file.inode), u64(file.version - file.inode))
+    :unreliable => (if file.inode % 4 == 0 { 0 } else { u64(file.inode % 8) }, file.stamp())
   }
 }
 
@@ -418,6 +496,8 @@ pub fn World.finish(edit self) {
   @races_left = 0
   @sleep(max(@settings.quiet_ms, 1))  // What waited for a listing is looked at 1 ms later at best.
   if @backup != @disk {
+    wrong = @disk.files.filter((path, file) => @backup.files.get(path) != file)
+    Log.line("missing or stale: {wrong.keys()}")
     panic("the backup has {@backup.files}, and the disk {@disk.files}")
   }
 
@@ -431,6 +511,8 @@ pub data Troubles {
   races: Bool = false,
   odd_polls: Bool = false,
   locks: Bool = false,
+  listed_renames: Bool = false,
+  links: Bool = false,
 }
 
 pub fn World.random_action(edit self, troubles: Troubles) -> Action {
@@ -454,6 +536,11 @@ pub fn World.random_action(edit self, troubles: Troubles) -> Action {
       :slow_exchange(@random_place(), @random_place())
     35..=36 if troubles.losses => :restore
     21..=31 if troubles.locks => @random_lock_action()
+    21..=31 if troubles.listed_renames => match @random_change() {
+      :rename(from, to) => :listed_rename(from, to)
+      other => other
+    }
+    37..=39 if troubles.links => :link(@random_place(), @random_place())
     else => @random_change()
   }
 }
