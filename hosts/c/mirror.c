@@ -166,6 +166,9 @@ static uint64_t stamp(const struct stat *file) {
   return hash;
 }
 
+// No two inodes on one device get the same number.
+static uint64_t identity(const struct stat *file) { return file->st_ino ^ file->st_dev * UINT64_C(0x9e3779b97f4a7c15); }
+
 // Each directory is watched before it's read, so that nothing falls between the two.
 static void list(const char *path, Listing *listing) {
   char *on_disk = join(source, path);
@@ -179,7 +182,9 @@ static void list(const char *path, Listing *listing) {
       if (!listing->entries) errx(1, "out of memory");
     }
     settler_Kind kind = S_ISDIR(file.st_mode) ? settler_Kind_directory : settler_Kind_file;
-    settler_Entry entry = {.path = bytes(format("%s", path)), .kind = kind, .stamp = stamp(&file)};
+    settler_Entry entry = {
+      .path = bytes(format("%s", path)), .kind = kind, .stamp = stamp(&file), .identity = identity(&file),
+    };
     listing->entries[listing->size++] = entry;
   }
 

@@ -101,11 +101,12 @@ static void rescan_large_tree(void) {
   static char paths[1 + DIRECTORIES + FILES][24];
   static settler_Entry entries[1 + DIRECTORIES + FILES];
   size_t count = 0;
-  entries[count++] = (settler_Entry){bytes("top"), settler_Kind_directory, 0};
+  entries[count++] = (settler_Entry){bytes("top"), settler_Kind_directory, 0, 0};
   for (int directory = 0; directory < DIRECTORIES; directory++) {
     for (int file = -1; file < FILES_EACH; file++, count++) {
       strcpy(paths[count], file < 0 ? path("top/%d", directory) : path("top/%d/%d.txt", directory, file));
-      entries[count] = (settler_Entry){bytes(paths[count]), file < 0 ? settler_Kind_directory : settler_Kind_file, 0};
+      settler_Kind kind = file < 0 ? settler_Kind_directory : settler_Kind_file;
+      entries[count] = (settler_Entry){bytes(paths[count]), kind, 0, 0};
     }
   }
 
@@ -153,7 +154,7 @@ static void test_small_steps(void) {
   }
   EXPECT(poll_once().rescans == MANY);
   for (int i = 0; i < MANY; i++) {
-    settler_Entry entry = {bytes(path("new%d", i)), settler_Kind_directory, 0};
+    settler_Entry entry = {bytes(path("new%d", i)), settler_Kind_directory, 0, 0};
     settler_EntrySlice listing = {&entry, 1};
     EXPECT(settler_Settler_rescanned(&settler, entry.path, listing, now).kind == settler_NothingOrProblem_ok);
   }
@@ -189,11 +190,68 @@ static void test_deep_tree(void) {
   expect_settled("2,000 nested directories", (Counts){.creates = DEPTH});
 }
 
+static void list(const char *top, const settler_Entry *entries, size_t count) {
+  settler_EntrySlice listing = {entries, count};
+  EXPECT(settler_Settler_rescanned(&settler, bytes(top), listing, now).kind == settler_NothingOrProblem_ok);
+}
+
+// Lists a tree that's one directory of files. The first file's identity is 10, and each adds `step`.
+static void list_directory(const char *name, uint64_t identity, int first_name, uint64_t step) {
+  static char paths[MANY][24];
+  static settler_Entry entries[1 + MANY];
+  entries[0] = (settler_Entry){bytes(name), settler_Kind_directory, 7, identity};
+  for (int i = 0; i < MANY; i++) {
+    strcpy(paths[i], path("%s/%d", name, (first_name + i) % MANY));
+    entries[1 + i] = (settler_Entry){bytes(paths[i]), settler_Kind_file, 7, 10 + i * step};
+  }
+  list("", entries, 1 + MANY);
+}
+
+static void list_file(const char *name, uint64_t identity, uint64_t stamp) {
+  list(name, &(settler_Entry){bytes(name), settler_Kind_file, stamp, identity}, 1);
+}
+
+static void test_listed_moves(void) {
+  list_directory("a", 1, 0, 1);
+  expect_settled("200,000 new files with identities", (Counts){.creates = 1 + MANY});
+  list_directory("b", 1, 0, 1);
+  expect_settled("a listing in which their directory has moved", (Counts){.moves = 1});
+  list_directory("b", 1, 1, 1);
+  expect_settled("one in which they've moved in a cycle", (Counts){.moves = MANY + 1});
+  list_directory("c", 2, 0, 1);
+  expect_settled("one in which they're in a new directory", (Counts){.creates = 1, .moves = MANY, .deletes = 1});
+
+  for (int i = 0; i < MANY; i++) list_file(path("%d", i), 10 + i, 7);
+  for (int i = 0; i < MANY; i++) list(path("c/%d", i), NULL, 0);
+  expect_settled("200,000 moves in small listings, new ends first", (Counts){.moves = MANY});
+  for (int i = 0; i < MANY; i++) list(path("%d", i), NULL, 0);
+  for (int i = 0; i < MANY; i++) list_file(path("c/%d", i), 10 + i, 7);
+  expect_settled("and back, old ends first", (Counts){.moves = MANY});
+}
+
+// It starts with the files that those moves left.
+static void test_one_identity(void) {
+  list_directory("c", 2, 0, 0);
+  expect_settled("200,000 links to one file", (Counts){.updates = MANY - 1});
+  list_directory("d", 2, 0, 0);
+  expect_settled("a listing in which their directory has moved", (Counts){.moves = 1});
+  for (int i = 0; i < MANY; i++) list_file(path("d/%d", i), 10, 8 + i);
+  expect_settled("a small listing of each, with a new stamp", (Counts){.updates = MANY});
+  for (int i = 0; i < MANY; i++) notify(settler_Event_modified, path("d/%d", i), settler_Kind_file);
+  expect_settled("a write to each", (Counts){.updates = MANY});
+  for (int i = 0; i < MANY; i++) list_file(path("%d", i), 10, 7);
+  expect_settled("200,000 more links in small listings", (Counts){.creates = MANY, .updates = MANY});
+  list("", NULL, 0);
+  expect_settled("a listing without any of them", (Counts){.deletes = 1 + MANY});
+}
+
 int main(void) {
   settler_SettlerOrProblem made = settler_Settler_new(&settings, (settler_EntrySlice){NULL, 0});
   EXPECT(made.kind == settler_SettlerOrProblem_ok);
   settler = made.ok;
   test_refusals_and_raw_names();
+  test_listed_moves();
+  test_one_identity();
   test_large_tree();
   test_small_steps();
   test_taken_spare_names();

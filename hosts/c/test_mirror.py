@@ -28,12 +28,13 @@ def exchange(a, b):
 
 
 class MirrorTest(unittest.TestCase):
-    def start(self, quiet_ms, max_wait_ms):
+    def start(self, quiet_ms, max_wait_ms, prepare=lambda: None):
         self.top = Path(self.enterContext(tempfile.TemporaryDirectory()))
         self.source, self.backup = self.top / "source", self.top / "backup"
         (self.source / "dir").mkdir(parents=True)
         (self.source / "dir/a").write_text("a")
         (self.source / "doc").write_text("first")
+        prepare()
         self.log = self.enterContext(open(self.top / "log", "w"))
         self.daemon = subprocess.Popen(
             [PROGRAM, self.source, self.backup, str(quiet_ms), str(max_wait_ms)],
@@ -83,6 +84,26 @@ class MirrorTest(unittest.TestCase):
             (self.source / "moved/b").write_text("b")
         self.assertEqual(self.wait_for_backup(), ["move dir moved", "create moved/b"])
 
+    def test_a_directory_is_moved_into_a_new_one(self):
+        def prepare():
+            for number in range(2000):
+                (self.source / f"a/{number % 20}").mkdir(parents=True, exist_ok=True)
+                (self.source / f"a/{number % 20}/{number}").write_text(str(number))
+
+        self.start(500, 10000, prepare)
+        for timing, old, new in [(self.paused, "a", "n"), (contextlib.nullcontext, "n/a", "m")]:
+            with timing():
+                (self.source / new).mkdir()
+                (self.source / old).rename(self.source / new / "a")
+            lines = [line for line in self.wait_for_backup() if not line.startswith("rescan")]
+            self.assertEqual(lines, [f"create {new}", f"move {old} {new}/a"])
+
+    def test_a_write_through_a_hard_link(self):
+        self.start(50, 5000, lambda: os.link(self.source / "doc", self.source / "dir/link"))
+        with self.paused():
+            (self.source / "doc").write_text("second")
+        self.assertEqual(self.wait_for_backup(), ["update doc", "update dir/link"])
+
     def test_a_write_through_a_mapping(self):
         self.start(50, 5000)
         with open(self.source / "doc", "r+b") as file, mmap.mmap(file.fileno(), 0) as mapping:
@@ -104,7 +125,9 @@ class MirrorTest(unittest.TestCase):
                 os.utime(self.source / ("doc" if turn % 2 else "dir/a"))
             (self.source / "dir").rename(self.source / "unseen")
             (self.source / "doc").write_text("unseen")
-        self.assertIn("rescan .", self.wait_for_backup())
+        lines = self.wait_for_backup()
+        self.assertIn("rescan .", lines)
+        self.assertIn("move dir unseen", lines)
 
     def test_several_writers_at_once(self):
         self.start(2, 10)
