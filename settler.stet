@@ -73,6 +73,9 @@ pub type Settler {
 // A write only counts as reported along with an instruction to copy its file.
 claim never uses Tree.report_contents except [Plan.create, Plan.update, Settler.new]
 
+// The only other file that's spared a copy is the new end of a move.
+claim never uses Tree.inherit_contents except [Settler.compare]
+
 // Starts from `old_tree`, which lists all that the backup has, with each directory before what it
 // holds. The disk is taken to be the same.
 export fn Settler.new(settings: Settings, old_tree: [Entry]) -> Settler fails Problem {

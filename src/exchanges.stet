@@ -12,6 +12,8 @@ fn Settler.origin_if_overwriting(self, transit: SlotId, destination: SlotId) -> 
 
 // Notes a first half that may be of a rename back.
 fn Settler.suspect_exchange(edit self, source: SlotId) {
+  claim @timers.keeps_running(old @timers) and identical(@tree.slots, old @tree.slots)
+
   node = @tree.slot(source).live else return
 
   // A listing may have just made up for a first rename that was lost.

@@ -5,6 +5,7 @@ part of settler
 // Records a write that was notified.
 fn Settler.record_write(edit self, node: NodeId) {
   proved require if @tree.nodes.get(node)?.live is some(slot) { @timers.wait_of(slot) is not none }
+  claim @timers.keeps_running(old @timers) and identical(@tree.slots, old @tree.slots)
 
   @tree.mark_changed(node, @now)
   @tree.set_written(node)
@@ -12,6 +13,8 @@ fn Settler.record_write(edit self, node: NodeId) {
 }
 
 fn Settler.write_links(edit self, identity: Identity?) {
+  claim @timers.keeps_running(old @timers) and identical(@tree.slots, old @tree.slots)
+
   links = @tree.note_write(identity else return, @now)
   for link in links { @write_link(link) }
 }
@@ -25,6 +28,8 @@ fn Settler.restamp_links(edit self, node: NodeId, listed: Set<SlotId>) {
 }
 
 fn Settler.write_link(edit self, node: NodeId) {
+  claim @timers.keeps_running(old @timers) and identical(@tree.slots, old @tree.slots)
+
   if @tree.node(node).live is some(slot) {
     // This doesn't put off the deletion of a link that has left the tree.
     last: Millis = if @tree.is_in_transit(slot) { 0 } else { @now }

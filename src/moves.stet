@@ -17,6 +17,7 @@ fn Settler.lose(edit self, slot: SlotId, edit lost: List<NodeId>) {
 }
 
 fn Settler.set_missing(edit self, slot: SlotId, known: Wait) {
+  proved require known.first <= @now
   claim @timers.adds_none_after(old @timers, known.first)
 
   aside = @tree.missing_slot(@tree.slot(slot).live else return)
@@ -51,6 +52,7 @@ fn Settler.trace_departure(edit self, transit: SlotId) {
 // Pairs a new node with what had its identity before it, if that has left. It may have moved more
 // than once. `known` is the wait of the end that came last.
 fn Settler.trace_back(edit self, node: NodeId, known: Wait) {
+  proved require known.first <= @now
   claim @timers.adds_none_after(old @timers, known.first)
 
   while @tree.identities.earlier(node) is some(former)
@@ -64,6 +66,7 @@ fn Settler.trace_back(edit self, node: NodeId, known: Wait) {
 type Ends { former: NodeId, node: NodeId }
 
 fn Settler.pair(edit self, top: Ends, known: Wait) {
+  proved require known.first <= @now
   claim @timers.adds_none_after(old @timers, known.first)
 
   var pairs: List<Ends> = [top], done = 0
@@ -97,6 +100,7 @@ fn Settler.pair(edit self, top: Ends, known: Wait) {
 
 // Hands on what's unreported about a node, and adds to `pairs` what has gone along in it.
 fn Settler.compare(edit self, ends: Ends, known: Wait, edit pairs: List<Ends>) {
+  proved require known.first <= @now
   claim @timers.adds_none_after(old @timers, known.first)
 
   @keep_deadline(ends, known)
@@ -125,6 +129,7 @@ fn Settler.compare(edit self, ends: Ends, known: Wait, edit pairs: List<Ends>) {
 }
 
 fn Settler.keep_deadline(edit self, ends: Ends, known: Wait) {
+  proved require known.first <= @now
   claim @timers.adds_none_after(old @timers, known.first)
 
   first = @tree.node(ends.former).changed_since else return
@@ -146,6 +151,7 @@ fn Settler.went_along(self, ends: Ends) -> Bool {
 
 fn Settler.take_over(edit self, ends: Ends, known: Wait) {
   require @tree.can_replace(ends.node, ends.former)
+  proved require known.first <= @now
   claim @timers.adds_none_after(old @timers, known.first)
 
   slot = @tree.live_slot(ends.node)

@@ -4,6 +4,8 @@ part of settler
 
 // Notes that the picture may be wrong in this slot, or anywhere below it.
 fn Settler.doubt(edit self, slot: SlotId) {
+  claim @timers.keeps_running(old @timers) and identical(@tree.slots, old @tree.slots)
+
   @touch(slot)
   @recall_overwritten(slot)
   @doubted.add(slot)

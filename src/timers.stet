@@ -75,6 +75,13 @@ pub spec fn Timers.adds_none_after(self, before: Timers<K>, time: Int) -> Bool {
   }
 }
 
+// Whether every timer that was running `before` still is.
+pub spec fn Timers.keeps_running(self, before: Timers<K>) -> Bool {
+  every key: K {
+    if before.wait_of(key) is not none { @wait_of(key) is not none }
+  }
+}
+
 // Starts a timer, or widens a running one to cover these changes too.
 pub fn Timers.touch(edit self, key: K, changes: Wait) {
   // More changes never put off the deadline, and never bring the quiet time closer.

@@ -299,6 +299,27 @@ pub fn Tree.mark_changed(edit self, node: NodeId, now: Millis) {
 pub fn Tree.inherit_contents(edit self, node: NodeId, former: NodeId) {
   require @node(node).reported is none
   claim @adds_pending(old self, [])
+  claim every other: NodeId {
+    other == node or identical(@nodes.get(other), (old @nodes).get(other))
+  }
+
+  // A file is spared its copy just when its identity and its stamp both vouch for the old one.
+  spec before = (old @nodes).at(node)
+  spec source = (old @nodes).at(former)
+  claim if before.kind == :file and before.changed_since is not none {
+    (@nodes.at(node).changed_since is none)
+      == (@identities.of(node) is not none
+        and @identities.of(node) == @identities.of(former)
+        and before.stamp is not none
+        and before.stamp == source.stamp
+        and source.changed_since is none
+        and not before.was_written)
+  }
+
+  // The harm: a move loses an unreported write, or makes it seem newer than it is.
+  claim if source.changed_since is some(written) {
+    @nodes.at(node).changed_since is some(since) and since <= written
+  }
 
   was = @node(former)
   new = @node(node)
@@ -494,7 +515,8 @@ pub fn Tree.can_replace(self, id: NodeId, other: NodeId) -> Bool {
     and node.reported is none
     and node.live is not none
     and @nodes.get(other) is some(replaced)
-    and replaced.reported is not none
+    and replaced.reported is some(place)
+    and @slots.get(place)?.parent != other
     and replaced.live is none
     and replaced.kind == node.kind
 }
