@@ -49,6 +49,7 @@ pub type Settler {
   last_to_leave: Map<SlotId, Occupant> = Map(),  // What a rename last took from each waiting slot.
   // And what one overwrote there, if it had an identity.
   overwritten: Map<SlotId, Occupant> = Map(),
+  stray_writes: Set<SlotId> = Set(),  // Waiting slots that were written to while empty.
   untraced: Set<SlotId> = Set(),  // The departures that an earlier listing may have the ends of.
   // The source of each first half, since the last poll, that may yet turn out to end an exchange.
   suspected: Set<SlotId> = Set(),

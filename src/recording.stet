@@ -36,6 +36,7 @@ fn Settler.record(edit self, notification: Notification) {
       some(node) => @record_write(node)
       none => {
         @doubt(slot)
+        @stray_writes.add(slot)
 
         // A write that races with a rename may be notified late, under the old name.
         if @last_to_leave.get(slot) is some(left) {
@@ -165,7 +166,7 @@ fn Settler.move_in(edit self, transit: SlotId, slot: SlotId, kind: Kind) -> Node
     // empty, its rescan will show the write, but only while this link lasts.
     may_be_written = match @tree.slot(slot).live {
       some(occupant) => @tree.node(occupant).changed_since is not none
-      none => @doubted.has(slot) and not @tree.identities.is_alone(node)
+      none => @stray_writes.has(slot) and not @tree.identities.is_alone(node)
     }
 
     if may_be_written { @record_write(node) }

@@ -82,6 +82,7 @@ fn Settler.end_wait(edit self, slot: SlotId) {
   @untraced.swap_remove(slot)
   @last_to_leave.swap_remove(slot)
   @overwritten.swap_remove(slot)
+  @stray_writes.swap_remove(slot)
   if @tree.slots.has(slot) and not @doubted.has(slot) { @tree.free_if_empty(slot) }
 }
 

@@ -158,3 +158,8 @@ test "nor does one whose first half was lost" {
   story = repeated(1000, 1003, ["lost /", "moved_to b 1", "listed / b#1 c#2"])
   expect settle_slowly(["a#1", "b#2"], story) == ["1502 move b c", "1502 move a b"]
 }
+
+test "a file that's renamed back to a doubted path isn't taken to be written" {
+  story = ["listed /a a#1", "listed /b b#1", "moved_from a 1", "renamed b a", "listed / a#1"]
+  expect settle_slowly(["a#1"], story.map(line => "1000 {line}")).is_empty()
+}

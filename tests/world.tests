@@ -65,6 +65,7 @@ pub type World {
   room: Int? = none,
   races_left: Int = 0,
   rng: random.Rng,
+  linked: Set<Int> = Set(),  // The inodes that have had several paths.
   listed_at: Int? = none,
   listed_versions: Map<Int, Int> = Map(),  // By inode.
   // While the library can't know what's on the disk, only the final state is checked.
@@ -149,6 +150,8 @@ pub fn World.act(edit self, action: Action) -> Bool {
       @drain()
       @disk.add(to, @disk.files[from])
       @owe_change(:created, to)
+      @linked.add(@disk.files[to].inode)
+      @excuse_new_links(to)
       @rescan("")
     }
     :move_out(path) => {
@@ -204,6 +207,15 @@ fn World.start_rename(edit self, from: Str, to: Str) -> Bool {
   true
 }
 
+// A shared identity shows no move, so a link that a listing finds has a wait of its own. The other
+// paths are still owed their changes.
+fn World.excuse_new_links(edit self, top: Str) {
+  found = @disk.within(top).map(path => @disk.files[path].inode).filter(inode => @linked.has(inode))
+  for edit owed in @owed_writes {
+    if found.has(owed.0.inode) { owed.1 = @now }
+  }
+}
+
 fn World.rename_and_list(edit self, from: Str, to: Str) {
   races = replace(edit @races_left, 0)
   @drain()
@@ -213,6 +225,7 @@ fn World.rename_and_list(edit self, from: Str, to: Str) {
   @disk.rename(from, to)
   @owe_change(:moved_from, from)
   @owe_change(:moved_to, to)
+  @excuse_new_links(to)
 
   // Without an identity, this is a new file with a new wait.
   if @numbering != :exact { @is_blind = true }
