@@ -34,10 +34,40 @@ fn Settler.recognize_exchange(edit self, transit: SlotId, destination: SlotId) {
   source = @departures.get(transit)?.source else return
   node = @tree.slot(transit).live else return
   @suspected.swap_remove(source)
-  if @tree.node(node).overwrote_from == @tree.origin_at(destination) and @tree.slots.has(source) {
+  if @came_from(node, destination) and @tree.slots.has(source) {
     @doubt(source)
     @doubt(destination)
   }
+}
+
+// Whether a node overwrote something by a rename from this slot's path.
+fn Settler.came_from(self, node: NodeId, slot: SlotId) -> Bool {
+  some(:entry(directory, name)) = @tree.node(node).overwrote_from else return false
+
+  // With identities, a listing may since have put a new node in place of that directory's.
+  may_be_displaced = not @tree.identities.is_empty()
+    and (not @tree.nodes.has(directory) or @tree.has_left(directory))
+  name == @tree.slot(slot).name and (@tree.slot(slot).parent == directory or may_be_displaced)
+}
+
+// If a listing has put a new node at a path because of an identity, the first rename of an exchange
+// is still remembered there. `displaced` has the old node for each such new one.
+fn Settler.hand_on_exchange(
+  edit self,
+  former: NodeId,
+  slot: SlotId,
+  edit displaced: Map<NodeId, NodeId>,
+) {
+  node = @tree.slot(slot).live else panic("the entry was just recorded")
+  if node == former or @tree.nodes.get(former)?.kind != @tree.node(node).kind { return }
+  displaced[node] = former
+  @tree.set_overwrote_from(node, @tree.node(former).overwrote_from, @tree.node(former).arrived_late)
+}
+
+// What was at a slot's path, if the listing has displaced its directory.
+fn Settler.displaced_at(self, slot: SlotId, displaced: Map<NodeId, NodeId>) -> NodeId? {
+  directory = try displaced.get(try @tree.slot(slot).parent)
+  @tree.slot(try @tree.node(directory).children.get(@tree.slot(slot).name)).live
 }
 
 // What a rename overwrites is deleted, so the disk may reuse its identity.

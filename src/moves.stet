@@ -9,9 +9,8 @@ part of settler
 fn Settler.lose(edit self, slot: SlotId, edit lost: List<NodeId>) {
   proved require @timers.wait_of(slot) is not none
 
-  identified = @tree.identified_within(slot)
-  if identified.is_empty() { return @tree.delete(slot) }
-  lost.extend(identified)
+  if @tree.identities.is_empty() { return @tree.delete(slot) }
+  lost.extend(@tree.identified_within(slot))
   if @occupant(slot) is some(leaving) { @last_to_leave[slot] = leaving }
   @set_missing(slot, @new_wait())
 }

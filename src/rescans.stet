@@ -42,8 +42,10 @@ fn Settler.record_listing(edit self, top_path: [u8], entries: [Entry]) {
 
   sharing = listing.sharing(entries)
   var listed = Set.of([@tree.root]), changed = List<NodeId>(), lost = List<NodeId>()
+  var displaced = Map<NodeId, NodeId>()
   for entry in entries {
     slot = @tree.look_up(entry.path).slot
+    before = @tree.slot(slot).live else @displaced_at(slot, displaced)
 
     // A directory that's listed twice has to keep what was listed in it, whatever its identity.
     is_first = listed.add(slot)
@@ -53,6 +55,7 @@ fn Settler.record_listing(edit self, top_path: [u8], entries: [Entry]) {
     }
 
     @record_entry(slot, entry, sharing, edit changed)
+    if before is some(former) { @hand_on_exchange(former, slot, edit displaced) }
   }
 
   var unvisited: List<SlotId> = [top.slot]

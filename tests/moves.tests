@@ -163,3 +163,10 @@ test "a file that's renamed back to a doubted path isn't taken to be written" {
   story = ["listed /a a#1", "listed /b b#1", "moved_from a 1", "renamed b a", "listed / a#1"]
   expect settle_slowly(["a#1"], story.map(line => "1000 {line}")).is_empty()
 }
+
+test "an exchange is recognized across a listing that gives its paths an identity that's in use" {
+  listing = each("listed /e/b e/b/#1", "listed /e e/#1 e/b/", "listed /d d/#1")
+  story: List<Text> = ["1000 renamed d/a/ e/b/", "1001 {listing}", "1002 renamed e/b/ d/a/"]
+  expect settle(["d/", "d/a/", "e/", "e/b/", "other/#1"], story)[..2]
+    == ["1002 rescan /e/b", "1002 rescan /d/a"]
+}
