@@ -15,6 +15,7 @@ None.
 
 ## Other rules
 - The quiet period may be 0, and can't be longer than the maximum wait.
+- In weighing how long a remade name was gone (README.md's limits), a file that leaves with its directory counts as gone since its own last notification. A new directory that reaches the maximum wait is reported with all that it holds.
 - A move waits until both of its paths are quiet, and any change waits for a directory above it that has just come, gone or moved. The maximum wait ends these waits too.
 - A move, a new directory or a deletion is reported early if an instruction that's due can't be applied without it. So is a directory's deletion or replacement, when a path in it reaches the maximum wait.
 - The first half of a rename waits one quiet period for the second, or less if the maximum wait comes first. It pairs only with a second half of its own kind, and a later first half with the same cookie takes its place. Alone, it's a deletion. A second half alone is a creation, with a rescan if it's a directory.
@@ -31,6 +32,6 @@ None.
 - An entry without an identity, or at a path that has none yet, is compared by its stamp, unless the one identity that's given is also at another path. A listing that gives none forgets the one that was known.
 - A directory with another identity at an unchanged path gets an `update`, and what it holds is spared only by an identity of its own.
 - An identity that was shared shows moves again once only one path has it, in the backup as well as on the disk.
-- A rename over a path forgets the identity that was there, unless that path is then rescanned before it's reported, as after an exchange.
-- If a listing has already shown a move, its second half adds nothing. At another path, that second half is a `create` of the same identity. If both halves come after the listing, the new path is rescanned.
+- A rename over a path forgets the identity that was there, unless that path is waiting for a listing, or is itself rescanned before it's reported, as after an exchange. What was there is still copied again if any copy may have been made in the middle of that exchange.
+- If a listing has already shown a move, its second half adds nothing. At another path, that second half is a `create` of the same identity. If both halves come after the listing, the new path is rescanned. So is a directory, if a listing between its halves showed something of it elsewhere.
 - A file with an identity that's copied while its path waits for a listing counts as written since its last one, as the copy may be a stand-in.
