@@ -6,7 +6,8 @@ part of settler
 
 // What the daemon has read from the disk since the last poll began, and what has moved since.
 type Overlap {
-  copied: Set<NodeId> = Set(),
+  copied: List<NodeId> = [],
+  copied_set: Set<NodeId> = Set(),  // The same, but only kept if there are identities.
   listed: Set<SlotId> = Set(),
   moved: Set<NodeId> = Set(),
 }
@@ -15,9 +16,10 @@ fn Overlap.is_empty(self) -> Bool { @copied.is_empty() and @listed.is_empty() }
 
 // Notes what a poll has the daemon copy.
 fn Settler.note_copies(edit self, copied: [NodeId]) {
-  @overlap.copied = Set.of(copied)
+  @overlap.copied = copied
   @copies_made += copied.size
   if @tree.identities.is_empty() { return }
+  @overlap.copied_set = Set.of(copied)
   for node in copied {
     @tree.note_copy(node)
 
