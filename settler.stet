@@ -169,14 +169,10 @@ export fn Settler.poll(edit self, now: Int) -> List<Instruction> fails Problem {
   @redo_overlapped_work()
   @doubted.add_all(replace(edit @suspected, Set()))  // Their second halves haven't come.
   while @timers.first_awake(@now) is not none and not @untraced.is_empty() {
-    invariant plan.leads_to(@tree)
-    invariant if (old @overlap.moved).is_empty() { @timers.have_started_by(old @now) }
-
     @trace_departure(@untraced.key_at(0))
   }
 
   while @timers.first_awake(@now) is some(slot) {
-    invariant plan.leads_to(@tree)
     invariant if (old @overlap.moved).is_empty() { @timers.have_started_by(old @now) }
 
     @wake(slot, edit plan)

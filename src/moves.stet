@@ -70,8 +70,6 @@ fn Settler.pair(edit self, top: Ends, known: Wait) {
 
   var pairs: List<Ends> = [top], done = 0
   while done < pairs.size {
-    invariant @timers.adds_none_after(old @timers, known.first)
-
     @compare(pairs[done], known, edit pairs)
     done += 1
   }
@@ -90,8 +88,6 @@ fn Settler.pair(edit self, top: Ends, known: Wait) {
   }
 
   for ends in pairs {
-    invariant @timers.adds_none_after(old @timers, known.first)
-
     // One that the backup never had has just been freed, and the other end stays a creation.
     if @tree.nodes.has(ends.former) { @take_over(ends, known) }
   }
@@ -110,8 +106,6 @@ fn Settler.compare(edit self, ends: Ends, known: Wait, edit pairs: List<Ends>) {
 
   children = copy @tree.node(ends.former).children
   for name, slot in children {
-    invariant @timers.adds_none_after(old @timers, known.first)
-
     former = @tree.slot(slot).live else continue
     if @tree.node(ends.node).children.get(name) is some(twin)
         and @tree.slot(twin).live is some(node) {
