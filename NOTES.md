@@ -12,6 +12,7 @@ None.
 6. **Bad input is refused and changes nothing.** In particular, no path that leads out of the watched directory is accepted.
 7. **What was only moved isn't copied again,** if its own identity and stamp show that, and both ends are known before either is reported.
 8. **A missing, shared or reused identity never breaks the first four rules.** It may cost extra instructions.
+9. **A file that was copied, has its receipt and is then left alone isn't copied again by a rescan.**
 
 ## Other rules
 - The quiet period may be 0, and can't be longer than the maximum wait.
@@ -28,10 +29,14 @@ None.
 - Linux reports an atomic exchange as a rename over a path and a rename back, so those lead to a rescan of both paths, however long they are apart. In case it's an exchange, a rename also has its source rescanned if that was just listed, or was overwritten earlier and one of the two renames has only one half.
 - A rescan is asked for at the next poll, and at each one until its listing comes, though `next_poll` doesn't ask for polls just to repeat it. One inside a directory that's halfway through a rename waits for the second half, and a loss between the halves has what moved rescanned too. Changes below it wait for the listing, up to their maximum wait.
 - Without identities, a rescan compares by path, so a lost rename becomes a deletion and a creation. It updates each file whose stamp isn't the one in the last listing, or that was written since that listing, even if the change was already reported.
-- If a path is renamed between the poll that had it copied or listed and the next poll, that work is asked for again, with a wait of its own.
+- If a path is renamed between the poll that had it copied or listed and the next poll, that work is asked for again, with a wait of its own, even if it has a receipt. So it is after a loss in that time, except that a copy with a receipt is left for the rescan to compare.
 - An entry without an identity, or at a path that has none yet, is compared by its stamp, unless the one identity that's given is also at another path. A listing that gives none forgets the one that was known.
 - A directory with another identity at an unchanged path gets an `update`, and what it holds is spared only by an identity of its own.
 - An identity that was shared shows moves again once only one path has it, in the backup as well as on the disk.
 - A rename over a path forgets the identity that was there, unless that path is waiting for a listing, or is itself rescanned before it's reported, as after an exchange. What was there is still copied again if any copy may have been made in the middle of that exchange.
 - If a listing has already shown a move, its second half adds nothing. At another path, that second half is a `create` of the same identity. If both halves come after the listing, the new path is rescanned. So is a directory, if a listing between its halves showed something of it elsewhere.
-- A file with an identity that's copied while its path waits for a listing counts as written since its last one, as the copy may be a stand-in.
+- A file with an identity that's copied while its path waits for a listing counts as written since its last one, as the copy may be a stand-in, unless it gets a receipt.
+- A receipt is for what its instruction named, wherever that has been renamed to since. It never cancels a notified write. One that's ignored still counts as a call, so no later call may have an earlier time.
+- A listing since the poll is taken to be newer than a receipt, whichever is passed in first. The file is copied again if the two differ.
+- A receipt's stamp is passed on to the file's other links as a listing's is, apart from those that the same poll copied later. One that repeats that link's last receipt isn't, or files that only share an identity would be copied in turn for ever.
+- A write that's notified between a poll and the next reaches the links of a receipt's identity, and of the one that it replaced, whichever is passed in first. A file that's renamed in that time gets back the identity that it had, as the receipt may be of another file.
