@@ -1,7 +1,8 @@
 // Turns raw file notifications into a short list of settled changes. The daemon keeps the watches,
 // the clock and all file access.
 
-part src/exchanges, src/hard_links, src/moves, src/overlap, src/recording, src/rescans, src/waiting
+part src/exchanges, src/hard_links, src/moves, src/overlap
+part src/receipts, src/recording, src/rescans, src/waiting
 
 import ./src/identities { Identity }
 import ./src/listing { Entry, identity_of }
@@ -182,6 +183,21 @@ export fn Settler.poll(edit self, now: Int) -> List<Instruction> fails Problem {
   @note_copies(plan.copied)
   @needs_poll = not @overlap.is_empty()
   plan.instructions
+}
+
+// Takes in a receipt for a `create` or an `update` of the latest poll: its path, with the kind,
+// stamp and identity of what you copied, read just before you copied it. That counts as its last
+// listing, though not of a directory's contents. Give none for a stand-in. A receipt for anything
+// else is ignored.
+export fn Settler.copied(edit self, receipt: Entry, now: Int) fails Problem {
+  claim succeeds == (old @now <= now <= 1 << 61 and path.is_valid(receipt.path))
+  claim if fails { identical(self, old self) }
+
+  time = @check_time(now)
+  if not path.is_valid(receipt.path) { fail :bad_path }
+
+  @now = time
+  if @find_copy(receipt) is some(node) { @record_receipt(node, receipt) }
 }
 
 // When to poll next, unless a notification comes first. It's none if nothing is waiting.

@@ -10,6 +10,9 @@ type Overlap {
   copied_set: Set<NodeId> = Set(),  // The same, but only kept if there are identities.
   listed: Set<SlotId> = Set(),
   moved: Set<NodeId> = Set(),
+  // What may get a receipt. It's filled in when the first one comes.
+  expected: Set<NodeId> = Set(),
+  receipts: Map<NodeId, Receipt> = Map(),
 }
 
 fn Overlap.is_empty(self) -> Bool { @copied.is_empty() and @listed.is_empty() }

@@ -174,6 +174,16 @@ pub fn Tree.look_up(edit self, path: [u8]) -> Lookup {
   Lookup { slot, is_complete: true }
 }
 
+// What the reported tree has at a path that isn't empty.
+pub fn Tree.find_reported(self, path: [u8]) -> NodeId? {
+  var node = try @slot(@root).reported
+  for name in path.split('/') {
+    node = try @slot(try @node(node).children.get(name)).reported
+  }
+
+  node
+}
+
 // The slot of the directory that holds this one: where it is, or where it was if it's deleted.
 pub fn Tree.slot_above(self, slot: SlotId) -> SlotId? {
   parent = try @slot(slot).parent

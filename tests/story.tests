@@ -9,7 +9,8 @@ import ../src/tree { Kind }
 pub const settings = Settings { quiet_ms: 10, max_wait_ms: 100 }
 
 // Takes notifications such as "5 created a", polls whenever the library asks, and returns the
-// instructions with their times, such as "15 create a".
+// instructions with their times, such as "15 create a". A line such as "15 poll" lets others with
+// that time come between this poll and the next.
 pub fn settle(old_tree: [Str], story: [Text]) -> List<Text> { run(start(old_tree), story) }
 
 // The same with a quiet period of 500 and a maximum wait of 10,000, and without the rescans.
@@ -24,7 +25,10 @@ fn run(take started: Settler, story: [Text]) -> List<Text> {
     (time, rest) = line.cut(' ')
     now = time.to_int() else panic("a line starts with a time")
     poll_before(edit settler, now, edit log)
-    send(edit settler, now, rest else panic("a line has a notification"))
+    match rest else panic("a line has a notification") {
+      "poll" => log += poll(edit settler, now).map(instruction => "{now} {instruction}")
+      call => send(edit settler, now, call)
+    }
   }
 
   poll_before(edit settler, Int.max_value(), edit log)
@@ -54,7 +58,7 @@ fn poll_before(edit settler: Settler, end: Int, edit log: List<Text>) {
 pub fn poll(edit settler: Settler, now: Int) -> List<Text> { settler.poll(now).map(describe) }
 
 // Sends a line such as "created a" or "moved_from a 7". "renamed a b" is both halves of a rename,
-// and "listed /d d/ d/a=2" is a listing of d.
+// "listed /d d/ d/a=2" is a listing of d, and "copied a#1=2" is a receipt.
 pub fn send(edit settler: Settler, now: Int, line: Str) {
   match line.words().list() {
     ["renamed", from, to] => {
@@ -64,6 +68,7 @@ pub fn send(edit settler: Settler, now: Int, line: Str) {
     ["listed", top, ..] => {
       settler.rescanned(top.trim_prefix("/"), line.words().list()[2..].map(entry), now)
     }
+    ["copied", receipt] => settler.copied(entry(receipt), now)
     [name, path] => notify(edit settler, now, name, path, 0)
     [name, path, cookie] =>
       notify(edit settler, now, name, path, cookie.to_u64() else panic("{line}"))

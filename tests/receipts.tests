@@ -1,0 +1,101 @@
+import ./story { poll, send, settle_slowly, start }
+
+// A poll at this time, and the calls that come before the next one.
+fn after_poll(time: Int, calls: [Str]) -> List<Text> {
+  ["{time} poll"] + calls.map(call => "{time} {call}")
+}
+
+// The file `a` is created and copied. Then come the calls, and later a rescan of the whole tree.
+// Returns the instructions after the first.
+fn rescan_after(calls: [Str], listing: Str) -> List<Text> {
+  var story: List<Text> = ["1000 created a"]
+  story += after_poll(1500, calls) + ["2000 lost /", "2001 listed / {listing}"]
+  log = settle_slowly([], story)
+  expect log.first() == "1500 create a"
+  log[1..]
+}
+
+test "a rescan doesn't copy a file again if it has a receipt" {
+  expect rescan_after(["copied a#1=7"], "a#1=7").is_empty()
+  expect rescan_after([], "a#1=7") == ["2501 update a"]
+}
+
+test "a listing is compared with a receipt" {
+  expect rescan_after(["copied a#1=7"], each("a#1=8", "a#2=7")) == ["2501 update a"]
+  expect rescan_after(["copied a#1=7"], "b#1=7") == ["2501 move a b"]
+}
+
+test "a saved file's receipt takes the place of its old listing" {
+  (before, saved) = each(("doc#1=7", "doc#2=8"), ("doc=7", "doc=8"))
+  var story: List<Text> = ["1000 created t", "1000 renamed t doc"]
+  story += after_poll(1500, ["copied {saved}"]) + ["2000 listed / {saved}"]
+  expect settle_slowly([before], story) == ["1500 update doc"]
+}
+
+test "a receipt replaces the identity that was known, or forgets it" {
+  story = ["1000 modified a"] + after_poll(1500, [each("copied a#2=7", "copied a=7")])
+  expect settle_slowly(["a#1=7"], story + ["2000 listed / a#2=7"]) == ["1500 update a"]
+}
+
+test "a link is known by its receipt" {
+  story = ["1000 created b"] + after_poll(1500, ["copied b#1=7"]) + ["2000 modified a"]
+  expect settle_slowly(["a#1=7"], story) == ["1500 create b", "2500 update a", "2500 update b"]
+}
+
+test "a receipt that comes after the next poll is ignored" {
+  var story = ["1000 created a"] + after_poll(1600, ["copied a#1=7"])
+  story += ["2000 lost /", "2001 listed / a#1=7"]
+  expect settle_slowly([], story) == ["1500 create a", "2501 update a"]
+}
+
+test "so is one of the wrong kind, or for a path that the poll didn't have copied" {
+  expect rescan_after([each("copied a/#1=7", "copied a/a#1=7")], "a#1=7") == ["2501 update a"]
+
+  var story: List<Text> = ["1000 created a", "1000 renamed b c"]
+  story += after_poll(1500, ["copied a", "copied {each("b", "c", "d")}=8"])
+  expect settle_slowly(["b", "d"], story + ["2000 listed / a c d"])
+    == ["1500 create a", "1500 move b c"]
+}
+
+test "a receipt is refused only for a bad path or time" {
+  var settler = start([])
+  expect send(edit settler, -1, "copied z") fails :bad_time
+  send(edit settler, 1000, "copied z#1=7")
+  expect settler.next_poll() is none
+  expect send(edit settler, 1000, each("copied ../z", "copied /")) fails :bad_path
+  expect send(edit settler, 999, "copied z") fails :bad_time
+}
+
+test "a directory's receipt says nothing of its contents" {
+  story = ["1000 modified d/"] + after_poll(1500, ["copied d/#1=8"])
+  expect settle_slowly(["d/", "d/a#2"], story + ["2000 listed / e/#1=8 e/a#2 e/b#3"])
+    == ["1500 update d/", "2500 move d/ e/", "2500 create e/b"]
+
+  var settler = start([])
+  send(edit settler, 1000, "moved_to d/")
+  expect poll(edit settler, 1100) == ["create d/", "rescan /d"]
+  send(edit settler, 1100, "copied d/#1")
+  expect poll(edit settler, 1100) == ["rescan /d"]
+}
+
+test "a receipt hides no write, whichever comes first" {
+  calls = each(["copied a#1", "modified a"], ["modified a", "copied a#1"])
+  story = ["1000 created a"] + after_poll(1500, calls) + ["3000 listed / a#1"]
+  expect settle_slowly([], story) == ["1500 create a", "2000 update a", "3500 update a"]
+}
+
+test "a notified deletion forgets a receipt's identity, whichever comes first" {
+  calls = each(["copied a#1", "deleted a"], ["deleted a", "copied a#1"])
+  story = ["1000 created a"] + after_poll(1500, calls) + ["1600 listed / b#1"]
+  expect settle_slowly([], story) == ["1500 create a", "2000 delete a", "2100 create b"]
+}
+
+test "a copy that a rename overlapped is asked for again, though it has a receipt" {
+  calls = each(
+    ["copied a#1", "renamed a b"],
+    ["renamed a b", "copied a#1"],
+    ["copied a#1", "listed / b#1"],
+  )
+  expect settle_slowly([], ["1000 created a"] + after_poll(1500, calls))
+    == ["1500 create a", "2000 move a b", "2000 update b"]
+}
