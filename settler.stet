@@ -72,8 +72,13 @@ pub type Settler {
     @timers.quiet == old @timers.quiet and @timers.max_wait == old @timers.max_wait
   }
 
-// A write only counts as reported along with an instruction to copy its file.
-claim never uses Tree.report_contents except [Plan.create, Plan.update, Settler.new]
+// A write only counts as reported along with an instruction to copy its file, or a receipt for one.
+claim never uses Tree.report_contents except [
+  Plan.create,
+  Plan.update,
+  Settler.new,
+  Settler.compare_with_listing,
+]
 
 // The only other file that's spared a copy is the new end of a move.
 claim never uses Tree.inherit_contents except [Settler.compare]
@@ -159,7 +164,7 @@ export fn Settler.poll(edit self, now: Int) -> List<Instruction> fails Problem {
 
   // The harm: a change is still unreported, a maximum wait after the library was last told
   // anything. A copy that a rename overlapped is asked for again, and has a wait of its own.
-  claim if succeeds and now >= old @now + @timers.max_wait and (old @overlap.moved).is_empty() {
+  claim if succeeds and now >= old @now + @timers.max_wait and (old @overlap).is_undisturbed() {
     @tree.is_settled() and every slot: SlotId { not @tree.is_pending(slot) }
   } by {
     tree.settles_when_nothing_is_pending(@tree)
@@ -174,7 +179,7 @@ export fn Settler.poll(edit self, now: Int) -> List<Instruction> fails Problem {
   }
 
   while @timers.first_awake(@now) is some(slot) {
-    invariant if (old @overlap.moved).is_empty() { @timers.have_started_by(old @now) }
+    invariant if (old @overlap).is_undisturbed() { @timers.have_started_by(old @now) }
 
     @wake(slot, edit plan)
   }

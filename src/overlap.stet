@@ -10,12 +10,16 @@ type Overlap {
   copied_set: Set<NodeId> = Set(),  // The same, but only kept if there are identities.
   listed: Set<SlotId> = Set(),
   moved: Set<NodeId> = Set(),
+  lost: Set<NodeId> = Set(),  // Anything at or below these may have moved unseen.
   // What may get a receipt. It's filled in when the first one comes.
   expected: Set<NodeId> = Set(),
   receipts: Map<NodeId, Receipt> = Map(),
+  restamped: Set<NodeId> = Set(),  // Each counts as changed only because of a listing's stamp.
 }
 
 fn Overlap.is_empty(self) -> Bool { @copied.is_empty() and @listed.is_empty() }
+
+fn Overlap.is_undisturbed(self) -> Bool { @moved.is_empty() and @lost.is_empty() }
 
 // Notes what a poll has the daemon copy.
 fn Settler.note_copies(edit self, copied: [NodeId]) {
@@ -38,6 +42,14 @@ fn Settler.note_move(edit self, slot: SlotId) {
   if not @overlap.is_empty() and @tree.slot(slot).live is some(node) { @overlap.moved.add(node) }
 }
 
+fn Settler.note_loss(edit self, slot: SlotId) {
+  if not @overlap.is_empty() and @tree.slot(slot).live is some(node) { @overlap.lost.add(node) }
+}
+
+fn Settler.live_slots(self, nodes: Set<NodeId>) -> Set<SlotId> {
+  Set.of(nodes.filter_map(node => @tree.nodes.get(node)?.live))
+}
+
 // Asks again for each copy and listing whose path moved while it may have been under way.
 fn Settler.redo_overlapped_work(edit self) {
   work = replace(edit @overlap, Overlap {})
@@ -47,15 +59,15 @@ fn Settler.redo_overlapped_work(edit self) {
     if @tree.nodes.has(node) and @tree.node(node).live is none { @tree.set_stamp(node, none) }
   }
 
-  if work.moved.is_empty() { return }
+  if work.is_undisturbed() { return }
 
-  var moved = Set<SlotId>()
-  for node in work.moved {
-    if @tree.nodes.get(node)?.live is some(slot) { moved.add(slot) }
-  }
-
+  moved = @live_slots(work.moved)
+  disturbed = moved.union(@live_slots(work.lost))
   for node in work.copied {
-    if @tree.nodes.get(node)?.live is some(slot) and @tree.is_within_any(slot, moved) {
+    slot = @tree.nodes.get(node)?.live else continue
+
+    // After a loss, the rescan will show whether a receipt is of the right file.
+    if @tree.is_within_any(slot, if work.receipts.has(node) { moved } else { disturbed }) {
       @copy_again(node)
     }
   }
@@ -63,7 +75,7 @@ fn Settler.redo_overlapped_work(edit self) {
   for slot in work.listed {
     if @tree.slots.has(slot)
         and @tree.slot_above(slot) is some(above)
-        and @tree.is_within_any(above, moved) {
+        and @tree.is_within_any(above, disturbed) {
       @doubt(slot)
     }
   }

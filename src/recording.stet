@@ -49,7 +49,7 @@ fn Settler.record(edit self, notification: Notification) {
     :moved_from => @depart(slot, notification.cookie)
     :moved_to => @arrive(slot, notification.kind, notification.cookie)
     :lost => {
-      @note_move(slot)
+      @note_loss(slot)
       @doubt(slot)
     }
   }

@@ -110,6 +110,7 @@ fn Settler.record_entry(
     and @tree.node(known).kind == entry.kind
     and @tree.node(known).stamp == entry.stamp
   if not is_unchanged {
+    @note_new_stamp(slot)
     @touch(slot)
     @tree.set_stamp(@write(slot, entry.kind), entry.stamp)
   }

@@ -99,3 +99,41 @@ test "a copy that a rename overlapped is asked for again, though it has a receip
   expect settle_slowly([], ["1000 created a"] + after_poll(1500, calls))
     == ["1500 create a", "2000 move a b", "2000 update b"]
 }
+
+test "a loss during the copies doesn't have one with a receipt made again" {
+  calls = each(["copied a#1=7", "lost /"], ["lost /", "copied a#1=7"])
+  expect rescan_after(calls, "a#1=7").is_empty()
+  expect rescan_after(calls, "b#1=7") == ["2501 move a b"]
+  expect rescan_after(calls, each("a#1=8", "a#2=7")) == ["2501 update a"]
+}
+
+test "a copy that's made while a listing is awaited is trusted if it has a receipt" {
+  story =
+    ["1000 created a", "1000 lost /"].map(line => Text(line)) + after_poll(11_000, ["copied a#1"])
+  expect settle_slowly(["z#9"], story + ["11001 listed / b#1 z#9"])
+    == ["11000 create a", "11501 move a b"]
+}
+
+test "a receipt may come before or after a listing that follows its poll" {
+  (receipt, differs) = each(("a#1=7", false), ("a=7", false), ("a#1=6", true), ("a#2=7", true))
+  var calls: List<Text> = ["1500 copied {receipt}", "1500 listed / a#1=7"]
+  if each(false, true) { calls.reverse() }
+  story: List<Text> = [each("1000 created a", "1000 listed / a#1=7"), "1500 poll", "1500 lost /"]
+  expected: List<Text> = if differs {
+    ["1500 create a", "2000 update a"]
+  } else {
+    ["1500 create a"]
+  }
+
+  expect settle_slowly([], story + calls) == expected
+}
+
+test "a notified write is reported even if a listing and a receipt then agree" {
+  calls = each(
+    ["modified a", "listed / a#1", "listed / a#1", "copied a#1"],
+    ["listed / a#1", "modified a", "listed / a#1", "copied a#1"],
+    ["listed / a#1", "listed / a#1", "modified a", "copied a#1"],
+  )
+  expect settle_slowly([], ["1000 created a"] + after_poll(1500, calls))
+    == ["1500 create a", "2000 update a"]
+}
