@@ -170,7 +170,9 @@ export fn Settler.poll(edit self, now: Int) -> List<Instruction> fails Problem {
     tree.settles_when_nothing_is_pending(@tree)
   }
 
-  @now = @check_time(now)
+  time = @check_time(now)
+  @pass_on_receipts()  // The waits that this starts are from before this poll.
+  @now = time
   var plan = Plan(@tree)
   @redo_overlapped_work()
   @doubted.add_all(replace(edit @suspected, Set()))  // Their second halves haven't come.

@@ -15,7 +15,9 @@ fn Settler.record_write(edit self, node: NodeId) {
 fn Settler.write_links(edit self, identity: Identity?) {
   claim @timers.keeps_running(old @timers) and identical(@tree.slots, old @tree.slots)
 
-  links = @tree.note_write(identity else return, @now)
+  written = identity else return
+  if not @overlap.copied.is_empty() { @overlap.passed_on[written] = none }
+  links = @tree.note_write(written, @now)
   for link in links { @write_link(link) }
 }
 
@@ -23,7 +25,13 @@ fn Settler.write_links(edit self, identity: Identity?) {
 fn Settler.restamp_links(edit self, node: NodeId, listed: Set<SlotId>) {
   identity = @tree.identities.of(node) else return
   if @tree.node(node).changed_since is none { return }  // It had only moved.
-  links = @tree.note_stamp(identity, @tree.node(node).stamp else return, listed)
+  @pass_on_stamp(identity, @tree.node(node).stamp else return, listed)
+}
+
+// Counts each link as written, unless it has this stamp or is in one of the `current` slots.
+fn Settler.pass_on_stamp(edit self, identity: Identity, stamp: u64, current: Set<SlotId>) {
+  if not @overlap.copied.is_empty() { @overlap.passed_on[identity] = stamp }
+  links = @tree.note_stamp(identity, stamp, current)
   for link in links { @write_link(link) }
 }
 

@@ -8,7 +8,12 @@ import ./tree { Kind, NodeId }
 pub data Identity { number: u64, kind: Kind }
 
 // The nodes with one identity are linked in the order in which they got it.
-type Member { identity: Identity, earlier: NodeId?, later: NodeId? = none }
+type Member {
+  identity: Identity,
+  earlier: NodeId?,
+  later: NodeId? = none,
+  receipt: u64? = none,  // The stamp of its last one.
+}
 
 type Group {
   latest: NodeId? = none,
@@ -69,7 +74,7 @@ pub fn Identities.is_alone(self, node: NodeId) -> Bool {
 }
 
 pub fn Identities.forget(edit self, node: NodeId) {
-  Member { identity, earlier, later } = @members.swap_remove(node) else return
+  Member { identity, earlier, later, receipt: _ } = @members.swap_remove(node) else return
   if earlier is some(id) { @members[id].later = later }
   if later is some(id) { @members[id].earlier = earlier }
   @newcomers.swap_remove(node)
@@ -87,6 +92,12 @@ pub fn Identities.forget(edit self, node: NodeId) {
 pub fn Identities.note_copy(edit self, node: NodeId) {
   @newcomers.swap_remove(node)
   if @of(node) is some(identity) { @groups[identity].unwritten.add(node) }
+}
+
+// Returns false if a receipt only repeats the node's last one.
+pub fn Identities.note_receipt(edit self, node: NodeId, stamp: u64) -> Bool {
+  edit member = @members.get(node) else return true
+  replace(edit member.receipt, stamp) != stamp
 }
 
 // Returns the files that a notified write has yet to reach.

@@ -15,6 +15,8 @@ type Overlap {
   expected: Set<NodeId> = Set(),
   receipts: Map<NodeId, Receipt> = Map(),
   restamped: Set<NodeId> = Set(),  // Each counts as changed only because of a listing's stamp.
+  // The changes that were passed on to links since the copies: a new stamp, or none for a write.
+  passed_on: Map<Identity, u64?> = Map(),
 }
 
 fn Overlap.is_empty(self) -> Bool { @copied.is_empty() and @listed.is_empty() }
@@ -69,6 +71,11 @@ fn Settler.redo_overlapped_work(edit self) {
     // After a loss, the rescan will show whether a receipt is of the right file.
     if @tree.is_within_any(slot, if work.receipts.has(node) { moved } else { disturbed }) {
       @copy_again(node)
+
+      // Its receipt may be of whatever took its path.
+      if work.receipts.get(node)?.replaced is some(identity) {
+        @tree.learn_identity(node, identity, false)
+      }
     }
   }
 

@@ -3,7 +3,11 @@
 
 part of settler
 
-type Receipt { stamp: u64, identity: Identity? }
+type Receipt {
+  stamp: u64,
+  identity: Identity?,
+  replaced: Identity?,  // What its node had before, if that's another.
+}
 
 // The node that the last poll had copied at an entry's path. Only a poll changes the reported
 // tree's paths, so it's still there, wherever the live tree has it by now.
@@ -14,7 +18,14 @@ fn Settler.find_copy(edit self, entry: Entry) -> NodeId? {
 }
 
 fn Settler.record_receipt(edit self, node: NodeId, entry: Entry) {
-  receipt = Receipt { stamp: entry.stamp, identity: identity_of(entry) }
+  identity = identity_of(entry)
+  known = @overlap.receipts.get(node)?.replaced else @tree.identities.of(node)
+  receipt = Receipt {
+    stamp: entry.stamp,
+    identity,
+    replaced: if known == identity { none } else { known },
+  }
+
   @overlap.receipts[node] = receipt
 
   if @tree.node(node).live is some(slot) and @tree.is_within_any(slot, @overlap.listed) {
@@ -22,13 +33,22 @@ fn Settler.record_receipt(edit self, node: NodeId, entry: Entry) {
   }
 
   if @tree.node(node).changed_since is none { @tree.set_stamp(node, receipt.stamp) }
-  if receipt.identity != @tree.identities.of(node) { @identify_copy(node, receipt.identity) }
+  if identity != @tree.identities.of(node) { @identify_copy(node, receipt) }
 }
 
-fn Settler.identify_copy(edit self, node: NodeId, given: Identity?) {
-  identity = given else return @tree.forget_identity(node)
+// A change since the poll couldn't pass between a file and the links that it only now gets.
+fn Settler.identify_copy(edit self, node: NodeId, receipt: Receipt) {
+  identity = receipt.identity else return @tree.forget_identity(node)
+  is_written = @tree.node(node).changed_since is not none
+  if is_written { @write_links(identity) }
   if @tree.node(node).live is none { return }  // The disk may reuse its identity.
+
   @tree.learn_identity(node, identity, false)
+  if not is_written
+      and @overlap.passed_on.has(identity)
+      and @overlap.passed_on[identity] != receipt.stamp {
+    @write_link(node)
+  }
 }
 
 // Notes that a listing is about to count a slot as written, though a receipt may yet explain that.
@@ -51,5 +71,32 @@ fn Settler.compare_with_listing(edit self, node: NodeId, receipt: Receipt) {
     if @tree.node(node).changed_since is none { @copy_again(node) }
   } else if @overlap.restamped.has(node) {
     @tree.report_contents(node)
+  }
+}
+
+// Passes on to other links what the receipts show. That's put off until they've all come, so that
+// their order doesn't matter, and each file's links are visited once.
+fn Settler.pass_on_receipts(edit self) {
+  if @overlap.receipts.is_empty() or @tree.identities.is_empty() { return }
+  copied = copy @overlap.copied
+  var copied_since = Set<SlotId>()
+  for _, node in reverse copied {
+    if @tree.nodes.get(node)?.live is some(slot) { copied_since.add(slot) }
+    if @overlap.receipts.get(node) is some(receipt) {
+      @pass_on_receipt(node, receipt, copied_since)
+    }
+  }
+}
+
+fn Settler.pass_on_receipt(edit self, node: NodeId, receipt: Receipt, copied_since: Set<SlotId>) {
+  // A write that was notified since may have been made before the file was replaced.
+  if not @tree.nodes.has(node) or @tree.node(node).changed_since is not none {
+    @write_links(receipt.replaced)
+  }
+
+  identity = receipt.identity else return
+  is_news = @tree.note_receipt(node, receipt.stamp)
+  if is_news and not @overlap.passed_on.has(identity) {
+    @pass_on_stamp(identity, receipt.stamp, copied_since)
   }
 }

@@ -420,6 +420,10 @@ pub fn Tree.learn_identity(edit self, node: NodeId, identity: Identity, is_share
 pub fn Tree.forget_identity(edit self, node: NodeId) { @identities.forget(node) }
 pub fn Tree.note_copy(edit self, node: NodeId) { @identities.note_copy(node) }
 
+pub fn Tree.note_receipt(edit self, node: NodeId, stamp: u64) -> Bool {
+  @identities.note_receipt(node, stamp)
+}
+
 pub fn Tree.note_write(edit self, identity: Identity, now: Millis) -> Set<NodeId> {
   @identities.note_write(identity, now)
 }

@@ -137,3 +137,60 @@ test "a notified write is reported even if a listing and a receipt then agree" {
   expect settle_slowly([], ["1000 created a"] + after_poll(1500, calls))
     == ["1500 create a", "2000 update a"]
 }
+
+// The calls that follow the `create` of `b`, which is a new link to `a`, and what they lead to.
+fn after_link(calls: [Str]) -> List<Text> {
+  log = settle_slowly(["a#1=7"], ["1000 created b"] + after_poll(1500, calls))
+  expect log.first() == "1500 create b"
+  log[1..].sorted()
+}
+
+test "a write reaches both links, even if it's notified before the receipt" {
+  write = each("modified a", "modified b")
+  expect after_link(each([write, "copied b#1=7"], ["copied b#1=7", write]))
+    == ["2000 update a", "2000 update b"]
+  expect after_link(["modified a", "deleted a", "copied b#1=7"])
+    == ["2000 delete a", "2000 update b"]
+  expect after_link(["modified b", "deleted b", "copied b#1=7"])
+    == ["2000 delete b", "2000 update a"]
+  expect after_link(["listed /a a#1=8", "copied b#1=7"]) == ["2000 update a", "2000 update b"]
+  expect after_link(["listed /a a#1=8", "copied b#1=8"]) == ["2000 update a"]
+}
+
+test "a write that only a receipt shows reaches the other links" {
+  expect after_link(["copied b#1=8"]) == ["2000 update a"]
+  expect after_link(["copied b#1=8", "deleted b"]) == ["2000 delete b", "2000 update a"]
+  expect after_link(["copied b#1=7"]).is_empty()
+}
+
+test "links that one poll copied are copied again only if they were written in between" {
+  story = ["1000 modified a"] + after_poll(
+    1500,
+    each(
+      ["copied a#1=8", "copied b#1=8"],
+      ["copied b#1=8", "copied a#1=8"],
+      ["copied a#1=8", "copied a#1=8"],
+    ),
+  )
+  expect settle_slowly(["a#1=7", "b#1=7"], story) == ["1500 update a", "1500 update b"]
+
+  raced = ["1000 modified a"]
+    + after_poll(1500, each(["copied a#1=8", "copied b#1=9"], ["copied b#1=9", "copied a#1=8"]))
+  expect settle_slowly(["a#1=7", "b#1=7"], raced)
+    == ["1500 update a", "1500 update b", "2000 update a"]
+}
+
+test "files that only share an identity aren't copied in turn for ever" {
+  var story = ["1000 created b"] + after_poll(1500, ["copied b#1=8"])
+  story += after_poll(2000, ["copied a#1=7"]) + after_poll(2500, ["copied b#1=8"])
+  expect settle_slowly(["a#1=7"], story) == ["1500 create b", "2000 update a", "2500 update b"]
+}
+
+test "a receipt of the file that took a link's path doesn't cut that link off" {
+  saved = after_poll(1500, ["copied a#2", "copied b#1=8", "modified a", "moved_to a"])
+  expect settle_slowly(["a#1=7", "b#1=7"], ["1000 modified a"] + saved).has("2000 update b")
+
+  renamed = after_poll(1500, ["copied a#2", "copied b#1=8", "renamed a c", "created a"])
+  expect settle_slowly(["a#1=7", "b#1=7"], ["1000 modified a"] + renamed + ["3000 modified c"])
+    .has("3500 update b")
+}
