@@ -2,7 +2,7 @@ import random
 
 import ./tests/disk { Disk }
 import ./tests/nonsense { Babbler }
-import ./tests/world { Action, Numbering, Troubles, World }
+import ./tests/world { Action, Numbering, Receipts, Troubles, World }
 
 // Only the root and the directory for renames in transit are kept besides what's on the disk.
 fn Settler.expect_no_leaks(self, on_disk: Disk) {
@@ -11,6 +11,7 @@ fn Settler.expect_no_leaks(self, on_disk: Disk) {
   expect @departures.is_empty() and @doubted.is_empty() and @suspected.is_empty()
   expect @last_to_leave.is_empty() and @overwritten.is_empty() and @untraced.is_empty()
   expect @stray_writes.is_empty() and not @tree.identities.has_newcomers()
+  expect @overlap.receipts.is_empty() and @overlap.passed_on.is_empty()
   expect @tree.identities.is_empty() or not on_disk.files.is_empty()
 }
 
@@ -20,9 +21,15 @@ fn random_settings(seed: u64) -> Settings {
   Settings { quiet_ms, max_wait_ms: quiet_ms + [0, 3, 10, 1000][rng.below(4)] }
 }
 
-fn run_at_random(seed: u64, troubles: Troubles, numbering: Numbering = :absent) {
+fn run_at_random(
+  seed: u64,
+  troubles: Troubles,
+  numbering: Numbering = :absent,
+  receipts: Receipts = :withheld,
+) {
   var world = World(random_settings(seed), seed)
   world.numbering = numbering
+  world.receipts = receipts
   for _ in 0..150 { _ = world.act(world.random_action(troubles)) }
   world.finish()
   world.settler.expect_no_leaks(world.disk)
@@ -72,13 +79,44 @@ test "the backup follows writes through hard links" (seed: u64) {
   )
 }
 
+test "receipts put off no change, whenever they come" (seed: u64) {
+  run_at_random(seed, Troubles { listed_renames: true, odd_polls: true }, :exact, :patchy)
+}
+
+test "the backup catches up after any trouble, whichever receipts come" (seed: u64) {
+  troubles = Troubles { losses: true, races: true, odd_polls: true, listed_renames: true }
+  run_at_random(seed, troubles, each(Numbering.all), :patchy)
+}
+
+test "receipts don't keep a write from a link that was listed" (seed: u64) {
+  run_at_random(seed, Troubles { links: true, listed_renames: true, losses: true }, :exact, :patchy)
+}
+
+test "the backup follows writes through links that only receipts show" (seed: u64) {
+  run_at_random(seed, Troubles { notified_links: true, losses: each(false, true) }, :exact, :tardy)
+}
+
+test "a rescan copies no file again if each copy had its receipt" (seed: u64) {
+  var world = World(random_settings(seed), seed)
+  (world.numbering, world.receipts) = each((Numbering.absent, Receipts.prompt), (:exact, :tardy))
+  troubles = Troubles { losses: true, races: true }
+  for _ in 0..150 { _ = world.act(world.random_action(troubles)) }
+  world.finish()
+
+  world.files_copied = 0
+  world.rescan("")
+  world.finish()
+  expect world.files_copied == 0
+}
+
 test "no file is copied for moves alone, however they're made known" (seed: u64) {
   var world = World(Settings { quiet_ms: 10, max_wait_ms: 100 }, seed), rng = random.new(seed)
   world.numbering = :exact
+  world.receipts = each(:withheld, :prompt)
   for path in ["a", "b", "a/a", "a/a/a"] { expect world.act(:create(path, :directory)) }
   for path in ["c", "a/b", "a/c", "b/a", "a/a/b"] { expect world.act(:create(path, :file)) }
   world.finish()
-  world.rescan("")
+  if world.receipts == :withheld { world.rescan("") }
   world.finish()
 
   world.files_copied = 0
@@ -114,7 +152,8 @@ fn Settler.spelled(self) -> List<Text> {
 
 test "input that fits no real disk gives instructions that fit the backup" (seed: u64) {
   var babbler = Babbler(random_settings(seed), seed)
-  babbler.identities = each(0, 3, 12)
+  (babbler.identities, babbler.gives_receipts) =
+    each((0, false), (3, false), (12, false), (6, true))
   for _ in 0..5 {
     for _ in 0..100 { babbler.babble() }
 

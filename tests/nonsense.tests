@@ -13,9 +13,11 @@ pub type Babbler {
   pub settler: Settler,
   pub backup: Disk = Disk {},
   pub identities: Int = 0,  // How many its listings choose among.
+  pub gives_receipts: Bool = false,
   settings: Settings,
   now: Int = 0,
   rescans: List<Text> = [],  // What the last poll asked for.
+  copies: List<Text> = [],   // And what it had copied.
   rng: random.Rng,
 }
 
@@ -36,6 +38,12 @@ pub fn Babbler.babble(edit self) {
     18 => @answer_rescans()
     19..=20 => @now += @rng.below(@settings.quiet_ms + 2)
     else => @poll()
+  }
+
+  while @gives_receipts and @rng.below(2) == 0 {
+    stray = @random_entry()
+    entry = @rng.choice(@copies + [stray]) else panic("there is at least one")
+    @send("copied {entry}#{@rng.below(@identities + 1)}={@rng.below(2)}")
   }
 }
 
@@ -106,7 +114,12 @@ fn Babbler.send(edit self, line: Str) {
 fn Babbler.poll(edit self) {
   Log.line("{@now} poll")
   @rescans.clear()
+  @copies.clear()
   for instruction in @settler.poll(@now) {
+    if instruction is (:create(item) | :update(item)) {
+      @copies.push(story.spell(item.path, item.kind))
+    }
+
     Log.line("    {story.describe(instruction)}")
     match instruction {
       :create(item) => @backup.add(item.path.utf8_lossy(), @copy_of(item))

@@ -88,7 +88,7 @@ fn kind_of(path: Str) -> Kind {
   if path.ends_with("/") { :directory } else { :file }
 }
 
-fn spell(path: [u8], kind: Kind) -> Text {
+pub fn spell(path: [u8], kind: Kind) -> Text {
   path.utf8_lossy() + if kind == :directory { "/" } else { "" }
 }
 

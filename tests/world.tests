@@ -31,6 +31,8 @@ pub type Action =
   | listed_rename(Text, Text)
   // A hard link is made, and listed at once.
   | link(Text, Text)
+  // One is made and notified, and either name may be written to. The daemon then catches up.
+  | notified_link(Text, Text)
   | move_out(Text)
   | move_in(Text, Kind)
   | sleep(Int)
@@ -51,7 +53,17 @@ pub type Numbering =
   // A quarter of the files and directories have none, and the others share a few.
   | unreliable
 
+// Which receipts the daemon gives.
+pub type Receipts =
+  | withheld
+  | prompt
+  // Each comes at once, or in no order after the listings and notifications that follow its poll.
+  | tardy
+  // The same, but a third of them never come.
+  | patchy
+
 pub type World {
+  pub receipts: Receipts = :withheld,
   pub numbering: Numbering = :absent,
   pub files_copied: Int = 0,
   pub settler: Settler,
@@ -62,6 +74,7 @@ pub type World {
   counter: Int = 0,
   queue: Deque<Queued> = Deque(),
   held: Deque<Queued> = Deque(),  // The rest of an exchange that's under way.
+  late_receipts: List<(Text, File)> = [],
   room: Int? = none,
   races_left: Int = 0,
   rng: random.Rng,
@@ -142,7 +155,7 @@ pub fn World.act(edit self, action: Action) -> Bool {
       if not @can_rename(from, to) { return false }
       @rename_and_list(from, to)
     }
-    :link(from, to) => {
+    :link(from, to) | :notified_link(from, to) => {
       if @disk.kind(from) != :file or @disk.files.has(to) or not @disk.has_parent(to) {
         return false
       }
@@ -152,7 +165,7 @@ pub fn World.act(edit self, action: Action) -> Bool {
       @owe_change(:created, to)
       @linked.add(@disk.files[to].inode)
       @excuse_new_links(to)
-      @rescan("")
+      if action is :link(_, _) { @rescan("") } else { @notify_link(from, to) }
     }
     :move_out(path) => {
       if not @disk.files.has(path) { return false }
@@ -214,6 +227,18 @@ fn World.excuse_new_links(edit self, top: Str) {
   for edit owed in @owed_writes {
     if found.has(owed.0.inode) { owed.1 = @now }
   }
+}
+
+fn World.notify_link(edit self, from: Str, to: Str) {
+  @emit(:created, to)
+  if @rng.below(2) == 0 {
+    written = if @rng.below(2) == 0 { from } else { to }
+    @write(written)
+    @emit(:modified, written)
+  }
+
+  @review_changes()
+  @finish()
 }
 
 fn World.rename_and_list(edit self, from: Str, to: Str) {
@@ -379,6 +404,11 @@ fn World.poll(edit self) {
   }
 
   @drain()
+  while not @late_receipts.is_empty() {
+    (path, file) = @late_receipts.swap_remove(@rng.below(@late_receipts.size))
+    @give_receipt(path, file)
+  }
+
   if @is_blind { (@owed_changes, @owed_writes) = ([], []) }
   @review_changes()
   @owed_writes.retain(((write, _)) => {
@@ -430,7 +460,28 @@ fn World.apply(edit self, instruction: Instruction) {
     :rescan(top) => @rescan(top.utf8_lossy())
   }
 
-  if instruction is (:create(item) | :update(item)) and item.kind == :file { @files_copied += 1 }
+  if instruction is (:create(item) | :update(item)) { @note_copy(item.path.utf8_lossy()) }
+}
+
+fn World.note_copy(edit self, path: Str) {
+  file = @backup.files[path]
+  if file.kind == :file { @files_copied += 1 }
+  is_stand_in = file.inode == 0
+  if is_stand_in or @receipts == :withheld or (@receipts == :patchy and @rng.below(3) == 0) {
+    return
+  }
+
+  if @receipts == :prompt or @rng.below(2) == 0 {
+    @give_receipt(path, file)
+  } else {
+    @late_receipts.push((path, file))
+  }
+}
+
+fn World.give_receipt(edit self, path: Str, file: File) {
+  (identity, stamp) = @identity_and_stamp(file)
+  Log.line("{@now}: copied {path}#{identity}={stamp}")
+  @settler.copied(Entry { path, kind: file.kind, stamp, identity }, @now)
 }
 
 pub fn World.rescan(edit self, top: Str) {
@@ -508,6 +559,14 @@ fn World.read(self, item: Item) -> File {
 pub fn World.finish(edit self) {
   @races_left = 0
   @sleep(max(@settings.quiet_ms, 1))  // What waited for a listing is looked at 1 ms later at best.
+
+  // A receipt may show that another link is stale, which then has a wait of its own. If the two
+  // only share an identity, that one's receipt says the same of the first.
+  if @receipts != :withheld {
+    if not @linked.is_empty() { @sleep(@settings.quiet_ms) }
+    if @numbering == :unreliable { @sleep(2 * @settings.quiet_ms) }
+  }
+
   if @backup != @disk {
     wrong = @disk.files.filter((path, file) => @backup.files.get(path) != file)
     Log.line("missing or stale: {wrong.keys()}")
@@ -526,6 +585,7 @@ pub data Troubles {
   locks: Bool = false,
   listed_renames: Bool = false,
   links: Bool = false,
+  notified_links: Bool = false,
 }
 
 pub fn World.random_action(edit self, troubles: Troubles) -> Action {
@@ -554,6 +614,7 @@ pub fn World.random_action(edit self, troubles: Troubles) -> Action {
       other => other
     }
     37..=39 if troubles.links => :link(@random_place(), @random_place())
+    37..=39 if troubles.notified_links => :notified_link(@random_place(), @random_place())
     else => @random_change()
   }
 }
