@@ -169,6 +169,11 @@ static uint64_t stamp(const struct stat *file) {
 // No two inodes on one device get the same number.
 static uint64_t identity(const struct stat *file) { return file->st_ino ^ file->st_dev * UINT64_C(0x9e3779b97f4a7c15); }
 
+static settler_Entry entry(const char *path, const struct stat *file) {
+  settler_Kind kind = S_ISDIR(file->st_mode) ? settler_Kind_directory : settler_Kind_file;
+  return (settler_Entry){.path = bytes(path), .kind = kind, .stamp = stamp(file), .identity = identity(file)};
+}
+
 // Each directory is watched before it's read, so that nothing falls between the two.
 static void list(const char *path, Listing *listing) {
   char *on_disk = join(source, path);
@@ -181,11 +186,7 @@ static void list(const char *path, Listing *listing) {
       listing->entries = realloc(listing->entries, listing->capacity * sizeof(settler_Entry));
       if (!listing->entries) errx(1, "out of memory");
     }
-    settler_Kind kind = S_ISDIR(file.st_mode) ? settler_Kind_directory : settler_Kind_file;
-    settler_Entry entry = {
-      .path = bytes(format("%s", path)), .kind = kind, .stamp = stamp(&file), .identity = identity(&file),
-    };
-    listing->entries[listing->size++] = entry;
+    listing->entries[listing->size++] = entry(format("%s", path), &file);
   }
 
   if (exists && S_ISDIR(file.st_mode)) {
@@ -219,35 +220,55 @@ static void rescan(const char *top) {
 
 // ---- The backup ----
 
+// A second write in one tick of the kernel's clock may keep the ctime, so the copy has to include it.
+static void wait_out_tick(const struct stat *file) {
+  struct timespec now, tick;
+  clock_getres(CLOCK_REALTIME_COARSE, &tick);
+  clock_gettime(CLOCK_REALTIME_COARSE, &now);
+  if (now.tv_sec == file->st_ctim.tv_sec && now.tv_nsec == file->st_ctim.tv_nsec) nanosleep(&tick, NULL);
+}
+
 // If the source has changed, this leaves an empty stand-in, so that later instructions still apply.
-// So does anything that's not a directory, a regular file or a symbolic link.
-static void copy(const char *from, const char *to, settler_Kind kind) {
-  struct stat file = {0};
-  if (lstat(from, &file) < 0 && !has_changed()) err(1, "%s", from);
+// So does anything that's not a directory, a regular file or a symbolic link. Otherwise it returns
+// true, and `file` describes what was copied, even if its path has gone to another meanwhile.
+static bool copy(const char *from, const char *to, settler_Kind kind, struct stat *file) {
+  *file = (struct stat){0};
+  if (lstat(from, file) < 0 && !has_changed()) err(1, "%s", from);
   if (kind == settler_Kind_directory) {
-    if ((mkdir(to, 0700) < 0 && errno != EEXIST) || chmod(to, (file.st_mode & 0777) | 0700) < 0) err(1, "%s", to);
-    return;
+    if ((mkdir(to, 0700) < 0 && errno != EEXIST) || chmod(to, (file->st_mode & 0777) | 0700) < 0) err(1, "%s", to);
+    return S_ISDIR(file->st_mode);
   }
+
+  bool is_link = S_ISLNK(file->st_mode), can_copy = is_link || S_ISREG(file->st_mode);
+  int input = can_copy ? open(from, (is_link ? O_PATH : O_RDONLY) | O_NOFOLLOW | O_NONBLOCK) : -1;
+  if (input < 0 ? can_copy && !has_changed() : fstat(input, file) < 0) err(1, "%s", from);
+  can_copy = input >= 0 && (is_link ? S_ISLNK(file->st_mode) : S_ISREG(file->st_mode));
 
   static char buffer[1 << 16];
+  ssize_t size = 0;
   if (unlink(to) < 0 && errno != ENOENT) err(1, "%s", to);
-  ssize_t size = S_ISLNK(file.st_mode) ? readlink(from, buffer, sizeof buffer - 1) : 0;
-  if (size > 0) {
+  if (can_copy && is_link) {
+    if ((size = readlinkat(input, "", buffer, sizeof buffer - 1)) < 0) err(1, "%s", from);
     buffer[size] = 0;
     if (symlink(buffer, to) < 0) err(1, "%s", to);
-    return;
+  } else {
+    int output = open(to, O_WRONLY | O_CREAT | O_EXCL, 0600);
+    if (output < 0 || fchmod(output, file->st_mode & 0777) < 0) err(1, "%s", to);
+    if (can_copy) wait_out_tick(file);
+    while (can_copy && (size = read(input, buffer, sizeof buffer)) > 0) {
+      if (write(output, buffer, size) != size) err(1, "%s", to);
+    }
+    if (size < 0) err(1, "%s", from);
+    if (close(output) < 0) err(1, "%s", to);
   }
-
-  int input = S_ISREG(file.st_mode) ? open(from, O_RDONLY | O_NOFOLLOW | O_NONBLOCK) : -1;
-  if (input < 0 && S_ISREG(file.st_mode) && !has_changed()) err(1, "%s", from);
-  int output = open(to, O_WRONLY | O_CREAT | O_EXCL, 0600);
-  if (output < 0 || fchmod(output, file.st_mode & 0777) < 0) err(1, "%s", to);
-  while (input >= 0 && (size = read(input, buffer, sizeof buffer)) > 0) {
-    if (write(output, buffer, size) != size) err(1, "%s", to);
-  }
-  if (input >= 0 && size < 0 && errno != EISDIR) err(1, "%s", from);
   if (input >= 0) close(input);
-  if (close(output) < 0) err(1, "%s", to);
+  return can_copy;
+}
+
+static void give_receipt(const char *path, const struct stat *file) {
+  settler_Entry receipt = entry(path, file);
+  settler_NothingOrProblem result = settler_Settler_copied(&settler, &receipt, now_ms());
+  if (result.kind != settler_NothingOrProblem_ok) errx(1, "refused %s", path);
 }
 
 static int remove_entry(const char *path, const struct stat *file, int type, struct FTW *position) {
@@ -263,7 +284,8 @@ static void apply(const settler_Instruction *instruction) {
       bool is_new = instruction->kind == settler_Instruction_create;
       const settler_Item *item = is_new ? &instruction->create : &instruction->update;
       path = string(item->path);
-      copy(original = join(source, path), copied = join(backup, path), item->kind);
+      struct stat file;
+      if (copy(original = join(source, path), copied = join(backup, path), item->kind, &file)) give_receipt(path, &file);
       printf("%s %s\n", is_new ? "create" : "update", path);
       break;
     }

@@ -245,6 +245,40 @@ static void test_one_identity(void) {
   expect_settled("a listing without any of them", (Counts){.deletes = 1 + MANY});
 }
 
+static void give_receipt(const char *name, uint64_t identity, uint64_t stamp) {
+  settler_Entry receipt = {bytes(name), settler_Kind_file, stamp, identity};
+  EXPECT(settler_Settler_copied(&settler, &receipt, now).kind == settler_NothingOrProblem_ok);
+}
+
+// Has a directory of new files copied, and leaves the next poll to the caller.
+static void copy_new_directory(const char *name) {
+  notify(settler_Event_created, name, settler_Kind_directory);
+  for (int i = 0; i < MANY; i++) notify(settler_Event_created, path("%s/%d", name, i), settler_Kind_file);
+  now += settings.quiet_ms;
+  EXPECT(poll_once().creates == 1 + MANY);
+}
+
+static void test_receipts(void) {
+  copy_new_directory("a");
+  for (int i = 0; i < MANY; i++) give_receipt(path("a/%d", i), 10 + i, 7);
+  expect_settled("200,000 new files with receipts", (Counts){0});
+  list_directory("b", 1, 0, 1);
+  expect_settled("a listing in which they've moved", (Counts){.creates = 1, .moves = MANY, .deletes = 1});
+
+  copy_new_directory("links");
+  for (int i = 0; i < MANY; i++) give_receipt(path("links/%d", i), 2, i);
+  expect_settled("200,000 links, written between their receipts", (Counts){.updates = MANY - 1});
+  for (int i = 0; i < MANY; i++) {
+    notify(settler_Event_created, path("links/more%d", i), settler_Kind_file);
+    now += settings.quiet_ms;
+    EXPECT(poll_once().creates == 1);
+    give_receipt(path("links/more%d", i), 2, MANY - 1);
+  }
+  expect_settled("200,000 more links, each with a poll of its own", (Counts){0});
+  list("", NULL, 0);
+  expect_settled("a listing without any of them", (Counts){.deletes = 2});
+}
+
 int main(void) {
   settler_SettlerOrProblem made = settler_Settler_new(&settings, (settler_EntrySlice){NULL, 0});
   EXPECT(made.kind == settler_SettlerOrProblem_ok);
@@ -252,6 +286,7 @@ int main(void) {
   test_refusals_and_raw_names();
   test_listed_moves();
   test_one_identity();
+  test_receipts();
   test_large_tree();
   test_small_steps();
   test_taken_spare_names();

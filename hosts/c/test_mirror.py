@@ -70,6 +70,18 @@ class MirrorTest(unittest.TestCase):
         yield
         self.daemon.send_signal(signal.SIGCONT)
 
+    def overflow(self):
+        for turn in range(int(Path("/proc/sys/fs/inotify/max_queued_events").read_text()) + 1):
+            os.utime(self.source / ("doc" if turn % 2 else "dir/a"))
+
+    def expect_moves_into_new_directories(self):
+        for timing, old, new in [(self.paused, "a", "n"), (contextlib.nullcontext, "n/a", "m")]:
+            with timing():
+                (self.source / new).mkdir()
+                (self.source / old).rename(self.source / new / "a")
+            lines = [line for line in self.wait_for_backup() if not line.startswith("rescan")]
+            self.assertEqual(lines, [f"create {new}", f"move {old} {new}/a"])
+
     def test_a_save_and_a_moved_directory(self):
         self.start(300, 5000)
         with self.paused():
@@ -91,18 +103,40 @@ class MirrorTest(unittest.TestCase):
                 (self.source / f"a/{number % 20}/{number}").write_text(str(number))
 
         self.start(500, 10000, prepare)
-        for timing, old, new in [(self.paused, "a", "n"), (contextlib.nullcontext, "n/a", "m")]:
-            with timing():
-                (self.source / new).mkdir()
-                (self.source / old).rename(self.source / new / "a")
-            lines = [line for line in self.wait_for_backup() if not line.startswith("rescan")]
-            self.assertEqual(lines, [f"create {new}", f"move {old} {new}/a"])
+        self.expect_moves_into_new_directories()
 
     def test_a_write_through_a_hard_link(self):
         self.start(50, 5000, lambda: os.link(self.source / "doc", self.source / "dir/link"))
         with self.paused():
             (self.source / "doc").write_text("second")
         self.assertEqual(self.wait_for_backup(), ["update doc", "update dir/link"])
+
+    def test_a_link_that_is_made_while_it_runs(self):
+        self.start(50, 5000)
+        os.link(self.source / "doc", self.source / "dir/link")
+        self.wait_for_backup()
+        for name in ["doc", "dir/link"]:
+            (self.source / name).write_text(f"through {name}")
+            self.wait_for_backup()
+
+    def back_up_new_files(self):
+        self.start(500, 10000, lambda: (self.source / "a").mkdir())
+        for number in range(2000):
+            (self.source / f"a/{number}").write_text(str(number))
+        (self.source / "a/symbolic").symlink_to("0")
+        self.wait_for_backup()
+        self.assertEqual(os.readlink(self.backup / "a/symbolic"), "0")
+
+    def test_new_files_are_moved_into_a_new_directory(self):
+        self.back_up_new_files()
+        self.expect_moves_into_new_directories()
+
+    def test_new_files_are_not_copied_again_after_an_overflow(self):
+        self.back_up_new_files()
+        with self.paused():
+            self.overflow()
+            (self.source / "doc").write_text("unseen")
+        self.assertEqual(self.wait_for_backup(), ["rescan .", "update dir/a", "update doc"])
 
     def test_a_write_through_a_mapping(self):
         self.start(50, 5000)
@@ -121,8 +155,7 @@ class MirrorTest(unittest.TestCase):
     def test_an_overflow(self):
         self.start(50, 5000)
         with self.paused():
-            for turn in range(int(Path("/proc/sys/fs/inotify/max_queued_events").read_text()) + 1):
-                os.utime(self.source / ("doc" if turn % 2 else "dir/a"))
+            self.overflow()
             (self.source / "dir").rename(self.source / "unseen")
             (self.source / "doc").write_text("unseen")
         lines = self.wait_for_backup()
