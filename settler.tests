@@ -88,6 +88,11 @@ test "the backup catches up after any trouble, whichever receipts come" (seed: u
   run_at_random(seed, troubles, each(Numbering.all), :patchy)
 }
 
+test "files that share an identity settle, though a missing receipt costs another round" {
+  troubles = Troubles { losses: true, races: true, odd_polls: true, listed_renames: true }
+  run_at_random(2733637356853908853, troubles, :unreliable, :patchy)
+}
+
 test "receipts don't keep a write from a link that was listed" (seed: u64) {
   run_at_random(seed, Troubles { links: true, listed_renames: true, losses: true }, :exact, :patchy)
 }

@@ -186,6 +186,21 @@ test "files that only share an identity aren't copied in turn for ever" {
   expect settle_slowly(["a#1=7"], story) == ["1500 create b", "2000 update a", "2500 update b"]
 }
 
+test "a stamp is passed on by the first receipt that shows it, however late that is" {
+  var story = ["1000 created c"] + after_poll(1500, ["copied c#1=9"])
+  story += after_poll(2000, ["copied b#1=8"]) + after_poll(2500, ["copied c#1=9", "copied a#1=7"])
+  story += after_poll(3000, ["copied b#1=8", "copied c#1=9"])
+  expect settle_slowly(["a#1=7", "b#1=8"], story).sorted() == [
+    "1500 create c",
+    "2000 update a",
+    "2000 update b",
+    "2500 update a",
+    "2500 update c",
+    "3000 update b",
+    "3000 update c",
+  ]
+}
+
 test "a receipt of the file that took a link's path doesn't cut that link off" {
   saved = after_poll(1500, ["copied a#2", "copied b#1=8", "modified a", "moved_to a"])
   expect settle_slowly(["a#1=7", "b#1=7"], ["1000 modified a"] + saved).has("2000 update b")

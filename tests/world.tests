@@ -75,6 +75,8 @@ pub type World {
   queue: Deque<Queued> = Deque(),
   held: Deque<Queued> = Deque(),  // The rest of an exchange that's under way.
   late_receipts: List<(Text, File)> = [],
+  receipted: Set<Text> = Set(),  // The paths that have had one since the last listing or `finish`.
+  clashed_at: Int? = none,  // When one of those last had its first, with another file's identity.
   room: Int? = none,
   races_left: Int = 0,
   rng: random.Rng,
@@ -482,6 +484,14 @@ fn World.give_receipt(edit self, path: Str, file: File) {
   (identity, stamp) = @identity_and_stamp(file)
   Log.line("{@now}: copied {path}#{identity}={stamp}")
   @settler.copied(Entry { path, kind: file.kind, stamp, identity }, @now)
+  if @receipted.add(path) and @has_clashing_identity(file) { @clashed_at = @now }
+}
+
+fn World.has_clashing_identity(self, file: File) -> Bool {
+  identity = @identity_and_stamp(file).0
+  file.kind == :file and identity != 0 and @disk.files.any((_, other) => {
+    other.kind == :file and other.inode != file.inode and @identity_and_stamp(other).0 == identity
+  })
 }
 
 pub fn World.rescan(edit self, top: Str) {
@@ -494,6 +504,7 @@ pub fn World.rescan(edit self, top: Str) {
   Log.line("{@now}: listed /{top} {found.map(((path, file)) => "{path}#{file.inode}").join(" ")}")
   @settler.rescanned(top, entries, @now)
   @listed_at = @now
+  @receipted.clear()
   for (_, file) in found { @listed_versions[file.inode] = file.version }
 }
 
@@ -558,13 +569,15 @@ fn World.read(self, item: Item) -> File {
 // Once the disk has been still for a quiet period, the backup has to equal it.
 pub fn World.finish(edit self) {
   @races_left = 0
+  @receipted.clear()
   @sleep(max(@settings.quiet_ms, 1))  // What waited for a listing is looked at 1 ms later at best.
 
-  // A receipt may show that another link is stale, which then has a wait of its own. If the two
-  // only share an identity, that one's receipt says the same of the first.
-  if @receipts != :withheld {
-    if not @linked.is_empty() { @sleep(@settings.quiet_ms) }
-    if @numbering == :unreliable { @sleep(2 * @settings.quiet_ms) }
+  // A receipt may show that another link is stale, which then has a wait of its own.
+  if @receipts != :withheld and not @linked.is_empty() { @sleep(@settings.quiet_ms) }
+
+  // Files that only share an identity look like such links, but just at the first receipt of each.
+  while @clashed_at is some(time) and @now < time + @settings.quiet_ms {
+    @sleep(time + @settings.quiet_ms - @now)
   }
 
   if @backup != @disk {
