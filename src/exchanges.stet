@@ -32,17 +32,16 @@ fn Settler.recognize_exchange(edit self, transit: SlotId, destination: SlotId) {
   }
 
   source = @departures.get(transit)?.source else return
-  node = @tree.slot(transit).live else return
-  @suspected.swap_remove(source)
-  if @came_from(node, destination) and @tree.slots.has(source) {
+  if @tree.slot(transit).live is not none { @suspected.swap_remove(source) }
+  if @is_origin(@departures[transit].overwrote_from, destination) and @tree.slots.has(source) {
     @doubt(source)
     @doubt(destination)
   }
 }
 
-// Whether a node overwrote something by a rename from this slot's path.
-fn Settler.came_from(self, node: NodeId, slot: SlotId) -> Bool {
-  some(:entry(directory, name)) = @tree.node(node).overwrote_from else return false
+// Whether a rename came from this slot's path.
+fn Settler.is_origin(self, origin: Origin?, slot: SlotId) -> Bool {
+  some(:entry(directory, name)) = origin else return false
 
   // With identities, a listing may since have put a new node in place of that directory's.
   may_be_displaced = not @tree.identities.is_empty()

@@ -94,6 +94,10 @@ pub fn Identities.note_copy(edit self, node: NodeId) {
   if @of(node) is some(identity) { @groups[identity].unwritten.add(node) }
 }
 
+pub fn Identities.has_receipt(self, node: NodeId) -> Bool {
+  @members.get(node)?.receipt is not none
+}
+
 // Returns false if a receipt only repeats the node's last one.
 pub fn Identities.note_receipt(edit self, node: NodeId, stamp: u64) -> Bool {
   edit member = @members.get(node) else return true

@@ -17,6 +17,10 @@ fn Settler.find_copy(edit self, entry: Entry) -> NodeId? {
   if @overlap.expected.has(node) and @tree.node(node).kind == entry.kind { node } else { none }
 }
 
+fn Settler.has_receipt(self, node: NodeId) -> Bool {
+  @overlap.receipts.has(node) or @tree.identities.has_receipt(node)
+}
+
 fn Settler.record_receipt(edit self, node: NodeId, entry: Entry) {
   identity = identity_of(entry)
   known = @overlap.receipts.get(node)?.replaced else @tree.identities.of(node)

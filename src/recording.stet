@@ -6,6 +6,7 @@ part of settler
 type Departure {
   source: SlotId,
   identity: Identity?,
+  overwrote_from: Origin?,  // Its node may be gone by the second half, if a listing pairs it.
   was_doubted: Bool,
   doubts_raised: Int,
   copies_made: Int?,  // It's none if this may end an exchange that a copy was made during.
@@ -68,11 +69,14 @@ fn Settler.trace_before(edit self, notification: Notification) {
   @trace_departure(transit)
 }
 
-// Whether a listing has shown the subject of a rename in this slot.
+// Whether a listing has shown the subject of a rename in this slot. A receipt may give its identity
+// to what the rename overwrites, and says nothing of a directory's contents.
 fn Settler.has_arrived(self, transit: SlotId, slot: SlotId, kind: Kind) -> Bool {
   @departures.get(transit)?.identity is some(identity)
     and identity.kind == kind
-    and @occupant(slot)?.identity == identity
+    and @occupant(slot) is some(occupant)
+    and occupant.identity == identity
+    and not @has_receipt(occupant.node)
 }
 
 fn Settler.new_wait(self) -> Wait { Wait { first: @now, last: @now } }
@@ -127,6 +131,7 @@ fn Settler.depart(edit self, slot: SlotId, cookie: u64) {
   @departures[transit] = Departure {
     source: slot,
     identity: @occupant(slot)?.identity,
+    overwrote_from: @tree.slot(slot).live.map(node => @tree.node(node).overwrote_from) else none,
     was_doubted,
     doubts_raised: @doubts_raised,
     copies_made: if arrived_late { none } else { @copies_made },
@@ -148,7 +153,8 @@ fn Settler.arrive(edit self, slot: SlotId, kind: Kind, cookie: u64) {
   overwrote_from = @origin_if_overwriting(transit, slot)
   @recognize_exchange(transit, slot)
   is_late = @is_late(transit, slot, cookie)
-  if is_late and not @has_arrived(transit, slot, kind) { @distrust_copies(slot) }
+  overwrites = @tree.slot(transit).live is not none or not @has_arrived(transit, slot, kind)
+  if is_late and overwrites { @distrust_copies(slot) }
   node = @move_in(transit, slot, kind)
   @tree.set_overwrote_from(node, overwrote_from, is_late)
   @end_wait(transit)

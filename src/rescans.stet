@@ -78,6 +78,7 @@ fn Settler.record_listing(edit self, top_path: [u8], entries: [Entry]) {
 
 // If a listed node is what a first half took, its second half needs no other listing.
 fn Settler.confirm_departure(edit self, node: NodeId) {
+  if @tree.node(node).reported is not none { return }  // The two won't be paired.
   transit = @tree.node(@tree.identities.earlier(node) else return).live else return
   edit departure = @departures.get(transit) else return
   departure.was_doubted = false

@@ -1,4 +1,4 @@
-import ./story { poll, send, settle_slowly, start }
+import ./story { poll, repeated, send, settle_slowly, start }
 
 // A poll at this time, and the calls that come before the next one.
 fn after_poll(time: Int, calls: [Str]) -> List<Text> {
@@ -208,4 +208,33 @@ test "a receipt of the file that took a link's path doesn't cut that link off" {
   renamed = after_poll(1500, ["copied a#2", "copied b#1=8", "renamed a c", "created a"])
   expect settle_slowly(["a#1=7", "b#1=7"], ["1000 modified a"] + renamed + ["3000 modified c"])
     .has("3500 update b")
+}
+
+test "a receipt of what an exchange put at a path doesn't vouch for the copies below it" {
+  (other, receipt) = each(("b/#2", "copied b/#1"), ("b/#1", "poll"))
+  var story: List<Text> = ["1000 modified b/", "1000 listed /b/x b/x#3", "1499 moved_from a/ 1"]
+  story += after_poll(1500, [receipt])
+  story += repeated(1501, 1504, ["moved_to b/ 1", "renamed b/ a/", "listed / a/#2 a/x#3 b/#1"])
+  expect settle_slowly(["a/#1", other], story).has("2003 update a/x")
+}
+
+test "a receipt doesn't stand for the listing of a directory that's renamed to its path" {
+  var settler = start(["a/#1", "b/#2", "b/x"])
+  send(edit settler, 1000, "modified b/")
+  for line in ["moved_from a/ 1", "listed /c c/#1"] { send(edit settler, 1005, line) }
+  expect poll(edit settler, 1010) == ["update b/"]
+  send(edit settler, 1010, "copied b/#1")
+  if each(false, true) { expect poll(edit settler, 1010).is_empty() }
+  send(edit settler, 1011, "moved_to b/ 1")
+  expect poll(edit settler, 1011) == ["rescan /b"]
+}
+
+test "a loss halfway through a rename is rescanned, though its receipt came before the listing" {
+  var settler = start(["a/#1"])
+  send(edit settler, 1000, "created b/")
+  expect poll(edit settler, 1010) == ["create b/"]
+  for line in ["copied b/#1", "moved_from a/ 1", "lost /"] { send(edit settler, 1010, line) }
+  expect poll(edit settler, 1010) == ["rescan /"]
+  for line in ["listed / b/#1=8 b/x#2", "moved_to b/ 1"] { send(edit settler, 1011, line) }
+  expect poll(edit settler, 1011) == ["rescan /b"]
 }
