@@ -141,6 +141,7 @@ pub fn World.act(edit self, action: Action) -> Bool {
       turn = @rng.below(3)
       if turn == 0 { @enqueue(write) }
       _ = @start_rename(from, to)
+      @review_changes()  // The rename may undo a change, and the write is then a new one.
       @write(to)
       if turn == 1 { @enqueue(write) }
       @emit(:moved_to, to)
