@@ -170,8 +170,3 @@ test "an exchange is recognized across a listing that gives its paths an identit
   expect settle(["d/", "d/a/", "e/", "e/b/", "other/#1"], story)[..2]
     == ["1002 rescan /e/b", "1002 rescan /d/a"]
 }
-
-test "an exchange rescans both paths, even if a listing has paired what it renames back" {
-  story = ["renamed a b", "moved_from b 1", "listed /b b#1", "moved_to a 1"]
-  expect settle(["a#1", "b#2"], repeated(1000, 1004, story)).has("1003 rescan /a")
-}

@@ -1,4 +1,4 @@
-import ./story { poll, repeated, send, settle_slowly, start }
+import ./story { poll, repeated, send, settle, settle_slowly, start }
 
 // A poll at this time, and the calls that come before the next one.
 fn after_poll(time: Int, calls: [Str]) -> List<Text> {
@@ -237,4 +237,11 @@ test "a loss halfway through a rename is rescanned, though its receipt came befo
   expect poll(edit settler, 1010) == ["rescan /"]
   for line in ["listed / b/#1=8 b/x#2", "moved_to b/ 1"] { send(edit settler, 1011, line) }
   expect poll(edit settler, 1011) == ["rescan /b"]
+}
+
+test "with receipts, an exchange rescans both paths though a listing has paired its last rename" {
+  (call, is_rescanned) = each(("copied a#1", true), ("poll", false))
+  var story: List<Text> = ["990 modified a", "1000 poll", "1000 {call}"]
+  story += repeated(2000, 2004, ["renamed a b", "moved_from b 1", "listed /b b#1", "moved_to a 1"])
+  expect settle(["a#1", "b#2"], story).has("2003 rescan /a") == is_rescanned
 }
