@@ -172,9 +172,9 @@ export fn Settler.poll(edit self, now: Int) -> List<Instruction> fails Problem {
   }
 
   time = @check_time(now)
+  var plan = Plan(@tree)
   @pass_on_receipts()  // The waits that this starts are from before this poll.
   @now = time
-  var plan = Plan(@tree)
   @redo_overlapped_work()
   @doubted.add_all(replace(edit @suspected, Set()))  // Their second halves haven't come.
   while @timers.first_awake(@now) is not none and not @untraced.is_empty() {

@@ -54,6 +54,8 @@ fn Settler.live_slots(self, nodes: Set<NodeId>) -> Set<SlotId> {
 
 // Asks again for each copy and listing whose path moved while it may have been under way.
 fn Settler.redo_overlapped_work(edit self) {
+  claim if (old @overlap).is_undisturbed() { identical(@timers, old @timers) }
+
   work = replace(edit @overlap, Overlap {})
 
   // What has left the picture can't be copied again, unless a listing finds it.

@@ -69,6 +69,15 @@ fn Settler.note_new_stamp(edit self, slot: SlotId) {
 
 // A listing that got ahead of a receipt stands, and the receipt shows whether the backup has that.
 fn Settler.compare_with_listing(edit self, node: NodeId, receipt: Receipt) {
+  // A change is only dropped if a listing showed it, and the receipt has what that listing had.
+  spec before = (old @tree).nodes.at(node)
+  spec known = (old @tree).identities.of(node)
+  claim if before.changed_since is not none and @tree.nodes.at(node).changed_since is none {
+    (old @overlap).restamped.has(node)
+      and before.stamp == receipt.stamp
+      and (known is none or receipt.identity is none or known == receipt.identity)
+  }
+
   listed = @tree.identities.of(node)
   is_same = @tree.node(node).stamp == receipt.stamp
     and (listed is none or receipt.identity is none or listed == receipt.identity)
@@ -82,6 +91,8 @@ fn Settler.compare_with_listing(edit self, node: NodeId, receipt: Receipt) {
 // Passes on to other links what the receipts show. That's put off until they've all come, so that
 // their order doesn't matter, and each file's links are visited once.
 fn Settler.pass_on_receipts(edit self) {
+  claim @overlap.is_undisturbed() == (old @overlap).is_undisturbed()
+
   if @overlap.receipts.is_empty() or @tree.identities.is_empty() { return }
   copied = copy @overlap.copied
   var copied_since = Set<SlotId>()
