@@ -1,7 +1,13 @@
 # Notes
 
 ## Open questions
-None.
+**May the instructions for a caller without receipts change, to mend these?** The ticket on receipts says that they stay as they were. Each fault is older than receipts, and takes a listing in the middle of a rename. A seed is for `run_at_random`, with losses, races, odd polls and listed renames.
+- A directory is emptied and another is renamed over it, and a listing that shows the result is passed in before the deletions. The backup then lacks a name that both directories had, until the next rescan (rule 1; seed 22435, exact identities).
+- Two directories with the same identity are exchanged, and a file in one is copied between the two renames. Its stand-in may be kept (rule 8; seed 51728, unreliable identities).
+- A listing shows the new end of a move, and the old name is at once used again. An unreported write may then wait from that listing, and not from when it was made (rule 4; seed 187744, exact identities).
+- A listing comes between the halves of an exchange's second rename. Until the caller has given a receipt, the file that arrives gets the other's identity, and in rare cases the backup keeps the wrong one (rule 2). Mending that for all callers is one condition in `recognize_exchange`.
+
+They already differ in one way, since rule 8 outranks the ticket. A rename between two things that have the same identity may cost an `update` or a `rescan` more, if a copy or a loss comes between its halves.
 
 ## Rules that must always hold
 1. **The backup ends up with the same paths as the disk.** Each instruction can be applied as it comes, and once things go quiet, no path is missing or left over.

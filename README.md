@@ -32,7 +32,7 @@ The generated `settler.h` documents each call. Paths are bytes, relative to the 
 Start with `settler_Settler_new`, which takes the quiet period, the maximum wait, and a listing of what the backup already has. If the disk may differ from that, notify `lost` for the empty path. Then loop:
 1. Pass **every** queued notification to `settler_Settler_notify`. Give the two halves of a rename the same cookie. After an overflow, notify `lost` for the empty path.
 2. Call `settler_Settler_poll`, apply its instructions in order, and free them with `settler_drop_InstructionList`.
-   - `create` and `update` name the path to copy, which is the same on the disk and in the backup. If it's no longer on the disk, leave an empty stand-in. A later instruction mends it.
+   - `create` and `update` name the path to copy, which is the same on the disk and in the backup. If it's no longer on the disk, leave an empty stand-in. A later instruction mends it. Otherwise you may give a [receipt](#receipts).
    - `move` never overwrites. `move` and `delete` take a directory's contents with it.
    - For `rescan`, list that path and all below it, and pass the listing to `settler_Settler_rescanned`. Pass in no notification between starting to list and that call, or the listing may undo it. Each entry has a stamp, such as a hash of its inode, size and ctime, which shows whether it has changed, and may have an identity.
 3. Sleep until `settler_Settler_next_poll`, or until a notification comes.
@@ -43,25 +43,38 @@ With inotify, use `IN_EXCL_UNLINK`, pass on `IN_CLOSE_WRITE` as `modified` for t
 Each entry of a listing or of the old tree may have an `identity`: a 64-bit number that survives a rename, such as a hash of its device and inode. Zero means none, and without identities a lost rename is a deletion and a creation. You promise that the same identity with the same stamp means the same contents.
 - **A known identity at another path is a move,** if it has the same kind, and a listing or the first half of a rename shows that it has left its old path. The two ends may come in separate calls, in either order, until one of them is reported. Nothing waits in the hope of a pair.
 - A moved directory is one `move`. A file that a listing moves, alone or with its directory, is spared an `update` only if it has the identity and the stamp of its last listing, and wasn't written since. A different identity at an unchanged path is a different file.
-- An identity follows notified renames and writes. What a notification creates has none until it's listed, and a notified deletion forgets it.
+- An identity follows notified renames and writes. What a notification creates has none until it's listed or has a receipt, and a notified deletion forgets it.
 - **Hard links** may share an identity. It then shows no move, though its files go along with their directories. A write to one is a write to each.
 
+## Receipts
+After a `create` or an `update`, and before the next poll, you may tell the library what you copied. Pass one entry, as in a listing, with the instruction's path and with the kind, stamp and identity that you read just before copying:
+```c
+fstat(input, &file);  // Then copy from `input`.
+settler_Entry receipt = {.path = path, .kind = settler_Kind_file, .stamp = stamp(&file), .identity = identity(&file)};
+settler_Settler_copied(&settler, &receipt, now_ms());
+```
+- **It counts as the last listing of what was copied.** A rescan doesn't copy the file again if it's unchanged, its moves are recognized, and it's known as a link. A new stamp at one link is a write to the others.
+- Its identity may be zero, and a directory's receipt says nothing of its contents. Give none for a stand-in.
+- One that comes after the next poll, or doesn't have the path and kind of a `create` or an `update` of the latest, is ignored. Only a bad path or time is refused.
+
 ## Limits
-- **A link that no listing has shown isn't known,** so a write doesn't reach it from the other links, or them from it. Nor do they learn of a write that's never notified, if its link is deleted before it's listed, or it's made in the middle of a listing that has already passed them.
-- **A stamp that includes ctime has a file copied again** when the file itself is renamed and a listing shows it, since a rename changes its ctime. mirror.c's stamps do. The files in a moved directory aren't affected.
+- **A copy without a receipt is made again by the next rescan,** unless a listing had shown that version before it was copied. Even with a receipt, a file is copied again if it or its directory is renamed between the poll that had it copied and the next, so poll again as soon as `next_poll` says.
+- **A receipt is taken on trust after a loss.** Read it from the descriptor that you copy from, as mirror.c does. If you read it by path, a rename that's never notified could come between that and the copy, and the backup would keep the wrong contents.
+- **A link that no listing or receipt has shown isn't known,** so a write doesn't reach it from the other links, or them from it. Nor do they learn of a write that's never notified, or is made just after an exchange of its link, if that link is deleted before it's listed. So it is with one that's never notified and is made in the middle of a listing that has already passed them.
+- **A stamp that includes ctime has a file copied again** when the file itself is renamed and a listing shows it, since a rename changes its ctime. A new link changes it too, so that link's receipt has the others copied again. mirror.c's stamps include it. The files in a moved directory aren't affected.
 - **A name that's removed and remade without a pause** is both a series of short-lived files and one that keeps changing. If the backup lacks it, and since its wait began it's been gone for longer than it was there, it produces nothing. So a new file that's rebuilt nonstop, and is mostly missing, isn't backed up until that stops. Otherwise whatever is there at the maximum wait is reported, however new, and that includes any path that the backup still has.
 - **A moved file isn't copied again merely because it moved.** Linux may notify a write that races with a rename under either name. The library matches it up, unless one of the paths is reported in between, as is likely at a quiet period of 0, or the old name already has a new file. Then the backup lacks that write until the file's next change or rescan.
 - **The daemon has to hold back notifications while it lists.** One that's passed in meanwhile is undone if the listing is older. It also has to notify a loss by the next poll, or a stand-in for a file that had moved may be taken for a good copy.
 
-A notification takes from under one to a few microseconds, and moving a directory takes the same time whatever it holds. With identities there's more to do in two cases: the first write to a file visits its other links, and a directory's contents are searched if a timer wakes halfway through its rename while a listed move may be waiting for its old end. Taking in and reporting a million new files took about 3 s and 600 MB, or 5 s and 900 MB with identities. A listing of 200,000 entries that have all moved, or that share one identity, takes 1 to 2 s. The process aborts if memory runs out, unless you use the header's `settler_TRY`.
+A notification takes from under one to a few microseconds, and moving a directory takes the same time whatever it holds. With identities there's more to do in two cases: the first write to a file visits its other links, and a directory's contents are searched if a timer wakes halfway through its rename while a listed move may be waiting for its old end. Taking in and reporting a million new files took about 3 s and 600 MB, or 5 s and 900 MB with identities. Giving each a receipt took 0.4 s and 70 MB more, or 1.3 s and 430 MB if it's the receipts that bring the identities. A listing of 200,000 entries that have all moved, or that share one identity, takes 1 to 2 s. The process aborts if memory runs out, unless you use the header's `settler_TRY`.
 
 ## What's proved, and what's tested
-The library keeps two trees: its *picture* of the disk, and its *record* of what the backup has. The proofs are about those. That the record starts as the old tree, and that notifications and listings make the picture match the disk, is only tested.
+The library keeps two trees: its *picture* of the disk, and its *record* of what the backup has. The proofs are about those. That the record starts as the old tree, and that notifications, listings and receipts make the picture match the disk, is only tested.
 
 **Proved,** for calls that return:
 - **The instructions give exactly the picture's paths.** Each instruction of a poll, other than a `rescan`, finds the backup as it expects: what it names is there and of that kind, and a `create` or a `move` has a free path in a directory that exists. Applied in order, they take the record from before the poll to the record after it, and no other call changes the record's paths. When `next_poll` is none, the record has the same paths and kinds as the picture. [backup.stet](src/proofs/backup.stet) says what each instruction is taken to do.
 - **A change in the picture is reported by its deadline.** Each difference between the two trees, and each unreported write, has a timer, unless it's in a deleted directory and goes with that. The timer can't be stopped, or its deadline put off, until the change is reported or undone. A poll leaves no timer at its maximum wait, and `next_poll` is never later than one. A poll that comes a maximum wait after the previous call leaves nothing unreported, unless a rename or a loss may have overlapped a copy or a listing. That a write keeps its deadline when its file is renamed or a listing moves it, or its directory is replaced, is only tested.
-- A write that's in the picture stays unreported until a `create` or an `update` is made for its file, or the file is deleted, or it's paired as the new end of a move. That the poll goes on to return each `update`, and what the daemon then copies, are only tested.
+- A write that's in the picture stays unreported until a `create` or an `update` is made for its file, or the file is deleted, or it's paired as the new end of a move, or a receipt matches a listing that got ahead of it. That needs the same stamp, identities that don't differ, and a file that's marked as changed by that listing alone. Keeping that mark off a notified write, that the poll goes on to return each `update`, and what the daemon then copies, are only tested.
 - When the two ends of a move are compared, a file is spared its copy just when both have the same identity and stamp, the old end has no unreported write, and none was notified at the new end. An unreported write at the old end is handed on. Finding the two ends, and keeping their identities and stamps up to date, are only tested.
 - A node and its slots agree in both trees, and neither tree has anything in a directory that it lacks.
 - No path is accepted that's absolute, has a zero byte, or has a name that's empty, `.` or `..`, apart from the empty path for the whole tree. A call is refused only for bad settings, a bad time, a bad path or a listing that isn't a tree, and then it changes nothing. Telling whether a listing is a tree is only tested.
@@ -73,10 +86,14 @@ The library keeps two trees: its *picture* of the disk, and its *record* of what
 - Nothing is put in a deleted directory, the watched directory itself is never moved, deleted or named by a change, and each node or slot that's looked up exists.
 
 **Only tested:**
-- No call aborts or runs forever. Random stories send well-formed notifications and listings that fit no real disk, with reused cookies and identities, wrong kinds and directories moved below themselves.
+- No call aborts or runs forever. Random stories send well-formed notifications, listings and receipts that fit no real disk, with reused cookies and identities, wrong kinds and directories moved below themselves.
 - The backup ends up with the disk's paths and contents, and each change on the disk is reported by the maximum wait. This is checked against a model disk in random stories, which include unasked polls, polls between the halves of a rename and writes that race with one, and in every story of up to four steps on a small tree.
 - Short-lived files produce nothing. The random stories check that for names that are used once, and for a lock whose name is used again and again. NOTES.md says where the maximum wait wins instead.
 - A change isn't reported before its path is quiet, unless the maximum wait or another instruction calls for it. Only fixed examples check that for files that last.
 - A rescan is asked for without delay, and the backup catches up after lost notifications, atomic exchanges, and changes in the middle of a copy or a listing. This is checked on the model, where polls and losses may come in the middle of a rename or an exchange and stamps may repeat, and with mirror.c on real directories.
 - Editor saves, paired renames and moved directories give the short instructions above.
 - What was only moved isn't copied again, a write reaches each known link, and missing, shared or reused identities don't make the backup wrong. This is checked in fixed examples and random stories, and the first two with mirror.c as well.
+- A rescan doesn't copy again what has its receipt and was left alone, a receipt shows moves and links, and one that's late or doesn't fit is ignored. This is checked in fixed examples and in random stories whose receipts are prompt, out of order or missing, and all but the last with mirror.c as well.
+- A caller that gives no receipts gets the instructions that it got before there were any. The examples from then are kept, and 16,000 random stories were compared with that version once, by hand. NOTES.md has the exception.
+
+About one in 100,000 of the harshest random stories still fails. NOTES.md's open question says how.
