@@ -69,21 +69,24 @@ settler_Settler_copied(&settler, &receipt, now_ms());
 A notification takes from under one to a few microseconds, and moving a directory takes the same time whatever it holds. With identities there's more to do in two cases: the first write to a file visits its other links, and a directory's contents are searched if a timer wakes halfway through its rename while a listed move may be waiting for its old end. Taking in and reporting a million new files took about 3 s and 600 MB, or 5 s and 900 MB with identities. Giving each a receipt took 0.4 s and 70 MB more, or 1.3 s and 430 MB if it's the receipts that bring the identities. A listing of 200,000 entries that have all moved, or that share one identity, takes 1 to 2 s. The process aborts if memory runs out, unless you use the header's `settler_TRY`.
 
 ## What's proved, and what's tested
-The library keeps two trees: its *picture* of the disk, and its *record* of what the backup has. The proofs are about those. That the record starts as the old tree, and that notifications, listings and receipts make the picture match the disk, is only tested.
+The library keeps two trees: its *picture* of the disk, and its *record* of what the backup has. The proofs are about those. That the record starts as the old tree, and that the picture matches the disk after each call, is only tested. So is all of mirror.c.
 
 **Proved,** for calls that return:
-- **The instructions give exactly the picture's paths.** Each instruction of a poll, other than a `rescan`, finds the backup as it expects: what it names is there and of that kind, and a `create` or a `move` has a free path in a directory that exists. Applied in order, they take the record from before the poll to the record after it, and no other call changes the record's paths. When `next_poll` is none, the record has the same paths and kinds as the picture. [backup.stet](src/proofs/backup.stet) says what each instruction is taken to do.
-- **A change in the picture is reported by its deadline.** Each difference between the two trees, and each unreported write, has a timer, unless it's in a deleted directory and goes with that. The timer can't be stopped, or its deadline put off, until the change is reported or undone. A poll leaves no timer at its maximum wait, and `next_poll` is never later than one. A poll that comes a maximum wait after the previous call leaves nothing unreported, unless a rename or a loss may have overlapped a copy or a listing. That a write keeps its deadline when its file is renamed or a listing moves it, or its directory is replaced, is only tested.
-- A write that's in the picture stays unreported until a `create` or an `update` is made for its file, or the file is deleted, or it's paired as the new end of a move, or a receipt matches a listing that got ahead of it. That needs the same stamp, identities that don't differ, and a file that's marked as changed by that listing alone. Keeping that mark off a notified write, that the poll goes on to return each `update`, and what the daemon then copies, are only tested.
-- When the two ends of a move are compared, a file is spared its copy just when both have the same identity and stamp, the old end has no unreported write, and none was notified at the new end. An unreported write at the old end is handed on. Finding the two ends, and keeping their identities and stamps up to date, are only tested.
-- A node and its slots agree in both trees, and neither tree has anything in a directory that it lacks.
-- No path is accepted that's absolute, has a zero byte, or has a name that's empty, `.` or `..`, apart from the empty path for the whole tree. A call is refused only for bad settings, a bad time, a bad path or a listing that isn't a tree, and then it changes nothing. Telling whether a listing is a tree is only tested.
+- **Each instruction can be applied as it comes.** What it names is in the record and of that kind, and a `create` or a `move` has a free path in a directory that exists. Nothing is proved of a `rescan`. [backup.stet](src/proofs/backup.stet) says what each instruction is taken to do.
+- **The instructions give exactly the picture's paths.** The record's paths change just as the instructions say, and in no other way. When `next_poll` is none, they're the picture's paths, with the same kinds. That may also be while a `rescan` is unanswered, and the picture is then out of date.
+- **A change in the picture is reported or undone by the maximum wait,** if you poll when `next_poll` says. Further changes at its path don't put that off. What's in a deleted directory goes with that directory. That a change keeps its deadline when its file is moved, or its directory is replaced, is only tested.
+- **A poll that comes a maximum wait after the previous call leaves nothing unreported,** unless a rename or a loss may have overlapped a copy or a listing.
+- **A write in the picture isn't forgotten.** It waits until a `create` or an `update` is made for its file, or the file is deleted, with the two exceptions below. That the poll goes on to return each such `update` is only tested.
+  - A file that's found to have moved is spared its copy just when both ends have the same identity and stamp, the old end has no unreported write, and none was notified at the new end. Finding the two ends, and keeping their identities and stamps up to date, are only tested.
+  - A receipt may cancel a change that a listing showed, if the two have the same stamp and their identities don't differ. That it never cancels a notified write is only tested.
+- **No path is accepted that leads out of the watched directory.** A path is bad if it's absolute, has a zero byte, or has a name that's empty, `.` or `..`. The empty path is allowed only where it means the whole tree.
+- **A refused call changes nothing,** and a call is refused only for bad settings, a bad time, a bad path or a listing that isn't a tree. Telling whether a listing is a tree is only tested.
 
 **Checked on every call.** Those proofs rely on these checks, which abort if they fail. That would be a bug.
 - No `create` or `move` lands on a filled path or in a missing directory, and no `delete` takes with it a file that was moved elsewhere.
-- Only a new node takes over a place in the backup, and only from a deleted one of its kind.
-- Only what's out of place gets a spare name, and no spare name is left behind.
-- Nothing is put in a deleted directory, the watched directory itself is never moved, deleted or named by a change, and each node or slot that's looked up exists.
+- A file or a directory only takes over the backup's copy of another if it's new, and the other is deleted and of the same kind.
+- Only what's out of place is moved to a spare name, as in a swap, and no spare name is left behind.
+- Nothing is put in a deleted directory, the watched directory itself is never moved, deleted or named by a change, and whatever the library looks up in its trees exists.
 
 **Only tested:**
 - No call aborts or runs forever. Random stories send well-formed notifications, listings and receipts that fit no real disk, with reused cookies and identities, wrong kinds and directories moved below themselves.
