@@ -27,6 +27,16 @@ def exchange(a, b):
         raise OSError(ctypes.get_errno(), "can't exchange")
 
 
+@contextlib.contextmanager
+def mapped(path):
+    """Makes a file that holds `old`. A later write through this mapping changes none of its times."""
+    with open(path, "w+b") as file:
+        file.truncate(8)
+        with mmap.mmap(file.fileno(), 0) as mapping:
+            mapping[:3] = b"old"
+            yield mapping
+
+
 class MirrorTest(unittest.TestCase):
     def start(self, quiet_ms, max_wait_ms, prepare=lambda: None):
         self.top = Path(self.enterContext(tempfile.TemporaryDirectory()))
@@ -143,6 +153,29 @@ class MirrorTest(unittest.TestCase):
         with open(self.source / "doc", "r+b") as file, mmap.mmap(file.fileno(), 0) as mapping:
             mapping[:] = b"other"
         self.assertEqual(self.wait_for_backup(), ["update doc"])
+
+    def lose_the_close_of_a_mapping(self, lose, made_in):
+        self.start(500, 10000)
+        (self.top / made_in).mkdir()
+        self.wait_for_backup()
+        with contextlib.ExitStack() as database:
+            mapping = database.enter_context(mapped(self.top / made_in / "db"))
+            (self.top / made_in).rename(self.source / "a")
+            self.wait_for_backup()
+            mapping[:3] = b"new"
+            with self.paused():
+                lose()
+                database.close()
+        self.wait_for_backup()
+
+    def test_a_mapping_is_closed_after_a_move_into_a_new_directory(self):
+        self.lose_the_close_of_a_mapping(lambda: os.renames(self.source / "a", self.source / "n/a"), "source/a")
+
+    def test_a_mapping_is_closed_during_an_overflow(self):
+        self.lose_the_close_of_a_mapping(self.overflow, "source/a")
+
+    def test_a_mapping_that_was_listed_is_closed_during_an_overflow(self):
+        self.lose_the_close_of_a_mapping(self.overflow, "outside")
 
     def test_the_source_is_renamed(self):
         self.start(50, 5000)
