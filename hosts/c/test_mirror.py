@@ -1,6 +1,7 @@
 """Runs the mirror daemon on real directories, with the kernel's own notifications."""
 import contextlib
 import ctypes
+import itertools
 import mmap
 import os
 import random
@@ -29,8 +30,8 @@ def exchange(a, b):
 
 @contextlib.contextmanager
 def mapped(path):
-    """Makes a file that holds `old`. A later write through this mapping changes none of its times."""
-    with open(path, "w+b") as file:
+    """Has a file start with `old`. A later write through this mapping changes none of its times."""
+    with open(path, "a+b") as file:
         file.truncate(8)
         with mmap.mmap(file.fileno(), 0) as mapping:
             mapping[:3] = b"old"
@@ -176,6 +177,47 @@ class MirrorTest(unittest.TestCase):
 
     def test_a_mapping_that_was_listed_is_closed_during_an_overflow(self):
         self.lose_the_close_of_a_mapping(self.overflow, "outside")
+
+    def test_mapped_files_are_backed_up_whatever_hides_their_close(self):
+        for hider, earlier_rescans in itertools.product(["overflow", "new directory", "outside"], [0, 2]):
+            with self.subTest(hider=hider, earlier_rescans=earlier_rescans), contextlib.ExitStack() as files:
+                self.start(250, 5000)
+                mappings = self.map_files(files)
+                for turn in range(earlier_rescans + 1):
+                    for mapping in mappings:
+                        mapping[3] = turn + 1
+                    with self.paused(), self.hidden(hider, self.source / str(turn), self.source / str(turn + 1)):
+                        if turn == earlier_rescans:
+                            files.close()
+                    self.assertEqual([line for line in self.wait_for_backup() if "closed" in line], [])
+
+    def map_files(self, files):
+        """Backs up mapped files that came in each way, with and without links, and one that's closed."""
+        inside, outside = self.source / "0/a", self.top / "moved in"
+        inside.mkdir(parents=True)
+        outside.mkdir()
+        for name in ["closed", "backed up first", "backed up first, linked"]:
+            (inside / name).write_text("first")
+        self.wait_for_backup()
+
+        paths = [inside / "made here", inside / "backed up first", outside / "db"]
+        mappings = [files.enter_context(mapped(f"{path}{suffix}")) for path in paths for suffix in ["", ", linked"]]
+        outside.rename(inside / outside.name)
+        for path in list(inside.rglob("*linked")):
+            os.link(path, self.source / path.name)
+        self.wait_for_backup()
+        return mappings
+
+    @contextlib.contextmanager
+    def hidden(self, hider, old, new):
+        """Moves `a` into a new directory, so that the daemon isn't told what's done in it meanwhile."""
+        if hider == "overflow":
+            self.overflow()
+        new.mkdir()
+        stop = (self.top if hider == "outside" else new) / "a"
+        (old / "a").rename(stop)
+        yield
+        stop.rename(new / "a")
 
     def test_the_source_is_renamed(self):
         self.start(50, 5000)
