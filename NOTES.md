@@ -18,7 +18,7 @@ They already differ in one way, since rule 8 outranks the ticket. A rename betwe
 6. **Bad input is refused and changes nothing.** In particular, no path that leads out of the watched directory is accepted.
 7. **What was only moved isn't copied again,** if its own identity and stamp show that, and both ends are known before either is reported.
 8. **A missing, shared or reused identity never breaks the first four rules.** It may cost extra instructions.
-9. **A file that was copied, has its receipt and is then left alone isn't copied again by a rescan.**
+9. **A file that was closed when it was copied, has its receipt and is then left alone isn't copied again by a rescan.**
 
 ## Other rules
 - The quiet period may be 0, and can't be longer than the maximum wait.

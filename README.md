@@ -54,12 +54,15 @@ settler_Entry receipt = {.path = path, .kind = settler_Kind_file, .stamp = stamp
 settler_Settler_copied(&settler, &receipt, now_ms());
 ```
 - **It counts as the last listing of what was copied.** A rescan doesn't copy the file again if it's unchanged, its moves are recognized, and it's known as a link. A new stamp at one link is a write to the others.
+- **If the file may be open for writing, give a stamp that no listing will show,** such as the complement of its own, even if you give no other receipts. A write through a memory mapping may change no stamp, and its close may go unnotified, so the next rescan has to copy it again. To tell, ask for a read lease just before you copy, and give it up at once. Linux refuses one while there's a writer. Ignore `SIGIO`, which a writer that opens the file in that instant causes.
 - Its identity may be zero, and a directory's receipt says nothing of its contents. Give none for a stand-in.
 - One that comes after the next poll, or doesn't have the path and kind of a `create` or an `update` of the latest, is ignored. Only a bad path or time is refused.
 
 ## Limits
 - **A copy without a receipt is made again by the next rescan,** unless a listing had shown that version before it was copied. Even with a receipt, a file is copied again if it or its directory is renamed between the poll that had it copied and the next, so poll again as soon as `next_poll` says.
 - **A receipt is taken on trust after a loss.** Read it from the descriptor that you copy from, as mirror.c does. If you read it by path, a rename that's never notified could come between that and the copy, and the backup would keep the wrong contents.
+- **A write through a memory mapping is backed up when the file is closed,** or by a rescan before then, since Linux notifies nothing sooner. If the close isn't notified either, the rescan finds the write only if the file was open when it was copied, or its stamp has changed since. A new mapping's first write changes it on ext4, but may not on tmpfs.
+- **Where mirror.c can't get a lease, it takes the file to be open,** so each rescan copies it again. That's so on a file system without leases, and for another user's file unless the daemon runs as root. A program that opens a file for writing with `O_NONBLOCK`, in the instant of its lease, gets `EWOULDBLOCK`.
 - **A link that no listing or receipt has shown isn't known,** so a write doesn't reach it from the other links, or them from it. Nor do they learn of a write that's never notified, or is made just after an exchange of its link, if that link is deleted before it's listed. So it is with one that's never notified and is made in the middle of a listing that has already passed them.
 - **A stamp that includes ctime has a file copied again** when the file itself is renamed and a listing shows it, since a rename changes its ctime. A new link changes it too, so that link's receipt has the others copied again. mirror.c's stamps include it. The files in a moved directory aren't affected.
 - **A name that's removed and remade without a pause** is both a series of short-lived files and one that keeps changing. If the backup lacks it, and since its wait began it's been gone for longer than it was there, it produces nothing. So a new file that's rebuilt nonstop, and is mostly missing, isn't backed up until that stops. Otherwise whatever is there at the maximum wait is reported, however new, and that includes any path that the backup still has.

@@ -101,6 +101,8 @@ pub fn Identities.has_receipt(self, node: NodeId) -> Bool {
 // Returns false if a receipt only repeats the node's last one.
 pub fn Identities.note_receipt(edit self, node: NodeId, stamp: u64) -> Bool {
   edit member = @members.get(node) else return true
+  edit group = @groups[member.identity]
+  if group.stamp != stamp { group.stamp = none }  // This node has yet to be compared with that.
   replace(edit member.receipt, stamp) != stamp
 }
 

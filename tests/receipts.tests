@@ -186,6 +186,16 @@ test "files that only share an identity aren't copied in turn for ever" {
   expect settle_slowly(["a#1=7"], story) == ["1500 create b", "2000 update a", "2500 update b"]
 }
 
+// That's how a daemon says that a file may change without its stamp, as through a memory mapping.
+test "links whose receipts have a stamp that's never listed are copied after each listing" {
+  story = [1000, 2000, 3000].flat_map(time => {
+    ["{time} listed /a a#1=8"] + after_poll(time + 500, ["copied a#1=9", "copied b#1=9"])
+  })
+
+  expect settle_slowly(["a#1=7", "b#1=7"], story)
+    == [1500, 2500, 3500].flat_map(time => ["{time} update a", "{time} update b"])
+}
+
 test "a stamp is passed on by the first receipt that shows it, however late that is" {
   var story = ["1000 created c"] + after_poll(1500, ["copied c#1=9"])
   story += after_poll(2000, ["copied b#1=8"]) + after_poll(2500, ["copied c#1=9", "copied a#1=7"])

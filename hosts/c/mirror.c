@@ -9,6 +9,7 @@
 #include <inttypes.h>
 #include <limits.h>
 #include <poll.h>
+#include <signal.h>
 #include <stdarg.h>
 #include <stdio.h>
 #include <stdlib.h>
@@ -228,11 +229,18 @@ static void wait_out_tick(const struct stat *file) {
   if (now.tv_sec == file->st_ctim.tv_sec && now.tv_nsec == file->st_ctim.tv_nsec) nanosleep(&tick, NULL);
 }
 
+// Linux refuses a read lease on a file that's open for writing, as it is while it's mapped for that.
+// Any other refusal leaves no way to tell.
+static bool may_have_writer(int file) { return fcntl(file, F_SETLEASE, F_RDLCK) < 0 || fcntl(file, F_SETLEASE, F_UNLCK) < 0; }
+
+typedef struct { struct stat file; bool may_change_unstamped; } Copied;
+
 // If the source has changed, this leaves an empty stand-in, so that later instructions still apply.
 // So does anything that's not a directory, a regular file or a symbolic link. Otherwise it returns
-// true, and `file` describes what was copied, even if its path has gone to another meanwhile.
-static bool copy(const char *from, const char *to, settler_Kind kind, struct stat *file) {
-  *file = (struct stat){0};
+// true, and `copied` describes what was copied, even if its path has gone to another meanwhile.
+static bool copy(const char *from, const char *to, settler_Kind kind, Copied *copied) {
+  *copied = (Copied){0};
+  struct stat *file = &copied->file;
   if (lstat(from, file) < 0 && !has_changed()) err(1, "%s", from);
   if (kind == settler_Kind_directory) {
     if ((mkdir(to, 0700) < 0 && errno != EEXIST) || chmod(to, (file->st_mode & 0777) | 0700) < 0) err(1, "%s", to);
@@ -254,7 +262,10 @@ static bool copy(const char *from, const char *to, settler_Kind kind, struct sta
   } else {
     int output = open(to, O_WRONLY | O_CREAT | O_EXCL, 0600);
     if (output < 0 || fchmod(output, file->st_mode & 0777) < 0) err(1, "%s", to);
-    if (can_copy) wait_out_tick(file);
+    if (can_copy) {
+      wait_out_tick(file);
+      copied->may_change_unstamped = may_have_writer(input);  // A writer that comes later changes the ctime.
+    }
     while (can_copy && (size = read(input, buffer, sizeof buffer)) > 0) {
       if (write(output, buffer, size) != size) err(1, "%s", to);
     }
@@ -265,8 +276,11 @@ static bool copy(const char *from, const char *to, settler_Kind kind, struct sta
   return can_copy;
 }
 
-static void give_receipt(const char *path, const struct stat *file) {
-  settler_Entry receipt = entry(path, file);
+// A write through a mapping may change no stamp, and its close may go unnotified. So a file with a writer
+// gets a stamp that no listing will show. Its links get the same, or they'd be copied in turn for ever.
+static void give_receipt(const char *path, const Copied *copied) {
+  settler_Entry receipt = entry(path, &copied->file);
+  if (copied->may_change_unstamped) receipt.stamp = ~receipt.stamp;
   settler_NothingOrProblem result = settler_Settler_copied(&settler, &receipt, now_ms());
   if (result.kind != settler_NothingOrProblem_ok) errx(1, "refused %s", path);
 }
@@ -284,7 +298,7 @@ static void apply(const settler_Instruction *instruction) {
       bool is_new = instruction->kind == settler_Instruction_create;
       const settler_Item *item = is_new ? &instruction->create : &instruction->update;
       path = string(item->path);
-      struct stat file;
+      Copied file;
       if (copy(original = join(source, path), copied = join(backup, path), item->kind, &file)) give_receipt(path, &file);
       printf("%s %s\n", is_new ? "create" : "update", path);
       break;
@@ -330,6 +344,7 @@ int main(int count, char **arguments) {
   }
   if (chdir(top) < 0) err(1, "%s", top);
   free(top);
+  signal(SIGIO, SIG_IGN);  // It's sent if a writer opens a file during its lease.
   reset_watches();
 
   for (;;) {
