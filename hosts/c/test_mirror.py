@@ -219,6 +219,31 @@ class MirrorTest(unittest.TestCase):
         yield
         stop.rename(new / "a")
 
+    def rename_and_bring_from_outside(self, bring):
+        with self.paused():
+            (self.source / "a").rename(self.source / "c")
+            bring(self.top / "x", self.source / "c")
+        self.wait_for_backup()
+
+    def replace_a_renamed_file(self, bring):
+        self.start(500, 10000, lambda: (self.source / "a").write_text("old"))
+        (self.top / "x").write_text("new")
+        self.rename_and_bring_from_outside(bring)
+
+    def test_a_renamed_file_is_replaced_from_outside(self):
+        self.replace_a_renamed_file(os.rename)
+
+    def test_a_renamed_file_is_exchanged_with_one_outside(self):
+        self.replace_a_renamed_file(exchange)
+
+    def test_a_renamed_directory_is_replaced_from_outside(self):
+        self.start(500, 10000, lambda: (self.source / "a").mkdir())
+        (self.top / "x").mkdir()
+        (self.top / "x/f").write_text("f")
+        self.rename_and_bring_from_outside(os.rename)
+        (self.source / "c/g").write_text("g")
+        self.wait_for_backup()
+
     def test_the_source_is_renamed(self):
         self.start(50, 5000)
         self.source = self.source.rename(self.top / "renamed")
