@@ -244,6 +244,50 @@ class MirrorTest(unittest.TestCase):
         (self.source / "c/g").write_text("g")
         self.wait_for_backup()
 
+    def test_every_short_burst_of_renames_with_the_outside(self):
+        """Each story has a directory of its own, where `a` exists and `c` doesn't. `x` is outside."""
+        steps = [(os.rename, *ends) for ends in itertools.permutations("acx", 2)]
+        steps += [(exchange, *ends) for ends in ["ac", "ax", "xa", "cx", "xc"]]
+        stories = list(itertools.product(steps, repeat=3))
+        for kind, is_moved in [("file", False), ("file", True), ("directory", False)]:
+            def make(path, text):
+                path.write_text(text) if kind == "file" else path.mkdir()
+
+            def prepare():
+                for number in range(len(stories)):
+                    (self.source / str(number)).mkdir()
+                    make(self.source / f"{number}/a", "first")
+
+            with self.subTest(kind=kind, is_moved=is_moved):
+                self.start(50, 5000, prepare)
+                with self.paused():
+                    for number, story in enumerate(stories):
+                        home, outside = self.source / str(number), self.top / f"x{number}"
+                        for turn, (step, *ends) in enumerate(story):
+                            if not outside.exists():
+                                make(outside, f"from outside {turn}")  # It may get an inode that was just freed.
+                            with contextlib.suppress(FileNotFoundError):
+                                step(*(outside if end == "x" else home / end for end in ends))
+                        if is_moved:
+                            home.rename(self.source / f"moved {number}")
+                self.assertNotIn("rescan .", self.wait_for_backup())
+
+                for path in list(self.source.glob("*/[ac]")):
+                    (path / "later" if path.is_dir() else path).write_text("later")
+                self.wait_for_backup()
+
+    def test_plain_renames_copy_nothing_however_far_behind_the_daemon_is(self):
+        self.start(500, 10000)
+        names = (f"name{number}" for number in itertools.count())
+        directory, file = "dir", "a"
+        for timing, count in itertools.product([self.paused, contextlib.nullcontext], [1, 2, 1000]):
+            with timing():
+                for turn in range(count):
+                    os.rename(self.source / directory / file, self.source / directory / (file := next(names)))
+                    if turn % 10 == 1:
+                        os.rename(self.source / directory, self.source / (directory := next(names)))
+            self.assertEqual({line.split()[0] for line in self.wait_for_backup()}, {"move"})
+
     def test_the_source_is_renamed(self):
         self.start(50, 5000)
         self.source = self.source.rename(self.top / "renamed")
