@@ -37,10 +37,15 @@ Start with `settler_Settler_new`, which takes the quiet period, the maximum wait
    - For `rescan`, list that path and all below it, and pass the listing to `settler_Settler_rescanned`. Pass in no notification between starting to list and that call, or the listing may undo it. Each entry has a stamp, such as a hash of its inode, size and ctime, which shows whether it has changed, and may have an identity.
 3. Sleep until `settler_Settler_next_poll`, or until a notification comes.
 
-With inotify, use `IN_EXCL_UNLINK`, pass on `IN_CLOSE_WRITE` as `modified` for the sake of memory mappings, and notify `lost` for each new directory, since it had no watch at first. Add the watches as you list. [NOTES.md](NOTES.md) has the finer rules.
+With inotify, use `IN_EXCL_UNLINK`, pass on `IN_CLOSE_WRITE` as `modified` for the sake of memory mappings, and notify `lost` for each new directory, since it had no watch at first. Add the watches as you list. For mappings, also follow the advice on open files under [Receipts](#receipts). [NOTES.md](NOTES.md) has the finer rules.
+
+**inotify drops an event that repeats the last one in its queue,** whatever their cookies. So after `mv a c`, something that's moved onto `c` from outside, or exchanged with it, may go unnotified.
+- For directories, add `IN_MOVE_SELF` to each watch. Ignore those events, which just keep the others apart.
+- For files, look at the path of each `IN_MOVED_TO`, and of each `IN_MOVED_FROM` that has none, wherever its directory is by then. Ask `settler_Settler_expects` about the identity that's there, if any. The disk may only be ahead of the queue, so if it says no, pass in what's queued and ask again. If it still says no a little later (100 ms in mirror.c), notify `lost` for that path. The identity should include the time of birth, from `statx`, since a new file often gets the inode that was just freed.
+- Without identities, notify `lost` for each such path. That costs a copy if your stamps include ctime.
 
 ## Identities
-Each entry of a listing or of the old tree may have an `identity`: a 64-bit number that survives a rename, such as a hash of its device and inode. Zero means none, and without identities a lost rename is a deletion and a creation. You promise that the same identity with the same stamp means the same contents.
+Each entry of a listing or of the old tree may have an `identity`: a 64-bit number that survives a rename, such as a hash of its device, inode and time of birth. Zero means none, and without identities a lost rename is a deletion and a creation. You promise that the same identity with the same stamp means the same contents.
 - **A known identity at another path is a move,** if it has the same kind, and a listing or the first half of a rename shows that it has left its old path. The two ends may come in separate calls, in either order, until one of them is reported. Nothing waits in the hope of a pair.
 - A moved directory is one `move`. A file that a listing moves, alone or with its directory, is spared an `update` only if it has the identity and the stamp of its last listing, and wasn't written since. A different identity at an unchanged path is a different file.
 - An identity follows notified renames and writes. What a notification creates has none until it's listed or has a receipt, and a notified deletion forgets it.
@@ -63,6 +68,7 @@ settler_Settler_copied(&settler, &receipt, now_ms());
 - **A receipt is taken on trust after a loss.** Read it from the descriptor that you copy from, as mirror.c does. If you read it by path, a rename that's never notified could come between that and the copy, and the backup would keep the wrong contents.
 - **A write through a memory mapping is backed up when the file is closed,** or by a rescan before then, since Linux notifies nothing sooner. If the close isn't notified either, the rescan finds the write only if the file was open when it was copied, or its stamp has changed since. A new mapping's first write changes it on ext4, but may not on tmpfs.
 - **Where mirror.c can't get a lease, it takes the file to be open,** so each rescan copies it again. That's so on a file system without leases, and for another user's file unless the daemon runs as root. A program that opens a file for writing with `O_NONBLOCK`, in the instant of its lease, gets `EWOULDBLOCK`.
+- **On a file system that keeps no time of birth,** mirror.c may keep the wrong file if a renamed one is at once replaced twice from outside, and the second replacement gets its inode. The next rescan mends that.
 - **A link that no listing or receipt has shown isn't known,** so a write doesn't reach it from the other links, or them from it. Nor do they learn of a write that's never notified, or is made just after an exchange of its link, if that link is deleted before it's listed. So it is with one that's never notified and is made in the middle of a listing that has already passed them.
 - **A stamp that includes ctime has a file copied again** when the file itself is renamed and a listing shows it, since a rename changes its ctime. A new link changes it too, so that link's receipt has the others copied again. mirror.c's stamps include it. The files in a moved directory aren't affected.
 - **A name that's removed and remade without a pause** is both a series of short-lived files and one that keeps changing. If the backup lacks it, and since its wait began it's been gone for longer than it was there, it produces nothing. So a new file that's rebuilt nonstop, and is mostly missing, isn't backed up until that stops. Otherwise whatever is there at the maximum wait is reported, however new, and that includes any path that the backup still has.

@@ -208,6 +208,20 @@ export fn Settler.copied(edit self, receipt: Entry, now: Int) fails Problem {
   if @find_copy(receipt) is some(node) { @record_receipt(node, receipt) }
 }
 
+// Whether the notifications so far account for what you find at a path: something with this
+// identity, or none if nothing is there. A file that's yet to be copied, and has no identity,
+// accounts for any. If they still don't once the rest have come, notify `lost` for the path.
+export fn Settler.expects(self, at: [u8], identity: u64?) -> Bool fails Problem {
+  claim succeeds == path.is_valid(at)
+
+  if not path.is_valid(at) { fail :bad_path }
+  node = @tree.find(:live, at) else return identity is none
+  if @tree.identities.of(node) is some(known) { return known.number == identity }
+  identity is not none
+    and @tree.node(node).kind == :file
+    and @tree.node(node).changed_since is not none
+}
+
 // When to poll next, unless a notification comes first. It's none if nothing is waiting.
 export fn Settler.next_poll(self) -> Int? {
   // A daemon that sleeps until then, or for good, misses no maximum wait.

@@ -12,7 +12,7 @@ type Receipt {
 // The node that the last poll had copied at an entry's path. Only a poll changes the reported
 // tree's paths, so it's still there, wherever the live tree has it by now.
 fn Settler.find_copy(edit self, entry: Entry) -> NodeId? {
-  node = try @tree.find_reported(entry.path)
+  node = try @tree.find(:reported, entry.path)
   if @overlap.expected.is_empty() { @overlap.expected = Set.of(@overlap.copied) }
   if @overlap.expected.has(node) and @tree.node(node).kind == entry.kind { node } else { none }
 }

@@ -174,11 +174,12 @@ pub fn Tree.look_up(edit self, path: [u8]) -> Lookup {
   Lookup { slot, is_complete: true }
 }
 
-// What the reported tree has at a path that isn't empty.
-pub fn Tree.find_reported(self, path: [u8]) -> NodeId? {
-  var node = try @slot(@root).reported
+// What one of the trees has at a path that isn't empty.
+pub fn Tree.find(self, view: View, path: [u8]) -> NodeId? {
+  var node = try @slot(@root).live
   for name in path.split('/') {
-    node = try @slot(try @node(node).children.get(name)).reported
+    slot = @slot(try @node(node).children.get(name))
+    node = try if view == :live { slot.live } else { slot.reported }
   }
 
   node

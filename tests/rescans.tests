@@ -49,6 +49,21 @@ test "a rescan isn't waited for once its directory is gone" {
     == ["1011 delete a", "1011 delete d/"]
 }
 
+test "a caller can ask whether the notifications account for what's at a path" {
+  var settler = start(["d/#1", "d/a#2", "b"])
+  for line in ["renamed d/a d/c", "renamed d/ e/", "renamed b f", "created g", "created h/"] {
+    send(edit settler, 1000, line)
+  }
+
+  found: List<u64?> = [none, 2, 3]
+  expect found.map(identity => settler.expects("e/c", identity)) == [false, true, false]
+  expect found.map(identity => settler.expects(each("e/a", "d/c", "g/a"), identity))
+    == [true, false, false]
+  expect found.map(identity => settler.expects("g", identity)) == [false, true, true]
+  expect not found.any(identity => settler.expects(each("f", "h"), identity))
+  expect settler.expects(each("", "../a"), none) fails :bad_path
+}
+
 test "a listing has to be of the path that it's given for" {
   var settler = start(["d/", "d/a", "b"])
   expect send(edit settler, 1000, each("listed /d d/ b", "listed /d d/a")) fails :bad_listing

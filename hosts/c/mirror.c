@@ -58,10 +58,35 @@ static void notify(settler_Event event, const char *path, bool is_directory, uin
   if (result.kind != settler_NothingOrProblem_ok) errx(1, "refused %s", path);
 }
 
+// ---- Stamps and identities ----
+
+// Like lstat, or fstat if the path is empty, but with the time of birth.
+static int describe(int directory, const char *path, struct statx *file) {
+  return statx(directory, path, AT_SYMLINK_NOFOLLOW | AT_NO_AUTOMOUNT | AT_EMPTY_PATH, STATX_BASIC_STATS | STATX_BTIME, file);
+}
+
+static uint64_t nanoseconds(struct statx_timestamp time) { return time.tv_sec * UINT64_C(1000000000) + time.tv_nsec; }
+
+static uint64_t hash(const uint64_t parts[static 4]) {
+  uint64_t sum = 0;
+  for (int i = 0; i < 4; i++) sum = (sum ^ parts[i] ^ sum >> 32) * UINT64_C(0x9e3779b97f4a7c15);
+  return sum;
+}
+
+static uint64_t stamp(const struct statx *file) {
+  bool is_file = !S_ISDIR(file->stx_mode);
+  return hash((uint64_t[]){file->stx_ino, file->stx_mode, is_file ? file->stx_size : 0, is_file ? nanoseconds(file->stx_ctime) : 0});
+}
+
+// The time of birth tells a file from the next one to get its inode.
+static uint64_t identity(const struct statx *file) {
+  return hash((uint64_t[]){file->stx_dev_major, file->stx_dev_minor, file->stx_ino, nanoseconds(file->stx_btime)});
+}
+
 // ---- Watches ----
 
 // A watch's path is NULL if it's unknown. After the first half of a rename, it starts with "/COOKIE".
-typedef struct { char *path; bool has_missed_events; } Watch;
+typedef struct { char *path; uint64_t identity; bool has_missed_events; } Watch;
 
 static int inotify = -1;
 static Watch *watches;  // By their descriptors.
@@ -75,28 +100,29 @@ static bool move_watches(const char *from, const char *to) {
     char *path = watch->path;
     if (!path || strncmp(path, from, size) != 0 || (size && path[size] && path[size] != '/')) continue;
     has_missed_events |= watch->has_missed_events;
-    *watch = (Watch){to ? format("%s%s", to, path + size) : NULL, false};
+    *watch = (Watch){to ? format("%s%s", to, path + size) : NULL, watch->identity, false};
     free(path);
   }
   return has_missed_events;
 }
 
-static void add_watch(const char *path, const char *on_disk) {
+static void add_watch(const char *path, const char *on_disk, const struct statx *directory) {
   uint32_t events = IN_CREATE | IN_MODIFY | IN_ATTRIB | IN_DELETE | IN_MOVE;
   events |= IN_CLOSE_WRITE;  // It's the only sign of a write through a memory mapping.
+  events |= IN_MOVE_SELF;    // It follows a directory's IN_MOVED_TO, so that the next one isn't dropped as a repeat.
   int descriptor = inotify_add_watch(inotify, on_disk, events | IN_ONLYDIR | IN_DONT_FOLLOW | IN_EXCL_UNLINK);
   if (descriptor < 0 && has_changed()) return;
   if (descriptor < 0) err(1, "can't watch %s", on_disk);
   while (watch_count <= descriptor) {
     if (!(watches = realloc(watches, ++watch_count * sizeof *watches))) errx(1, "out of memory");
-    watches[watch_count - 1] = (Watch){NULL, false};
+    watches[watch_count - 1] = (Watch){0};
   }
 
   // If it has just moved here, its queued events will no longer be put down to its old path.
   char *old_path = watches[descriptor].path;
   if (old_path && *old_path != '/') notify(settler_Event_lost, old_path, true, 0);
   free(old_path);
-  watches[descriptor] = (Watch){format("%s", path), false};
+  watches[descriptor] = (Watch){format("%s", path), identity(directory), false};
 }
 
 // Starts afresh, with no watches. The rescan adds them.
@@ -105,6 +131,69 @@ static void reset_watches(void) {
   if ((inotify = inotify_init1(IN_NONBLOCK)) < 0) err(1, "inotify");
   move_watches("", NULL);
   notify(settler_Event_lost, "", true, 0);
+}
+
+// ---- Notifications ----
+
+// inotify drops an event that repeats the last one in its queue, whatever their cookies. So after `mv a c`, a file that's
+// moved onto c from outside may leave no trace. The last half of each file's rename is therefore checked against the disk.
+typedef struct { int watch; char *name; uint32_t cookie; int64_t deadline; } Check;  // It has no deadline until it first fails.
+
+// The disk may only be ahead of the notifications, so a check that fails is repeated for this long.
+enum { RECHECK_MS = 100 };
+
+static Check *checks;
+static size_t check_count, check_capacity;
+
+static void add_check(const struct inotify_event *event) {
+  if (check_count && checks[check_count - 1].cookie == event->cookie) free(checks[--check_count].name);
+  if (check_count == check_capacity) {
+    check_capacity = 2 * check_capacity + 1;
+    if (!(checks = realloc(checks, check_capacity * sizeof *checks))) errx(1, "out of memory");
+  }
+  checks[check_count++] = (Check){event->wd, format("%s", event->name), event->cookie, 0};
+}
+
+// Whether the library expects what a watched directory has under a name. It's false if that directory has moved.
+static bool is_expected(const Watch *watch, const char *name, const char *path) {
+  char *on_disk = join(source, watch->path);
+  int directory = open(on_disk, O_PATH | O_NOFOLLOW);
+  free(on_disk);
+  if (directory < 0) return false;
+
+  struct statx file;
+  bool is_watched = describe(directory, "", &file) == 0 && identity(&file) == watch->identity;
+  bool exists = describe(directory, name, &file) == 0;
+  close(directory);
+  settler_U64OrNone found = {exists, exists ? identity(&file) : 0};
+  settler_BoolOrProblem result = settler_Settler_expects(&settler, bytes(path), found);
+  if (result.kind != settler_BoolOrProblem_ok) errx(1, "refused %s", path);
+  return is_watched && result.ok;
+}
+
+// Returns false if it has to be repeated.
+static bool try_check(Check *check) {
+  Watch *watch = &watches[check->watch];
+  if (!watch->path) return true;  // It's gone, or will be listed.
+  char *path = join(watch->path, check->name);
+  bool is_in_transit = *path == '/', is_over = !is_in_transit && is_expected(watch, check->name, path);
+  if (!is_over && !check->deadline) check->deadline = now_ms() + RECHECK_MS;
+  if (!is_over && now_ms() >= check->deadline) {
+    if (is_in_transit) watch->has_missed_events = true;
+    else notify(settler_Event_lost, path, false, 0);
+    is_over = true;
+  }
+  free(path);
+  return is_over;
+}
+
+static void check_renames(void) {
+  size_t kept = 0;
+  for (size_t i = 0; i < check_count; i++) {
+    if (try_check(&checks[i])) free(checks[i].name);
+    else checks[kept++] = checks[i];
+  }
+  check_count = kept;
 }
 
 static void pass_on(const struct inotify_event *event) {
@@ -121,6 +210,7 @@ static void pass_on(const struct inotify_event *event) {
 
   bool is_directory = event->mask & IN_ISDIR;
   char *path = join(watch->path, event->name), *in_transit = format("/%u", event->cookie);
+  if (event->mask & IN_MOVE && !is_directory) add_check(event);
   if (event->mask & IN_CREATE) {
     notify(settler_Event_created, path, is_directory, 0);
     if (is_directory) notify(settler_Event_lost, path, true, 0);  // It has had no watch so far.
@@ -160,26 +250,16 @@ static void drain(void) {
 
 typedef struct { settler_Entry *entries; size_t size, capacity; } Listing;
 
-static uint64_t stamp(const struct stat *file) {
-  uint64_t changed = S_ISDIR(file->st_mode) ? 0 : file->st_ctim.tv_sec * UINT64_C(1000000000) + file->st_ctim.tv_nsec;
-  uint64_t parts[] = {file->st_ino, file->st_mode, S_ISDIR(file->st_mode) ? 0 : file->st_size, changed}, hash = 0;
-  for (int i = 0; i < 4; i++) hash = (hash ^ parts[i] ^ hash >> 32) * UINT64_C(0x9e3779b97f4a7c15);
-  return hash;
-}
-
-// No two inodes on one device get the same number.
-static uint64_t identity(const struct stat *file) { return file->st_ino ^ file->st_dev * UINT64_C(0x9e3779b97f4a7c15); }
-
-static settler_Entry entry(const char *path, const struct stat *file) {
-  settler_Kind kind = S_ISDIR(file->st_mode) ? settler_Kind_directory : settler_Kind_file;
+static settler_Entry entry(const char *path, const struct statx *file) {
+  settler_Kind kind = S_ISDIR(file->stx_mode) ? settler_Kind_directory : settler_Kind_file;
   return (settler_Entry){.path = bytes(path), .kind = kind, .stamp = stamp(file), .identity = identity(file)};
 }
 
 // Each directory is watched before it's read, so that nothing falls between the two.
 static void list(const char *path, Listing *listing) {
   char *on_disk = join(source, path);
-  struct stat file;
-  bool exists = lstat(on_disk, &file) == 0;
+  struct statx file;
+  bool exists = describe(AT_FDCWD, on_disk, &file) == 0;
   if (!exists && (!*path || !has_changed())) err(1, "%s", on_disk);
   if (exists && *path) {
     if (listing->size == listing->capacity) {
@@ -190,8 +270,8 @@ static void list(const char *path, Listing *listing) {
     listing->entries[listing->size++] = entry(format("%s", path), &file);
   }
 
-  if (exists && S_ISDIR(file.st_mode)) {
-    add_watch(path, on_disk);
+  if (exists && S_ISDIR(file.stx_mode)) {
+    add_watch(path, on_disk, &file);
     struct dirent **names = NULL;
     int count = scandir(on_disk, &names, NULL, alphasort);
     if (count < 0 && !has_changed()) err(1, "%s", on_disk);
@@ -222,35 +302,35 @@ static void rescan(const char *top) {
 // ---- The backup ----
 
 // A second write in one tick of the kernel's clock may keep the ctime, so the copy has to include it.
-static void wait_out_tick(const struct stat *file) {
+static void wait_out_tick(const struct statx *file) {
   struct timespec now, tick;
   clock_getres(CLOCK_REALTIME_COARSE, &tick);
   clock_gettime(CLOCK_REALTIME_COARSE, &now);
-  if (now.tv_sec == file->st_ctim.tv_sec && now.tv_nsec == file->st_ctim.tv_nsec) nanosleep(&tick, NULL);
+  if (now.tv_sec == file->stx_ctime.tv_sec && now.tv_nsec == file->stx_ctime.tv_nsec) nanosleep(&tick, NULL);
 }
 
 // Linux refuses a read lease on a file that's open for writing, as it is while it's mapped for that.
 // Any other refusal leaves no way to tell.
 static bool may_have_writer(int file) { return fcntl(file, F_SETLEASE, F_RDLCK) < 0 || fcntl(file, F_SETLEASE, F_UNLCK) < 0; }
 
-typedef struct { struct stat file; bool may_change_unstamped; } Copied;
+typedef struct { struct statx file; bool may_change_unstamped; } Copied;
 
 // If the source has changed, this leaves an empty stand-in, so that later instructions still apply.
 // So does anything that's not a directory, a regular file or a symbolic link. Otherwise it returns
 // true, and `copied` describes what was copied, even if its path has gone to another meanwhile.
 static bool copy(const char *from, const char *to, settler_Kind kind, Copied *copied) {
   *copied = (Copied){0};
-  struct stat *file = &copied->file;
-  if (lstat(from, file) < 0 && !has_changed()) err(1, "%s", from);
+  struct statx *file = &copied->file;
+  if (describe(AT_FDCWD, from, file) < 0 && !has_changed()) err(1, "%s", from);
   if (kind == settler_Kind_directory) {
-    if ((mkdir(to, 0700) < 0 && errno != EEXIST) || chmod(to, (file->st_mode & 0777) | 0700) < 0) err(1, "%s", to);
-    return S_ISDIR(file->st_mode);
+    if ((mkdir(to, 0700) < 0 && errno != EEXIST) || chmod(to, (file->stx_mode & 0777) | 0700) < 0) err(1, "%s", to);
+    return S_ISDIR(file->stx_mode);
   }
 
-  bool is_link = S_ISLNK(file->st_mode), can_copy = is_link || S_ISREG(file->st_mode);
+  bool is_link = S_ISLNK(file->stx_mode), can_copy = is_link || S_ISREG(file->stx_mode);
   int input = can_copy ? open(from, (is_link ? O_PATH : O_RDONLY) | O_NOFOLLOW | O_NONBLOCK) : -1;
-  if (input < 0 ? can_copy && !has_changed() : fstat(input, file) < 0) err(1, "%s", from);
-  can_copy = input >= 0 && (is_link ? S_ISLNK(file->st_mode) : S_ISREG(file->st_mode));
+  if (input < 0 ? can_copy && !has_changed() : describe(input, "", file) < 0) err(1, "%s", from);
+  can_copy = input >= 0 && (is_link ? S_ISLNK(file->stx_mode) : S_ISREG(file->stx_mode));
 
   static char buffer[1 << 16];
   ssize_t size = 0;
@@ -261,7 +341,7 @@ static bool copy(const char *from, const char *to, settler_Kind kind, Copied *co
     if (symlink(buffer, to) < 0) err(1, "%s", to);
   } else {
     int output = open(to, O_WRONLY | O_CREAT | O_EXCL, 0600);
-    if (output < 0 || fchmod(output, file->st_mode & 0777) < 0) err(1, "%s", to);
+    if (output < 0 || fchmod(output, file->stx_mode & 0777) < 0) err(1, "%s", to);
     if (can_copy) {
       wait_out_tick(file);
       copied->may_change_unstamped = may_have_writer(input);  // A writer that comes later changes the ctime.
@@ -349,6 +429,7 @@ int main(int count, char **arguments) {
 
   for (;;) {
     drain();
+    check_renames();
     settler_InstructionListOrProblem polled = settler_Settler_poll(&settler, now_ms());
     if (polled.kind != settler_InstructionListOrProblem_ok) errx(1, "the clock went back");
     for (size_t i = 0; i < polled.ok.size; i++) apply(&polled.ok.data[i]);
@@ -356,6 +437,7 @@ int main(int count, char **arguments) {
     fflush(stdout);
 
     settler_IntOrNone next = settler_Settler_next_poll(&settler);
+    if (check_count && (!next.is_some || checks[0].deadline < next.value)) next = (settler_IntOrNone){true, checks[0].deadline};
     int64_t wait = next.is_some ? next.value - now_ms() : 0;
     int timeout = !next.is_some ? -1 : wait < 0 ? 0 : wait < INT_MAX ? wait : INT_MAX;
     poll(&(struct pollfd){.fd = inotify, .events = POLLIN}, 1, timeout);
