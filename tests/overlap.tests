@@ -1,4 +1,5 @@
-import ./story { poll, send, start }
+import ../settler { Settings, Settler }
+import ./story { entry, poll, send, settle_slowly, start }
 
 test "a copy is asked for again if its directory may have moved first" {
   var settler = start(["d/", "d/a", "d/b"])
@@ -54,6 +55,33 @@ test "a copy that was made while a listing was awaited isn't trusted after a mov
   expect poll(edit settler, 1100) == ["rescan /"]
   send(edit settler, 1101, "listed / b#1")
   expect poll(edit settler, 1111) == ["move a b", "update b"]
+}
+
+test "such a copy isn't trusted at its own path either, unless it had a receipt" {
+  a = each("a", "a#1")
+  (call, is_stand_in) = each(("poll", true), ("copied {a}=8", false))
+  story: List<Text> = [
+    "1000 listed / {a}=8",
+    "1100 lost /",
+    "11000 poll",
+    "11000 {call}",
+    "11050 lost /",
+    "11100 listed / {a}=8",
+  ]
+  expect settle_slowly(["{a}=7"], story)
+    == if is_stand_in { ["11000 update a", "11600 update a"] } else { ["11000 update a"] }
+}
+
+test "a copy isn't trusted if its own poll asks for a listing of it" {
+  a = each("a", "a#1")
+  var settler = Settler(Settings { quiet_ms: 500, max_wait_ms: 10_000 }, [entry("{a}=7")])
+  send(edit settler, 1000, "listed / {a}=8")
+  expect poll(edit settler, 1000).is_empty()
+  send(edit settler, 11_000, "lost /")
+  expect poll(edit settler, 11_000) == ["update a", "rescan /"]
+  send(edit settler, 11_001, "listed / {a}=8")
+  expect poll(edit settler, 11_001).is_empty() and poll(edit settler, 11_500).is_empty()
+  expect poll(edit settler, 11_501) == ["update a"]
 }
 
 test "a copy that was made in the middle of an exchange isn't trusted after its move" {
