@@ -71,6 +71,11 @@ test "the backup catches up after any trouble, whatever the identities" (seed: u
   run_at_random(seed, troubles, each(:exact, :unreliable))
 }
 
+test "the backup catches up with a daemon that's busy or slow to list" (seed: u64) {
+  troubles = Troubles { losses: true, races: true, odd_polls: true, delays: true }
+  run_at_random(seed, troubles, each(Numbering.all), each(:withheld, :patchy))
+}
+
 test "the backup follows writes through hard links" (seed: u64) {
   run_at_random(
     seed,

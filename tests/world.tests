@@ -33,6 +33,9 @@ pub type Action =
   | link(Text, Text)
   // One is made and notified, and either name may be written to. The daemon then catches up.
   | notified_link(Text, Text)
+  // A rename and its reversal are both lost. In between, the daemon is busy this long, and then
+  // polls.
+  | lost_round_trip(Text, Text, Int)
   | move_out(Text)
   | move_in(Text, Kind)
   | sleep(Int)
@@ -40,6 +43,8 @@ pub type Action =
   | poll
   // The queue takes this many more notifications, and drops the rest until it's drained.
   | overflow(Int)
+  // The daemon answers no rescan of its next polls, up to this many.
+  | stall(Int)
   // Some random actions will happen in the middle of the daemon's next copies and listings.
   | race(Int)
 
@@ -79,6 +84,8 @@ pub type World {
   clashed_at: Int? = none,  // When one of those last had its first, with another file's identity.
   room: Int? = none,
   races_left: Int = 0,
+  stalls_left: Int = 0,
+  owes_listing: Bool = false,  // A rescan of the last poll went unanswered.
   rng: random.Rng,
   linked: Set<Int> = Set(),  // The inodes that have had several paths.
   listed_at: Int? = none,
@@ -170,6 +177,14 @@ pub fn World.act(edit self, action: Action) -> Bool {
       @excuse_new_links(to)
       if action is :link(_, _) { @rescan("") } else { @notify_link(from, to) }
     }
+    :lost_round_trip(from, to, pause) => {
+      if @disk.files.has(to) or not @can_rename(from, to) { return false }
+      @lose_rename(from, to)
+      @pass_time(@now + pause)
+      @poll()
+      @sleep(0)
+      if @can_rename(to, from) { @lose_rename(to, from) }
+    }
     :move_out(path) => {
       if not @disk.files.has(path) { return false }
       @emit(:moved_from, path)
@@ -187,6 +202,7 @@ pub fn World.act(edit self, action: Action) -> Bool {
     }
     :sleep(time) => @sleep(time)
     :poll => @poll()
+    :stall(polls) => @stalls_left = polls
     :race(count) => @races_left = count
     :overflow(room) => if @room is none { @room = room }
   }
@@ -221,6 +237,11 @@ fn World.start_rename(edit self, from: Str, to: Str) -> Bool {
   @emit(:moved_from, from)
   @disk.rename(from, to)
   true
+}
+
+fn World.lose_rename(edit self, from: Str, to: Str) {
+  @room = min(@room else 0, 0)
+  _ = @act(:rename(from, to))
 }
 
 // A shared identity shows no move, so a link that a listing finds has a wait of its own. The other
@@ -391,15 +412,24 @@ fn World.sleep(edit self, time: Int) {
   }
 
   @pass_time(end)
-  if @settler.next_poll() is none { @is_blind = false }
+  if @settler.next_poll() is none and not @owes_listing { @is_blind = false }
 }
 
 fn World.poll(edit self) {
   @drain()
   is_asked = @settler.next_poll() is some(due) and due <= @now
   instructions = @settler.poll(@now)
-  for instruction in instructions { @apply(instruction) }
-  if not is_asked and not instructions.is_empty() { panic("next_poll was late for that") }
+  if not is_asked and instructions.any(each => each is not :rescan(_) or not @owes_listing) {
+    panic("next_poll was late for that")
+  }
+
+  is_stalled = @stalls_left > 0
+  if is_stalled { @stalls_left -= 1 }
+  @owes_listing = is_stalled and instructions.any(each => each is :rescan(_))
+  if @owes_listing { @is_blind = true }
+  for instruction in instructions {
+    if not is_stalled or instruction is not :rescan(_) { @apply(instruction) }
+  }
 
   // If it did give up, that directory is as unknown as one from outside.
   if replace(edit @has_late_directory, false) and instructions.any(each => each is :rescan(_)) {
@@ -569,8 +599,9 @@ fn World.read(self, item: Item) -> File {
 
 // Once the disk has been still for a quiet period, the backup has to equal it.
 pub fn World.finish(edit self) {
-  @races_left = 0
+  (@races_left, @stalls_left) = (0, 0)
   @receipted.clear()
+  if @owes_listing { @poll() }
   @sleep(max(@settings.quiet_ms, 1))  // What waited for a listing is looked at 1 ms later at best.
 
   // A receipt may show that another link is stale, which then has a wait of its own.
@@ -600,6 +631,7 @@ pub data Troubles {
   listed_renames: Bool = false,
   links: Bool = false,
   notified_links: Bool = false,
+  delays: Bool = false,  // The daemon is busy, or slow to list.
 }
 
 pub fn World.random_action(edit self, troubles: Troubles) -> Action {
@@ -629,6 +661,9 @@ pub fn World.random_action(edit self, troubles: Troubles) -> Action {
     }
     37..=39 if troubles.links => :link(@random_place(), @random_place())
     37..=39 if troubles.notified_links => :notified_link(@random_place(), @random_place())
+    37 if troubles.delays => :stall(@rng.below(12))
+    38..=39 if troubles.delays =>
+      :lost_round_trip(@random_place(), @random_place(), @rng.below(2 * @settings.max_wait_ms + 1))
     else => @random_change()
   }
 }
