@@ -27,8 +27,7 @@ fn Overlap.is_undisturbed(self) -> Bool { @moved.is_empty() and @lost.is_empty()
 fn Settler.note_copies(edit self, copied: [NodeId]) {
   @overlap.copied = copied
   @copies_made += copied.size
-  if @tree.identities.is_empty() { return }
-  @overlap.copied_set = Set.of(copied)
+  if not @tree.identities.is_empty() { @overlap.copied_set = Set.of(copied) }
   for node in copied {
     @tree.note_copy(node)
 
