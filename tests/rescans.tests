@@ -1,3 +1,4 @@
+import ../settler { Settings, Settler }
 import ./story { poll, repeated, send, settle, start }
 
 test "lost notifications ask for a rescan, and only its differences are reported" {
@@ -87,6 +88,19 @@ test "an exchange with a path that isn't in the picture yet rescans both" {
   var settler = start(["a"])
   for line in ["renamed new/b a", "renamed a new/b"] { send(edit settler, 1000, line) }
   expect poll(edit settler, 1000) == ["rescan /new", "rescan /a"]
+}
+
+test "an exchange in a directory that isn't known yet rescans both, across a listing and a poll" {
+  (a, b) = each(("d/a=1", "d/b=2"), ("d/a#1=1", "d/b#2=2"))
+  var settler = Settler(Settings { quiet_ms: 500, max_wait_ms: 10_000 }, [])
+  for line in ["lost /", "moved_from d/a 1", "moved_to d/b 1"] { send(edit settler, 1000, line) }
+  expect poll(edit settler, 1000) == ["rescan /"]
+  send(edit settler, 1000, "listed / d/ {a} {b}")
+  expect poll(edit settler, 1000).is_empty()
+  for line in ["moved_from d/b 2", "moved_to d/a 2"] { send(edit settler, 1001, line) }
+  expect poll(edit settler, 1001) == ["rescan /d/b", "rescan /d/a"]
+  for line in ["listed /d/b {b}", "listed /d/a {a}"] { send(edit settler, 1001, line) }
+  expect poll(edit settler, 1501).sorted() == ["create d/", "create d/a", "create d/b"]
 }
 
 test "a listing below an unknown directory asks for that directory's" {
