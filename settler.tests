@@ -76,6 +76,20 @@ test "the backup catches up with a daemon that's busy or slow to list" (seed: u6
   run_at_random(seed, troubles, each(Numbering.all), each(:withheld, :patchy))
 }
 
+test "an exchange is backed up whatever is known of its paths, and whenever they're listed" (
+  seed: u64,
+) {
+  numbering = each(Numbering.all)
+  for story in 0..20 {
+    var world = World(random_settings(seed), seed +% u64(story))
+    (world.numbering, world.lists_in_exchanges) = (numbering, true)
+    if story % 2 == 0 { world.receipts = :patchy }
+    world.exchange_at_random()
+    world.finish()
+    world.settler.expect_no_leaks(world.disk)
+  }
+}
+
 test "the backup follows writes through hard links" (seed: u64) {
   run_at_random(
     seed,

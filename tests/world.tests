@@ -70,6 +70,7 @@ pub type Receipts =
 pub type World {
   pub receipts: Receipts = :withheld,
   pub numbering: Numbering = :absent,
+  pub lists_in_exchanges: Bool = false,  // A listing only waits for one if part of it was lost.
   pub files_copied: Int = 0,
   pub settler: Settler,
   pub disk: Disk = Disk {},
@@ -78,7 +79,8 @@ pub type World {
   now: Int = 0,
   counter: Int = 0,
   queue: Deque<Queued> = Deque(),
-  held: Deque<Queued> = Deque(),  // The rest of an exchange that's under way.
+  held: Deque<Queued> = Deque(),   // The rest of an exchange that's under way.
+  is_exchange_whole: Bool = true,  // None of its notifications has been lost so far.
   late_receipts: List<(Text, File)> = [],
   receipted: Set<Text> = Set(),  // The paths that have had one since the last listing or `finish`.
   clashed_at: Int? = none,  // When one of those last had its first, with another file's identity.
@@ -319,8 +321,10 @@ fn World.exchange(edit self, a: Str, b: Str, is_slow: Bool) {
   for (from, to) in [(a, "spare"), (b, a), ("spare", b)] { @disk.rename(from, to) }
 
   races = replace(edit @races_left, 0)
+  @is_exchange_whole = true
   while @held.pop_front() is some(next) {
     @is_blind = true
+    if (@room else 1) <= 0 { @is_exchange_whole = false }
     @enqueue(next)
     if is_slow and not @held.is_empty() and @rng.below(2) == 0 {
       @poll()
@@ -564,7 +568,8 @@ fn World.list(edit self, top: Str) -> List<(Text, File)> {
     if @disk.kind(path) != :directory { continue }
 
     // The kernel has a directory locked until an exchange in it is over.
-    if @held.any(next => join(path, next.path.split('/').last() else "") == next.path) {
+    is_locked = @held.any(next => join(path, next.path.split('/').last() else "") == next.path)
+    if is_locked and not (@lists_in_exchanges and @is_exchange_whole) {
       while @held.pop_front() is some(next) { @enqueue(next) }
     }
 
@@ -665,6 +670,30 @@ pub fn World.random_action(edit self, troubles: Troubles) -> Action {
     38..=39 if troubles.delays =>
       :lost_round_trip(@random_place(), @random_place(), @rng.below(2 * @settings.max_wait_ms + 1))
     else => @random_change()
+  }
+}
+
+// Builds a small tree, whose making may go unnotified from any point on, and makes slow exchanges
+// in it.
+pub fn World.exchange_at_random(edit self) {
+  paths = ["a", "b", "a/a", "a/b", "b/a", "a/a/a", "a/a/b"]
+  unknown_from = @rng.below(paths.size + 1)
+  for index, path in paths {
+    if index == unknown_from {
+      if @rng.below(2) == 0 { @finish() }
+      _ = @act(:overflow(0))
+    }
+
+    _ = @act(:create(path, if @rng.below(path.size + 2) < 3 { :directory } else { :file }))
+  }
+
+  @drain()
+  for _ in 0..=@rng.below(3) {
+    _ = @act(:stall(@rng.below(3)))
+    existing = @disk.within("")
+    _ = @act(
+      :slow_exchange(existing[@rng.below(existing.size)], existing[@rng.below(existing.size)])
+    )
   }
 }
 
