@@ -32,7 +32,7 @@ They already differ in one way, since rule 8 outranks the ticket. A rename betwe
 - A directory gets an `update` when it's modified, or is deleted and made again. That's for its own attributes, and not its contents.
 - Anything that isn't a directory is a file, and each hard link gets a copy of its own. A change that a listing shows at one link is also a write to the links that it doesn't cover, unless they were last listed with that stamp.
 - A notification below an unknown directory, or a write to an unknown file, leads to a rescan of what's unknown. Creating what already exists counts as a write, and deleting what doesn't is ignored.
-- Linux reports an atomic exchange as a rename over a path and a rename back, so those lead to a rescan of both paths, however long they are apart. In case it's an exchange, a rename also has its source rescanned if that was just listed, or was overwritten earlier and one of the two renames has only one half.
+- Linux reports an atomic exchange as a rename over a path and a rename back, so those lead to a rescan of both paths, however long they are apart, and even if their directories weren't known at first. In case it's an exchange, a rename also has its source rescanned if that was just listed, or was overwritten earlier and one of the two renames has only one half.
 - `expects` changes nothing. It says no to anything at a path that has no identity, unless that's a file that's yet to be copied.
 - A rescan is asked for at the next poll, and at each one until its listing comes, though `next_poll` doesn't ask for polls just to repeat it. One inside a directory that's halfway through a rename waits for the second half, and a loss between the halves has what moved rescanned too. Changes below it wait for the listing, up to their maximum wait.
 - Without identities, a rescan compares by path, so a lost rename becomes a deletion and a creation. It updates each file whose stamp isn't the one in the last listing, or that was written since that listing, even if the change was already reported.

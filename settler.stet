@@ -54,6 +54,7 @@ pub type Settler {
   untraced: Set<SlotId> = Set(),  // The departures that an earlier listing may have the ends of.
   // The source of each first half, since the last poll, that may yet turn out to end an exchange.
   suspected: Set<SlotId> = Set(),
+  unplaced: Unplaced = Unplaced {},
   doubted: Set<SlotId> = Set(),  // Each is waiting for a listing.
   doubts_raised: Int = 0,
   copies_made: Int = 0,

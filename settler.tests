@@ -11,6 +11,7 @@ fn Settler.expect_no_leaks(self, on_disk: Disk) {
   expect @departures.is_empty() and @doubted.is_empty() and @suspected.is_empty()
   expect @last_to_leave.is_empty() and @overwritten.is_empty() and @untraced.is_empty()
   expect @stray_writes.is_empty() and not @tree.identities.has_newcomers()
+  expect @unplaced.arrivals.is_empty()
   expect @overlap.receipts.is_empty() and @overlap.passed_on.is_empty()
   expect @tree.identities.is_empty() or not on_disk.files.is_empty()
 }

@@ -10,6 +10,37 @@ fn Settler.origin_if_overwriting(self, transit: SlotId, destination: SlotId) -> 
   @tree.origin_at(@departures.get(transit)?.source)
 }
 
+// The halves of renames that were notified below unknown directories, and so have no nodes yet.
+type Unplaced {
+  departure: (u64, Origin)? = none,         // With its cookie, if it's the latest first half.
+  arrivals: Map<List<u8>, Origin> = Map(),  // By their paths. Each may have overwritten something.
+}
+
+fn Settler.note_unplaced(edit self, notification: Notification) {
+  Notification { event, path: at, cookie, kind: _ } = notification
+  if event == :moved_from {
+    @unplaced.departure = (cookie, :entry(none, path.last_name(at)))
+  }
+
+  if event != :moved_to { return }
+  transit = @tree.find_transit_slot(cookie)
+  origin: Origin = match @unplaced.departure.take() {
+    some((first, source)) if first == cookie => source
+    _ if transit is some(slot) => @tree.origin_at(@departures.get(slot)?.source)
+    else => :unknown
+  }
+
+  @unplaced.arrivals.put(at, origin)
+}
+
+// Has the node that a listing shows at such a path remember its rename, as if it had been known.
+fn Settler.place_arrival(edit self, at: [u8], slot: SlotId) {
+  origin = @unplaced.arrivals.swap_remove(at) else return
+  node = @tree.slot(slot).live else panic("the entry was just recorded")
+  if @tree.node(node).overwrote_from is not none { return }  // That's from a later rename.
+  @tree.set_overwrote_from(node, origin, is_late: true)
+}
+
 // Notes a first half that may be of a rename back.
 fn Settler.suspect_exchange(edit self, source: SlotId) {
   claim @timers.keeps_running(old @timers) and identical(@tree.slots, old @tree.slots)
@@ -46,12 +77,14 @@ fn Settler.recognize_exchange(edit self, transit: SlotId, destination: SlotId) {
 
 // Whether a rename came from this slot's path.
 fn Settler.is_origin(self, origin: Origin?, slot: SlotId) -> Bool {
-  some(:entry(directory, name)) = origin else return false
+  some(:entry(known, name)) = origin else return false
+  if name != @tree.slot(slot).name { return false }
+  directory = known else return true
 
   // With identities, a listing may since have put a new node in place of that directory's.
   may_be_displaced = not @tree.identities.is_empty()
     and (not @tree.nodes.has(directory) or @tree.has_left(directory))
-  name == @tree.slot(slot).name and (@tree.slot(slot).parent == directory or may_be_displaced)
+  @tree.slot(slot).parent == directory or may_be_displaced
 }
 
 // If a listing has put a new node at a path because of an identity, the first rename of an exchange

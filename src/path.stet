@@ -40,5 +40,7 @@ spec fn is_bad_name_at(path: [u8], at: Int) -> Bool {
       or (path.get(at) == '.' and path.get(at + 1) == '.' and ends_name(path, at + 2)))
 }
 
+pub fn last_name(path: [u8]) -> [u8] { path[(path.find_last('/') else -1) + 1..] }
+
 // The path of the directory that holds `path`.
 pub fn parent(path: [u8]) -> [u8] { path[..path.find_last('/') else 0] }

@@ -25,7 +25,10 @@ fn Settler.record(edit self, notification: Notification) {
   Lookup { slot, is_complete } = @tree.look_up(notification.path)
 
   // A notification that doesn't fit the picture shows that others were missed.
-  if not is_complete { return @doubt(slot) }
+  if not is_complete {
+    @note_unplaced(notification)
+    return @doubt(slot)
+  }
 
   @touch(slot)
   match notification.event {
@@ -138,6 +141,7 @@ fn Settler.depart(edit self, slot: SlotId, cookie: u64) {
   }
 
   @last_cookie = cookie
+  @unplaced.departure = none
   if @tree.identities.has_newcomers() { @untraced.add(transit) }
   if @occupant(slot) is some(leaving) { @last_to_leave[slot] = leaving }
   @note_move(slot)

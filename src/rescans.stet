@@ -26,6 +26,7 @@ fn Settler.request_rescans(edit self, edit plan: Plan) {
   claim plan.leads_to(@tree)
 
   @doubted.retain(slot => @tree.slots.has(slot) and not @tree.is_in_deleted_directory(slot))
+  if @doubted.is_empty() { @unplaced = Unplaced {} }  // No listing is left to show them.
   for slot in @doubted {
     is_covered = @tree.slot_above(slot) is some(above) and @is_within_doubt(above)
     if @awaits_listing(slot) and not is_covered { plan.rescan(@tree, slot) }
@@ -56,6 +57,7 @@ fn Settler.record_listing(edit self, top_path: [u8], entries: [Entry]) {
 
     @record_entry(slot, entry, sharing, edit changed)
     if before is some(former) { @hand_on_exchange(former, slot, edit displaced) }
+    @place_arrival(entry.path, slot)
   }
 
   var unvisited: List<SlotId> = [top.slot]

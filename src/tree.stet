@@ -31,8 +31,9 @@ pub data Node {
   children: Map<List<u8>, SlotId> = Map(),
 }
 
-// Where a rename came from. Its slot may be long gone, so this is by directory and name.
-pub type Origin = unknown | entry(NodeId, List<u8>)
+// Where a rename came from. Its slot may be long gone, so this is by name, and by directory
+// if that was known.
+pub type Origin = unknown | entry(NodeId?, List<u8>)
 
 // A name in a directory, and what each tree has there. The root's slot has no parent.
 pub data Slot { parent: NodeId?, name: List<u8>, live: NodeId? = none, reported: NodeId? = none }

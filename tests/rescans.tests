@@ -103,6 +103,17 @@ test "an exchange in a directory that isn't known yet rescans both, across a lis
   expect poll(edit settler, 1501).sorted() == ["create d/", "create d/a", "create d/b"]
 }
 
+test "a rename into an unknown directory doesn't hide a later exchange at that path" {
+  first = ["renamed d/a d/b", "created d/", "renamed c d/b", "listed / c d/ d/b"]
+  expect settle(["c"], repeated(1000, 1004, first) + ["2000 renamed d/b c"]).has("2000 rescan /d/b")
+}
+
+test "a file that was renamed into an unknown directory is later moved without a rescan" {
+  rename = "renamed {each("a", "d/a")} d/b"
+  story = repeated(1000, 1002, [rename, "listed / d/ d/b"]) + ["2000 renamed d/b d/c"]
+  expect settle(["a"], story).filter(line => line.starts_with("2")) == ["2010 move d/b d/c"]
+}
+
 test "a listing below an unknown directory asks for that directory's" {
   var settler = start([])
   send(edit settler, 1000, "listed /d/e d/e")
