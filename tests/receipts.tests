@@ -249,9 +249,9 @@ test "a loss halfway through a rename is rescanned, though its receipt came befo
   expect poll(edit settler, 1011) == ["rescan /b"]
 }
 
-test "with receipts, an exchange rescans both paths though a listing has paired its last rename" {
-  (call, is_rescanned) = each(("copied a#1", true), ("poll", false))
+test "with receipts or without, an exchange is rescanned though a listing paired its last rename" {
+  call = each("copied a#1", "poll")
   var story: List<Text> = ["990 modified a", "1000 poll", "1000 {call}"]
   story += repeated(2000, 2004, ["renamed a b", "moved_from b 1", "listed /b b#1", "moved_to a 1"])
-  expect settle(["a#1", "b#2"], story).has("2003 rescan /a") == is_rescanned
+  expect settle(["a#1", "b#2"], story).has("2003 rescan /a")
 }
