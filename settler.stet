@@ -60,7 +60,6 @@ pub type Settler {
   copies_made: Int = 0,
   last_cookie: u64? = none,  // That of the latest first half.
   overlap: Overlap = Overlap {},
-  has_had_receipts: Bool = false,
   needs_poll: Bool = false,  // There's work that no timer stands for.
 }
   // Each change that's yet to be reported has a timer, and no timer starts in the future.

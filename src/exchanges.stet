@@ -63,11 +63,6 @@ fn Settler.recognize_exchange(edit self, transit: SlotId, destination: SlotId) {
   }
 
   source = @departures.get(transit)?.source else return
-
-  // If a listing has paired what left, its identity would go to the wrong file, and receipts after
-  // it. A caller that gives none is promised its old instructions.
-  if @tree.slot(transit).live is none and not @has_had_receipts { return }
-
   @suspected.swap_remove(source)
   if @is_origin(@departures[transit].overwrote_from, destination) and @tree.slots.has(source) {
     @doubt(source)

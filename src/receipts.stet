@@ -31,7 +31,6 @@ fn Settler.record_receipt(edit self, node: NodeId, entry: Entry) {
   }
 
   @overlap.receipts[node] = receipt
-  @has_had_receipts = true
 
   if @tree.node(node).live is some(slot) and @tree.is_within_any(slot, @overlap.listed) {
     return @compare_with_listing(node, receipt)
