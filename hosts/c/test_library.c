@@ -245,6 +245,25 @@ static void test_one_identity(void) {
   expect_settled("a listing without any of them", (Counts){.deletes = 1 + MANY});
 }
 
+// Lists the files f0, f1 and so on, which share an identity. Each has a stamp of its own.
+static void list_restamped(uint64_t first_stamp) {
+  static char paths[MANY][24];
+  static settler_Entry entries[MANY];
+  for (int i = 0; i < MANY; i++) {
+    entries[i] = (settler_Entry){bytes(strcpy(paths[i], path("f%d", i))), settler_Kind_file, first_stamp + i, 1};
+  }
+  list("", entries, MANY);
+}
+
+static void test_one_identity_with_many_stamps(void) {
+  list_restamped(7);
+  expect_settled("200,000 new files with one identity and different stamps", (Counts){.creates = MANY});
+  list_restamped(1000007);
+  expect_settled("a listing in which each has another", (Counts){.updates = MANY});
+  list("", NULL, 0);
+  expect_settled("a listing without any of them", (Counts){.deletes = MANY});
+}
+
 static void give_receipt(const char *name, uint64_t identity, uint64_t stamp) {
   settler_Entry receipt = {bytes(name), settler_Kind_file, stamp, identity};
   EXPECT(settler_Settler_copied(&settler, &receipt, now).kind == settler_NothingOrProblem_ok);
@@ -286,6 +305,7 @@ int main(void) {
   test_refusals_and_raw_names();
   test_listed_moves();
   test_one_identity();
+  test_one_identity_with_many_stamps();
   test_receipts();
   test_large_tree();
   test_small_steps();
