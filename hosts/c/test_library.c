@@ -264,6 +264,44 @@ static void test_one_identity_with_many_stamps(void) {
   expect_settled("a listing without any of them", (Counts){.deletes = MANY});
 }
 
+static void poll_until_settled(void) {
+  for (settler_IntOrNone next; (next = settler_Settler_next_poll(&settler)).is_some; poll_once()) {
+    if (next.value > now) now = next.value;
+  }
+}
+
+// Each listing draws how its files share identities and stamps, and whether it's of the whole tree or of one of two
+// directories. What the earlier ones showed may be waiting or reported. None may take much longer than a plain one.
+static void test_drawn_listings(void) {
+  enum { SIZE = 30000, LISTINGS = 80, SLOWDOWN = 30 };
+  static char paths[SIZE][24];
+  static settler_Entry entries[1 + SIZE];
+  const int counts[] = {1, 1, 2, 100, SIZE};
+  clock_t plain = 0;
+  srand(1);
+  for (int turn = 0; turn < LISTINGS; turn++) {
+    const char *directory = rand() % 2 ? "a" : "b", *top = rand() % 3 ? directory : "";
+    int identities = turn ? counts[rand() % 5] : SIZE, stamps = counts[rand() % 5], first_name = rand() % 2 * SIZE / 2;
+    uint64_t first_stamp = rand() % 3;
+    entries[0] = (settler_Entry){bytes(directory), settler_Kind_directory, 7, rand() % 3};
+    for (int i = 0; i < SIZE; i++) {
+      strcpy(paths[i], path("%s/%d", directory, first_name + i));
+      entries[1 + i] = (settler_Entry){bytes(paths[i]), settler_Kind_file, first_stamp + rand() % stamps, 10 + i % identities};
+    }
+
+    clock_t start = clock();
+    list(top, entries, 1 + SIZE);
+    clock_t taken = clock() - start;
+    if (turn == 0) plain = taken;
+    EXPECT(taken < SLOWDOWN * plain);
+    if (rand() % 2) poll_until_settled();
+  }
+
+  list("", NULL, 0);
+  poll_until_settled();
+  expect_settled("80 listings of 30,000 files, with drawn identities and stamps", (Counts){0});
+}
+
 static void give_receipt(const char *name, uint64_t identity, uint64_t stamp) {
   settler_Entry receipt = {bytes(name), settler_Kind_file, stamp, identity};
   EXPECT(settler_Settler_copied(&settler, &receipt, now).kind == settler_NothingOrProblem_ok);
@@ -305,6 +343,7 @@ int main(void) {
   test_refusals_and_raw_names();
   test_listed_moves();
   test_one_identity();
+  test_drawn_listings();
   test_one_identity_with_many_stamps();
   test_receipts();
   test_large_tree();
