@@ -21,15 +21,22 @@ fn Settler.write_links(edit self, identity: Identity?) {
   for link in links { @write_link(link) }
 }
 
-// Passes on a change in a listing to the links that it didn't cover.
-fn Settler.restamp_links(edit self, node: NodeId, listed: Set<SlotId>) {
-  identity = @tree.identities.of(node) else return
-  if @tree.node(node).changed_since is none { return }  // It had only moved.
-  @pass_on_stamp(identity, @tree.node(node).stamp else return, listed)
+// Passes on the changes in a listing to the links that it didn't cover. Each identity's links are
+// visited once, however many stamps it was listed with.
+fn Settler.restamp_links(edit self, changed: [NodeId], listed: Set<SlotId>) {
+  var stamps = Map<Identity, u64?>()  // It's none if they differ, since no link has them all.
+  for node in changed {
+    identity = @tree.identities.of(node) else continue
+    if @tree.node(node).changed_since is none { continue }  // It had only moved.
+    stamp = @tree.node(node).stamp else continue
+    if stamps.get_or_insert(identity, stamp) != stamp { stamps[identity] = none }
+  }
+
+  for identity, stamp in stamps { @pass_on_stamp(identity, stamp, listed) }
 }
 
 // Counts each link as written, unless it has this stamp or is in one of the `current` slots.
-fn Settler.pass_on_stamp(edit self, identity: Identity, stamp: u64, current: Set<SlotId>) {
+fn Settler.pass_on_stamp(edit self, identity: Identity, stamp: u64?, current: Set<SlotId>) {
   if not @overlap.copied.is_empty() { @overlap.passed_on[identity] = stamp }
   links = @tree.note_stamp(identity, stamp, current)
   for link in links { @write_link(link) }

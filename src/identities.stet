@@ -115,15 +115,16 @@ pub fn Identities.note_write(edit self, identity: Identity, now: Millis) -> Set<
   replace(edit group.unwritten, Set())
 }
 
-// The same for a write that only a new stamp shows. It doesn't reach a file that `is_current`.
+// The same for a write that only a new stamp shows, or several if it's none. It doesn't reach a
+// file that `is_current`.
 pub fn Identities.note_stamp(
   edit self,
   identity: Identity,
-  stamp: u64,
+  stamp: u64?,
   is_current: fn(NodeId) -> Bool,
 ) -> Set<NodeId> {
   edit group = @groups.get(identity) else return Set()
-  if identity.kind == :directory or group.stamp == stamp { return Set() }
+  if identity.kind == :directory or (stamp is not none and group.stamp == stamp) { return Set() }
   group.stamp = stamp
   stale = group.unwritten.filter(node => not is_current(node))
   group.unwritten.remove_all(stale)

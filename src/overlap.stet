@@ -15,7 +15,8 @@ type Overlap {
   expected: Set<NodeId> = Set(),
   receipts: Map<NodeId, Receipt> = Map(),
   restamped: Set<NodeId> = Set(),  // Each counts as changed only because of a listing's stamp.
-  // The changes that were passed on to links since the copies: a new stamp, or none for a write.
+  // The changes that were passed on to links since the copies: a new stamp, or none for a write or
+  // for several stamps.
   passed_on: Map<Identity, u64?> = Map(),
 }
 

@@ -75,7 +75,7 @@ fn Settler.record_listing(edit self, top_path: [u8], entries: [Entry]) {
   found = changed + lost.filter_map(node => @tree.identities.later(node))
   for node in changed { @confirm_departure(node) }
   for node in found { @trace_back(node, @new_wait()) }
-  for node in changed { @restamp_links(node, listed) }
+  @restamp_links(changed, listed)
 }
 
 // If a listed node is what a first half took, its second half needs no other listing.

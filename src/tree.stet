@@ -433,11 +433,12 @@ pub fn Tree.note_write(edit self, identity: Identity, now: Millis) -> Set<NodeId
 pub fn Tree.note_stamp(
   edit self,
   identity: Identity,
-  stamp: u64,
+  stamp: u64?,
   listed: Set<SlotId>,
 ) -> Set<NodeId> {
   @identities.note_stamp(identity, stamp, id => {
-    @nodes.at(id).stamp == stamp or (@nodes.at(id).live is some(slot) and listed.has(slot))
+    (stamp is not none and @nodes.at(id).stamp == stamp)
+      or (@nodes.at(id).live is some(slot) and listed.has(slot))
   })
 }
 

@@ -41,6 +41,12 @@ test "a write that only a listing shows reaches the links outside it" {
   expect settle(["a#1", "b#1"], ["1000 listed / a#1 b#1=8"]) == ["1010 update b"]
 }
 
+test "a listing that gives one identity several stamps reaches the links that have any of them" {
+  listing = "1000 listed /d d/ d/a#1=8 d/b#1=9"
+  expect settle(["d/", "d/a#1", "d/b#1", "c#1={each(0, 8, 9)}"], [listing])
+    == ["1010 update d/a", "1010 update d/b", "1010 update c"]
+}
+
 test "a write that's notified early reaches the other links, even if its own is then deleted" {
   story = repeated(1000, 1004, ["modified c", "renamed a c", "deleted c", "listed /c"])
   expect settle(["a#1", "b#1"], story).has("1011 update b")
