@@ -113,6 +113,12 @@ test "files that share an identity settle, though a missing receipt costs anothe
   run_at_random(2733637356853908853, troubles, :unreliable, :patchy)
 }
 
+test "the backup catches up when a second half only seems to have been listed" {
+  troubles = Troubles { losses: true, odd_polls: true }
+  run_at_random(22435, Troubles { ..troubles, races: true, listed_renames: true }, :exact)
+  run_at_random(each(82635, 84845), troubles, :unreliable)
+}
+
 test "receipts don't keep a write from a link that was listed" (seed: u64) {
   run_at_random(seed, Troubles { links: true, listed_renames: true, losses: true }, :exact, :patchy)
 }

@@ -121,6 +121,18 @@ test "a second half adds nothing to a move that a listing has shown" {
   expect settle(["a/#1", "a/x#2"], repeated(1000, 1003, story)) == ["1012 move a/ b/"]
 }
 
+test "a listed directory is rescanned if the deletions from the one that it replaced come later" {
+  story = ["listed /b b/#1 b/x#3 b/y#4", "deleted b/x", "moved_from a/ 1", "moved_to b/ 1"]
+  expect settle(["a/#1", "a/x#3", "a/y#4", "b/#2", "b/x#5"], story.map(line => "1000 {line}"))
+    .has("1000 rescan /b")
+}
+
+test "a late second half isn't taken for listed just because it overwrites the same identity" {
+  var story = repeated(1000, 1095, ["renamed a b", "renamed b a"])
+  story += ["1096 moved_from b 1", "1101 moved_to c 1", "1102 listed /c c#1=7"]
+  expect settle(["a#1=7", "c#1=9"], story) == ["1100 delete a", "1101 rescan /c", "1112 update c"]
+}
+
 test "a second half at another path shows that the listed one is a link" {
   (half, listing) = ("moved_from a 1", "listed /b b#1")
   write: List<Text> = ["2000 modified b"]
