@@ -41,7 +41,7 @@ They already differ in one way, since rule 8 outranks the ticket. A rename betwe
 - A directory with another identity at an unchanged path gets an `update`, and what it holds is spared only by an identity of its own.
 - An identity that was shared shows moves again once only one path has it, in the backup as well as on the disk.
 - A rename over a path forgets the identity that was there, unless that path is waiting for a listing, or is itself rescanned before it's reported, as after an exchange. What was there is still copied again if any copy may have been made in the middle of that exchange.
-- If a listing has already shown a move, its second half adds nothing, unless what's at that path has had a receipt. At another path, that second half is a `create` of the same identity, with a rescan if it ends an exchange. If both halves come after the listing, the new path is rescanned. So is a directory, if a listing between its halves showed something of it elsewhere.
+- If a listing has already shown a move, its second half adds nothing, unless what's at that path has had a receipt. That path is rescanned if the two ends weren't paired, or it's a directory that's empty or has just lost a name. At another path, that second half is a `create` of the same identity, with a rescan if it ends an exchange. If both halves come after the listing, the new path is rescanned. So is a directory, if a listing between its halves showed something of it elsewhere.
 - A file that's copied while its path waits for a listing counts as written since its last one, as the copy may be a stand-in, unless it gets a receipt.
 - A receipt is for what its instruction named, wherever that has been renamed to since. It never cancels a notified write. One that's ignored still counts as a call, so no later call may have an earlier time.
 - A listing since the poll is taken to be newer than a receipt, whichever is passed in first. The file is copied again if the two differ.

@@ -79,8 +79,8 @@ fn Settler.pair(edit self, top: Ends, known: Wait) {
   if source is some(slot) {
     // If a second half brings its directory back, this was only a link, and is still in there.
     above = @tree.top_above(slot)
-    if above != slot and edit @departures.get(above) is some(departure) {
-      departure.was_doubted = true
+    if edit @departures.get(above) is some(departure) {
+      if above == slot { departure.paired_with = top.node } else { departure.was_doubted = true }
     }
 
     @timers.touch(slot, known)

@@ -7,6 +7,7 @@ type Departure {
   source: SlotId,
   identity: Identity?,
   overwrote_from: Origin?,  // Its node may be gone by the second half, if a listing pairs it.
+  paired_with: NodeId? = none,
   was_doubted: Bool,
   doubts_raised: Int,
   copies_made: Int?,  // It's none if this may end an exchange that a copy was made during.
@@ -199,10 +200,15 @@ fn Settler.move_in(edit self, transit: SlotId, slot: SlotId, kind: Kind) -> Node
 
   @tree.delete(transit)
   if @has_arrived(transit, slot, kind) and @tree.slot(slot).live is some(listed) {
-    // A rename can overwrite an empty directory, which may only have had the same identity.
-    is_empty = kind == :directory
-      and not @tree.node(listed).children.any((_, child) => @tree.slot(child).live is not none)
-    if is_empty or @is_doubtful(transit) { @doubt(slot) }
+    // What the rename overwrote may only have had the same identity. If that was a directory, it
+    // was empty, and the deletions that emptied it may have been notified since the listing.
+    children = @tree.node(listed).children
+    is_emptied = kind == :directory
+      and (children.is_empty() or children.any((_, child) => @tree.slot(child).live is none))
+    if @departures[transit].paired_with != listed or is_emptied or @is_doubtful(transit) {
+      @doubt(slot)
+    }
+
     return listed
   }
 
