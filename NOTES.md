@@ -1,15 +1,10 @@
 # Notes
 
 ## Open questions
-**May the instructions for a caller without receipts change, to mend these?** The ticket on receipts says that they stay as they were. Each fault is older than receipts, and takes a listing in the middle of a rename. A seed is for `run_at_random`, with losses, races, odd polls and listed renames.
-- A directory is emptied and another is renamed over it, and a listing that shows the result is passed in before the deletions. The backup then lacks a name that both directories had, until the next rescan (rule 1; seed 22435, exact identities).
-- Two directories with the same identity are exchanged, and a file in one is copied between the two renames. Its stand-in may be kept (rule 8; seed 51728, unreliable identities).
-- A listing shows the new end of a move, and the old name is at once used again. An unreported write may then wait from that listing, and not from when it was made (rule 4; seed 187744, exact identities).
-- A listing comes between the halves of an exchange's second rename. Until the caller has given a receipt, the file that arrives gets the other's identity, and in rare cases the backup keeps the wrong one (rule 2). Mending that for all callers is one condition in `recognize_exchange`.
-
-They already differ in one way, since rule 8 outranks the ticket. A rename between two things that have the same identity may cost an `update` or a `rescan` more, if a copy or a loss comes between its halves.
+None.
 
 ## Rules that must always hold
+README.md's limits are the only exceptions. A right backup comes first, so any caller's instructions may change to mend a fault.
 1. **The backup ends up with the same paths as the disk.** Each instruction can be applied as it comes, and once things go quiet, no path is missing or left over.
 2. **No edit is lost.** Once things go quiet, each file in the backup has the contents of the one on the disk, however it was saved or moved.
 3. **A file that's created and deleted within one quiet period produces nothing.**
@@ -19,6 +14,7 @@ They already differ in one way, since rule 8 outranks the ticket. A rename betwe
 7. **What was only moved isn't copied again,** if its own identity and stamp show that, and both ends are known before either is reported.
 8. **A missing, shared or reused identity never breaks the first four rules.** It may cost extra instructions.
 9. **A file that was closed when it was copied, has its receipt and is then left alone isn't copied again by a rescan.**
+10. **Sharing an identity doesn't make a listing's time grow with the square of its size.**
 
 ## Other rules
 - The quiet period may be 0, and can't be longer than the maximum wait.
@@ -30,7 +26,7 @@ They already differ in one way, since rule 8 outranks the ticket. A rename betwe
 - A write that races with a rename may be notified under either name. So a move is followed by an `update` if what it overwrites had an unreported write, or if a write is then notified at the path that it left empty.
 - A cycle of moves, such as a swap, goes through a spare name such as `.settler-0` at the top of the backup. It's gone again by the end of the same poll.
 - A directory gets an `update` when it's modified, or is deleted and made again. That's for its own attributes, and not its contents.
-- Anything that isn't a directory is a file, and each hard link gets a copy of its own. A change that a listing shows at one link is also a write to the links that it doesn't cover, unless they were last listed with that stamp.
+- Anything that isn't a directory is a file, and each hard link gets a copy of its own. A change that a listing shows at one link is also a write to the links that it doesn't cover, unless they were last listed with that stamp. If it shows several stamps for one identity, none is spared.
 - A notification below an unknown directory, or a write to an unknown file, leads to a rescan of what's unknown. Creating what already exists counts as a write, and deleting what doesn't is ignored.
 - Linux reports an atomic exchange as a rename over a path and a rename back, so those lead to a rescan of both paths, however long they are apart, and even if their directories weren't known at first. In case it's an exchange, a rename also has its source rescanned if that was just listed, or was overwritten earlier and one of the two renames has only one half.
 - `expects` changes nothing. It says no to anything at a path that has no identity, unless that's a file that's yet to be copied.
@@ -39,6 +35,7 @@ They already differ in one way, since rule 8 outranks the ticket. A rename betwe
 - If a path is renamed between the poll that had it copied or listed and the next poll, that work is asked for again, with a wait of its own, even if it has a receipt. So it is after a loss in that time, except that a copy with a receipt is left for the rescan to compare.
 - An entry without an identity, or at a path that has none yet, is compared by its stamp, unless the one identity that's given is also at another path. A listing that gives none forgets the one that was known.
 - A directory with another identity at an unchanged path gets an `update`, and what it holds is spared only by an identity of its own.
+- A rename between two things that have the same identity may cost an `update` or a `rescan` more, if a copy or a loss comes between its halves.
 - An identity that was shared shows moves again once only one path has it, in the backup as well as on the disk.
 - A rename over a path forgets the identity that was there, unless that path is waiting for a listing, or is itself rescanned before it's reported, as after an exchange. What was there is still copied again if any copy may have been made in the middle of that exchange.
 - If a listing has already shown a move, its second half adds nothing, unless what's at that path has had a receipt. That path is rescanned if the two ends weren't paired, or it's a directory that's empty or has just lost a name. At another path, that second half is a `create` of the same identity, with a rescan if it ends an exchange. If both halves come after the listing, the new path is rescanned. So is a directory, if a listing between its halves showed something of it elsewhere.

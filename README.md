@@ -64,18 +64,22 @@ settler_Settler_copied(&settler, &receipt, now_ms());
 - One that comes after the next poll, or doesn't have the path and kind of a `create` or an `update` of the latest, is ignored. Only a bad path or time is refused.
 
 ## Limits
-- **A copy without a receipt is made again by the next rescan,** unless a listing had shown that version before it was copied. Even with a receipt, a file is copied again if it or its directory is renamed between the poll that had it copied and the next, so poll again as soon as `next_poll` says.
+- **A copy without a receipt is made again by the next rescan,** unless a listing had shown that version before it was copied, and no other was awaited. Even with a receipt, a file is copied again if it or its directory is renamed between the poll that had it copied and the next, so poll again as soon as `next_poll` says.
 - **A receipt is taken on trust after a loss.** Read it from the descriptor that you copy from, as mirror.c does. If you read it by path, a rename that's never notified could come between that and the copy, and the backup would keep the wrong contents.
 - **A write through a memory mapping is backed up when the file is closed,** or by a rescan before then, since Linux notifies nothing sooner. If the close isn't notified either, the rescan finds the write only if the file was open when it was copied, or its stamp has changed since. A new mapping's first write changes it on ext4, but may not on tmpfs.
 - **Where mirror.c can't get a lease, it takes the file to be open,** so each rescan copies it again. That's so on a file system without leases, and for another user's file unless the daemon runs as root. A program that opens a file for writing with `O_NONBLOCK`, in the instant of its lease, gets `EWOULDBLOCK`.
+- **inotify says nothing of a write through a name that's deleted or outside the source.** So mirror.c misses one to an open file after `ln log log.1; rm log`, or after `O_TMPFILE` and `linkat`, until the next rescan.
 - **On a file system that keeps no time of birth,** mirror.c may keep the wrong file if a renamed one is at once replaced twice from outside, and the second replacement gets its inode. The next rescan mends that.
 - **A link that no listing or receipt has shown isn't known,** so a write doesn't reach it from the other links, or them from it. Nor do they learn of a write that's never notified, or is made just after an exchange of its link, if that link is deleted before it's listed. So it is with one that's never notified and is made in the middle of a listing that has already passed them.
 - **A stamp that includes ctime has a file copied again** when the file itself is renamed and a listing shows it, since a rename changes its ctime. A new link changes it too, so that link's receipt has the others copied again. mirror.c's stamps include it. The files in a moved directory aren't affected.
 - **A name that's removed and remade without a pause** is both a series of short-lived files and one that keeps changing. If the backup lacks it, and since its wait began it's been gone for longer than it was there, it produces nothing. So a new file that's rebuilt nonstop, and is mostly missing, isn't backed up until that stops. Otherwise whatever is there at the maximum wait is reported, however new, and that includes any path that the backup still has.
 - **A moved file isn't copied again merely because it moved.** Linux may notify a write that races with a rename under either name. The library matches it up, unless one of the paths is reported in between, as is likely at a quiet period of 0, or the old name already has a new file. Then the backup lacks that write until the file's next change or rescan.
 - **The daemon has to hold back notifications while it lists.** One that's passed in meanwhile is undone if the listing is older. It also has to notify a loss by the next poll, or a stand-in for a file that had moved may be taken for a good copy.
+- **A file that's copied in the middle of an atomic exchange may, very rarely, keep the wrong contents** until it next changes. That takes a poll between the exchange's notifications, and two things that have the same identity, or that are exchanged again at once.
+- **An exchange whose first rename is lost is taken for a plain rename,** if a listing and then a poll come before its second is notified. The backup then lacks one of the two paths until the next rescan. On Linux, listing a directory waits for an exchange in it to end, so passing in every queued notification before each poll avoids this.
+- **A write may be backed up later than the maximum wait,** if a listing shows where its file has moved before the move is notified. That's rare, and its wait then starts from that listing.
 
-A notification takes from under one to a few microseconds, and moving a directory takes the same time whatever it holds. With identities there's more to do in two cases: the first write to a file visits its other links, and a directory's contents are searched if a timer wakes halfway through its rename while a listed move may be waiting for its old end. Taking in and reporting a million new files took about 3 s and 600 MB, or 5 s and 900 MB with identities. Giving each a receipt took 0.4 s and 70 MB more, or 1.3 s and 430 MB if it's the receipts that bring the identities. A listing of 200,000 entries that have all moved, or that share one identity, takes 1 to 2 s. The process aborts if memory runs out, unless you use the header's `settler_TRY`.
+A notification takes from under one to a few microseconds, and moving a directory takes the same time whatever it holds. With identities there's more to do in two cases: the first write to a file visits its other links, and a directory's contents are searched if a timer wakes halfway through its rename while a listed move may be waiting for its old end. Taking in and reporting a million new files took about 3 s and 600 MB, or 5 s and 900 MB with identities. Giving each a receipt took 0.4 s and 70 MB more, or 1.3 s and 430 MB if it's the receipts that bring the identities. A listing of 200,000 entries that have all moved, or that share one identity, whatever their stamps, takes 1 to 2 s. The process aborts if memory runs out, unless you use the header's `settler_TRY`.
 
 ## What's proved, and what's tested
 The library keeps two trees: its *picture* of the disk, and its *record* of what the backup has. The proofs are about those. That the record starts as the old tree, and that the picture matches the disk after each call, is only tested. So is all of mirror.c.
@@ -102,10 +106,11 @@ The library keeps two trees: its *picture* of the disk, and its *record* of what
 - The backup ends up with the disk's paths and contents, and each change on the disk is reported by the maximum wait. This is checked against a model disk in random stories, which include unasked polls, polls between the halves of a rename and writes that race with one, and in every story of up to four steps on a small tree.
 - Short-lived files produce nothing. The random stories check that for names that are used once, and for a lock whose name is used again and again. NOTES.md says where the maximum wait wins instead.
 - A change isn't reported before its path is quiet, unless the maximum wait or another instruction calls for it. Only fixed examples check that for files that last.
-- A rescan is asked for without delay, and the backup catches up after lost notifications, atomic exchanges, and changes in the middle of a copy or a listing. This is checked on the model, where polls and losses may come in the middle of a rename or an exchange and stamps may repeat, and with mirror.c on real directories.
+- A rescan is asked for without delay, and the backup catches up after lost notifications, atomic exchanges, and changes in the middle of a copy or a listing. This is checked on the model, where polls and losses may come in the middle of a rename or an exchange, rescans may be answered late and stamps may repeat, and with mirror.c on real directories.
+- mirror.c backs up a write through a mapping whose close isn't notified. It follows every burst of three renames or exchanges among two names and the outside, and copies nothing for plain renames. What `expects` answers is checked there, and in fixed examples.
+- A listing takes about as long however its files share identities and stamps. This is timed on large listings, both fixed and drawn at random.
 - Editor saves, paired renames and moved directories give the short instructions above.
 - What was only moved isn't copied again, a write reaches each known link, and missing, shared or reused identities don't make the backup wrong. This is checked in fixed examples and random stories, and the first two with mirror.c as well.
 - A rescan doesn't copy again what has its receipt and was left alone, a receipt shows moves and links, and one that's late or doesn't fit is ignored. This is checked in fixed examples and in random stories whose receipts are prompt, out of order or missing, and all but the last with mirror.c as well.
-- A caller that gives no receipts gets the instructions that it got before there were any. The examples from then are kept, and 16,000 random stories were compared with that version once, by hand. NOTES.md has the exception.
 
-About one in 100,000 of the harshest random stories still fails. NOTES.md's open question says how.
+About one in 100,000 of the harshest random stories still fails. Those that were read met the limits on a copy in the middle of an exchange, and on a late write.
