@@ -1,6 +1,6 @@
 // Moves that only a listing shows.
 
-import ./story { repeated, settle, settle_slowly }
+import ./story { repeated, settle, settle_slowly, without_rescans }
 
 // What a listing of the whole tree leads to, without the times.
 fn relist(old_tree: Str, listing: Str) -> List<Text> {
@@ -11,7 +11,7 @@ fn relist(old_tree: Str, listing: Str) -> List<Text> {
 test "a moved directory is one move, and only what changed in it is copied" {
   story: List<Text> = ["1000 lost /", "1001 listed / b/#1 b/x#2 b/y#3=8 b/w#5"]
   expect settle_slowly(["a/#1", "a/x#2", "a/y#3", "a/z#4"], story)
-    == ["1501 move a/ b/", "1501 update b/y", "1501 create b/w", "1501 delete b/z"]
+    == ["1000 rescan /", "1501 move a/ b/", "1501 update b/y", "1501 create b/w", "1501 delete b/z"]
 }
 
 test "what's moved into or out of a moved directory gets a move of its own" {
@@ -103,11 +103,11 @@ test "a directory that's moved into a new one is a move, whichever end is known 
   expect settle_slowly(
     ["a/#1", "a/x#2"],
     start + ["1000 moved_from a/ 1", listing].map(line => Text(line)),
-  ) == ["1501 create n/", "1501 move a/ n/a/"]
+  ) == ["1000 rescan /n", "1501 create n/", "1501 move a/ n/a/"]
   expect settle_slowly(
     ["a/#1", "a/x#2"],
     start + [listing, "1002 moved_from a/ 1"].map(line => Text(line)),
-  ) == ["1501 create n/", "1502 move a/ n/a/"]
+  ) == ["1000 rescan /n", "1501 create n/", "1502 move a/ n/a/"]
 }
 
 test "a first half takes all that its directory holds, even if its cookie is then reused" {
@@ -147,7 +147,7 @@ test "a rename over a file forgets its identity, but an exchange doesn't" {
     == ["1010 delete b", "1010 move a b", "1010 create c"]
 
   story = repeated(1000, 1004, ["renamed a b", "renamed b a", "listed /b b#1", "listed /a a#2"])
-  expect settle_slowly(["a#1", "b#2"], story).map(line => Text(line[..9]))
+  expect without_rescans(settle_slowly(["a#1", "b#2"], story)).map(line => Text(line[..9]))
     == ["1503 move", "1503 move", "1503 move"]
 }
 
@@ -163,12 +163,12 @@ test "an old end may leave while the new one is halfway through a rename" {
 
 test "a rename over a doubted path doesn't forget what may have moved away" {
   story = repeated(1000, 1003, ["lost /", "renamed a b", "listed / b#1 c#2"])
-  expect settle_slowly(["a#1", "b#2"], story) == ["1501 move b c", "1501 move a b"]
+  expect without_rescans(settle_slowly(["a#1", "b#2"], story)) == ["1501 move b c", "1501 move a b"]
 }
 
 test "nor does one whose first half was lost" {
   story = repeated(1000, 1003, ["lost /", "moved_to b 1", "listed / b#1 c#2"])
-  expect settle_slowly(["a#1", "b#2"], story) == ["1502 move b c", "1502 move a b"]
+  expect without_rescans(settle_slowly(["a#1", "b#2"], story)) == ["1502 move b c", "1502 move a b"]
 }
 
 test "a file that's renamed back to a doubted path isn't taken to be written" {

@@ -1,5 +1,4 @@
-import ../settler { Settings, Settler }
-import ./story { entry, poll, send, settle_slowly, start }
+import ./story { poll, send, settle_slowly, slow_settings, start, without_rescans }
 
 test "a copy is asked for again if its directory may have moved first" {
   var settler = start(["d/", "d/a", "d/b"])
@@ -68,13 +67,13 @@ test "such a copy isn't trusted at its own path either, unless it had a receipt"
     "11050 lost /",
     "11100 listed / {a}=8",
   ]
-  expect settle_slowly(["{a}=7"], story)
+  expect without_rescans(settle_slowly(["{a}=7"], story))
     == if is_stand_in { ["11000 update a", "11600 update a"] } else { ["11000 update a"] }
 }
 
 test "a copy isn't trusted if its own poll asks for a listing of it" {
   a = each("a", "a#1")
-  var settler = Settler(Settings { quiet_ms: 500, max_wait_ms: 10_000 }, [entry("{a}=7")])
+  var settler = start(["{a}=7"], slow_settings)
   send(edit settler, 1000, "listed / {a}=8")
   expect poll(edit settler, 1000).is_empty()
   send(edit settler, 11_000, "lost /")

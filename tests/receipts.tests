@@ -1,4 +1,4 @@
-import ./story { poll, repeated, send, settle, settle_slowly, start }
+import ./story { poll, repeated, send, settle, settle_slowly, start, without_rescans }
 
 // A poll at this time, and the calls that come before the next one.
 fn after_poll(time: Int, calls: [Str]) -> List<Text> {
@@ -6,11 +6,11 @@ fn after_poll(time: Int, calls: [Str]) -> List<Text> {
 }
 
 // The file `a` is created and copied. Then come the calls, and later a rescan of the whole tree.
-// Returns the instructions after the first.
+// Returns the instructions after the first, without the rescans.
 fn rescan_after(calls: [Str], listing: Str) -> List<Text> {
   var story: List<Text> = ["1000 created a"]
   story += after_poll(1500, calls) + ["2000 lost /", "2001 listed / {listing}"]
-  log = settle_slowly([], story)
+  log = without_rescans(settle_slowly([], story))
   expect log.first() == "1500 create a"
   log[1..]
 }
@@ -45,7 +45,7 @@ test "a link is known by its receipt" {
 test "a receipt that comes after the next poll is ignored" {
   var story = ["1000 created a"] + after_poll(1600, ["copied a#1=7"])
   story += ["2000 lost /", "2001 listed / a#1=7"]
-  expect settle_slowly([], story) == ["1500 create a", "2501 update a"]
+  expect settle_slowly([], story) == ["1500 create a", "2000 rescan /", "2501 update a"]
 }
 
 test "so is one of the wrong kind, or for a path that the poll didn't have copied" {
@@ -110,7 +110,7 @@ test "a loss during the copies doesn't have one with a receipt made again" {
 test "a copy that's made while a listing is awaited is trusted if it has a receipt" {
   story =
     ["1000 created a", "1000 lost /"].map(line => Text(line)) + after_poll(11_000, ["copied a#1"])
-  expect settle_slowly(["z#9"], story + ["11001 listed / b#1 z#9"])
+  expect without_rescans(settle_slowly(["z#9"], story + ["11001 listed / b#1 z#9"]))
     == ["11000 create a", "11501 move a b"]
 }
 

@@ -1,4 +1,4 @@
-import ./story { repeated, settle }
+import ./story { repeated, settle, without_rescans }
 
 // Notifications that come one after another from time 1000, and their instructions without times.
 fn burst(old_tree: [Str], lines: [Str]) -> List<Text> {
@@ -114,6 +114,6 @@ test "a write that races with a rename is copied, whichever name it's notified u
     ["moved_from a 1", "moved_to b 1", "modified a"],
   )
   listings: List<Str> = ["listed /a"]
-  expect burst(["a", "b"], story + listings).filter(line => not line.starts_with("rescan"))
+  expect without_rescans(burst(["a", "b"], story + listings))
     == ["delete b", "move a b", "update b"]
 }

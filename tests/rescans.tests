@@ -1,5 +1,4 @@
-import ../settler { Settings, Settler }
-import ./story { poll, repeated, send, settle, start }
+import ./story { poll, repeated, send, settle, slow_settings, start, without_rescans }
 
 test "lost notifications ask for a rescan, and only its differences are reported" {
   story = ["1000 lost /", "1001 listed / d/ d/same d/changed=2 new was_file/"]
@@ -41,7 +40,7 @@ test "changes wait for a rescan, but not past the maximum wait" {
   expect settle(["a"], ["1000 deleted a", "1001 lost /", "1050 listed / a"]).last()
     == "1060 update a"
   log = settle(["a"], ["1000 modified a", "1001 lost /"])
-  expect log.filter(line => not line.contains("rescan")) == ["1100 update a"]
+  expect without_rescans(log) == ["1100 update a"]
 }
 
 test "a rescan isn't waited for once its directory is gone" {
@@ -92,7 +91,7 @@ test "an exchange with a path that isn't in the picture yet rescans both" {
 
 test "an exchange in a directory that isn't known yet rescans both, across a listing and a poll" {
   (a, b) = each(("d/a=1", "d/b=2"), ("d/a#1=1", "d/b#2=2"))
-  var settler = Settler(Settings { quiet_ms: 500, max_wait_ms: 10_000 }, [])
+  var settler = start([], slow_settings)
   for line in ["lost /", "moved_from d/a 1", "moved_to d/b 1"] { send(edit settler, 1000, line) }
   expect poll(edit settler, 1000) == ["rescan /"]
   send(edit settler, 1000, "listed / d/ {a} {b}")

@@ -1,22 +1,25 @@
-// Runs a story that's written as text. A directory's path ends in a slash. The quiet period is 10,
-// and the maximum wait is 100.
+// Runs a story that's written as text. A directory's path ends in a slash.
 
 import ../settler { Event, Notification, Settings, Settler }
 import ../src/listing { Entry }
 import ../src/plan { Instruction }
 import ../src/tree { Kind }
 
-pub const settings = Settings { quiet_ms: 10, max_wait_ms: 100 }
+const quick_settings = Settings { quiet_ms: 10, max_wait_ms: 100 }
+pub const slow_settings = Settings { quiet_ms: 500, max_wait_ms: 10_000 }
 
 // Takes notifications such as "5 created a", polls whenever the library asks, and returns the
 // instructions with their times, such as "15 create a". A line such as "15 poll" lets others with
 // that time come between this poll and the next.
 pub fn settle(old_tree: [Str], story: [Text]) -> List<Text> { run(start(old_tree), story) }
 
-// The same with a quiet period of 500 and a maximum wait of 10,000, and without the rescans.
+// The same, with `slow_settings`.
 pub fn settle_slowly(old_tree: [Str], story: [Text]) -> List<Text> {
-  settler = Settler(Settings { quiet_ms: 500, max_wait_ms: 10_000 }, old_tree.map(entry))
-  run(settler, story).filter(line => not line.contains("rescan"))
+  run(start(old_tree, slow_settings), story)
+}
+
+pub fn without_rescans(log: [Text]) -> List<Text> {
+  log.filter(line => not line.contains("rescan"))
 }
 
 fn run(take started: Settler, story: [Text]) -> List<Text> {
@@ -35,10 +38,12 @@ fn run(take started: Settler, story: [Text]) -> List<Text> {
   log
 }
 
-pub fn start(old_tree: [Str]) -> Settler { Settler(settings, old_tree.map(entry)) }
+pub fn start(old_tree: [Str], settings: Settings = quick_settings) -> Settler {
+  Settler(settings, old_tree.map(entry))
+}
 
 // Reads a path, which may have an identity and a stamp after it, as in "a#1=2".
-pub fn entry(text: Str) -> Entry {
+fn entry(text: Str) -> Entry {
   (name, stamp) = text.cut('=')
   (path, identity) = name.cut('#')
   Entry {
