@@ -75,7 +75,7 @@ test "the ends of a move may come in separate listings, in either order" {
   expect settle(["a#1"], story) == ["1013 move a c"]
 }
 
-test "nothing waits in the hope of a pair" {
+test "one end of a listed move is reported without waiting for the other" {
   expect settle_slowly(["a#1"], ["1000 moved_from a 1", "1600 listed / b#1"])
     == ["1500 delete a", "2100 create b"]
   expect settle(["a#1"], ["1000 listed /b b#1", "1011 listed /a"])
@@ -133,7 +133,7 @@ test "a late second half isn't taken for listed just because it overwrites the s
   expect settle(["a#1=7", "c#1=9"], story) == ["1100 delete a", "1101 rescan /c", "1112 update c"]
 }
 
-test "a second half at another path shows that the listed one is a link" {
+test "a second half at another path than a listing showed makes the two paths links" {
   (half, listing) = ("moved_from a 1", "listed /b b#1")
   write: List<Text> = ["2000 modified b"]
   expect settle(["a#1"], repeated(1000, 1003, [listing, half, "moved_to c 1"]) + write)
@@ -166,7 +166,7 @@ test "a rename over a doubted path doesn't forget what may have moved away" {
   expect without_rescans(settle_slowly(["a#1", "b#2"], story)) == ["1501 move b c", "1501 move a b"]
 }
 
-test "nor does one whose first half was lost" {
+test "a lone second half over a doubted path doesn't forget what may have moved away" {
   story = repeated(1000, 1003, ["lost /", "moved_to b 1", "listed / b#1 c#2"])
   expect without_rescans(settle_slowly(["a#1", "b#2"], story)) == ["1502 move b c", "1502 move a b"]
 }

@@ -9,7 +9,7 @@ test "a copy is asked for again if its directory may have moved first" {
   expect poll(edit settler, 1021) == ["move d/ e/", "update e/a"]
 }
 
-test "the next poll is due at once, and after it a rename is only a move" {
+test "a poll is due at once after a copy, and a rename after that poll is only a move" {
   var settler = start([])
   send(edit settler, 1000, "created a")
   expect poll(edit settler, 1010) == ["create a"]
@@ -56,7 +56,7 @@ test "a copy that was made while a listing was awaited isn't trusted after a mov
   expect poll(edit settler, 1111) == ["move a b", "update b"]
 }
 
-test "such a copy isn't trusted at its own path either, unless it had a receipt" {
+test "a copy that was made while a listing was awaited is made again, unless it had a receipt" {
   a = each("a", "a#1")
   (call, is_stand_in) = each(("poll", true), ("copied {a}=8", false))
   story: List<Text> = [

@@ -48,7 +48,7 @@ test "a receipt that comes after the next poll is ignored" {
   expect settle_slowly([], story) == ["1500 create a", "2000 rescan /", "2501 update a"]
 }
 
-test "so is one of the wrong kind, or for a path that the poll didn't have copied" {
+test "a receipt is ignored if its kind is wrong, or the poll didn't have its path copied" {
   expect rescan_after([each("copied a/#1=7", "copied a/a#1=7")], "a#1=7") == ["2501 update a"]
 
   var story: List<Text> = ["1000 created a", "1000 renamed b c"]
@@ -186,7 +186,7 @@ test "files that only share an identity aren't copied in turn for ever" {
   expect settle_slowly(["a#1=7"], story) == ["1500 create b", "2000 update a", "2500 update b"]
 }
 
-// That's how a daemon says that a file may change without its stamp, as through a memory mapping.
+// A daemon gives such a stamp if a file may change without its own, as through a memory mapping.
 test "links whose receipts have a stamp that's never listed are copied after each listing" {
   story = [1000, 2000, 3000].flat_map(time => {
     ["{time} listed /a a#1=8"] + after_poll(time + 500, ["copied a#1=9", "copied b#1=9"])

@@ -117,7 +117,8 @@ test "a path that comes and goes is reported only if it's mostly there" (seed: u
   }
 }
 
-// These are where NOTES.md's first open question matters.
+// A name that's remade without a pause is both short-lived and always changing. These show which
+// rule wins, as README.md's limits say.
 
 test "a path that the backup has keeps its deadline, even for a short-lived file" {
   locks = rounds(1008, [(0, "created lock"), (2, "deleted lock")])
