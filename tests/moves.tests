@@ -43,6 +43,17 @@ test "a missing identity spares no copy" {
   expect relist("a#1", "a b#1") == ["move a b", "create a"]
 }
 
+test "a listing that gives no identity forgets the one that was known" {
+  moved = "2000 listed / b#1=7"
+  expect settle_slowly(["a#1=7"], ["1000 listed / a=7", moved])
+    == ["2500 create b", "2500 delete a"]
+  expect settle_slowly(["a#1=7"], [moved]) == ["2500 move a b"]
+}
+
+test "a directory with another identity is updated, along with what has none of its own" {
+  expect relist("d/#1=7 d/x=7 d/y#2=7", "d/#3=7 d/x=7 d/y#2=7") == ["update d/", "update d/x"]
+}
+
 test "a shared identity shows no move, but its files go along with their directory" {
   expect relist("a#1", "b#1 c#1") == ["create b", "create c", "delete a"]
   expect relist("a#1 b#1", "c#1") == ["create c", "delete b", "delete a"]

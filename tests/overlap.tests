@@ -92,3 +92,24 @@ test "a copy that was made in the middle of an exchange isn't trusted after its 
   for line in ["moved_to b 1", "renamed b a", "listed / a#2 b#1"] { send(edit settler, 1011, line) }
   expect poll(edit settler, 1021).filter(line => not line.starts_with("move")) == ["update a"]
 }
+
+test "a copy that was made in the middle of an exchange in an unknown directory is made again" {
+  story: List<Text> = [
+    "1000 lost /",
+    "1000 renamed d/a d/b",
+    "1000 poll",
+    "1000 listed / d/#1 d/a#2=7 d/b#3=8",
+    "2000 renamed d/b d/a",
+    "2001 listed /d/b d/b#3=8",
+    "2001 listed /d/a d/a#2=7",
+  ]
+  expect settle_slowly([], story) == [
+    "1000 rescan /",
+    "1500 create d/",
+    "1500 create d/a",
+    "1500 create d/b",
+    "2000 rescan /d/b",
+    "2000 rescan /d/a",
+    "2501 update d/a",
+  ]
+}

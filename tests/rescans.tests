@@ -64,6 +64,20 @@ test "a caller can ask whether the notifications account for what's at a path" {
   expect settler.expects(each("", "../a"), none) fails :bad_path
 }
 
+test "what's expected at a path follows a file's creation, copy, receipt and deletion" {
+  var settler = start([], slow_settings)
+  found: List<u64?> = [none, 5, 6]
+  send(edit settler, 1000, "created a")
+  expect found.map(identity => settler.expects("a", identity)) == [false, true, true]
+  expect poll(edit settler, 1500) == ["create a"]
+  expect found.map(identity => settler.expects("a", identity)) == [false, false, false]
+  send(edit settler, 1500, "copied a#5")
+  expect found.map(identity => settler.expects("a", identity)) == [false, true, false]
+  expect poll(edit settler, 1500).is_empty()
+  send(edit settler, 2000, "deleted a")
+  expect found.map(identity => settler.expects("a", identity)) == [true, false, false]
+}
+
 test "a listing has to be of the path that it's given for" {
   var settler = start(["d/", "d/a", "b"])
   expect send(edit settler, 1000, each("listed /d d/ b", "listed /d d/a")) fails :bad_listing

@@ -57,6 +57,16 @@ test "a late poll reports all that's due" {
   expect settler.next_poll() is none
 }
 
+test "with no quiet period and no maximum wait, each poll reports what came before it" {
+  var settler = start([], Settings { quiet_ms: 0, max_wait_ms: 0 })
+  send(edit settler, 1000, "created a")
+  expect poll(edit settler, 1000) == ["create a"]
+  send(edit settler, 1000, "modified a")
+  expect poll(edit settler, 1000) == ["update a"]
+  for line in ["created b", "deleted b"] { send(edit settler, 1000, line) }
+  expect poll(edit settler, 1000).is_empty()
+}
+
 test "bad settings, times and paths are refused" {
   expect Settler(Settings { quiet_ms: -1, max_wait_ms: 5 }, []) fails :bad_settings
   expect Settler(Settings { quiet_ms: 6, max_wait_ms: 5 }, []) fails :bad_settings
