@@ -7,6 +7,7 @@ import os
 import random
 import shutil
 import signal
+import stat
 import subprocess
 import sys
 import tempfile
@@ -18,8 +19,17 @@ from pathlib import Path
 PROGRAM = os.path.abspath(sys.argv.pop(1))
 
 
+def content(path):
+    """What a copy has to hold. A named pipe's is empty, and reading the pipe itself would block."""
+    if path.is_symlink():
+        return path.readlink()
+    if path.is_dir():
+        return None
+    return b"" if path.is_fifo() else path.read_bytes()
+
+
 def contents(top):
-    return {str(path.relative_to(top)): None if path.is_dir() else path.read_bytes() for path in top.rglob("*")}
+    return {str(path.relative_to(top)): content(path) for path in top.rglob("*")}
 
 
 def exchange(a, b):
@@ -106,6 +116,41 @@ class MirrorTest(unittest.TestCase):
             (self.source / "dir").rename(self.source / "moved")
             (self.source / "moved/b").write_text("b")
         self.assertEqual(self.wait_for_backup(), ["move dir moved", "create moved/b"])
+
+    def test_modes_pipes_and_symbolic_links(self):
+        def prepare():
+            (self.source / "f").write_text("f")
+            (self.source / "f").chmod(0o640)
+            (self.source / "d").mkdir()
+            (self.source / "d").chmod(0o550)
+            os.mkfifo(self.source / "p")
+            (self.source / "l").symlink_to("f")
+
+        self.start(500, 10000, prepare)
+        self.assertEqual((self.backup / "f").lstat().st_mode, stat.S_IFREG | 0o640)
+        self.assertEqual((self.backup / "d").lstat().st_mode, stat.S_IFDIR | 0o750)
+        self.assertTrue(stat.S_ISREG((self.backup / "p").lstat().st_mode))
+        self.assertEqual((self.backup / "p").read_bytes(), b"")
+        self.assertEqual(os.readlink(self.backup / "l"), "f")
+
+        with self.paused():
+            (self.source / "f").chmod(0o600)
+            (self.source / "l").unlink()
+            (self.source / "l").symlink_to("missing")
+        self.assertEqual(self.wait_for_backup(), ["update f", "update l"])
+        self.assertEqual((self.backup / "f").lstat().st_mode, stat.S_IFREG | 0o600)
+        self.assertEqual(os.readlink(self.backup / "l"), "missing")
+
+    def test_bad_arguments_are_refused_and_leave_no_backup(self):
+        top = Path(self.enterContext(tempfile.TemporaryDirectory()))
+        (top / "s").mkdir()
+        (top / "old").mkdir()
+        codes = {"s": 2, "s b 1": 2, "s b 1x 5": 2, "s b 600 500": 2, "s s/b": 2, "s old": 1, "nope b": 1}
+        for arguments, code in codes.items():
+            with self.subTest(arguments=arguments):
+                run = subprocess.run([PROGRAM, *arguments.split()], cwd=top, capture_output=True, timeout=30)
+                self.assertEqual((run.returncode, len(run.stderr.splitlines())), (code, 1))
+                self.assertEqual(contents(top), {"s": None, "old": None})
 
     def test_a_directory_is_moved_into_a_new_one(self):
         def prepare():
