@@ -37,8 +37,11 @@ fn Settler.note_unplaced(edit self, notification: Notification) {
 fn Settler.place_arrival(edit self, at: [u8], slot: SlotId) {
   origin = @unplaced.arrivals.swap_remove(at) else return
   node = @tree.slot(slot).live else panic("the entry was just recorded")
-  if @tree.node(node).overwrote_from is not none { return }  // That's from a later rename.
-  @tree.set_overwrote_from(node, origin, is_late: true)
+  if @tree.node(node).overwrite is not none { return }  // That's from a later rename.
+
+  // Nothing has counted the copies since that rename, and this listing may itself have come in the
+  // middle of an exchange. So the rename back has to distrust what was copied here.
+  @tree.set_overwrite(node, Overwrite { origin, may_overlap_copy: true })
 }
 
 // Notes a first half that may be of a rename back.
@@ -49,7 +52,7 @@ fn Settler.suspect_exchange(edit self, source: SlotId) {
 
   // A listing may have just made up for a first rename that was lost.
   if @tree.is_within_any(source, @overlap.listed) { return @doubt(source) }
-  match @tree.node(node).overwrote_from {
+  match @tree.node(node).overwrite?.origin {
     some(:unknown) => @doubt(source)  // No second half could clear it.
     some(_) => @suspected.add(source)
     none => {}
@@ -64,15 +67,15 @@ fn Settler.recognize_exchange(edit self, transit: SlotId, destination: SlotId) {
 
   source = @departures.get(transit)?.source else return
   @suspected.swap_remove(source)
-  if @is_origin(@departures[transit].overwrote_from, destination) and @tree.slots.has(source) {
+  if @is_rename_back(@departures[transit], destination) and @tree.slots.has(source) {
     @doubt(source)
     @doubt(destination)
   }
 }
 
-// Whether a rename came from this slot's path.
-fn Settler.is_origin(self, origin: Origin?, slot: SlotId) -> Bool {
-  some(:entry(known, name)) = origin else return false
+// Whether a rename ends at the path that its subject last came from, when it overwrote something.
+fn Settler.is_rename_back(self, departure: Departure, slot: SlotId) -> Bool {
+  some(:entry(known, name)) = departure.overwrite?.origin else return false
   if name != @tree.slot(slot).name { return false }
   directory = known else return true
 
@@ -93,7 +96,7 @@ fn Settler.hand_on_exchange(
   node = @tree.slot(slot).live else panic("the entry was just recorded")
   if node == former or @tree.nodes.get(former)?.kind != @tree.node(node).kind { return }
   displaced[node] = former
-  @tree.set_overwrote_from(node, @tree.node(former).overwrote_from, @tree.node(former).arrived_late)
+  @tree.set_overwrite(node, @tree.node(former).overwrite)
 }
 
 // What was at a slot's path, if the listing has displaced its directory.
@@ -123,10 +126,12 @@ fn Settler.recall_overwritten(edit self, slot: SlotId) {
   if identity is some(known) and @tree.nodes.has(node) { @tree.learn_identity(node, known, false) }
 }
 
-// Whether a copy may have been made since the first half of a rename that's about to end.
-fn Settler.is_late(self, transit: SlotId, destination: SlotId, cookie: u64) -> Bool {
+// Whether a copy may have been made since the first half of a rename that's about to end, or during
+// the one before it, since the two may be an exchange.
+fn Settler.may_overlap_copy(self, transit: SlotId, destination: SlotId, cookie: u64) -> Bool {
   match @departures.get(transit) {
-    some(departure) => departure.copies_made != @copies_made
+    some(departure) =>
+      departure.copies_made != @copies_made or departure.overwrite?.may_overlap_copy == true
     // Its first half may have been given up on, unless a loss explains why it's unknown.
     none => @last_cookie == cookie or not @is_within_doubt(destination)
   }

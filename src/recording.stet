@@ -6,11 +6,11 @@ part of settler
 type Departure {
   source: SlotId,
   identity: Identity?,
-  overwrote_from: Origin?,  // Its node may be gone by the second half, if a listing pairs it.
+  overwrite: Overwrite?,  // Its node's, which may be gone by the second half if a listing pairs it.
   paired_with: NodeId? = none,
   was_doubted: Bool,
   doubts_raised: Int,
-  copies_made: Int?,  // It's none if this may end an exchange that a copy was made during.
+  copies_made: Int,
 }
 
 // What was in a slot. Its identity may outlast its node.
@@ -131,14 +131,13 @@ fn Settler.depart(edit self, slot: SlotId, cookie: u64) {
 
   // A listing may already show what came after this rename, and then it's the wrong thing to move.
   was_doubted = @is_within_doubt(slot) or @tree.is_within_any(slot, @overlap.listed)
-  arrived_late = @tree.slot(slot).live is some(node) and @tree.node(node).arrived_late
   @departures[transit] = Departure {
     source: slot,
     identity: @occupant(slot)?.identity,
-    overwrote_from: @tree.slot(slot).live.map(node => @tree.node(node).overwrote_from) else none,
+    overwrite: @tree.slot(slot).live.map(node => @tree.node(node).overwrite) else none,
     was_doubted,
     doubts_raised: @doubts_raised,
-    copies_made: if arrived_late { none } else { @copies_made },
+    copies_made: @copies_made,
   }
 
   @last_cookie = cookie
@@ -155,13 +154,13 @@ fn Settler.arrive(edit self, slot: SlotId, kind: Kind, cookie: u64) {
   proved require @tree.slots.has(slot) and not @tree.is_transit_slot(slot)
 
   transit = @tree.transit_slot(cookie)
-  overwrote_from = @origin_if_overwriting(transit, slot)
+  origin = @origin_if_overwriting(transit, slot)
   @recognize_exchange(transit, slot)
-  is_late = @is_late(transit, slot, cookie)
+  may_overlap_copy = @may_overlap_copy(transit, slot, cookie)
   overwrites = @tree.slot(transit).live is not none or not @has_arrived(transit, slot, kind)
-  if is_late and overwrites { @distrust_copies(slot) }
+  if may_overlap_copy and overwrites { @distrust_copies(slot) }
   node = @move_in(transit, slot, kind)
-  @tree.set_overwrote_from(node, overwrote_from, is_late)
+  @tree.set_overwrite(node, origin.map(from => Overwrite { origin: from, may_overlap_copy }))
   @end_wait(transit)
   @trace_back(node, @new_wait())  // Its other end may have left while it was in transit.
 }

@@ -23,12 +23,17 @@ pub data Node {
   kind: Kind,
   live: SlotId?,
   reported: SlotId? = none,
-  changed_since: Millis? = none,   // When its oldest unreported write was made, or it was created.
-  stamp: u64? = none,              // From its last listing, unless it was written since.
-  was_written: Bool = false,       // Whether a write to it has ever been notified.
-  overwrote_from: Origin? = none,  // Where its last rename came from, if that overwrote something.
-  arrived_late: Bool = false,      // Whether a copy may have been made during that rename.
+  changed_since: Millis? = none,  // When its oldest unreported write was made, or it was created.
+  stamp: u64? = none,             // From its last listing, unless it was written since.
+  was_written: Bool = false,      // Whether a write to it has ever been notified.
+  overwrite: Overwrite? = none,   // Its last rename, if that may have overwritten something.
   children: Map<List<u8>, SlotId> = Map(),
+}
+
+// A rename over a path, which is an exchange if a rename back follows it.
+pub data Overwrite {
+  origin: Origin,
+  may_overlap_copy: Bool,  // Whether a copy may have been made between its first half and its end.
 }
 
 // Where a rename came from. Its slot may be long gone, so this is by name, and by directory
@@ -347,11 +352,10 @@ pub fn Tree.inherit_contents(edit self, node: NodeId, former: NodeId) {
 pub fn Tree.set_written(edit self, node: NodeId) { @nodes.at(node).was_written = true }
 pub fn Tree.set_stamp(edit self, node: NodeId, stamp: u64?) { @nodes.at(node).stamp = stamp }
 
-pub fn Tree.set_overwrote_from(edit self, node: NodeId, take origin: Origin?, is_late: Bool) {
+pub fn Tree.set_overwrite(edit self, node: NodeId, take overwrite: Overwrite?) {
   claim @adds_pending(old self, []) and identical(@slots, old @slots)
 
-  @nodes.at(node).arrived_late = is_late and origin is not none
-  @nodes.at(node).overwrote_from = origin
+  @nodes.at(node).overwrite = overwrite
 }
 
 // Moves whatever is in a slot, in place of whatever is in another. Neither may be below the other.
