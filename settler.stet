@@ -8,6 +8,7 @@ import ./src/identities { Identity }
 import ./src/listing { Entry, identity_of }
 import ./src/path
 import ./src/plan { Instruction, Plan, lead_to }
+import ./src/renames { Departure, Occupant, Renames }
 import ./src/timers { Millis, Timers, Wait }
 import ./src/tree { Kind, Lookup, Merge, NodeId, Origin, Overwrite, SlotId, Tree }
 
@@ -46,19 +47,12 @@ pub type Settler {
   tree: Tree,
   timers: Timers<SlotId>,
   now: Millis = 0,
-  departures: Map<SlotId, Departure> = Map(),    // By their slots in transit.
-  last_to_leave: Map<SlotId, Occupant> = Map(),  // What a rename last took from each waiting slot.
-  // And what one overwrote there, if it had an identity.
-  overwritten: Map<SlotId, Occupant> = Map(),
-  stray_writes: Set<SlotId> = Set(),  // Waiting slots that were written to while empty.
-  untraced: Set<SlotId> = Set(),  // The departures that an earlier listing may have the ends of.
+  renames: Renames = Renames(),
   // The source of each first half, since the last poll, that may yet turn out to end an exchange.
   suspected: Set<SlotId> = Set(),
   unplaced: Unplaced = Unplaced {},
   doubted: Set<SlotId> = Set(),  // Each is waiting for a listing.
-  doubts_raised: Int = 0,
-  copies_made: Int = 0,
-  last_cookie: u64? = none,  // That of the latest first half.
+  last_cookie: u64? = none,      // That of the latest first half.
   overlap: Overlap = Overlap {},
   needs_poll: Bool = false,  // There's work that no timer stands for.
 }
@@ -177,8 +171,8 @@ export fn Settler.poll(edit self, now: Int) -> List<Instruction> fails Problem {
   @now = time
   @redo_overlapped_work()
   @doubted.add_all(replace(edit @suspected, Set()))  // Their second halves haven't come.
-  while @timers.first_awake(@now) is not none and not @untraced.is_empty() {
-    @trace_departure(@untraced.key_at(0))
+  while @timers.first_awake(@now) is not none and not @renames.untraced.is_empty() {
+    @trace_departure(@renames.untraced.key_at(0))
   }
 
   while @timers.first_awake(@now) is some(slot) {

@@ -8,9 +8,9 @@ import ./tests/world { Action, Numbering, Receipts, Troubles, World }
 fn Settler.expect_no_leaks(self, on_disk: Disk) {
   expect @tree.nodes.size() == on_disk.files.size + 2
   expect @tree.slots.size() == on_disk.files.size + 2
-  expect @departures.is_empty() and @doubted.is_empty() and @suspected.is_empty()
-  expect @last_to_leave.is_empty() and @overwritten.is_empty() and @untraced.is_empty()
-  expect @stray_writes.is_empty() and not @tree.identities.has_newcomers()
+  expect @renames.departures.is_empty() and @renames.untraced.is_empty()
+  expect @renames.histories.is_empty() and @doubted.is_empty() and @suspected.is_empty()
+  expect not @tree.identities.has_newcomers()
   expect @unplaced.arrivals.is_empty()
   expect @overlap.receipts.is_empty() and @overlap.passed_on.is_empty()
   expect @tree.identities.is_empty() or not on_disk.files.is_empty()

@@ -7,7 +7,7 @@ part of settler
 // What to remember of a rename that's about to end. A doubted path may have held something unknown.
 fn Settler.origin_if_overwriting(self, transit: SlotId, destination: SlotId) -> Origin? {
   if @tree.slot(destination).live is none and not @is_within_doubt(destination) { return none }
-  @tree.origin_at(@departures.get(transit)?.source)
+  @tree.origin_at(@renames.departures.get(transit)?.source)
 }
 
 // The halves of renames that were notified below unknown directories, and so have no nodes yet.
@@ -26,7 +26,7 @@ fn Settler.note_unplaced(edit self, notification: Notification) {
   transit = @tree.find_transit_slot(cookie)
   origin: Origin = match @unplaced.departure.take() {
     some((first, source)) if first == cookie => source
-    _ if transit is some(slot) => @tree.origin_at(@departures.get(slot)?.source)
+    _ if transit is some(slot) => @tree.origin_at(@renames.departures.get(slot)?.source)
     else => :unknown
   }
 
@@ -65,9 +65,9 @@ fn Settler.recognize_exchange(edit self, transit: SlotId, destination: SlotId) {
     if (old @timers).wait_of(slot) is not none { @timers.wait_of(slot) is not none }
   }
 
-  source = @departures.get(transit)?.source else return
+  source = @renames.departures.get(transit)?.source else return
   @suspected.swap_remove(source)
-  if @is_rename_back(@departures[transit], destination) and @tree.slots.has(source) {
+  if @is_rename_back(@renames.departures[transit], destination) and @tree.slots.has(source) {
     @doubt(source)
     @doubt(destination)
   }
@@ -113,7 +113,7 @@ fn Settler.forget_overwritten(edit self, slot: SlotId) {
   occupant = @occupant(slot) else return
   if occupant.identity is none or @tree.node(occupant.node).reported is none { return }
   if @is_within_doubt(slot) { return }  // It may have moved away first.
-  @overwritten[slot] = occupant
+  @renames.note_overwritten(slot, occupant)
   @tree.forget_identity(occupant.node)
 }
 
@@ -122,16 +122,14 @@ fn Settler.recall_overwritten(edit self, slot: SlotId) {
   claim identical(@timers, old @timers)
   claim identical(@tree.slots, old @tree.slots) and identical(@tree.nodes, old @tree.nodes)
 
-  Occupant { node, identity } = @overwritten.swap_remove(slot) else return
+  Occupant { node, identity } = @renames.take_overwritten(slot) else return
   if identity is some(known) and @tree.nodes.has(node) { @tree.learn_identity(node, known, false) }
 }
 
-// Whether a copy may have been made since the first half of a rename that's about to end, or during
-// the one before it, since the two may be an exchange.
+// Whether a copy may have been made since the first half of a rename that's about to end.
 fn Settler.may_overlap_copy(self, transit: SlotId, destination: SlotId, cookie: u64) -> Bool {
-  match @departures.get(transit) {
-    some(departure) =>
-      departure.copies_made != @copies_made or departure.overwrite?.may_overlap_copy == true
+  match @renames.departures.get(transit) {
+    some(departure) => @renames.may_overlap_copy(departure)
     // Its first half may have been given up on, unless a loss explains why it's unknown.
     none => @last_cookie == cookie or not @is_within_doubt(destination)
   }

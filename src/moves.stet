@@ -11,7 +11,7 @@ fn Settler.lose(edit self, slot: SlotId, edit lost: List<NodeId>) {
 
   if @tree.identities.is_empty() { return @tree.delete(slot) }
   lost.extend(@tree.identified_within(slot))
-  if @occupant(slot) is some(leaving) { @last_to_leave[slot] = leaving }
+  if @occupant(slot) is some(leaving) { @renames.note_leaving(slot, leaving) }
   @set_missing(slot, @new_wait())
 }
 
@@ -42,7 +42,7 @@ fn Settler.trace_departure(edit self, transit: SlotId) {
     if (old @timers).have_started_by(time) { @timers.have_started_by(time) }
   }
 
-  if not @untraced.swap_remove(transit) { return }
+  if not @renames.start_tracing(transit) { return }
   wait = @timers.wait_of(transit) else panic("a first half has a timer")
   found = @tree.identified_within(transit).filter_map(node => @tree.identities.later(node))
   for node in found { @trace_back(node, wait) }
@@ -79,9 +79,7 @@ fn Settler.pair(edit self, top: Ends, known: Wait) {
   if source is some(slot) {
     // If a second half brings its directory back, this was only a link, and is still in there.
     above = @tree.top_above(slot)
-    if edit @departures.get(above) is some(departure) {
-      if above == slot { departure.paired_with = top.node } else { departure.was_doubted = true }
-    }
+    if above == slot { @renames.note_pairing(above, top.node) } else { @renames.distrust(above) }
 
     @timers.touch(slot, known)
     @tree.delete(slot)

@@ -27,7 +27,7 @@ fn Overlap.is_undisturbed(self) -> Bool { @moved.is_empty() and @lost.is_empty()
 // Notes what a poll has the daemon copy.
 fn Settler.note_copies(edit self, copied: [NodeId]) {
   @overlap.copied = copied
-  @copies_made += copied.size
+  @renames.note_copies(copied.size)
   if not @tree.identities.is_empty() { @overlap.copied_set = Set.of(copied) }
   for node in copied {
     @tree.note_copy(node)

@@ -2,20 +2,6 @@
 
 part of settler
 
-// The first half of a rename.
-type Departure {
-  source: SlotId,
-  identity: Identity?,
-  overwrite: Overwrite?,  // Its node's, which may be gone by the second half if a listing pairs it.
-  paired_with: NodeId? = none,
-  was_doubted: Bool,
-  doubts_raised: Int,
-  copies_made: Int,
-}
-
-// What was in a slot. Its identity may outlast its node.
-type Occupant { node: NodeId, identity: Identity? }
-
 fn Settler.occupant(self, slot: SlotId) -> Occupant? {
   node = try @tree.slot(slot).live
   Occupant { node, identity: @tree.identities.of(node) }
@@ -41,10 +27,10 @@ fn Settler.record(edit self, notification: Notification) {
       some(node) => @record_write(node)
       none => {
         @doubt(slot)
-        @stray_writes.add(slot)
+        @renames.note_stray_write(slot)
 
         // A write that races with a rename may be notified late, under the old name.
-        if @last_to_leave.get(slot) is some(left) {
+        if @renames.histories.get(slot)?.last_to_leave is some(left) {
           @copy_again(left.node)
           @write_links(left.identity)
         }
@@ -63,7 +49,7 @@ fn Settler.record(edit self, notification: Notification) {
 // Pairs what's in transit before a first half takes its place, or before its second half overwrites
 // the other end that a listing has shown.
 fn Settler.trace_before(edit self, notification: Notification) {
-  if @untraced.is_empty() or notification.event is not (:moved_from | :moved_to) { return }
+  if @renames.untraced.is_empty() or notification.event is not (:moved_from | :moved_to) { return }
   transit = @tree.find_transit_slot(notification.cookie) else return
   if notification.event == :moved_to {
     slot = @tree.look_up(notification.path).slot
@@ -76,7 +62,7 @@ fn Settler.trace_before(edit self, notification: Notification) {
 // Whether a listing has shown the subject of a rename in this slot. A receipt may give its identity
 // to what the rename overwrites, and says nothing of a directory's contents.
 fn Settler.has_arrived(self, transit: SlotId, slot: SlotId, kind: Kind) -> Bool {
-  @departures.get(transit)?.identity is some(identity)
+  @renames.departures.get(transit)?.identity is some(identity)
     and identity.kind == kind
     and @occupant(slot) is some(occupant)
     and occupant.identity == identity
@@ -130,20 +116,14 @@ fn Settler.depart(edit self, slot: SlotId, cookie: u64) {
   @suspect_exchange(slot)
 
   // A listing may already show what came after this rename, and then it's the wrong thing to move.
-  was_doubted = @is_within_doubt(slot) or @tree.is_within_any(slot, @overlap.listed)
-  @departures[transit] = Departure {
-    source: slot,
-    identity: @occupant(slot)?.identity,
-    overwrite: @tree.slot(slot).live.map(node => @tree.node(node).overwrite) else none,
-    was_doubted,
-    doubts_raised: @doubts_raised,
-    copies_made: @copies_made,
-  }
+  is_doubted = @is_within_doubt(slot) or @tree.is_within_any(slot, @overlap.listed)
+  leaving = @occupant(slot)
+  overwrite = leaving.map(occupant => @tree.node(occupant.node).overwrite) else none
+  @renames.depart(transit, slot, leaving, overwrite, is_doubted)
 
   @last_cookie = cookie
   @unplaced.departure = none
-  if @tree.identities.has_newcomers() { @untraced.add(transit) }
-  if @occupant(slot) is some(leaving) { @last_to_leave[slot] = leaving }
+  if @tree.identities.has_newcomers() { @renames.trace_later(transit) }
   @note_move(slot)
   @touch(transit)
   @tree.move(slot, transit)
@@ -176,7 +156,8 @@ fn Settler.move_in(edit self, transit: SlotId, slot: SlotId, kind: Kind) -> Node
     // empty, its rescan will show the write, but only while this link lasts.
     may_be_written = match @tree.slot(slot).live {
       some(occupant) => @tree.node(occupant).changed_since is not none
-      none => @stray_writes.has(slot) and not @tree.identities.is_alone(node)
+      none => @renames.histories.get(slot)?.has_stray_write == true
+        and not @tree.identities.is_alone(node)
     }
 
     if may_be_written { @record_write(node) }
@@ -184,7 +165,7 @@ fn Settler.move_in(edit self, transit: SlotId, slot: SlotId, kind: Kind) -> Node
     @forget_overwritten(slot)
     @tree.move(transit, slot)
 
-    if @is_doubtful(transit) { @doubt(slot) }
+    if @renames.is_doubtful(@renames.departures[transit]) { @doubt(slot) }
 
     // A poll between the two halves had no path to give for a doubted slot in this directory.
     if kind == :directory and not @doubted.is_empty() { @needs_poll = true }
@@ -204,7 +185,9 @@ fn Settler.move_in(edit self, transit: SlotId, slot: SlotId, kind: Kind) -> Node
     children = @tree.node(listed).children
     is_emptied = kind == :directory
       and (children.is_empty() or children.any((_, child) => @tree.slot(child).live is none))
-    if @departures[transit].paired_with != listed or is_emptied or @is_doubtful(transit) {
+    if @renames.departures[transit].paired_with != listed
+        or is_emptied
+        or @renames.is_doubtful(@renames.departures[transit]) {
       @doubt(slot)
     }
 
@@ -220,24 +203,18 @@ fn Settler.replace_by_rename(edit self, transit: SlotId, slot: SlotId, kind: Kin
   claim @tree.adds_pending(old @tree, [slot])
 
   // If the first half found nothing to take, a listing may have shown the whole rename already.
-  may_be_listed = @departures.has(transit) and @occupant(slot)?.identity is not none
+  may_be_listed = @renames.departures.has(transit) and @occupant(slot)?.identity is not none
   @forget_overwritten(slot)
   @tree.delete(slot)
   node = @tree.create(slot, kind, @now)
   if may_be_listed { @doubt(slot) }
 
   // What left was paired with a path that must be another link to it.
-  if @departures.get(transit)?.identity is some(identity) and identity.kind == kind {
+  if @renames.departures.get(transit)?.identity is some(identity) and identity.kind == kind {
     @tree.learn_identity(node, identity, false)
-    if @is_doubtful(transit) { @doubt(slot) }
+    if @renames.is_doubtful(@renames.departures[transit]) { @doubt(slot) }
   }
 
   if kind == :directory { @doubt(slot) }  // No notification says what it holds.
   node
-}
-
-// What's in transit has no path, so no doubt or listing since the first half has reached it.
-fn Settler.is_doubtful(self, transit: SlotId) -> Bool {
-  departure = @departures[transit]
-  departure.was_doubted or departure.doubts_raised != @doubts_raised
 }

@@ -9,7 +9,7 @@ fn Settler.doubt(edit self, slot: SlotId) {
   @touch(slot)
   @recall_overwritten(slot)
   @doubted.add(slot)
-  @doubts_raised += 1
+  @renames.note_doubt()
   @needs_poll = true
 }
 
@@ -82,9 +82,7 @@ fn Settler.record_listing(edit self, top_path: [u8], entries: [Entry]) {
 fn Settler.confirm_departure(edit self, node: NodeId) {
   if @tree.node(node).reported is not none { return }  // The two won't be paired.
   transit = @tree.node(@tree.identities.earlier(node) else return).live else return
-  edit departure = @departures.get(transit) else return
-  departure.was_doubted = false
-  departure.doubts_raised = @doubts_raised
+  @renames.confirm(transit)
 }
 
 // Whether a slot holds something other than what's listed there, whatever their stamps.

@@ -78,11 +78,7 @@ fn Settler.end_wait(edit self, slot: SlotId) {
   proved require not @tree.is_pending(slot)
 
   @stop_timer(slot)
-  @departures.swap_remove(slot)
-  @untraced.swap_remove(slot)
-  @last_to_leave.swap_remove(slot)
-  @overwritten.swap_remove(slot)
-  @stray_writes.swap_remove(slot)
+  @renames.forget(slot)
   if @tree.slots.has(slot) and not @doubted.has(slot) { @tree.free_if_empty(slot) }
 }
 
