@@ -48,11 +48,7 @@ pub type Settler {
   timers: Timers<SlotId>,
   now: Millis = 0,
   renames: Renames = Renames(),
-  // The source of each first half, since the last poll, that may yet turn out to end an exchange.
-  suspected: Set<SlotId> = Set(),
-  unplaced: Unplaced = Unplaced {},
   doubted: Set<SlotId> = Set(),  // Each is waiting for a listing.
-  last_cookie: u64? = none,      // That of the latest first half.
   overlap: Overlap = Overlap {},
   needs_poll: Bool = false,  // There's work that no timer stands for.
 }
@@ -170,7 +166,7 @@ export fn Settler.poll(edit self, now: Int) -> List<Instruction> fails Problem {
   @pass_on_receipts()  // The waits that this starts are from before this poll.
   @now = time
   @redo_overlapped_work()
-  @doubted.add_all(replace(edit @suspected, Set()))  // Their second halves haven't come.
+  @doubted.add_all(@renames.take_suspected())  // Their second halves haven't come.
   while @timers.first_awake(@now) is not none and not @renames.untraced.is_empty() {
     @trace_departure(@renames.untraced.key_at(0))
   }
@@ -228,7 +224,7 @@ export fn Settler.next_poll(self) -> Int? {
   claim if result is none { @tree.is_settled() } by { tree.settles_when_nothing_is_pending(@tree) }
 
   wake = @timers.next_wake()
-  if @needs_poll or not @suspected.is_empty() { min(@now, wake else @now) } else { wake }
+  if @needs_poll or not @renames.suspected.is_empty() { min(@now, wake else @now) } else { wake }
 }
 
 fn Settler.check_time(self, now: Int) -> Millis fails Problem {

@@ -9,9 +9,9 @@ fn Settler.expect_no_leaks(self, on_disk: Disk) {
   expect @tree.nodes.size() == on_disk.files.size + 2
   expect @tree.slots.size() == on_disk.files.size + 2
   expect @renames.departures.is_empty() and @renames.untraced.is_empty()
-  expect @renames.histories.is_empty() and @doubted.is_empty() and @suspected.is_empty()
-  expect not @tree.identities.has_newcomers()
-  expect @unplaced.arrivals.is_empty()
+  expect @renames.histories.is_empty() and @renames.suspected.is_empty()
+  expect @renames.unplaced_arrivals.is_empty()
+  expect @doubted.is_empty() and not @tree.identities.has_newcomers()
   expect @overlap.receipts.is_empty() and @overlap.passed_on.is_empty()
   expect @tree.identities.is_empty() or not on_disk.files.is_empty()
 }

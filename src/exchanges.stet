@@ -10,32 +10,18 @@ fn Settler.origin_if_overwriting(self, transit: SlotId, destination: SlotId) -> 
   @tree.origin_at(@renames.departures.get(transit)?.source)
 }
 
-// The halves of renames that were notified below unknown directories, and so have no nodes yet.
-type Unplaced {
-  departure: (u64, Origin)? = none,         // With its cookie, if it's the latest first half.
-  arrivals: Map<List<u8>, Origin> = Map(),  // By their paths. Each may have overwritten something.
-}
-
+// Remembers half of a rename that's notified below an unknown directory, and so has no node yet.
 fn Settler.note_unplaced(edit self, notification: Notification) {
   Notification { event, path: at, cookie, kind: _ } = notification
-  if event == :moved_from {
-    @unplaced.departure = (cookie, :entry(none, path.last_name(at)))
-  }
-
+  if event == :moved_from { @renames.depart_unplaced(cookie, path.last_name(at)) }
   if event != :moved_to { return }
-  transit = @tree.find_transit_slot(cookie)
-  origin: Origin = match @unplaced.departure.take() {
-    some((first, source)) if first == cookie => source
-    _ if transit is some(slot) => @tree.origin_at(@renames.departures.get(slot)?.source)
-    else => :unknown
-  }
-
-  @unplaced.arrivals.put(at, origin)
+  source = @tree.find_transit_slot(cookie).map(slot => @renames.departures.get(slot)?.source)
+  @renames.arrive_unplaced(cookie, at, @tree.origin_at(source else none))
 }
 
 // Has the node that a listing shows at such a path remember its rename, as if it had been known.
 fn Settler.place_arrival(edit self, at: [u8], slot: SlotId) {
-  origin = @unplaced.arrivals.swap_remove(at) else return
+  origin = @renames.take_unplaced_arrival(at) else return
   node = @tree.slot(slot).live else panic("the entry was just recorded")
   if @tree.node(node).overwrite is not none { return }  // That's from a later rename.
 
@@ -54,7 +40,7 @@ fn Settler.suspect_exchange(edit self, source: SlotId) {
   if @tree.is_within_any(source, @overlap.listed) { return @doubt(source) }
   match @tree.node(node).overwrite?.origin {
     some(:unknown) => @doubt(source)  // No second half could clear it.
-    some(_) => @suspected.add(source)
+    some(_) => @renames.suspect(source)
     none => {}
   }
 }
@@ -66,7 +52,7 @@ fn Settler.recognize_exchange(edit self, transit: SlotId, destination: SlotId) {
   }
 
   source = @renames.departures.get(transit)?.source else return
-  @suspected.swap_remove(source)
+  @renames.stop_suspecting(source)
   if @is_rename_back(@renames.departures[transit], destination) and @tree.slots.has(source) {
     @doubt(source)
     @doubt(destination)
@@ -131,7 +117,7 @@ fn Settler.may_overlap_copy(self, transit: SlotId, destination: SlotId, cookie: 
   match @renames.departures.get(transit) {
     some(departure) => @renames.may_overlap_copy(departure)
     // Its first half may have been given up on, unless a loss explains why it's unknown.
-    none => @last_cookie == cookie or not @is_within_doubt(destination)
+    none => @renames.is_latest(cookie) or not @is_within_doubt(destination)
   }
 }
 

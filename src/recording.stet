@@ -119,10 +119,7 @@ fn Settler.depart(edit self, slot: SlotId, cookie: u64) {
   is_doubted = @is_within_doubt(slot) or @tree.is_within_any(slot, @overlap.listed)
   leaving = @occupant(slot)
   overwrite = leaving.map(occupant => @tree.node(occupant.node).overwrite) else none
-  @renames.depart(transit, slot, leaving, overwrite, is_doubted)
-
-  @last_cookie = cookie
-  @unplaced.departure = none
+  @renames.depart(cookie, transit, slot, leaving, overwrite, is_doubted)
   if @tree.identities.has_newcomers() { @renames.trace_later(transit) }
   @note_move(slot)
   @touch(transit)

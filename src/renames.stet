@@ -2,7 +2,7 @@
 // `Overwrite`, which outlasts the wait. This knows nothing of the picture or of time.
 
 import ./identities { Identity }
-import ./tree { NodeId, Overwrite, SlotId }
+import ./tree { NodeId, Origin, Overwrite, SlotId }
 
 // What was in a slot. Its identity may outlast its node.
 pub data Occupant { node: NodeId, identity: Identity? }
@@ -30,11 +30,24 @@ pub data History {
   has_stray_write: Bool = false,    // Whether a write was notified while it was empty.
 }
 
+// The latest first half, for a second half that finds no departure. A half that's notified below an
+// unknown directory is *unplaced*, and has no slot. It doesn't displace a placed one here, whose
+// second half may still come, and still has to be known as late.
+type Latest {
+  placed: u64? = none,              // Its cookie.
+  unplaced: (u64, Origin)? = none,  // Its cookie and its source, if it came after that one.
+}
+
 pub type Renames {
   pub readonly departures: Map<SlotId, Departure> = Map(),  // By their slots in transit.
   // The departures that an earlier listing may have the other ends of.
   pub readonly untraced: Set<SlotId> = Set(),
   pub readonly histories: Map<SlotId, History> = Map(),
+  // The source of each first half, since the last poll, that may yet turn out to end an exchange.
+  pub readonly suspected: Set<SlotId> = Set(),
+  // Where each unplaced second half came from, by its path, until a listing gives that a node.
+  pub readonly unplaced_arrivals: Map<List<u8>, Origin> = Map(),
+  latest: Latest = Latest {},
   doubts_raised: Int = 0,
   copies_made: Int = 0,
 }
@@ -52,6 +65,7 @@ pub fn Renames.forget(edit self, slot: SlotId) {
 
 pub fn Renames.depart(
   edit self,
+  cookie: u64,
   transit: SlotId,
   source: SlotId,
   leaving: Occupant?,
@@ -66,8 +80,12 @@ pub fn Renames.depart(
     copies_made: @copies_made,
   }
 
+  @latest = Latest { placed: cookie }
   if leaving is some(occupant) { @note_leaving(source, occupant) }
 }
+
+// Whether this cookie is the latest departure's, even if that has been forgotten.
+pub fn Renames.is_latest(self, cookie: u64) -> Bool { @latest.placed == cookie }
 
 pub fn Renames.trace_later(edit self, transit: SlotId) { @untraced.add(transit) }
 
@@ -99,6 +117,37 @@ pub fn Renames.note_copies(edit self, count: Int) { @copies_made += count }
 // two may be an exchange.
 pub fn Renames.may_overlap_copy(self, departure: Departure) -> Bool {
   departure.copies_made != @copies_made or departure.overwrite?.may_overlap_copy == true
+}
+
+// Suspected exchanges.
+
+pub fn Renames.suspect(edit self, source: SlotId) { @suspected.add(source) }
+pub fn Renames.stop_suspecting(edit self, source: SlotId) { @suspected.swap_remove(source) }
+pub fn Renames.take_suspected(edit self) -> Set<SlotId> { replace(edit @suspected, Set()) }
+
+// Unplaced halves.
+
+pub fn Renames.depart_unplaced(edit self, cookie: u64, name: [u8]) {
+  @latest.unplaced = (cookie, :entry(none, name))
+}
+
+// `placed_origin` is where it came from, unless its first half was unplaced too.
+pub fn Renames.arrive_unplaced(edit self, cookie: u64, at: [u8], take placed_origin: Origin) {
+  origin = match @latest.unplaced.take() {
+    some((first, source)) if first == cookie => source
+    else => placed_origin
+  }
+
+  @unplaced_arrivals.put(at, origin)
+}
+
+pub fn Renames.take_unplaced_arrival(edit self, at: [u8]) -> Origin? {
+  @unplaced_arrivals.swap_remove(at)
+}
+
+pub fn Renames.forget_unplaced(edit self) {
+  @latest.unplaced = none
+  @unplaced_arrivals = Map()
 }
 
 // Histories.

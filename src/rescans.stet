@@ -26,7 +26,7 @@ fn Settler.request_rescans(edit self, edit plan: Plan) {
   claim plan.leads_to(@tree)
 
   @doubted.retain(slot => @tree.slots.has(slot) and not @tree.is_in_deleted_directory(slot))
-  if @doubted.is_empty() { @unplaced = Unplaced {} }  // No listing is left to show them.
+  if @doubted.is_empty() { @renames.forget_unplaced() }  // No listing is left to show them.
   for slot in @doubted {
     is_covered = @tree.slot_above(slot) is some(above) and @is_within_doubt(above)
     if @awaits_listing(slot) and not is_covered { plan.rescan(@tree, slot) }

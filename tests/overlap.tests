@@ -113,3 +113,10 @@ test "a copy that was made in the middle of an exchange in an unknown directory 
     "2501 update d/a",
   ]
 }
+
+test "a second half that was given up on is known as late, though an unplaced first half follows" {
+  (cookie, is_late) = each((1, true), (2, false))
+  calls = ["moved_from unknown/x 2", "lost /", "moved_to b {cookie}", "listed / b#3 c#2"]
+  log = settle_slowly(["a#1", "b#2"], ["1000 moved_from a 1"] + calls.map(call => "2000 {call}"))
+  expect log.has("2500 move b c") and log.has("2500 update c") == is_late
+}
