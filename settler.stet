@@ -2,7 +2,7 @@
 // the clock and all file access.
 
 part src/exchanges, src/hard_links, src/moves, src/overlap
-part src/receipts, src/recording, src/rescans, src/waiting
+part src/receipts, src/recording, src/rescans, src/second_halves, src/waiting
 
 import ./src/identities { Identity }
 import ./src/listing { Entry, identity_of }

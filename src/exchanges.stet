@@ -5,16 +5,13 @@
 part of settler
 
 // What to remember of a rename that's about to end. A doubted path may have held something unknown.
-fn Settler.origin_if_overwriting(self, transit: SlotId, destination: SlotId) -> Origin? {
+fn Settler.origin_if_overwriting(self, departure: Departure?, destination: SlotId) -> Origin? {
   if @tree.slot(destination).live is none and not @is_within_doubt(destination) { return none }
-  @tree.origin_at(@renames.departures.get(transit)?.source)
+  @tree.origin_at(departure?.source)
 }
 
-// Remembers half of a rename that's notified below an unknown directory, and so has no node yet.
-fn Settler.note_unplaced(edit self, notification: Notification) {
-  Notification { event, path: at, cookie, kind: _ } = notification
-  if event == :moved_from { @renames.depart_unplaced(cookie, path.last_name(at)) }
-  if event != :moved_to { return }
+// Remembers a second half that's notified below an unknown directory, and so has no node yet.
+fn Settler.note_unplaced_arrival(edit self, at: [u8], cookie: u64) {
   source = @tree.find_transit_slot(cookie).map(slot => @renames.departures.get(slot)?.source)
   @renames.arrive_unplaced(cookie, at, @tree.origin_at(source else none))
 }
@@ -46,14 +43,14 @@ fn Settler.suspect_exchange(edit self, source: SlotId) {
 }
 
 // Its second half shows whether it is one.
-fn Settler.recognize_exchange(edit self, transit: SlotId, destination: SlotId) {
+fn Settler.recognize_exchange(edit self, departure: Departure, destination: SlotId) {
   claim every slot: SlotId {
     if (old @timers).wait_of(slot) is not none { @timers.wait_of(slot) is not none }
   }
 
-  source = @renames.departures.get(transit)?.source else return
+  source = departure.source
   @renames.stop_suspecting(source)
-  if @is_rename_back(@renames.departures[transit], destination) and @tree.slots.has(source) {
+  if @is_rename_back(departure, destination) and @tree.slots.has(source) {
     @doubt(source)
     @doubt(destination)
   }
@@ -113,9 +110,9 @@ fn Settler.recall_overwritten(edit self, slot: SlotId) {
 }
 
 // Whether a copy may have been made since the first half of a rename that's about to end.
-fn Settler.may_overlap_copy(self, transit: SlotId, destination: SlotId, cookie: u64) -> Bool {
-  match @renames.departures.get(transit) {
-    some(departure) => @renames.may_overlap_copy(departure)
+fn Settler.may_overlap_copy(self, departure: Departure?, destination: SlotId, cookie: u64) -> Bool {
+  match departure {
+    some(first_half) => @renames.may_overlap_copy(first_half)
     // Its first half may have been given up on, unless a loss explains why it's unknown.
     none => @renames.is_latest(cookie) or not @is_within_doubt(destination)
   }

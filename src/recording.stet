@@ -8,65 +8,56 @@ fn Settler.occupant(self, slot: SlotId) -> Occupant? {
 }
 
 fn Settler.record(edit self, notification: Notification) {
-  @trace_before(notification)
-  Lookup { slot, is_complete } = @tree.look_up(notification.path)
-
-  // A notification that doesn't fit the picture shows that others were missed.
-  if not is_complete {
-    @note_unplaced(notification)
-    return @doubt(slot)
-  }
-
-  @touch(slot)
-  match notification.event {
-    :created => {
-      node = @write(slot, notification.kind)
-      @write_links(@tree.identities.of(node))
-    }
-    :modified => match @tree.slot(slot).live {
-      some(node) => @record_write(node)
-      none => {
-        @doubt(slot)
-        @renames.note_stray_write(slot)
-
-        // A write that races with a rename may be notified late, under the old name.
-        if @renames.histories.get(slot)?.last_to_leave is some(left) {
-          @copy_again(left.node)
-          @write_links(left.identity)
-        }
-      }
-    }
-    :deleted => @record_deletion(slot)
-    :moved_from => @depart(slot, notification.cookie)
-    :moved_to => @arrive(slot, notification.kind, notification.cookie)
-    :lost => {
+  Notification { event, path: at, kind, cookie } = notification
+  match event {
+    :created => if @place(at) is some(slot) { @record_creation(slot, kind) }
+    :modified => if @place(at) is some(slot) { @record_modification(slot) }
+    :deleted => if @place(at) is some(slot) { @record_deletion(slot) }
+    :moved_from => @record_first_half(at, cookie)
+    :moved_to => @record_second_half(at, kind, cookie)
+    :lost => if @place(at) is some(slot) {
       @note_loss(slot)
       @doubt(slot)
     }
   }
 }
 
-// Pairs what's in transit before a first half takes its place, or before its second half overwrites
-// the other end that a listing has shown.
-fn Settler.trace_before(edit self, notification: Notification) {
-  if @renames.untraced.is_empty() or notification.event is not (:moved_from | :moved_to) { return }
-  transit = @tree.find_transit_slot(notification.cookie) else return
-  if notification.event == :moved_to {
-    slot = @tree.look_up(notification.path).slot
-    if not @has_arrived(transit, slot, notification.kind) { return }
+// Returns the slot that a notification is about to change. It's none for a path below an unknown
+// directory, which shows that other notifications were missed.
+fn Settler.place(edit self, at: [u8]) -> SlotId? {
+  claim if result is some(slot) {
+    @timers.wait_of(slot) is not none and @tree.slots.has(slot) and not @tree.is_transit_slot(slot)
   }
 
-  @trace_departure(transit)
+  Lookup { slot, is_complete } = @tree.look_up(at)
+  if not is_complete {
+    @doubt(slot)
+    return none
+  }
+
+  @touch(slot)
+  slot
 }
 
-// Whether a listing has shown the subject of a rename in this slot. A receipt may give its identity
-// to what the rename overwrites, and says nothing of a directory's contents.
-fn Settler.has_arrived(self, transit: SlotId, slot: SlotId, kind: Kind) -> Bool {
-  @renames.departures.get(transit)?.identity is some(identity)
-    and identity.kind == kind
-    and @occupant(slot) is some(occupant)
-    and occupant.identity == identity
-    and not @has_receipt(occupant.node)
+fn Settler.record_creation(edit self, slot: SlotId, kind: Kind) {
+  proved require @timers.wait_of(slot) is not none
+
+  node = @write(slot, kind)
+  @write_links(@tree.identities.of(node))
+}
+
+fn Settler.record_modification(edit self, slot: SlotId) {
+  proved require @timers.wait_of(slot) is not none
+
+  if @tree.slot(slot).live is some(node) { return @record_write(node) }
+  @doubt(slot)
+  @renames.note_stray_write(slot)
+
+  // A write that races with a rename may be notified late, under the old name.
+  if @renames.last_to_leave(slot) is some(left) {
+    @copy_again(left.node)
+    @write_links(left.identity)
+  }
 }
 
 fn Settler.new_wait(self) -> Wait { Wait { first: @now, last: @now } }
@@ -109,9 +100,13 @@ fn Settler.copy_again(edit self, node: NodeId) {
   @tree.mark_changed(node, @now)
 }
 
-fn Settler.depart(edit self, slot: SlotId, cookie: u64) {
-  proved require @timers.wait_of(slot) is not none
+fn Settler.record_first_half(edit self, at: [u8], cookie: u64) {
+  // It takes the place of an earlier one with its cookie, which is paired while it still can be.
+  if not @renames.untraced.is_empty() and @tree.find_transit_slot(cookie) is some(earlier) {
+    @trace_departure(earlier)
+  }
 
+  slot = @place(at) else return @renames.depart_unplaced(cookie, path.last_name(at))
   transit = @tree.transit_slot(cookie)
   @suspect_exchange(slot)
 
@@ -124,94 +119,4 @@ fn Settler.depart(edit self, slot: SlotId, cookie: u64) {
   @note_move(slot)
   @touch(transit)
   @tree.move(slot, transit)
-}
-
-fn Settler.arrive(edit self, slot: SlotId, kind: Kind, cookie: u64) {
-  proved require @timers.wait_of(slot) is not none
-  proved require @tree.slots.has(slot) and not @tree.is_transit_slot(slot)
-
-  transit = @tree.transit_slot(cookie)
-  origin = @origin_if_overwriting(transit, slot)
-  @recognize_exchange(transit, slot)
-  may_overlap_copy = @may_overlap_copy(transit, slot, cookie)
-  overwrites = @tree.slot(transit).live is not none or not @has_arrived(transit, slot, kind)
-  if may_overlap_copy and overwrites { @distrust_copies(slot) }
-  node = @move_in(transit, slot, kind)
-  @tree.set_overwrite(node, origin.map(from => Overwrite { origin: from, may_overlap_copy }))
-  @end_wait(transit)
-  @trace_back(node, @new_wait())  // Its other end may have left while it was in transit.
-}
-
-// Fills a slot with what's in transit, or else with something from outside the tree.
-fn Settler.move_in(edit self, transit: SlotId, slot: SlotId, kind: Kind) -> NodeId {
-  proved require @timers.wait_of(slot) is not none
-  proved require @tree.slots.has(transit) and @tree.is_transit_slot(transit) and transit != slot
-  claim not @tree.is_pending(transit)
-
-  if @tree.slot(transit).live is some(node) and @tree.node(node).kind == kind {
-    // A write that races with a rename may be notified early, under the new name. If that was
-    // empty, its rescan will show the write, but only while this link lasts.
-    may_be_written = match @tree.slot(slot).live {
-      some(occupant) => @tree.node(occupant).changed_since is not none
-      none => @renames.histories.get(slot)?.has_stray_write == true
-        and not @tree.identities.is_alone(node)
-    }
-
-    if may_be_written { @record_write(node) }
-
-    @forget_overwritten(slot)
-    @tree.move(transit, slot)
-
-    if @renames.is_doubtful(@renames.departures[transit]) { @doubt(slot) }
-
-    // A poll between the two halves had no path to give for a doubted slot in this directory.
-    if kind == :directory and not @doubted.is_empty() { @needs_poll = true }
-
-    // Renaming a file doesn't put off the report of what was written to it.
-    if @tree.node(node).changed_since is some(first) {
-      @timers.touch(slot, Wait { first, last: @now })
-    }
-
-    return node
-  }
-
-  @tree.delete(transit)
-  if @has_arrived(transit, slot, kind) and @tree.slot(slot).live is some(listed) {
-    // What the rename overwrote may only have had the same identity. If that was a directory, it
-    // was empty, and the deletions that emptied it may have been notified since the listing.
-    children = @tree.node(listed).children
-    is_emptied = kind == :directory
-      and (children.is_empty() or children.any((_, child) => @tree.slot(child).live is none))
-    if @renames.departures[transit].paired_with != listed
-        or is_emptied
-        or @renames.is_doubtful(@renames.departures[transit]) {
-      @doubt(slot)
-    }
-
-    return listed
-  }
-
-  @replace_by_rename(transit, slot, kind)
-}
-
-// Fills a slot for a second half that has nothing in transit.
-fn Settler.replace_by_rename(edit self, transit: SlotId, slot: SlotId, kind: Kind) -> NodeId {
-  proved require @timers.wait_of(slot) is not none
-  claim @tree.adds_pending(old @tree, [slot])
-
-  // If the first half found nothing to take, a listing may have shown the whole rename already.
-  may_be_listed = @renames.departures.has(transit) and @occupant(slot)?.identity is not none
-  @forget_overwritten(slot)
-  @tree.delete(slot)
-  node = @tree.create(slot, kind, @now)
-  if may_be_listed { @doubt(slot) }
-
-  // What left was paired with a path that must be another link to it.
-  if @renames.departures.get(transit)?.identity is some(identity) and identity.kind == kind {
-    @tree.learn_identity(node, identity, false)
-    if @renames.is_doubtful(@renames.departures[transit]) { @doubt(slot) }
-  }
-
-  if kind == :directory { @doubt(slot) }  // No notification says what it holds.
-  node
 }

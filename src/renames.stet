@@ -2,7 +2,7 @@
 // `Overwrite`, which outlasts the wait. This knows nothing of the picture or of time.
 
 import ./identities { Identity }
-import ./tree { NodeId, Origin, Overwrite, SlotId }
+import ./tree { Kind, NodeId, Origin, Overwrite, SlotId }
 
 // What was in a slot. Its identity may outlast its node.
 pub data Occupant { node: NodeId, identity: Identity? }
@@ -18,13 +18,18 @@ pub type Departure {
   copies_made: Int,  // The count at the first half.
 }
 
+// The identity of what left, if it's of a second half's kind.
+pub fn Departure.identity_as(self, kind: Kind) -> Identity? {
+  if @identity?.kind == kind { @identity } else { none }
+}
+
 // Whether the picture of what left can be relied on. It has no path while it's in transit, so any
 // doubt that's raised meanwhile may be about it. `as_of` has the count of doubts that it's clear
 // of.
 type Trust = doubted | as_of(Int)
 
 // What has happened in a slot since its wait began.
-pub data History {
+type History {
   last_to_leave: Occupant? = none,  // What a rename or a listing last took from it.
   overwritten: Occupant? = none,    // What a rename last overwrote, if that had an identity.
   has_stray_write: Bool = false,    // Whether a write was notified while it was empty.
@@ -82,6 +87,10 @@ pub fn Renames.depart(
 
   @latest = Latest { placed: cookie }
   if leaving is some(occupant) { @note_leaving(source, occupant) }
+}
+
+pub fn Renames.take_departure(edit self, transit: SlotId) -> Departure? {
+  @departures.swap_remove(transit)
 }
 
 // Whether this cookie is the latest departure's, even if that has been forgotten.
@@ -162,6 +171,14 @@ pub fn Renames.note_overwritten(edit self, slot: SlotId, occupant: Occupant) {
 
 pub fn Renames.note_stray_write(edit self, slot: SlotId) {
   @histories.get_or_insert(slot, History {}).has_stray_write = true
+}
+
+pub fn Renames.last_to_leave(self, slot: SlotId) -> Occupant? {
+  @histories.get(slot)?.last_to_leave
+}
+
+pub fn Renames.has_stray_write(self, slot: SlotId) -> Bool {
+  @histories.get(slot)?.has_stray_write else false
 }
 
 pub fn Renames.take_overwritten(edit self, slot: SlotId) -> Occupant? {

@@ -255,3 +255,10 @@ test "with receipts or without, an exchange is rescanned though a listing paired
   story += repeated(2000, 2004, ["renamed a b", "moved_from b 1", "listed /b b#1", "moved_to a 1"])
   expect settle(["a#1", "b#2"], story).has("2003 rescan /a")
 }
+
+test "a second half takes over the copy that it overwrites, if a receipt gave that its identity" {
+  story = ["1000 modified b", "1005 moved_from a 1", "1005 listed /c c#1"].map(line => Text(line))
+    + after_poll(1010, ["copied b#1", "poll", "moved_to b 1", "renamed b d", "listed / c#1 d#1"])
+  expect without_rescans(settle(["a#1", "b#2"], story))
+    == ["1010 update b", "1015 move a c", "1020 move b d", "1020 update d"]
+}
