@@ -17,9 +17,8 @@ fn Settler.note_unplaced_arrival(edit self, at: [u8], cookie: u64) {
 }
 
 // Has the node that a listing shows at such a path remember its rename, as if it had been known.
-fn Settler.place_arrival(edit self, at: [u8], slot: SlotId) {
+fn Settler.place_arrival(edit self, at: [u8], node: NodeId) {
   origin = @renames.take_unplaced_arrival(at) else return
-  node = @tree.slot(slot).live else panic("the entry was just recorded")
   if @tree.node(node).overwrite is not none { return }  // That's from a later rename.
 
   // Nothing has counted the copies since that rename, and this listing may itself have come in the
@@ -73,10 +72,9 @@ fn Settler.is_rename_back(self, departure: Departure, slot: SlotId) -> Bool {
 fn Settler.hand_on_exchange(
   edit self,
   former: NodeId,
-  slot: SlotId,
+  node: NodeId,
   edit displaced: Map<NodeId, NodeId>,
 ) {
-  node = @tree.slot(slot).live else panic("the entry was just recorded")
   if node == former or @tree.nodes.get(former)?.kind != @tree.node(node).kind { return }
   displaced[node] = former
   @tree.set_overwrite(node, @tree.node(former).overwrite)

@@ -35,6 +35,20 @@ fn Settler.record_deletion(edit self, slot: SlotId) {
   @tree.delete(slot)
 }
 
+// Pairs the ends of each move that a listing has completed. It may have shown either end.
+fn Settler.pair_listed_moves(edit self, changed: [NodeId], lost: [NodeId]) {
+  new_ends = changed + lost.filter_map(node => @tree.identities.later(node))
+  for node in changed { @confirm_departure(node) }
+  for node in new_ends { @trace_back(node, @new_wait()) }
+}
+
+// If a listed node is what a first half took, its second half needs no other listing.
+fn Settler.confirm_departure(edit self, node: NodeId) {
+  if @tree.node(node).reported is not none { return }  // The two won't be paired.
+  former = @tree.identities.earlier(node) else return
+  if @tree.node(former).live is some(transit) { @renames.confirm(transit) }
+}
+
 // Pairs what a first half took with what a listing had already shown elsewhere. That's put off
 // until a timer wakes, since a second half may yet show that the two are links.
 fn Settler.trace_departure(edit self, transit: SlotId) {

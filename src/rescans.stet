@@ -33,6 +33,13 @@ fn Settler.request_rescans(edit self, edit plan: Plan) {
   }
 }
 
+// What a listing has shown, as it's compared with the live tree.
+type Findings {
+  listed: Set<SlotId>,
+  changed: List<NodeId> = [],  // The listed nodes that have an identity and an unreported change.
+  lost: List<NodeId> = [],     // The nodes with identities that are gone from their paths.
+}
+
 // Records each difference between a listing and the live tree, as a notification would have.
 fn Settler.record_listing(edit self, top_path: [u8], entries: [Entry]) {
   top = @tree.look_up(top_path)
@@ -41,48 +48,39 @@ fn Settler.record_listing(edit self, top_path: [u8], entries: [Entry]) {
   @overlap.listed.add(top.slot)
   @needs_poll = true
 
+  var findings = Findings { listed: Set.of([@tree.root]) }
+  @record_entries(entries, edit findings)
+  @record_absences(top.slot, edit findings)
+  @pair_listed_moves(findings.changed, findings.lost)
+  @restamp_links(findings.changed, findings.listed)
+}
+
+// An entry may give its path a new node, which then has to remember that path's last rename.
+fn Settler.record_entries(edit self, entries: [Entry], edit findings: Findings) {
   sharing = listing.sharing(entries)
-  var listed = Set.of([@tree.root]), changed = List<NodeId>(), lost = List<NodeId>()
   var displaced = Map<NodeId, NodeId>()
   for entry in entries {
     slot = @tree.look_up(entry.path).slot
     before = @tree.slot(slot).live else @displaced_at(slot, displaced)
-
-    // A directory that's listed twice has to keep what was listed in it, whatever its identity.
-    is_first = listed.add(slot)
-    if (is_first or entry.kind == :file) and @holds_another(slot, entry, sharing) {
-      @touch(slot)
-      @lose(slot, edit lost)
-    }
-
-    @record_entry(slot, entry, sharing, edit changed)
-    if before is some(former) { @hand_on_exchange(former, slot, edit displaced) }
-    @place_arrival(entry.path, slot)
+    node = @record_entry(slot, entry, sharing, edit findings)
+    if before is some(former) { @hand_on_exchange(former, node, edit displaced) }
+    @place_arrival(entry.path, node)
   }
+}
 
-  var unvisited: List<SlotId> = [top.slot]
+// Takes out what wasn't listed at or below `top`. Nothing there is in doubt any more.
+fn Settler.record_absences(edit self, top: SlotId, edit findings: Findings) {
+  var unvisited: List<SlotId> = [top]
   while unvisited.pop() is some(slot) {
     @doubted.swap_remove(slot)
-    if listed.has(slot) {
+    if findings.listed.has(slot) {
       node = @tree.slot(slot).live else panic("each entry was just recorded")
       for _, child in @tree.node(node).children { unvisited.push(child) }
     } else if @tree.slot(slot).live is not none or @timers.wait_of(slot) is none {
       @touch(slot)  // If it's empty already, this timer frees it.
-      @lose(slot, edit lost)
+      @lose(slot, edit findings.lost)
     }
   }
-
-  found = changed + lost.filter_map(node => @tree.identities.later(node))
-  for node in changed { @confirm_departure(node) }
-  for node in found { @trace_back(node, @new_wait()) }
-  @restamp_links(changed, listed)
-}
-
-// If a listed node is what a first half took, its second half needs no other listing.
-fn Settler.confirm_departure(edit self, node: NodeId) {
-  if @tree.node(node).reported is not none { return }  // The two won't be paired.
-  transit = @tree.node(@tree.identities.earlier(node) else return).live else return
-  @renames.confirm(transit)
 }
 
 // Whether a slot holds something other than what's listed there, whatever their stamps.
@@ -99,14 +97,21 @@ fn Settler.holds_another(self, slot: SlotId, entry: Entry, sharing: Map<u64, Boo
   }
 }
 
-// If the entry has an identity and an unreported change, its node is added to `changed`.
+// Returns the node that the slot then has.
 fn Settler.record_entry(
   edit self,
   slot: SlotId,
   entry: Entry,
   sharing: Map<u64, Bool>,
-  edit changed: List<NodeId>,
-) {
+  edit findings: Findings,
+) -> NodeId {
+  // A directory that's listed twice has to keep what was listed in it, whatever its identity.
+  is_first = findings.listed.add(slot)
+  if (is_first or entry.kind == :file) and @holds_another(slot, entry, sharing) {
+    @touch(slot)
+    @lose(slot, edit findings.lost)
+  }
+
   is_unchanged = @tree.slot(slot).live is some(known)
     and @tree.node(known).kind == entry.kind
     and @tree.node(known).stamp == entry.stamp
@@ -122,5 +127,9 @@ fn Settler.record_entry(
     none => @tree.forget_identity(node)
   }
 
-  if entry.identity != 0 and @tree.node(node).changed_since is not none { changed.push(node) }
+  if entry.identity != 0 and @tree.node(node).changed_since is not none {
+    findings.changed.push(node)
+  }
+
+  node
 }
