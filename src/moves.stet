@@ -111,12 +111,7 @@ fn Settler.compare(edit self, ends: Ends, known: Wait, edit pairs: List<Ends>) {
   claim @timers.adds_none_after(old @timers, known.first)
 
   @keep_deadline(ends, known)
-
-  // The move may have got in the way of that copy.
-  if @overlap.copied_set.has(ends.former) or @overlap.receipts.has(ends.former) {
-    @tree.set_stamp(ends.former, none)
-  }
-
+  if @overlap.may_have_miscopied(ends.former) { @tree.set_stamp(ends.former, none) }
   @tree.inherit_contents(ends.node, ends.former)
 
   children = copy @tree.node(ends.former).children

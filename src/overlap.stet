@@ -6,13 +6,11 @@ part of settler
 
 // What the daemon has read from the disk since the last poll began, and what has moved since.
 type Overlap {
-  copied: List<NodeId> = [],
-  copied_set: Set<NodeId> = Set(),  // The same, but only kept if there are identities.
+  copied: Copies = Copies([]),
+  had_identities: Bool = false,  // Whether any were known at that poll.
   listed: Set<SlotId> = Set(),
   moved: Set<NodeId> = Set(),
   lost: Set<NodeId> = Set(),  // Anything at or below these may have moved unseen.
-  // What may get a receipt. It's filled in when the first one comes.
-  expected: Set<NodeId> = Set(),
   receipts: Map<NodeId, Receipt> = Map(),
   restamped: Set<NodeId> = Set(),  // Each counts as changed only because of a listing's stamp.
   // The changes that were passed on to links since the copies: a new stamp, or none for a write or
@@ -24,11 +22,18 @@ fn Overlap.is_empty(self) -> Bool { @copied.is_empty() and @listed.is_empty() }
 
 fn Overlap.is_undisturbed(self) -> Bool { @moved.is_empty() and @lost.is_empty() }
 
+// Whether a move that a listing shows may have got in the way of a node's copy. If no identities
+// were known at the poll, it takes an earlier listing that showed the node in place, or a receipt,
+// to find a move at all.
+fn Overlap.may_have_miscopied(edit self, node: NodeId) -> Bool {
+  @receipts.has(node) or (@had_identities and @copied.has(node))
+}
+
 // Notes what a poll has the daemon copy.
 fn Settler.note_copies(edit self, copied: [NodeId]) {
-  @overlap.copied = copied
+  @overlap.copied = Copies(copied)
+  @overlap.had_identities = not @tree.identities.is_empty()
   @renames.note_copies(copied.size)
-  if not @tree.identities.is_empty() { @overlap.copied_set = Set.of(copied) }
   for node in copied {
     @tree.note_copy(node)
 
@@ -59,7 +64,7 @@ fn Settler.redo_overlapped_work(edit self) {
   work = replace(edit @overlap, Overlap {})
 
   // What has left the picture can't be copied again, unless a listing finds it.
-  for node in work.copied {
+  for node in work.copied.nodes {
     if @tree.nodes.has(node) and @tree.node(node).live is none { @tree.set_stamp(node, none) }
   }
 
@@ -67,7 +72,7 @@ fn Settler.redo_overlapped_work(edit self) {
 
   moved = @live_slots(work.moved)
   disturbed = moved.union(@live_slots(work.lost))
-  for node in work.copied {
+  for node in work.copied.nodes {
     slot = @tree.nodes.get(node)?.live else continue
 
     // After a loss, the rescan will show whether a receipt is of the right file.

@@ -13,8 +13,7 @@ type Receipt {
 // tree's paths, so it's still there, wherever the live tree has it by now.
 fn Settler.find_copy(edit self, entry: Entry) -> NodeId? {
   node = try @tree.find(:reported, entry.path)
-  if @overlap.expected.is_empty() { @overlap.expected = Set.of(@overlap.copied) }
-  if @overlap.expected.has(node) and @tree.node(node).kind == entry.kind { node } else { none }
+  if @overlap.copied.has(node) and @tree.node(node).kind == entry.kind { node } else { none }
 }
 
 fn Settler.has_receipt(self, node: NodeId) -> Bool {
@@ -93,7 +92,7 @@ fn Settler.pass_on_receipts(edit self) {
   claim @overlap.is_undisturbed() == (old @overlap).is_undisturbed()
 
   if @overlap.receipts.is_empty() or @tree.identities.is_empty() { return }
-  copied = copy @overlap.copied
+  copied = copy @overlap.copied.nodes
   var copied_since = Set<SlotId>()
   for _, node in reverse copied {
     if @tree.nodes.get(node)?.live is some(slot) { copied_since.add(slot) }

@@ -47,6 +47,11 @@ test "a copy is asked for again if a listing shows a move that may have come fir
   expect poll(edit settler, 1021) == ["move a b", "update b"]
 }
 
+test "a copy is trusted after a move if the first listing with identities showed it in place" {
+  calls = ["poll", "listed / a#1", "listed / b#1"].map(call => "1500 {call}")
+  expect settle_slowly([], ["1000 listed / a"] + calls) == ["1500 create a", "2000 move a b"]
+}
+
 test "a copy that was made while a listing was awaited isn't trusted after a move" {
   var settler = start([])
   for line in ["listed / a#1", "lost /"] { send(edit settler, 1000, line) }
