@@ -5,7 +5,7 @@ part src/exchanges, src/hard_links, src/moves, src/overlap
 part src/receipts, src/recording, src/rescans, src/second_halves, src/waiting
 
 import ./src/copies { Copies }
-import ./src/identities { Identity }
+import ./src/identities { Identity, LinkChange }
 import ./src/listing { Entry, identity_of }
 import ./src/path
 import ./src/plan { Instruction, Plan, lead_to }

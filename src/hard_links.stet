@@ -16,7 +16,7 @@ fn Settler.write_links(edit self, identity: Identity?) {
   claim @timers.keeps_running(old @timers) and identical(@tree.slots, old @tree.slots)
 
   written = identity else return
-  if not @overlap.copied.is_empty() { @overlap.passed_on[written] = none }
+  if not @overlap.copied.is_empty() { @overlap.passed_on[written] = :notified_write }
   links = @tree.note_write(written, @now)
   for link in links { @write_link(link) }
 }
@@ -24,21 +24,22 @@ fn Settler.write_links(edit self, identity: Identity?) {
 // Passes on the changes in a listing to the links that it didn't cover. Each identity's links are
 // visited once, however many stamps it was listed with.
 fn Settler.restamp_links(edit self, changed: [NodeId], listed: Set<SlotId>) {
-  var stamps = Map<Identity, u64?>()  // It's none if they differ, since no link has them all.
+  var changes = Map<Identity, LinkChange>()
   for node in changed {
     identity = @tree.identities.of(node) else continue
     if @tree.node(node).changed_since is none { continue }  // It had only moved.
     stamp = @tree.node(node).stamp else continue
-    if stamps.get_or_insert(identity, stamp) != stamp { stamps[identity] = none }
+    edit change = changes.get_or_insert(identity, :new_stamp(stamp))
+    if not change.is_in(stamp) { change = :several_stamps }
   }
 
-  for identity, stamp in stamps { @pass_on_stamp(identity, stamp, listed) }
+  for identity, change in changes { @pass_on(identity, change, listed) }
 }
 
-// Counts each link as written, unless it has this stamp or is in one of the `current` slots.
-fn Settler.pass_on_stamp(edit self, identity: Identity, stamp: u64?, current: Set<SlotId>) {
-  if not @overlap.copied.is_empty() { @overlap.passed_on[identity] = stamp }
-  links = @tree.note_stamp(identity, stamp, current)
+// Counts each link as written, unless it has this change or is in one of the `current` slots.
+fn Settler.pass_on(edit self, identity: Identity, change: LinkChange, current: Set<SlotId>) {
+  if not @overlap.copied.is_empty() { @overlap.passed_on[identity] = change }
+  links = @tree.note_change(identity, change, current)
   for link in links { @write_link(link) }
 }
 

@@ -7,6 +7,16 @@ import ./tree { Kind, NodeId }
 // A file and a directory are never the same thing, whatever their numbers.
 pub data Identity { number: u64, kind: Kind }
 
+// How a change to a file became known to its other links.
+pub type LinkChange =
+  | notified_write
+  | new_stamp(u64)
+  // One listing gave the links different stamps, and no link can have them all.
+  | several_stamps
+
+// Whether a link with this stamp has the change already.
+pub fn LinkChange.is_in(self, stamp: u64?) -> Bool { self is :new_stamp(shown) and stamp == shown }
+
 // The nodes with one identity are linked in the order in which they got it.
 type Member {
   identity: Identity,
@@ -19,7 +29,7 @@ type Group {
   latest: NodeId? = none,
   is_shared: Bool = false,     // One listing gave it to several paths, so it shows no move.
   written_at: Millis? = none,  // When a write to one of them was last notified.
-  stamp: u64? = none,          // What they were all compared with since then, if anything.
+  compared_with: u64? = none,  // The stamp that they've all been checked against since then.
   // Those that no write has reached since they were listed or copied. A storm skips the others.
   unwritten: Set<NodeId> = Set(),
 }
@@ -102,7 +112,7 @@ pub fn Identities.has_receipt(self, node: NodeId) -> Bool {
 pub fn Identities.note_receipt(edit self, node: NodeId, stamp: u64) -> Bool {
   edit member = @members.get(node) else return true
   edit group = @groups[member.identity]
-  if group.stamp != stamp { group.stamp = none }  // This node has yet to be compared with that.
+  if group.compared_with != stamp { group.compared_with = none }  // This node is yet to be checked.
   replace(edit member.receipt, stamp) != stamp
 }
 
@@ -111,21 +121,20 @@ pub fn Identities.note_write(edit self, identity: Identity, now: Millis) -> Set<
   if identity.kind == :directory { return Set() }
   edit group = @groups.get(identity) else return Set()
   group.written_at = now
-  group.stamp = none
+  group.compared_with = none
   replace(edit group.unwritten, Set())
 }
 
-// The same for a write that only a new stamp shows, or several if it's none. It doesn't reach a
-// file that `is_current`.
-pub fn Identities.note_stamp(
+// The same for a change that only stamps show. It doesn't reach a file that `is_current`.
+pub fn Identities.note_change(
   edit self,
   identity: Identity,
-  stamp: u64?,
+  change: LinkChange,
   is_current: fn(NodeId) -> Bool,
 ) -> Set<NodeId> {
   edit group = @groups.get(identity) else return Set()
-  if identity.kind == :directory or (stamp is not none and group.stamp == stamp) { return Set() }
-  group.stamp = stamp
+  if identity.kind == :directory or change.is_in(group.compared_with) { return Set() }
+  group.compared_with = if change is :new_stamp(stamp) { stamp } else { none }
   stale = group.unwritten.filter(node => not is_current(node))
   group.unwritten.remove_all(stale)
   stale

@@ -13,9 +13,7 @@ type Overlap {
   lost: Set<NodeId> = Set(),  // Anything at or below these may have moved unseen.
   receipts: Map<NodeId, Receipt> = Map(),
   restamped: Set<NodeId> = Set(),  // Each counts as changed only because of a listing's stamp.
-  // The changes that were passed on to links since the copies: a new stamp, or none for a write or
-  // for several stamps.
-  passed_on: Map<Identity, u64?> = Map(),
+  passed_on: Map<Identity, LinkChange> = Map(),  // The latest of each, since the copies.
 }
 
 fn Overlap.is_empty(self) -> Bool { @copied.is_empty() and @listed.is_empty() }

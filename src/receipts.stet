@@ -48,8 +48,8 @@ fn Settler.identify_copy(edit self, node: NodeId, receipt: Receipt) {
 
   @tree.learn_identity(node, identity, false)
   if not is_written
-      and @overlap.passed_on.has(identity)
-      and @overlap.passed_on[identity] != receipt.stamp {
+      and @overlap.passed_on.get(identity) is some(change)
+      and not change.is_in(receipt.stamp) {
     @write_link(node)
   }
 }
@@ -111,6 +111,6 @@ fn Settler.pass_on_receipt(edit self, node: NodeId, receipt: Receipt, copied_sin
   identity = receipt.identity else return
   is_news = @tree.note_receipt(node, receipt.stamp)
   if is_news and not @overlap.passed_on.has(identity) {
-    @pass_on_stamp(identity, receipt.stamp, copied_since)
+    @pass_on(identity, :new_stamp(receipt.stamp), copied_since)
   }
 }

@@ -5,7 +5,7 @@
 part proofs/links, proofs/paths, proofs/pending, proofs/reports
 
 import idmap { IdMap }
-import ./identities { Identities, Identity }
+import ./identities { Identities, Identity, LinkChange }
 import ./timers { Millis }
 
 // Anything that isn't a directory, such as a symbolic link, counts as a file.
@@ -434,15 +434,14 @@ pub fn Tree.note_write(edit self, identity: Identity, now: Millis) -> Set<NodeId
   @identities.note_write(identity, now)
 }
 
-pub fn Tree.note_stamp(
+pub fn Tree.note_change(
   edit self,
   identity: Identity,
-  stamp: u64?,
+  change: LinkChange,
   listed: Set<SlotId>,
 ) -> Set<NodeId> {
-  @identities.note_stamp(identity, stamp, id => {
-    (stamp is not none and @nodes.at(id).stamp == stamp)
-      or (@nodes.at(id).live is some(slot) and listed.has(slot))
+  @identities.note_change(identity, change, id => {
+    change.is_in(@nodes.at(id).stamp) or (@nodes.at(id).live is some(slot) and listed.has(slot))
   })
 }
 
