@@ -98,7 +98,7 @@ export fn Settler.new(settings: Settings, old_tree: [Entry]) -> Settler fails Pr
     if not picture.is_empty(slot) { continue }
     node = picture.add_settled(slot, entry.kind, entry.stamp)
     if identity_of(entry) is some(identity) {
-      picture.learn_identity(node, identity, sharing[identity.number])
+      picture.learn_identity(node, identity, is_listed_as_shared: sharing[identity.number])
     }
   }
 

@@ -104,7 +104,7 @@ fn Settler.recall_overwritten(edit self, slot: SlotId) {
   claim identical(@tree.slots, old @tree.slots) and identical(@tree.nodes, old @tree.nodes)
 
   Occupant { node, identity } = @renames.take_overwritten(slot) else return
-  if identity is some(known) and @tree.nodes.has(node) { @tree.learn_identity(node, known, false) }
+  if identity is some(known) and @tree.nodes.has(node) { @tree.learn_identity(node, known) }
 }
 
 // Whether a copy may have been made since the first half of a rename that's about to end.

@@ -64,7 +64,7 @@ pub fn Identities.note_new(edit self, node: NodeId) {
   if @earlier(node) is not none { @newcomers.add(node) }
 }
 
-pub fn Identities.learn(edit self, node: NodeId, identity: Identity, is_shared: Bool) {
+pub fn Identities.learn(edit self, node: NodeId, identity: Identity, is_listed_as_shared: Bool) {
   if @of(node) != identity {
     @forget(node)
     earlier = replace(edit @groups.get_or_insert(identity, Group {}).latest, node)
@@ -74,7 +74,7 @@ pub fn Identities.learn(edit self, node: NodeId, identity: Identity, is_shared: 
 
   stays_shared = not @can_move(identity) and not @is_alone(node)
   edit group = @groups[identity]
-  group.is_shared = is_shared or stays_shared
+  group.is_shared = is_listed_as_shared or stays_shared
   group.unwritten.add(node)
 }
 

@@ -6,8 +6,9 @@ import ./tree { Kind }
 
 // A file or a directory, by its whole path from the watched directory. Its stamp is any number that
 // changes when it's written to or replaced, such as a hash of its inode, size and ctime. Its
-// identity is a number that survives a rename, such as a hash of its device and inode, or 0 for
-// none. The same identity with the same stamp has to mean the same contents.
+// identity is a number that survives a rename, such as a hash of its device, inode and time of
+// birth, or 0 for none. The time of birth tells it from the next file to get its inode. The same
+// identity with the same stamp has to mean the same contents.
 pub data Entry { path: [u8], kind: Kind, stamp: u64, identity: u64 = 0 }
 
 pub fn identity_of(entry: Entry) -> Identity? {

@@ -79,7 +79,7 @@ fn Settler.redo_overlapped_work(edit self) {
 
       // Its receipt may be of whatever took its path.
       if work.receipts.get(node)?.replaced is some(identity) {
-        @tree.learn_identity(node, identity, false)
+        @tree.learn_identity(node, identity)
       }
     }
   }

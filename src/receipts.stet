@@ -46,7 +46,7 @@ fn Settler.identify_copy(edit self, node: NodeId, receipt: Receipt) {
   if is_written { @write_links(identity) }
   if @tree.node(node).live is none { return }  // The disk may reuse its identity.
 
-  @tree.learn_identity(node, identity, false)
+  @tree.learn_identity(node, identity)
   if not is_written
       and @overlap.passed_on.get(identity) is some(change)
       and not change.is_in(receipt.stamp) {

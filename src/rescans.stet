@@ -123,7 +123,8 @@ fn Settler.record_entry(
 
   node = @tree.slot(slot).live else panic("the entry was just recorded")
   match identity_of(entry) {
-    some(identity) => @tree.learn_identity(node, identity, sharing[identity.number])
+    some(identity) =>
+      @tree.learn_identity(node, identity, is_listed_as_shared: sharing[identity.number])
     none => @tree.forget_identity(node)
   }
 

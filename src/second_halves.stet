@@ -37,7 +37,7 @@ fn Settler.record_second_half(edit self, at: [u8], kind: Kind, cookie: u64) {
 
   node = @move_in(arrival, transit, slot, kind)
   if arrival is (:maybe_listed | :unknown) and departure?.identity_as(kind) is some(identity) {
-    @tree.learn_identity(node, identity, false)  // What left was paired with another link to it.
+    @tree.learn_identity(node, identity)  // What left was paired with another link to it.
   }
 
   if @needs_rescan(arrival, departure, kind) { @doubt(slot) }

@@ -135,23 +135,35 @@ fn find_or_add_slot(
   slot
 }
 
+// Why something is in transit. Its slot there is named by this tag and a number.
+table Absence | tag: u8 {
+  renamed     | 'r'  // The number is the rename's cookie.
+  missing     | 'm'  // The number is that of the node that a listing lacked.
+}
+
+fn Absence.slot_name(self, number: u64) -> [u8; 9] {
+  var name = [@tag; 9]
+  name[1..].copy_from(number.le_bytes())
+  name
+}
+
 // Returns the slot where the subject of a rename waits for the rename's second half.
 pub fn Tree.transit_slot(edit self, cookie: u64) -> SlotId {
   claim @slots.has(result) and @is_transit_slot(result)
   claim @adds_pending(old self, []) and @keeps_slots(old self)
 
-  @child_slot(@transit, cookie.le_bytes())
+  @child_slot(@transit, Absence.renamed.slot_name(cookie))
 }
 
 pub fn Tree.find_transit_slot(self, cookie: u64) -> SlotId? {
-  @node(@transit).children.get(cookie.le_bytes())
+  @node(@transit).children.get(Absence.renamed.slot_name(cookie))
 }
 
-// Returns a slot beside those, for a node that has gone missing. Its name is longer than a cookie.
+// Returns a slot beside those, for a node that has gone missing.
 pub fn Tree.missing_slot(edit self, node: NodeId) -> SlotId {
   claim @adds_pending(old self, [])
 
-  @child_slot(@transit, concat([node.number().le_bytes(), "?"]))
+  @child_slot(@transit, Absence.missing.slot_name(node.number()))
 }
 
 pub fn Tree.is_transit_slot(self, slot: SlotId) -> Bool { @slot(slot).parent == @transit }
@@ -218,7 +230,9 @@ pub fn Tree.top_above(self, slot: SlotId) -> SlotId {
 pub fn Tree.is_in_transit(self, slot: SlotId) -> Bool { @top_above(slot) != @root }
 
 // Whether it's a listing that put a slot in transit, so that no second half is to come.
-pub fn Tree.is_missing(self, slot: SlotId) -> Bool { @slot(@top_above(slot)).name.size > 8 }
+pub fn Tree.is_missing(self, slot: SlotId) -> Bool {
+  @slot(@top_above(slot)).name.first() == Absence.missing.tag
+}
 
 pub fn Tree.has_left(self, node: NodeId) -> Bool {
   @is_in_transit(@node(node).live else return true)
@@ -418,8 +432,14 @@ pub fn Tree.delete(edit self, slot: SlotId) {
 
 // Changes to the identities, which leave both trees alone.
 
-pub fn Tree.learn_identity(edit self, node: NodeId, identity: Identity, is_shared: Bool) {
-  @identities.learn(node, identity, is_shared)
+// Only a listing can show that an identity is shared, by giving it to several paths.
+pub fn Tree.learn_identity(
+  edit self,
+  node: NodeId,
+  identity: Identity,
+  is_listed_as_shared: Bool = false,
+) {
+  @identities.learn(node, identity, is_listed_as_shared)
   if @nodes.at(node).reported is none { @identities.note_new(node) }
 }
 
