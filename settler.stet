@@ -11,7 +11,7 @@ import ./src/path
 import ./src/plan { Instruction, Plan, lead_to }
 import ./src/renames { Departure, Occupant, Renames }
 import ./src/timers { Millis, Timers, Wait }
-import ./src/tree { Kind, Lookup, Merge, NodeId, Origin, Overwrite, SlotId, Tree }
+import ./src/tree { Kind, Lookup, Merge, NodeId, Overwrite, SlotId, Tree }
 
 // A path is reported once it has had no notification for `quiet_ms`, or `max_wait_ms` after its
 // first unreported change, whichever is sooner.

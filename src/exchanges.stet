@@ -5,9 +5,14 @@
 part of settler
 
 // What to remember of a rename that's about to end. A doubted path may have held something unknown.
-fn Settler.origin_if_overwriting(self, departure: Departure?, destination: SlotId) -> Origin? {
-  if @tree.slot(destination).live is none and not @is_within_doubt(destination) { return none }
-  @tree.origin_at(departure?.source)
+fn Settler.overwrite_at(
+  self,
+  slot: SlotId,
+  departure: Departure?,
+  may_overlap_copy: Bool,
+) -> Overwrite? {
+  if @tree.slot(slot).live is none and not @is_within_doubt(slot) { return none }
+  Overwrite { origin: @tree.origin_at(departure?.source), may_overlap_copy }
 }
 
 // Remembers a second half that's notified below an unknown directory, and so has no node yet.

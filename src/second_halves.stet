@@ -22,7 +22,8 @@ fn Settler.record_second_half(edit self, at: [u8], kind: Kind, cookie: u64) {
   slot = @place(at) else return @note_unplaced_arrival(at, cookie)
   transit = @tree.transit_slot(cookie)
   departure = @renames.take_departure(transit)
-  origin = @origin_if_overwriting(departure, slot)
+  may_overlap_copy = @may_overlap_copy(departure, slot, cookie)
+  overwrite = @overwrite_at(slot, departure, may_overlap_copy)
   if departure is some(first_half) { @recognize_exchange(first_half, slot) }
 
   arrival: Arrival = match (@tree.slot(transit).live, listed) {
@@ -32,16 +33,14 @@ fn Settler.record_second_half(edit self, at: [u8], kind: Kind, cookie: u64) {
     else => :unknown
   }
 
-  may_overlap_copy = @may_overlap_copy(departure, slot, cookie)
   if may_overlap_copy and arrival is not :listed(_) { @distrust_copies(slot) }
-
   node = @move_in(arrival, transit, slot, kind)
   if arrival is (:maybe_listed | :unknown) and departure?.identity_as(kind) is some(identity) {
     @tree.learn_identity(node, identity)  // What left was paired with another link to it.
   }
 
   if @needs_rescan(arrival, departure, kind) { @doubt(slot) }
-  @tree.set_overwrite(node, origin.map(from => Overwrite { origin: from, may_overlap_copy }))
+  @tree.set_overwrite(node, overwrite)
   @end_wait(transit)
   @trace_back(node, @new_wait())  // Its other end may have left while it was in transit.
 }
@@ -93,6 +92,7 @@ fn Settler.move_in(
 ) -> NodeId {
   proved require @timers.wait_of(slot) is not none
   proved require @tree.slots.has(transit) and @tree.is_transit_slot(transit) and transit != slot
+  proved require if arrival is :in_transit(node) { @tree.slot(transit).live == node }
   claim not @tree.is_pending(transit)
 
   if arrival is :in_transit(node) {
