@@ -1,6 +1,7 @@
 // A plain model of a file system, for the disk and for the backup. It panics on any operation that
 // a real one would refuse, and on one that would overwrite a path.
 
+import ../src/plan { Instruction, Item }
 import ../src/tree { Kind }
 
 // `inode` follows a file through renames, and `version` is the number of its last write.
@@ -37,7 +38,7 @@ pub fn Disk.spelled(self) -> List<Text> {
 }
 
 // The path that an instruction names, which has to hold what the instruction says.
-pub fn Disk.path_of(self, bytes: [u8], kind: Kind) -> Text {
+fn Disk.path_of(self, bytes: [u8], kind: Kind) -> Text {
   path = bytes.utf8_lossy()
   if @kind(path) != kind { panic("there's no {kind} at {path}") }
   path
@@ -58,5 +59,16 @@ pub fn Disk.rename(edit self, from: Str, to: Str) {
   for path in @within(from) {
     file = @files.swap_remove(path) else panic("it was just listed")
     @add("{to}{path[from.size..]}", file)
+  }
+}
+
+// Does to a backup what an instruction says. A `rescan` changes nothing there.
+pub fn Disk.apply(edit self, instruction: Instruction, copy_of: fn(Item) -> File) {
+  match instruction {
+    :create(item) => @add(item.path.utf8_lossy(), copy_of(item))
+    :update(item) => @files[@path_of(item.path, item.kind)] = copy_of(item)
+    :move(move) => @rename(@path_of(move.from, move.kind), move.to.utf8_lossy())
+    :delete(item) => @remove(@path_of(item.path, item.kind))
+    :rescan(_) => {}
   }
 }

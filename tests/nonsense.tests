@@ -5,7 +5,6 @@
 import random
 
 import ../settler { Settings, Settler }
-import ../src/plan { Item }
 import ./disk { Disk, File, join }
 import ./story
 
@@ -116,24 +115,16 @@ fn Babbler.poll(edit self) {
   @rescans.clear()
   @copies.clear()
   for instruction in @settler.poll(@now) {
-    if instruction is (:create(item) | :update(item)) {
-      @copies.push(story.spell(item.path, item.kind))
-    }
-
     Log.line("    {story.describe(instruction)}")
+
+    // A copy's version is the time when it was made.
+    @backup.apply(instruction, item => File { kind: item.kind, inode: 0, version: @now, born: 0 })
     match instruction {
-      :create(item) => @backup.add(item.path.utf8_lossy(), @copy_of(item))
-      :update(item) => @backup.files[@backup.path_of(item.path, item.kind)] = @copy_of(item)
-      :move(move) => @backup.rename(@backup.path_of(move.from, move.kind), move.to.utf8_lossy())
-      :delete(item) => @backup.remove(@backup.path_of(item.path, item.kind))
+      :create(item) | :update(item) => @copies.push(story.spell(item.path, item.kind))
       :rescan(top) => @rescans.push(top.utf8_lossy())
+      :move(_) | :delete(_) => {}
     }
   }
-}
-
-// A copy's version is the time when it was made.
-fn Babbler.copy_of(self, item: Item) -> File {
-  File { kind: item.kind, inode: 0, version: @now, born: 0 }
 }
 
 fn Babbler.random_entry(edit self) -> Text {

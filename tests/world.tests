@@ -486,18 +486,14 @@ fn World.drain(edit self) {
 fn World.apply(edit self, instruction: Instruction) {
   Log.line("{@now}:     {story.describe(instruction)}")
   @race()
+  var backup = replace(edit @backup, Disk {})
+  backup.apply(instruction, item => @read(item))
+  @backup = backup
   match instruction {
-    :create(item) => @backup.add(item.path.utf8_lossy(), @read(item))
-    :update(item) => {
-      file = @read(item)
-      @backup.files[@backup.path_of(item.path, item.kind)] = file
-    }
-    :move(move) => @backup.rename(@backup.path_of(move.from, move.kind), move.to.utf8_lossy())
-    :delete(item) => @backup.remove(@backup.path_of(item.path, item.kind))
+    :create(item) | :update(item) => @note_copy(item.path.utf8_lossy())
     :rescan(top) => @rescan(top.utf8_lossy())
+    :move(_) | :delete(_) => {}
   }
-
-  if instruction is (:create(item) | :update(item)) { @note_copy(item.path.utf8_lossy()) }
 }
 
 fn World.note_copy(edit self, path: Str) {
