@@ -8,6 +8,7 @@ import ../src/listing { Entry }
 import ../src/plan { Instruction, Item }
 import ../src/tree { Kind }
 import ./disk { Disk, File, is_within, join }
+import ./kernel { Kernel, Queued }
 import ./story
 
 pub type Action =
@@ -48,8 +49,6 @@ pub type Action =
   // Some random actions will happen in the middle of the daemon's next copies and listings.
   | race(Int)
 
-type Queued { event: Event, path: Text, kind: Kind, cookie: u64 }
-
 // Which identities the daemon gives.
 pub type Numbering =
   | absent
@@ -78,13 +77,10 @@ pub type World {
   settings: Settings,
   now: Int = 0,
   counter: Int = 0,
-  queue: Deque<Queued> = Deque(),
-  held: Deque<Queued> = Deque(),   // The rest of an exchange that's under way.
-  is_exchange_whole: Bool = true,  // None of its notifications has been lost so far.
+  kernel: Kernel = Kernel(),
   late_receipts: List<(Text, File)> = [],
   receipted: Set<Text> = Set(),  // The paths that have had one since the last listing or `finish`.
   clashed_at: Int? = none,  // When one of those last had its first, with another file's identity.
-  room: Int? = none,
   races_left: Int = 0,
   stalls_left: Int = 0,
   owes_listing: Bool = false,  // A rescan of the last poll went unanswered.
@@ -206,7 +202,7 @@ pub fn World.act(edit self, action: Action) -> Bool {
     :poll => @poll()
     :stall(polls) => @stalls_left = polls
     :race(count) => @races_left = count
-    :overflow(room) => if @room is none { @room = room }
+    :overflow(room) => @kernel.limit(room)
   }
 
   @review_changes()
@@ -242,7 +238,7 @@ fn World.start_rename(edit self, from: Str, to: Str) -> Bool {
 }
 
 fn World.lose_rename(edit self, from: Str, to: Str) {
-  @room = min(@room else 0, 0)
+  @kernel.fill()
   _ = @act(:rename(from, to))
 }
 
@@ -311,22 +307,22 @@ fn World.pause_in_rename(edit self, to: Str, pause: Int) {
 
 // The disk is still until all four notifications are queued.
 fn World.exchange(edit self, a: Str, b: Str, is_slow: Bool) {
+  var halves = List<Queued>()
   for (from, to) in [(a, b), (b, a)] {
     @counter += 1
     kind = @disk.kind(from) else panic("{from} isn't there")
-    @held.push_back(Queued { event: :moved_from, path: from, kind, cookie: u64(@counter) })
-    @held.push_back(Queued { event: :moved_to, path: to, kind, cookie: u64(@counter) })
+    halves.push(Queued { event: :moved_from, path: from, kind, cookie: u64(@counter) })
+    halves.push(Queued { event: :moved_to, path: to, kind, cookie: u64(@counter) })
   }
 
   for (from, to) in [(a, "spare"), (b, a), ("spare", b)] { @disk.rename(from, to) }
 
   races = replace(edit @races_left, 0)
-  @is_exchange_whole = true
-  while @held.pop_front() is some(next) {
+  @kernel.start_exchange(halves)
+  while @kernel.next_in_exchange() is some(next) {
     @is_blind = true
-    if (@room else 1) <= 0 { @is_exchange_whole = false }
     @enqueue(next)
-    if is_slow and not @held.is_empty() and @rng.below(2) == 0 {
+    if is_slow and @kernel.is_in_exchange() and @rng.below(2) == 0 {
       @poll()
       @sleep(@rng.below(2) * @rng.below(@settings.max_wait_ms + 2))
     }
@@ -352,7 +348,7 @@ fn World.write(edit self, path: Str) {
 }
 
 fn World.lose_writes(edit self, top: Str) {
-  @room = min(@room else 0, 0)
+  @kernel.fill()
   for path in @disk.within(top) {
     @write(path)
     @emit(:modified, path)
@@ -371,15 +367,10 @@ fn World.restore(edit self) {
 
 fn World.enqueue(edit self, take next: Queued) {
   Log.line("{@now}: {next.event} {next.path}")  // The log is shown if the test fails.
-  if @room == 0 {
+  if not @kernel.push(next) {
     Log.line("(lost)")
-    @queue.push_back(Queued { event: :lost, path: "", kind: :directory, cookie: 0 })
     @is_blind = true
-  } else if (@room else 1) > 0 {
-    @queue.push_back(next)
   }
-
-  @room = @room.map(room => room - 1)
 }
 
 fn World.emit(edit self, event: Event, path: Str) {
@@ -474,8 +465,7 @@ fn World.pass_time(edit self, now: Int) {
 }
 
 fn World.drain(edit self) {
-  @room = none
-  while @queue.pop_front() is some(next) {
+  for next in @kernel.drain() {
     @settler.notify(
       Notification { event: next.event, path: next.path, kind: next.kind, cookie: next.cookie },
       @now,
@@ -563,10 +553,8 @@ fn World.list(edit self, top: Str) -> List<(Text, File)> {
     if @disk.files.get(path) is some(file) { found.push((path, file)) }
     if @disk.kind(path) != :directory { continue }
 
-    // The kernel has a directory locked until an exchange in it is over.
-    is_locked = @held.any(next => join(path, next.path.split('/').last() else "") == next.path)
-    if is_locked and not (@lists_in_exchanges and @is_exchange_whole) {
-      while @held.pop_front() is some(next) { @enqueue(next) }
+    if @kernel.is_locked(path) and not (@lists_in_exchanges and @kernel.is_exchange_whole) {
+      while @kernel.next_in_exchange() is some(next) { @enqueue(next) }
     }
 
     @race()
