@@ -32,6 +32,10 @@ pub fn Disk.within(self, top: Str) -> List<Text> {
   @files.keys().filter(path => is_within(path, top)).sorted()
 }
 
+pub fn Disk.inodes_within(self, top: Str) -> List<Int> {
+  @within(top).map(path => @files[path].inode)
+}
+
 // Each path, in order, with a slash after a directory's.
 pub fn Disk.spelled(self) -> List<Text> {
   @files.map((path, file) => if file.kind == :directory { "{path}/" } else { path }).sorted()

@@ -7,6 +7,7 @@ import ../settler { Event, Notification, Settings, Settler }
 import ../src/listing { Entry }
 import ../src/plan { Instruction, Item }
 import ../src/tree { Kind }
+import ./checker { Checker, check_backup }
 import ./disk { Disk, File, is_within, join }
 import ./kernel { Kernel, Queued }
 import ./story
@@ -85,16 +86,8 @@ pub type World {
   stalls_left: Int = 0,
   owes_listing: Bool = false,  // A rescan of the last poll went unanswered.
   rng: random.Rng,
-  linked: Set<Int> = Set(),  // The inodes that have had several paths.
-  listed_at: Int? = none,
   listed_versions: Map<Int, Int> = Map(),  // By inode.
-  // While the library can't know what's on the disk, only the final state is checked.
-  is_blind: Bool = false,
-  // Since the last poll, a directory has arrived that the library may have given up on.
-  has_late_directory: Bool = false,
-  // When each version was written, for as long as the backup is owed it.
-  owed_writes: List<(File, Int)> = [],
-  owed_changes: List<Change> = [],
+  checker: Checker,
   lock: Lock = :free_from(0),
 }
 
@@ -102,11 +95,13 @@ pub type World {
 // each one counts as a file of its own, however often the name is used.
 type Lock = held_since(Int) | free_from(Int)
 
-// The backup is owed a change until it has, at that path, something that the disk has had since.
-type Change { path: Text, time: Int, states_since: List<File?> = [] }
-
 pub fn World.new(settings: Settings, seed: u64) -> World {
-  World { settler: Settler(settings, []), settings, rng: random.new(seed) }
+  World {
+    settler: Settler(settings, []),
+    settings,
+    rng: random.new(seed),
+    checker: Checker(settings),
+  }
 }
 
 // Does nothing, and returns false, if the disk would refuse the action.
@@ -170,9 +165,9 @@ pub fn World.act(edit self, action: Action) -> Bool {
 
       @drain()
       @disk.add(to, @disk.files[from])
-      @owe_change(:created, to)
-      @linked.add(@disk.files[to].inode)
-      @excuse_new_links(to)
+      @checker.owe_replacement(to, @now)
+      @checker.note_link(@disk.files[to].inode)
+      @checker.excuse_links(@disk.inodes_within(to), @now)
       if action is :link(_, _) { @rescan("") } else { @notify_link(from, to) }
     }
     :lost_round_trip(from, to, pause) => {
@@ -193,7 +188,7 @@ pub fn World.act(edit self, action: Action) -> Bool {
       @add(path, kind)
       @emit(:moved_to, path)
       if kind == :directory {
-        @is_blind = true
+        @checker.is_blind = true
         @counter += 1
         @add("{path}/a", :file)
       }
@@ -242,15 +237,6 @@ fn World.lose_rename(edit self, from: Str, to: Str) {
   _ = @act(:rename(from, to))
 }
 
-// A shared identity shows no move, so a link that a listing finds has a wait of its own. The other
-// paths are still owed their changes.
-fn World.excuse_new_links(edit self, top: Str) {
-  found = @disk.within(top).map(path => @disk.files[path].inode).filter(inode => @linked.has(inode))
-  for edit owed in @owed_writes {
-    if found.has(owed.0.inode) { owed.1 = @now }
-  }
-}
-
 fn World.notify_link(edit self, from: Str, to: Str) {
   @emit(:created, to)
   if @rng.below(2) == 0 {
@@ -270,12 +256,11 @@ fn World.rename_and_list(edit self, from: Str, to: Str) {
   kind = @disk.kind(from) else panic("{from} isn't there")
   if @disk.files.has(to) { @disk.remove(to) }
   @disk.rename(from, to)
-  @owe_change(:moved_from, from)
-  @owe_change(:moved_to, to)
-  @excuse_new_links(to)
+  for end in [from, to] { @checker.owe_replacement(end, @now) }
+  @checker.excuse_links(@disk.inodes_within(to), @now)
 
   // Without an identity, this is a new file with a new wait.
-  if @numbering != :exact { @is_blind = true }
+  if @numbering != :exact { @checker.is_blind = true }
 
   for end in if @rng.below(2) == 0 { [from, to] } else { [to, from] } {
     if end == from and @rng.below(2) == 0 {
@@ -292,17 +277,13 @@ fn World.rename_and_list(edit self, from: Str, to: Str) {
 // The disk is still meanwhile, as the kernel has the rename's directories locked. The library may
 // give up on the second half, so the writes to what moved are only owed from when that comes.
 fn World.pause_in_rename(edit self, to: Str, pause: Int) {
-  moved = @disk.within(to).map(path => @disk.files[path].inode)
-  for edit owed in @owed_writes {
-    if moved.has(owed.0.inode) { owed.1 = @now + pause }
-  }
-
+  @checker.restart_writes(@disk.inodes_within(to), @now + pause)
   races = replace(edit @races_left, 0)
   @review_changes()
   @poll()
   @sleep(pause)
   @races_left = races
-  @has_late_directory = @disk.kind(to) == :directory
+  @checker.has_late_directory = @disk.kind(to) == :directory
 }
 
 // The disk is still until all four notifications are queued.
@@ -320,7 +301,7 @@ fn World.exchange(edit self, a: Str, b: Str, is_slow: Bool) {
   races = replace(edit @races_left, 0)
   @kernel.start_exchange(halves)
   while @kernel.next_in_exchange() is some(next) {
-    @is_blind = true
+    @checker.is_blind = true
     @enqueue(next)
     if is_slow and @kernel.is_in_exchange() and @rng.below(2) == 0 {
       @poll()
@@ -328,14 +309,14 @@ fn World.exchange(edit self, a: Str, b: Str, is_slow: Bool) {
     }
   }
 
-  @is_blind = true
+  @checker.is_blind = true
   @races_left = races
 }
 
 fn World.add(edit self, path: Str, kind: Kind) {
   file = File { kind, inode: @counter, version: @counter, born: @now }
   @disk.add(path, file)
-  @owed_writes.push((file, @now))
+  @checker.owe_write(file, @now)
 }
 
 fn World.write(edit self, path: Str) {
@@ -344,7 +325,7 @@ fn World.write(edit self, path: Str) {
     if @disk.files[link].inode == inode { @disk.files[link].version = @counter }
   }
 
-  @owed_writes.push((@disk.files[path], @now))
+  @checker.owe_write(@disk.files[path], @now)
 }
 
 fn World.lose_writes(edit self, top: Str) {
@@ -359,7 +340,7 @@ fn World.restore(edit self) {
   for path in @disk.within("") {
     version = @listed_versions.get(@disk.files[path].inode) else continue
     if version == @disk.files[path].version { continue }
-    @is_blind = true  // What's owed is only tracked for versions that go up.
+    @checker.is_blind = true  // What's owed is only tracked for versions that go up.
     @disk.files[path].version = version
     @emit(:modified, path)
   }
@@ -369,32 +350,23 @@ fn World.enqueue(edit self, take next: Queued) {
   Log.line("{@now}: {next.event} {next.path}")  // The log is shown if the test fails.
   if not @kernel.push(next) {
     Log.line("(lost)")
-    @is_blind = true
+    @checker.is_blind = true
   }
 }
 
 fn World.emit(edit self, event: Event, path: Str) {
   kind = @disk.kind(path) else panic("{path} isn't there")
   @enqueue(Queued { event, path, kind, cookie: u64(@counter) })
-  @owe_change(event, path)
-}
-
-fn World.owe_change(edit self, event: Event, path: Str) {
-  // A change inside a directory that has come or gone is no longer a change to that path.
-  if event != :modified {
-    @owed_changes.retain(change => change.path == path or not is_within(change.path, path))
+  if event == :modified {
+    @checker.owe_change(path, @now)
+  } else {
+    @checker.owe_replacement(path, @now)
   }
-
-  @owed_changes.push(Change { path, time: @now })
 }
 
 fn World.review_changes(edit self) {
   @review_lock()
-  for edit change in @owed_changes {
-    change.states_since.push_unique(@disk.files.get(change.path))
-  }
-
-  @owed_changes.retain(change => not change.states_since.has(@backup.files.get(change.path)))
+  @checker.review_changes(@disk, @backup)
 }
 
 // Meanwhile the daemon polls only when the library asks it to.
@@ -407,7 +379,7 @@ fn World.sleep(edit self, time: Int) {
   }
 
   @pass_time(end)
-  if @settler.next_poll() is none and not @owes_listing { @is_blind = false }
+  if @settler.next_poll() is none and not @owes_listing { @checker.is_blind = false }
 }
 
 fn World.poll(edit self) {
@@ -421,14 +393,9 @@ fn World.poll(edit self) {
   is_stalled = @stalls_left > 0
   if is_stalled { @stalls_left -= 1 }
   @owes_listing = is_stalled and instructions.any(each => each is :rescan(_))
-  if @owes_listing { @is_blind = true }
+  if @owes_listing { @checker.is_blind = true }
   for instruction in instructions {
     if not is_stalled or instruction is not :rescan(_) { @apply(instruction) }
-  }
-
-  // If it did give up, that directory is as unknown as one from outside.
-  if replace(edit @has_late_directory, false) and instructions.any(each => each is :rescan(_)) {
-    @is_blind = true
   }
 
   @drain()
@@ -437,31 +404,17 @@ fn World.poll(edit self) {
     @give_receipt(path, file)
   }
 
-  if @is_blind { (@owed_changes, @owed_writes) = ([], []) }
-  @review_changes()
-  @owed_writes.retain(((write, _)) => {
-    @disk.files.any((_, file) => file.inode == write.inode)
-      and not @backup.files.any(
-        (_, file) => file.inode == write.inode and file.version >= write.version
-      )
-  })
+  @review_lock()
+  @checker.review_poll(
+    @disk,
+    @backup,
+    asked_for_rescan: instructions.any(each => each is :rescan(_)),
+  )
 }
 
 fn World.pass_time(edit self, now: Int) {
   @now = max(@now, now)
-  if @is_blind { return }
-  for change in @owed_changes {
-    if @now > change.time + @settings.max_wait_ms {
-      panic("{change.path} is stale after the maximum wait")
-    }
-  }
-
-  for (write, time) in @owed_writes {
-    if @now > time + @settings.max_wait_ms
-        and @disk.files.any((_, file) => file.inode == write.inode) {
-      panic("write {write.version} is unreported after the maximum wait")
-    }
-  }
+  @checker.check_deadlines(@disk, @now)
 }
 
 fn World.drain(edit self) {
@@ -524,7 +477,7 @@ pub fn World.rescan(edit self, top: Str) {
 
   Log.line("{@now}: listed /{top} {found.map(((path, file)) => "{path}#{file.inode}").join(" ")}")
   @settler.rescanned(top, entries, @now)
-  @listed_at = @now
+  @checker.note_listing(@now)
   @receipted.clear()
   for (_, file) in found { @listed_versions[file.inode] = file.version }
 }
@@ -540,7 +493,7 @@ fn World.identity_and_stamp(self, file: File) -> (u64, u64) {
 fn World.race(edit self) {
   while @races_left > 0 and @rng.below(2) == 0 {
     @races_left -= 1
-    @is_blind = true
+    @checker.is_blind = true
     _ = @act(@random_change())
   }
 }
@@ -568,21 +521,11 @@ fn World.list(edit self, top: Str) -> List<(Text, File)> {
 fn World.read(self, item: Item) -> File {
   path = item.path.utf8_lossy()
   if @disk.kind(path) != item.kind {
-    if not @is_blind { panic("the disk has no {item.kind} at {path}") }
+    if not @checker.is_blind { panic("the disk has no {item.kind} at {path}") }
     return File { kind: item.kind, inode: 0, version: 0, born: 0 }  // An empty stand-in.
   }
 
-  // A lock, or a file with a name of its own, lasts for a quiet period before it's reported. The
-  // exception is in a directory that's just as new, at a path that has reached the maximum wait. To
-  // the library, a directory that it first saw in a listing is as new as that listing.
-  young = @disk.files.filter(
-    (other, file) => is_within(path, other) and @now < file.born + @settings.quiet_ms
-  )
-  may_be_in_new_directory =
-    young.size > 1 or (@listed_at is some(time) and @now < time + @settings.quiet_ms)
-  is_excused = @is_blind or (@now >= @settings.max_wait_ms and may_be_in_new_directory)
-  is_own_file = path.contains("unique") or path.ends_with("lock")
-  if is_own_file and young.has(path) and not is_excused { panic("{path} is too new") }
+  @checker.check_copy(@disk, path, @now)
   @disk.files[path]
 }
 
@@ -594,19 +537,14 @@ pub fn World.finish(edit self) {
   @sleep(max(@settings.quiet_ms, 1))  // What waited for a listing is looked at 1 ms later at best.
 
   // A receipt may show that another link is stale, which then has a wait of its own.
-  if @receipts != :withheld and not @linked.is_empty() { @sleep(@settings.quiet_ms) }
+  if @receipts != :withheld and @checker.has_seen_links() { @sleep(@settings.quiet_ms) }
 
   // Files that only share an identity look like such links, but just at the first receipt of each.
   while @clashed_at is some(time) and @now < time + @settings.quiet_ms {
     @sleep(time + @settings.quiet_ms - @now)
   }
 
-  if @backup != @disk {
-    wrong = @disk.files.filter((path, file) => @backup.files.get(path) != file)
-    Log.line("missing or stale: {wrong.keys()}")
-    panic("the backup has {@backup.files}, and the disk {@disk.files}")
-  }
-
+  check_backup(@disk, @backup)
   if @settler.next_poll() is not none { panic("something is still waiting") }
 }
 
