@@ -1,8 +1,9 @@
 import random
 
 import ./tests/disk { Disk }
+import ./tests/drawing { Troubles, act_at_random, exchange_at_random }
 import ./tests/nonsense { Babbler }
-import ./tests/world { Action, Numbering, Receipts, Troubles, World }
+import ./tests/world { Action, Numbering, Receipts, World }
 
 // Only the root and the directory for renames in transit are kept besides what's on the disk.
 fn Settler.expect_no_leaks(self, on_disk: Disk) {
@@ -22,18 +23,35 @@ fn random_settings(seed: u64) -> Settings {
   Settings { quiet_ms, max_wait_ms: quiet_ms + [0, 3, 10, 1000][rng.below(4)] }
 }
 
+fn random_world(seed: u64, numbering: Numbering, receipts: Receipts) -> World {
+  var world = World(random_settings(seed), seed)
+  (world.numbering, world.receipts) = (numbering, receipts)
+  world
+}
+
+fn World.finish_without_leaks(edit self) {
+  @finish()
+  @settler.expect_no_leaks(@disk)
+}
+
 fn run_at_random(
   seed: u64,
   troubles: Troubles,
   numbering: Numbering = :absent,
   receipts: Receipts = :withheld,
 ) {
-  var world = World(random_settings(seed), seed)
-  world.numbering = numbering
-  world.receipts = receipts
-  for _ in 0..150 { _ = world.act(world.random_action(troubles)) }
-  world.finish()
-  world.settler.expect_no_leaks(world.disk)
+  var world = random_world(seed, numbering, receipts)
+  act_at_random(edit world, troubles)
+  world.finish_without_leaks()
+}
+
+// The same for a seed whose story once failed. Returns the count of its steps and the time of its
+// end, which show whether the seed still draws that story.
+fn rerun(seed: u64, troubles: Troubles, numbering: Numbering, receipts: Receipts) -> (Int, Int) {
+  var world = random_world(seed, numbering, receipts)
+  act_at_random(edit world, troubles)
+  world.finish_without_leaks()
+  (world.counter, world.now)
 }
 
 test "the backup follows a disk that changes at random" (seed: u64) {
@@ -85,9 +103,8 @@ test "an exchange is backed up whatever is known of its paths, and whenever they
     var world = World(random_settings(seed), seed +% u64(story))
     (world.numbering, world.lists_in_exchanges) = (numbering, true)
     if story % 2 == 0 { world.receipts = :patchy }
-    world.exchange_at_random()
-    world.finish()
-    world.settler.expect_no_leaks(world.disk)
+    exchange_at_random(edit world)
+    world.finish_without_leaks()
   }
 }
 
@@ -110,13 +127,15 @@ test "the backup catches up after any trouble, whichever receipts come" (seed: u
 
 test "files that share an identity settle, though a missing receipt costs another round" {
   troubles = Troubles { losses: true, races: true, odd_polls: true, listed_renames: true }
-  run_at_random(2733637356853908853, troubles, :unreliable, :patchy)
+  expect rerun(2733637356853908853, troubles, :unreliable, :patchy) == (156, 165)
 }
 
 test "the backup catches up when a second half only seems to have been listed" {
   troubles = Troubles { losses: true, odd_polls: true }
-  run_at_random(22435, Troubles { ..troubles, races: true, listed_renames: true }, :exact)
-  run_at_random(each(82635, 84845), troubles, :unreliable)
+  more_troubles = Troubles { ..troubles, races: true, listed_renames: true }
+  expect rerun(22435, more_troubles, :exact, :withheld) == (182, 84)
+  expect rerun(82635, troubles, :unreliable, :withheld) == (153, 167)
+  expect rerun(84845, troubles, :unreliable, :withheld) == (155, 314)
 }
 
 test "receipts don't keep a write from a link that was listed" (seed: u64) {
@@ -128,10 +147,9 @@ test "the backup follows writes through links that only receipts show" (seed: u6
 }
 
 test "a rescan copies no file again if each copy had its receipt" (seed: u64) {
-  var world = World(random_settings(seed), seed)
-  (world.numbering, world.receipts) = each((Numbering.absent, Receipts.prompt), (:exact, :tardy))
-  troubles = Troubles { losses: true, races: true }
-  for _ in 0..150 { _ = world.act(world.random_action(troubles)) }
+  (numbering, receipts) = each((Numbering.absent, Receipts.prompt), (:exact, :tardy))
+  var world = random_world(seed, numbering, receipts)
+  act_at_random(edit world, Troubles { losses: true, races: true })
   world.finish()
 
   world.files_copied = 0
@@ -202,8 +220,7 @@ test "input that fits no real disk gives instructions that fit the backup" (seed
 
 fn try_all(world: World, actions: [Action], depth: Int) -> Int {
   var finished = copy world
-  finished.finish()
-  finished.settler.expect_no_leaks(finished.disk)
+  finished.finish_without_leaks()
 
   var stories = 1
   for action in if depth > 0 { actions } else { [] } {

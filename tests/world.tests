@@ -8,7 +8,8 @@ import ../src/listing { Entry }
 import ../src/plan { Instruction, Item }
 import ../src/tree { Kind }
 import ./checker { Checker, check_backup }
-import ./disk { Disk, File, is_within, join }
+import ./disk { Disk, File, is_within }
+import ./drawing { Lock, change_at_random }
 import ./kernel { Kernel, Queued }
 import ./story
 
@@ -74,10 +75,10 @@ pub type World {
   pub files_copied: Int = 0,
   pub settler: Settler,
   pub disk: Disk = Disk {},
-  backup: Disk = Disk {},
-  settings: Settings,
-  now: Int = 0,
-  counter: Int = 0,
+  pub backup: Disk = Disk {},
+  pub settings: Settings,
+  pub now: Int = 0,
+  pub counter: Int = 0,
   kernel: Kernel = Kernel(),
   late_receipts: List<(Text, File)> = [],
   receipted: Set<Text> = Set(),  // The paths that have had one since the last listing or `finish`.
@@ -85,15 +86,11 @@ pub type World {
   races_left: Int = 0,
   stalls_left: Int = 0,
   owes_listing: Bool = false,  // A rescan of the last poll went unanswered.
-  rng: random.Rng,
+  pub rng: random.Rng,
   listed_versions: Map<Int, Int> = Map(),  // By inode.
   checker: Checker,
-  lock: Lock = :free_from(0),
+  pub lock: Lock = :free_from(0),
 }
-
-// The disk has at most one file named "lock". It's always gone for longer than it was there, so
-// each one counts as a file of its own, however often the name is used.
-type Lock = held_since(Int) | free_from(Int)
 
 pub fn World.new(settings: Settings, seed: u64) -> World {
   World {
@@ -202,18 +199,6 @@ pub fn World.act(edit self, action: Action) -> Bool {
 
   @review_changes()
   true
-}
-
-fn World.lock_path(self) -> Text? {
-  @disk.files.keys().first_where(path => path.ends_with("lock"))
-}
-
-fn World.review_lock(edit self) {
-  match (@lock, @lock_path()) {
-    (:free_from(_), some(_)) => @lock = :held_since(@now)
-    (:held_since(start), none) => @lock = :free_from(@now + (@now - start) + 1)
-    else => {}
-  }
 }
 
 fn World.can_rename(self, from: Str, to: Str) -> Bool {
@@ -365,7 +350,7 @@ fn World.emit(edit self, event: Event, path: Str) {
 }
 
 fn World.review_changes(edit self) {
-  @review_lock()
+  @lock.review(@disk, @now)
   @checker.review_changes(@disk, @backup)
 }
 
@@ -404,7 +389,7 @@ fn World.poll(edit self) {
     @give_receipt(path, file)
   }
 
-  @review_lock()
+  @lock.review(@disk, @now)
   @checker.review_poll(
     @disk,
     @backup,
@@ -417,7 +402,7 @@ fn World.pass_time(edit self, now: Int) {
   @checker.check_deadlines(@disk, @now)
 }
 
-fn World.drain(edit self) {
+pub fn World.drain(edit self) {
   for next in @kernel.drain() {
     @settler.notify(
       Notification { event: next.event, path: next.path, kind: next.kind, cookie: next.cookie },
@@ -494,7 +479,7 @@ fn World.race(edit self) {
   while @races_left > 0 and @rng.below(2) == 0 {
     @races_left -= 1
     @checker.is_blind = true
-    _ = @act(@random_change())
+    change_at_random(edit self)
   }
 }
 
@@ -546,118 +531,4 @@ pub fn World.finish(edit self) {
 
   check_backup(@disk, @backup)
   if @settler.next_poll() is not none { panic("something is still waiting") }
-}
-
-// What a story has besides plain changes. Losses and races keep the library from knowing what's on
-// the disk.
-pub data Troubles {
-  losses: Bool = false,
-  races: Bool = false,
-  odd_polls: Bool = false,
-  locks: Bool = false,
-  listed_renames: Bool = false,
-  links: Bool = false,
-  notified_links: Bool = false,
-  delays: Bool = false,  // The daemon is busy, or slow to list.
-}
-
-pub fn World.random_action(edit self, troubles: Troubles) -> Action {
-  match @rng.below(40) {
-    0 if troubles.losses => :overflow(@rng.below(4))
-    1 if troubles.losses => :move_in(@random_place(), :directory)
-    2..=3 if troubles.races => :race(@rng.below(12))
-    10 if troubles.losses => :exchange(@random_place(), @random_place())
-    4..=7 => :sleep(@rng.below(@settings.quiet_ms + 1))
-    8..=9 => :sleep(@rng.below(3 * @settings.quiet_ms + 1))
-    11..=13 if troubles.odd_polls => :poll
-    14..=20 if troubles.odd_polls => match @random_change() {
-      :rename(from, to) => {
-        pause = @rng.below(2) * @rng.below(@settings.quiet_ms + 2)
-        is_lossy = troubles.losses and @rng.below(4) == 0
-        if is_lossy { :lossy_rename(from, to, pause) } else { :slow_rename(from, to, pause) }
-      }
-      other => other
-    }
-    32..=34 if troubles.losses and troubles.odd_polls =>
-      :slow_exchange(@random_place(), @random_place())
-    35..=36 if troubles.losses => :restore
-    21..=31 if troubles.locks => @random_lock_action()
-    21..=31 if troubles.listed_renames => match @random_change() {
-      :rename(from, to) => :listed_rename(from, to)
-      other => other
-    }
-    37..=39 if troubles.links => :link(@random_place(), @random_place())
-    37..=39 if troubles.notified_links => :notified_link(@random_place(), @random_place())
-    37 if troubles.delays => :stall(@rng.below(12))
-    38..=39 if troubles.delays =>
-      :lost_round_trip(@random_place(), @random_place(), @rng.below(2 * @settings.max_wait_ms + 1))
-    else => @random_change()
-  }
-}
-
-// Builds a small tree, whose making may go unnotified from any point on, and makes slow exchanges
-// in it.
-pub fn World.exchange_at_random(edit self) {
-  paths = ["a", "b", "a/a", "a/b", "b/a", "a/a/a", "a/a/b"]
-  unknown_from = @rng.below(paths.size + 1)
-  for index, path in paths {
-    if index == unknown_from {
-      if @rng.below(2) == 0 { @finish() }
-      _ = @act(:overflow(0))
-    }
-
-    _ = @act(:create(path, if @rng.below(path.size + 2) < 3 { :directory } else { :file }))
-  }
-
-  @drain()
-  for _ in 0..=@rng.below(3) {
-    _ = @act(:stall(@rng.below(3)))
-    existing = @disk.within("")
-    _ = @act(
-      :slow_exchange(existing[@rng.below(existing.size)], existing[@rng.below(existing.size)])
-    )
-  }
-}
-
-// The lock is released by deleting it, or as a temporary file is, by renaming it.
-fn World.random_lock_action(edit self) -> Action {
-  if @lock_path() is some(path) {
-    return match @rng.below(4) {
-      0 => :sleep(1)
-      1 => :rename(path, @random_place())
-      else => :delete(path)
-    }
-  }
-
-  is_free = @lock is :free_from(time)
-    and time <= @now
-    and not @backup.files.any((path, _) => path.ends_with("lock"))
-  if is_free { :create(join(@random_directory(), "lock"), :file) } else { :sleep(1) }
-}
-
-fn World.random_change(edit self) -> Action {
-  place = @random_place()
-  reusable = @disk.within("").filter(path => not path.contains("unique"))
-  existing = @rng.choice(reusable) else place
-  match @rng.below(19) {
-    0..=1 => :create(place, :file)
-    2..=4 => :create(place, :directory)
-    5 => :create("{place}-unique{@counter}", :file)
-    6..=7 => :write(existing)
-    8 => :delete(existing)
-    9 => if @rng.below(2) == 0 { :move_out(existing) } else { :move_in(place, :file) }
-    10..=11 => :rename_and_write(existing, place)
-    else => :rename(existing, place)
-  }
-}
-
-// Chooses among few names, so that actions often collide.
-fn World.random_place(edit self) -> Text {
-  directory = @random_directory()
-  join(directory, ["a", "b", "c"][@rng.below(3)])
-}
-
-fn World.random_directory(edit self) -> Text {
-  directories: List<Text> = [""] + @disk.within("").filter(path => @disk.kind(path) == :directory)
-  directories[@rng.below(directories.size)]
 }
