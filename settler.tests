@@ -1,9 +1,10 @@
 import random
 
+import ./tests/daemon { Numbering, Receipts }
 import ./tests/disk { Disk }
 import ./tests/drawing { Troubles, act_at_random, exchange_at_random }
 import ./tests/nonsense { Babbler }
-import ./tests/world { Action, Numbering, Receipts, World }
+import ./tests/world { Action, World }
 
 // Only the root and the directory for renames in transit are kept besides what's on the disk.
 fn Settler.expect_no_leaks(self, on_disk: Disk) {
@@ -25,13 +26,13 @@ fn random_settings(seed: u64) -> Settings {
 
 fn random_world(seed: u64, numbering: Numbering, receipts: Receipts) -> World {
   var world = World(random_settings(seed), seed)
-  (world.numbering, world.receipts) = (numbering, receipts)
+  (world.daemon.numbering, world.daemon.receipts) = (numbering, receipts)
   world
 }
 
 fn World.finish_without_leaks(edit self) {
   @finish()
-  @settler.expect_no_leaks(@disk)
+  @daemon.settler.expect_no_leaks(@disk)
 }
 
 fn run_at_random(
@@ -101,8 +102,8 @@ test "an exchange is backed up whatever is known of its paths, and whenever they
   numbering = each(Numbering.all)
   for story in 0..20 {
     var world = World(random_settings(seed), seed +% u64(story))
-    (world.numbering, world.lists_in_exchanges) = (numbering, true)
-    if story % 2 == 0 { world.receipts = :patchy }
+    (world.daemon.numbering, world.daemon.lists_in_exchanges) = (numbering, true)
+    if story % 2 == 0 { world.daemon.receipts = :patchy }
     exchange_at_random(edit world)
     world.finish_without_leaks()
   }
@@ -152,23 +153,23 @@ test "a rescan copies no file again if each copy had its receipt" (seed: u64) {
   act_at_random(edit world, Troubles { losses: true, races: true })
   world.finish()
 
-  world.files_copied = 0
-  world.rescan("")
+  world.daemon.files_copied = 0
+  daemon.rescan(edit world, "")
   world.finish()
-  expect world.files_copied == 0
+  expect world.daemon.files_copied == 0
 }
 
 test "no file is copied for moves alone, however they're made known" (seed: u64) {
   var world = World(Settings { quiet_ms: 10, max_wait_ms: 100 }, seed), rng = random.new(seed)
-  world.numbering = :exact
-  world.receipts = each(:withheld, :prompt)
+  world.daemon.numbering = :exact
+  world.daemon.receipts = each(:withheld, :prompt)
   for path in ["a", "b", "a/a", "a/a/a"] { expect world.act(:create(path, :directory)) }
   for path in ["c", "a/b", "a/c", "b/a", "a/a/b"] { expect world.act(:create(path, :file)) }
   world.finish()
-  if world.receipts == :withheld { world.rescan("") }
+  if world.daemon.receipts == :withheld { daemon.rescan(edit world, "") }
   world.finish()
 
-  world.files_copied = 0
+  world.daemon.files_copied = 0
   if each(false, true) { expect world.act(:overflow(0)) }
   for _ in 0..rng.below(30) {
     paths = world.disk.within("")
@@ -183,7 +184,7 @@ test "no file is copied for moves alone, however they're made known" (seed: u64)
   }
 
   world.finish()
-  expect world.files_copied == 0
+  expect world.daemon.files_copied == 0
 }
 
 // Each path of the live tree, in order, with a slash after a directory's.

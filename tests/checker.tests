@@ -1,7 +1,8 @@
 // Keeps track of what the backup is owed, and panics if that comes too late or too soon.
 
 import ../settler { Settings }
-import ./disk { Disk, File, is_within }
+import ../src/plan { Item }
+import ./disk { Disk, File, is_within, stand_in }
 
 pub type Checker {
   settings: Settings,
@@ -98,10 +99,22 @@ pub fn Checker.check_deadlines(self, on_disk: Disk, now: Int) {
   }
 }
 
+// Returns what a copy gets, and checks that it's asked for at a fair time.
+pub fn Checker.checked_copy(self, on_disk: Disk, item: Item, now: Int) -> File {
+  path = item.path.utf8_lossy()
+  if on_disk.kind(path) != item.kind {
+    if not @is_blind { panic("the disk has no {item.kind} at {path}") }
+    return stand_in(item.kind)
+  }
+
+  @check_age(on_disk, path, now)
+  on_disk.files[path]
+}
+
 // A lock, or a file with a name of its own, lasts for a quiet period before it's copied. The
 // exception is in a directory that's just as new, at a path that has reached the maximum wait. To
 // the library, a directory that it first saw in a listing is as new as that listing.
-pub fn Checker.check_copy(self, on_disk: Disk, path: Str, now: Int) {
+fn Checker.check_age(self, on_disk: Disk, path: Str, now: Int) {
   young = on_disk.files.filter(
     (other, file) => is_within(path, other) and now < file.born + @settings.quiet_ms
   )

@@ -9,6 +9,10 @@ pub data File { kind: Kind, inode: Int, version: Int, born: Int }
 
 pub fn File.stamp(self) -> u64 { u64(@inode * 1_000_000 + @version) }
 
+// What a daemon leaves in its backup when the disk no longer has what it's told to copy.
+pub fn stand_in(kind: Kind) -> File { File { kind, inode: 0, version: 0, born: 0 } }
+pub fn File.is_stand_in(self) -> Bool { @inode == 0 }
+
 pub data Disk { files: Map<Text, File> = Map() }
 
 pub fn is_within(path: Str, top: Str) -> Bool {

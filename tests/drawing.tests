@@ -1,6 +1,7 @@
 // Draws random stories for a World. Some tests keep a seed whose story once failed, and any change
 // to the number or the order of the draws would give them other stories.
 
+import ./daemon
 import ./disk { Disk, join }
 import ./world { Action, World }
 
@@ -96,7 +97,7 @@ pub fn exchange_at_random(edit world: World) {
     _ = world.act(:create(path, if is_directory { :directory } else { :file }))
   }
 
-  world.drain()
+  daemon.drain(edit world)
   for _ in 0..=world.rng.below(3) {
     _ = world.act(:stall(world.rng.below(3)))
     existing = world.disk.within("")
@@ -192,6 +193,6 @@ fn World.random_lock_action(edit self) -> Action {
     }
   }
 
-  is_free = @lock is :free_from(time) and time <= @now and lock_path(@backup) is none
+  is_free = @lock is :free_from(time) and time <= @now and lock_path(@daemon.backup) is none
   if is_free { :create(join(@random_directory(), "lock"), :file) } else { :sleep(1) }
 }

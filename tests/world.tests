@@ -1,17 +1,15 @@
-// A disk that changes, and a daemon that keeps a backup of it by following the library's
-// instructions. The rules in NOTES.md are checked as it goes.
+// A disk that changes, and notifies its changes. daemon.tests keeps a backup of it, checker.tests
+// checks the rules in NOTES.md as it goes, and drawing.tests makes up stories for it.
 
 import random
 
-import ../settler { Event, Notification, Settings, Settler }
-import ../src/listing { Entry }
-import ../src/plan { Instruction, Item }
+import ../settler { Event, Settings }
 import ../src/tree { Kind }
 import ./checker { Checker, check_backup }
+import ./daemon { Daemon }
 import ./disk { Disk, File, is_within }
 import ./drawing { Lock, change_at_random }
 import ./kernel { Kernel, Queued }
-import ./story
 
 pub type Action =
   | create(Text, Kind)
@@ -51,54 +49,21 @@ pub type Action =
   // Some random actions will happen in the middle of the daemon's next copies and listings.
   | race(Int)
 
-// Which identities the daemon gives.
-pub type Numbering =
-  | absent
-  // Each file has its own for good, and all new files have the same stamp.
-  | exact
-  // A quarter of the files and directories have none, and the others share a few.
-  | unreliable
-
-// Which receipts the daemon gives.
-pub type Receipts =
-  | withheld
-  | prompt
-  // Each comes at once, or in no order after the listings and notifications that follow its poll.
-  | tardy
-  // The same, but a third of them never come.
-  | patchy
-
-pub type World {
-  pub receipts: Receipts = :withheld,
-  pub numbering: Numbering = :absent,
-  pub lists_in_exchanges: Bool = false,  // A listing only waits for one if part of it was lost.
-  pub files_copied: Int = 0,
-  pub settler: Settler,
-  pub disk: Disk = Disk {},
-  pub backup: Disk = Disk {},
-  pub settings: Settings,
-  pub now: Int = 0,
-  pub counter: Int = 0,
+pub data World {
+  settings: Settings,
+  rng: random.Rng,
+  now: Int = 0,
+  counter: Int = 0,  // It numbers the inodes, versions and cookies.
+  disk: Disk = Disk {},
   kernel: Kernel = Kernel(),
-  late_receipts: List<(Text, File)> = [],
-  receipted: Set<Text> = Set(),  // The paths that have had one since the last listing or `finish`.
-  clashed_at: Int? = none,  // When one of those last had its first, with another file's identity.
   races_left: Int = 0,
-  stalls_left: Int = 0,
-  owes_listing: Bool = false,  // A rescan of the last poll went unanswered.
-  pub rng: random.Rng,
-  listed_versions: Map<Int, Int> = Map(),  // By inode.
+  lock: Lock = :free_from(0),
+  daemon: Daemon,
   checker: Checker,
-  pub lock: Lock = :free_from(0),
 }
 
 pub fn World.new(settings: Settings, seed: u64) -> World {
-  World {
-    settler: Settler(settings, []),
-    settings,
-    rng: random.new(seed),
-    checker: Checker(settings),
-  }
+  World { settings, rng: random.new(seed), daemon: Daemon(settings), checker: Checker(settings) }
 }
 
 // Does nothing, and returns false, if the disk would refuse the action.
@@ -160,19 +125,19 @@ pub fn World.act(edit self, action: Action) -> Bool {
         return false
       }
 
-      @drain()
+      daemon.drain(edit self)
       @disk.add(to, @disk.files[from])
       @checker.owe_replacement(to, @now)
       @checker.note_link(@disk.files[to].inode)
       @checker.excuse_links(@disk.inodes_within(to), @now)
-      if action is :link(_, _) { @rescan("") } else { @notify_link(from, to) }
+      if action is :link(_, _) { daemon.rescan(edit self, "") } else { @notify_link(from, to) }
     }
     :lost_round_trip(from, to, pause) => {
       if @disk.files.has(to) or not @can_rename(from, to) { return false }
       @lose_rename(from, to)
       @pass_time(@now + pause)
-      @poll()
-      @sleep(0)
+      daemon.poll(edit self)
+      daemon.sleep(edit self, 0)
       if @can_rename(to, from) { @lose_rename(to, from) }
     }
     :move_out(path) => {
@@ -190,9 +155,9 @@ pub fn World.act(edit self, action: Action) -> Bool {
         @add("{path}/a", :file)
       }
     }
-    :sleep(time) => @sleep(time)
-    :poll => @poll()
-    :stall(polls) => @stalls_left = polls
+    :sleep(time) => daemon.sleep(edit self, time)
+    :poll => daemon.poll(edit self)
+    :stall(polls) => @daemon.stalls_left = polls
     :race(count) => @races_left = count
     :overflow(room) => @kernel.limit(room)
   }
@@ -236,8 +201,8 @@ fn World.notify_link(edit self, from: Str, to: Str) {
 
 fn World.rename_and_list(edit self, from: Str, to: Str) {
   races = replace(edit @races_left, 0)
-  @drain()
-  @rescan(from)
+  daemon.drain(edit self)
+  daemon.rescan(edit self, from)
   kind = @disk.kind(from) else panic("{from} isn't there")
   if @disk.files.has(to) { @disk.remove(to) }
   @disk.rename(from, to)
@@ -245,14 +210,14 @@ fn World.rename_and_list(edit self, from: Str, to: Str) {
   @checker.excuse_links(@disk.inodes_within(to), @now)
 
   // Without an identity, this is a new file with a new wait.
-  if @numbering != :exact { @checker.is_blind = true }
+  if @daemon.numbering != :exact { @checker.is_blind = true }
 
   for end in if @rng.below(2) == 0 { [from, to] } else { [to, from] } {
     if end == from and @rng.below(2) == 0 {
       @enqueue(Queued { event: :moved_from, path: from, kind, cookie: u64(@counter) })
-      @drain()
+      daemon.drain(edit self)
     } else {
-      @rescan(end)
+      daemon.rescan(edit self, end)
     }
   }
 
@@ -265,8 +230,8 @@ fn World.pause_in_rename(edit self, to: Str, pause: Int) {
   @checker.restart_writes(@disk.inodes_within(to), @now + pause)
   races = replace(edit @races_left, 0)
   @review_changes()
-  @poll()
-  @sleep(pause)
+  daemon.poll(edit self)
+  daemon.sleep(edit self, pause)
   @races_left = races
   @checker.has_late_directory = @disk.kind(to) == :directory
 }
@@ -289,13 +254,17 @@ fn World.exchange(edit self, a: Str, b: Str, is_slow: Bool) {
     @checker.is_blind = true
     @enqueue(next)
     if is_slow and @kernel.is_in_exchange() and @rng.below(2) == 0 {
-      @poll()
-      @sleep(@rng.below(2) * @rng.below(@settings.max_wait_ms + 2))
+      daemon.poll(edit self)
+      daemon.sleep(edit self, @rng.below(2) * @rng.below(@settings.max_wait_ms + 2))
     }
   }
 
   @checker.is_blind = true
   @races_left = races
+}
+
+pub fn World.end_exchange(edit self) {
+  while @kernel.next_in_exchange() is some(next) { @enqueue(next) }
 }
 
 fn World.add(edit self, path: Str, kind: Kind) {
@@ -323,7 +292,7 @@ fn World.lose_writes(edit self, top: Str) {
 
 fn World.restore(edit self) {
   for path in @disk.within("") {
-    version = @listed_versions.get(@disk.files[path].inode) else continue
+    version = @daemon.listed_versions.get(@disk.files[path].inode) else continue
     if version == @disk.files[path].version { continue }
     @checker.is_blind = true  // What's owed is only tracked for versions that go up.
     @disk.files[path].version = version
@@ -351,131 +320,16 @@ fn World.emit(edit self, event: Event, path: Str) {
 
 fn World.review_changes(edit self) {
   @lock.review(@disk, @now)
-  @checker.review_changes(@disk, @backup)
+  @checker.review_changes(@disk, @daemon.backup)
 }
 
-// Meanwhile the daemon polls only when the library asks it to.
-fn World.sleep(edit self, time: Int) {
-  end = @now + time
-  @drain()
-  while @settler.next_poll() is some(due) and due <= end {
-    @pass_time(due)
-    @poll()
-  }
-
-  @pass_time(end)
-  if @settler.next_poll() is none and not @owes_listing { @checker.is_blind = false }
-}
-
-fn World.poll(edit self) {
-  @drain()
-  is_asked = @settler.next_poll() is some(due) and due <= @now
-  instructions = @settler.poll(@now)
-  if not is_asked and instructions.any(each => each is not :rescan(_) or not @owes_listing) {
-    panic("next_poll was late for that")
-  }
-
-  is_stalled = @stalls_left > 0
-  if is_stalled { @stalls_left -= 1 }
-  @owes_listing = is_stalled and instructions.any(each => each is :rescan(_))
-  if @owes_listing { @checker.is_blind = true }
-  for instruction in instructions {
-    if not is_stalled or instruction is not :rescan(_) { @apply(instruction) }
-  }
-
-  @drain()
-  while not @late_receipts.is_empty() {
-    (path, file) = @late_receipts.swap_remove(@rng.below(@late_receipts.size))
-    @give_receipt(path, file)
-  }
-
-  @lock.review(@disk, @now)
-  @checker.review_poll(
-    @disk,
-    @backup,
-    asked_for_rescan: instructions.any(each => each is :rescan(_)),
-  )
-}
-
-fn World.pass_time(edit self, now: Int) {
+pub fn World.pass_time(edit self, now: Int) {
   @now = max(@now, now)
   @checker.check_deadlines(@disk, @now)
 }
 
-pub fn World.drain(edit self) {
-  for next in @kernel.drain() {
-    @settler.notify(
-      Notification { event: next.event, path: next.path, kind: next.kind, cookie: next.cookie },
-      @now,
-    )
-  }
-}
-
-fn World.apply(edit self, instruction: Instruction) {
-  Log.line("{@now}:     {story.describe(instruction)}")
-  @race()
-  var backup = replace(edit @backup, Disk {})
-  backup.apply(instruction, item => @read(item))
-  @backup = backup
-  match instruction {
-    :create(item) | :update(item) => @note_copy(item.path.utf8_lossy())
-    :rescan(top) => @rescan(top.utf8_lossy())
-    :move(_) | :delete(_) => {}
-  }
-}
-
-fn World.note_copy(edit self, path: Str) {
-  file = @backup.files[path]
-  if file.kind == :file { @files_copied += 1 }
-  is_stand_in = file.inode == 0
-  if is_stand_in or @receipts == :withheld or (@receipts == :patchy and @rng.below(3) == 0) {
-    return
-  }
-
-  if @receipts == :prompt or @rng.below(2) == 0 {
-    @give_receipt(path, file)
-  } else {
-    @late_receipts.push((path, file))
-  }
-}
-
-fn World.give_receipt(edit self, path: Str, file: File) {
-  (identity, stamp) = @identity_and_stamp(file)
-  Log.line("{@now}: copied {path}#{identity}={stamp}")
-  @settler.copied(Entry { path, kind: file.kind, stamp, identity }, @now)
-  if @receipted.add(path) and @has_clashing_identity(file) { @clashed_at = @now }
-}
-
-fn World.has_clashing_identity(self, file: File) -> Bool {
-  identity = @identity_and_stamp(file).0
-  file.kind == :file and identity != 0 and @disk.files.any((_, other) => {
-    other.kind == :file and other.inode != file.inode and @identity_and_stamp(other).0 == identity
-  })
-}
-
-pub fn World.rescan(edit self, top: Str) {
-  found = @list(top)
-  entries = found.map(((path, file)) => {
-    (identity, stamp) = @identity_and_stamp(file)
-    Entry { path, kind: file.kind, stamp, identity }
-  })
-
-  Log.line("{@now}: listed /{top} {found.map(((path, file)) => "{path}#{file.inode}").join(" ")}")
-  @settler.rescanned(top, entries, @now)
-  @checker.note_listing(@now)
-  @receipted.clear()
-  for (_, file) in found { @listed_versions[file.inode] = file.version }
-}
-
-fn World.identity_and_stamp(self, file: File) -> (u64, u64) {
-  match @numbering {
-    :absent => (0, file.stamp())
-    :exact => (u64(file.inode), u64(file.version - file.inode))
-    :unreliable => (if file.inode % 4 == 0 { 0 } else { u64(file.inode % 8) }, file.stamp())
-  }
-}
-
-fn World.race(edit self) {
+// Lets the disk change in the middle of a copy or a listing.
+pub fn World.race(edit self) {
   while @races_left > 0 and @rng.below(2) == 0 {
     @races_left -= 1
     @checker.is_blind = true
@@ -483,52 +337,10 @@ fn World.race(edit self) {
   }
 }
 
-// Walks the disk, which may change between any two steps.
-fn World.list(edit self, top: Str) -> List<(Text, File)> {
-  var found = List<(Text, File)>(), unvisited: List<Text> = [top]
-  while unvisited.pop() is some(path) {
-    @race()
-    if @disk.files.get(path) is some(file) { found.push((path, file)) }
-    if @disk.kind(path) != :directory { continue }
-
-    if @kernel.is_locked(path) and not (@lists_in_exchanges and @kernel.is_exchange_whole) {
-      while @kernel.next_in_exchange() is some(next) { @enqueue(next) }
-    }
-
-    @race()
-    unvisited += @disk.within(path)
-      .filter(inner => inner != path and not inner[path.size + 1..].has('/'))
-  }
-
-  found
-}
-
-fn World.read(self, item: Item) -> File {
-  path = item.path.utf8_lossy()
-  if @disk.kind(path) != item.kind {
-    if not @checker.is_blind { panic("the disk has no {item.kind} at {path}") }
-    return File { kind: item.kind, inode: 0, version: 0, born: 0 }  // An empty stand-in.
-  }
-
-  @checker.check_copy(@disk, path, @now)
-  @disk.files[path]
-}
-
 // Once the disk has been still for a quiet period, the backup has to equal it.
 pub fn World.finish(edit self) {
-  (@races_left, @stalls_left) = (0, 0)
-  @receipted.clear()
-  if @owes_listing { @poll() }
-  @sleep(max(@settings.quiet_ms, 1))  // What waited for a listing is looked at 1 ms later at best.
-
-  // A receipt may show that another link is stale, which then has a wait of its own.
-  if @receipts != :withheld and @checker.has_seen_links() { @sleep(@settings.quiet_ms) }
-
-  // Files that only share an identity look like such links, but just at the first receipt of each.
-  while @clashed_at is some(time) and @now < time + @settings.quiet_ms {
-    @sleep(time + @settings.quiet_ms - @now)
-  }
-
-  check_backup(@disk, @backup)
-  if @settler.next_poll() is not none { panic("something is still waiting") }
+  @races_left = 0
+  daemon.catch_up(edit self)
+  check_backup(@disk, @daemon.backup)
+  if @daemon.settler.next_poll() is not none { panic("something is still waiting") }
 }
