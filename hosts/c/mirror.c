@@ -313,56 +313,109 @@ static void wait_out_tick(const struct statx *file) {
 // Any other refusal leaves no way to tell.
 static bool may_have_writer(int file) { return fcntl(file, F_SETLEASE, F_RDLCK) < 0 || fcntl(file, F_SETLEASE, F_UNLCK) < 0; }
 
-typedef struct { struct statx file; bool may_change_unstamped; } Copied;
+// What a copy was made from.
+typedef struct { struct statx file; bool may_change_unstamped; } Original;
+
+// The daemon has to be able to write in it, whatever the original's mode.
+static void copy_directory(const char *to, const struct statx *file) {
+  if ((mkdir(to, 0700) < 0 && errno != EEXIST) || chmod(to, (file->stx_mode & 0777) | 0700) < 0) err(1, "%s", to);
+}
+
+static void copy_link(int input, const char *from, const char *to) {
+  char target[PATH_MAX + 1];
+  ssize_t size = readlinkat(input, "", target, PATH_MAX);
+  if (size < 0) err(1, "%s", from);
+  target[size] = 0;
+  if (symlink(target, to) < 0) err(1, "%s", to);
+}
+
+static int create_file(const char *to, const struct statx *file) {
+  int output = open(to, O_WRONLY | O_CREAT | O_EXCL, 0600);
+  if (output < 0 || fchmod(output, file->stx_mode & 0777) < 0) err(1, "%s", to);
+  return output;
+}
+
+static void copy_file(int input, const char *from, const char *to, Original *original) {
+  int output = create_file(to, &original->file);
+  wait_out_tick(&original->file);
+  original->may_change_unstamped = may_have_writer(input);  // A writer that comes later changes the ctime.
+
+  static char buffer[1 << 16];
+  ssize_t size;
+  while ((size = read(input, buffer, sizeof buffer)) > 0) {
+    if (write(output, buffer, size) != size) err(1, "%s", to);
+  }
+  if (size < 0) err(1, "%s", from);
+  if (close(output) < 0) err(1, "%s", to);
+}
+
+static void leave_stand_in(const char *to, const struct statx *file) {
+  if (close(create_file(to, file)) < 0) err(1, "%s", to);
+}
+
+// Opens the regular file or the symbolic link that `file` describes, and describes it afresh from the descriptor.
+// Returns -1 if it's anything else, or its path has changed so that it's gone or of another type.
+static int open_original(const char *from, struct statx *file) {
+  int type = file->stx_mode & S_IFMT;
+  if (type != S_IFREG && type != S_IFLNK) return -1;
+  int input = open(from, (type == S_IFLNK ? O_PATH : O_RDONLY) | O_NOFOLLOW | O_NONBLOCK);
+  if (input < 0 && has_changed()) return -1;
+  if (input < 0 || describe(input, "", file) < 0) err(1, "%s", from);
+  if ((file->stx_mode & S_IFMT) == type) return input;
+  close(input);
+  return -1;
+}
 
 // If the source has changed, this leaves an empty stand-in, so that later instructions still apply.
 // So does anything that's not a directory, a regular file or a symbolic link. Otherwise it returns
-// true, and `copied` describes what was copied, even if its path has gone to another meanwhile.
-static bool copy(const char *from, const char *to, settler_Kind kind, Copied *copied) {
-  *copied = (Copied){0};
-  struct statx *file = &copied->file;
+// true, and `original` describes what was copied, even if its path has gone to another meanwhile.
+static bool copy(const char *from, const char *to, settler_Kind kind, Original *original) {
+  *original = (Original){0};
+  struct statx *file = &original->file;
   if (describe(AT_FDCWD, from, file) < 0 && !has_changed()) err(1, "%s", from);
   if (kind == settler_Kind_directory) {
-    if ((mkdir(to, 0700) < 0 && errno != EEXIST) || chmod(to, (file->stx_mode & 0777) | 0700) < 0) err(1, "%s", to);
+    copy_directory(to, file);
     return S_ISDIR(file->stx_mode);
   }
 
-  bool is_link = S_ISLNK(file->stx_mode), can_copy = is_link || S_ISREG(file->stx_mode);
-  int input = can_copy ? open(from, (is_link ? O_PATH : O_RDONLY) | O_NOFOLLOW | O_NONBLOCK) : -1;
-  if (input < 0 ? can_copy && !has_changed() : describe(input, "", file) < 0) err(1, "%s", from);
-  can_copy = input >= 0 && (is_link ? S_ISLNK(file->stx_mode) : S_ISREG(file->stx_mode));
-
-  static char buffer[1 << 16];
-  ssize_t size = 0;
+  int input = open_original(from, file);
   if (unlink(to) < 0 && errno != ENOENT) err(1, "%s", to);
-  if (can_copy && is_link) {
-    if ((size = readlinkat(input, "", buffer, sizeof buffer - 1)) < 0) err(1, "%s", from);
-    buffer[size] = 0;
-    if (symlink(buffer, to) < 0) err(1, "%s", to);
-  } else {
-    int output = open(to, O_WRONLY | O_CREAT | O_EXCL, 0600);
-    if (output < 0 || fchmod(output, file->stx_mode & 0777) < 0) err(1, "%s", to);
-    if (can_copy) {
-      wait_out_tick(file);
-      copied->may_change_unstamped = may_have_writer(input);  // A writer that comes later changes the ctime.
-    }
-    while (can_copy && (size = read(input, buffer, sizeof buffer)) > 0) {
-      if (write(output, buffer, size) != size) err(1, "%s", to);
-    }
-    if (size < 0) err(1, "%s", from);
-    if (close(output) < 0) err(1, "%s", to);
+  if (input < 0) {
+    leave_stand_in(to, file);
+    return false;
   }
-  if (input >= 0) close(input);
-  return can_copy;
+
+  if (S_ISLNK(file->stx_mode)) copy_link(input, from, to);
+  else copy_file(input, from, to, original);
+  close(input);
+  return true;
 }
 
 // A write through a mapping may change no stamp, and its close may go unnotified. So a file with a writer
 // gets a stamp that no listing will show. Its links get the same, or they'd be copied in turn for ever.
-static void give_receipt(const char *path, const Copied *copied) {
-  settler_Entry receipt = entry(path, &copied->file);
-  if (copied->may_change_unstamped) receipt.stamp = ~receipt.stamp;
+static void give_receipt(const char *path, const Original *original) {
+  settler_Entry receipt = entry(path, &original->file);
+  if (original->may_change_unstamped) receipt.stamp = ~receipt.stamp;
   settler_NothingOrProblem result = settler_Settler_copied(&settler, &receipt, now_ms());
   if (result.kind != settler_NothingOrProblem_ok) errx(1, "refused %s", path);
+}
+
+// ---- Instructions ----
+
+static void apply_copy(const char *verb, const settler_Item *item) {
+  char *path = string(item->path), *in_source = join(source, path), *in_backup = join(backup, path);
+  Original original;
+  if (copy(in_source, in_backup, item->kind, &original)) give_receipt(path, &original);
+  printf("%s %s\n", verb, path);
+  free(path), free(in_source), free(in_backup);
+}
+
+static void apply_move(const settler_Move *move) {
+  char *from = string(move->from), *from_in_backup = join(backup, from);
+  char *to = string(move->to), *to_in_backup = join(backup, to);
+  if (rename(from_in_backup, to_in_backup) < 0) err(1, "can't move %s", from);
+  printf("move %s %s\n", from, to);
+  free(from), free(from_in_backup), free(to), free(to_in_backup);
 }
 
 static int remove_entry(const char *path, const struct stat *file, int type, struct FTW *position) {
@@ -370,37 +423,28 @@ static int remove_entry(const char *path, const struct stat *file, int type, str
   return remove(path);
 }
 
+static void apply_delete(const settler_Item *item) {
+  char *path = string(item->path), *in_backup = join(backup, path);
+  if (nftw(in_backup, remove_entry, 16, FTW_DEPTH | FTW_PHYS) < 0) err(1, "can't delete %s", path);
+  printf("delete %s\n", path);
+  free(path), free(in_backup);
+}
+
+static void apply_rescan(settler_U8List top) {
+  char *path = string(top);
+  rescan(path);
+  printf("rescan %s\n", *path ? path : ".");
+  free(path);
+}
+
 static void apply(const settler_Instruction *instruction) {
-  char *path = NULL, *original = NULL, *copied = NULL, *new_path = NULL, *moved = NULL;
   switch (instruction->kind) {
-    case settler_Instruction_create:
-    case settler_Instruction_update: {
-      bool is_new = instruction->kind == settler_Instruction_create;
-      const settler_Item *item = is_new ? &instruction->create : &instruction->update;
-      path = string(item->path);
-      Copied file;
-      if (copy(original = join(source, path), copied = join(backup, path), item->kind, &file)) give_receipt(path, &file);
-      printf("%s %s\n", is_new ? "create" : "update", path);
-      break;
-    }
-    case settler_Instruction_move:
-      path = string(instruction->move.from);
-      new_path = string(instruction->move.to);
-      if (rename(copied = join(backup, path), moved = join(backup, new_path)) < 0) err(1, "can't move %s", path);
-      printf("move %s %s\n", path, new_path);
-      break;
-    case settler_Instruction_delete:
-      path = string(instruction->delete_.path);
-      copied = join(backup, path);
-      if (nftw(copied, remove_entry, 16, FTW_DEPTH | FTW_PHYS) < 0) err(1, "can't delete %s", path);
-      printf("delete %s\n", path);
-      break;
-    case settler_Instruction_rescan:
-      rescan(path = string(instruction->rescan));
-      printf("rescan %s\n", *path ? path : ".");
-      break;
+    case settler_Instruction_create: apply_copy("create", &instruction->create); break;
+    case settler_Instruction_update: apply_copy("update", &instruction->update); break;
+    case settler_Instruction_move: apply_move(&instruction->move); break;
+    case settler_Instruction_delete: apply_delete(&instruction->delete_); break;
+    case settler_Instruction_rescan: apply_rescan(instruction->rescan); break;
   }
-  free(path), free(original), free(copied), free(new_path), free(moved);
 }
 
 int main(int count, char **arguments) {
