@@ -32,6 +32,19 @@ static int64_t now_ms(void) {
   return time.tv_sec * INT64_C(1000) + time.tv_nsec / 1000000;
 }
 
+// An array that grows. It starts out as all zeros.
+#define ARRAY(Item) struct { Item *items; size_t size, capacity; }
+#define PUSH(array, item) \
+  ((array).items = make_room((array).items, (array).size, &(array).capacity, sizeof *(array).items), \
+   (array).items[(array).size++] = (item))
+
+static void *make_room(void *items, size_t size, size_t *capacity, size_t item_size) {
+  if (size < *capacity) return items;
+  *capacity = 2 * *capacity + 1;
+  if (!(items = reallocarray(items, *capacity, item_size))) errx(1, "out of memory");
+  return items;
+}
+
 static char *format(const char *pattern, ...) {
   char *text;
   va_list arguments;
@@ -85,18 +98,22 @@ static uint64_t identity(const struct statx *file) {
 
 // ---- Watches ----
 
-// A watch's path is NULL if it's unknown. After the first half of a rename, it starts with "/COOKIE".
+// A watch's path is NULL if it's unknown.
 typedef struct { char *path; uint64_t identity; bool has_missed_events; } Watch;
 
 static int inotify = -1;
-static Watch *watches;  // By their descriptors.
-static int watch_count;
+static ARRAY(Watch) watches;  // By their descriptors.
+
+// Between the halves of its rename, a directory is in transit and has no path. Its watches are then kept under one
+// that's made from the cookie. That starts with a slash, so it can't be a path in the source.
+static char *transit_path(uint32_t cookie) { return format("/%u", cookie); }
+static bool is_in_transit(const Watch *watch) { return watch->path && watch->path[0] == '/'; }
 
 // Gives a new path, or none, to each watch at or below `from`. Returns whether any has missed events.
 static bool move_watches(const char *from, const char *to) {
   bool has_missed_events = false;
   size_t size = strlen(from);
-  for (Watch *watch = watches; watch < watches + watch_count; watch++) {
+  for (Watch *watch = watches.items; watch < watches.items + watches.size; watch++) {
     char *path = watch->path;
     if (!path || strncmp(path, from, size) != 0 || (size && path[size] && path[size] != '/')) continue;
     has_missed_events |= watch->has_missed_events;
@@ -113,16 +130,13 @@ static void add_watch(const char *path, const char *on_disk, const struct statx 
   int descriptor = inotify_add_watch(inotify, on_disk, events | IN_ONLYDIR | IN_DONT_FOLLOW | IN_EXCL_UNLINK);
   if (descriptor < 0 && has_changed()) return;
   if (descriptor < 0) err(1, "can't watch %s", on_disk);
-  while (watch_count <= descriptor) {
-    if (!(watches = realloc(watches, ++watch_count * sizeof *watches))) errx(1, "out of memory");
-    watches[watch_count - 1] = (Watch){0};
-  }
+  while (watches.size <= (size_t)descriptor) PUSH(watches, (Watch){0});
 
   // If it has just moved here, its queued events will no longer be put down to its old path.
-  char *old_path = watches[descriptor].path;
-  if (old_path && *old_path != '/') notify(settler_Event_lost, old_path, true, 0);
-  free(old_path);
-  watches[descriptor] = (Watch){format("%s", path), identity(directory), false};
+  Watch *watch = &watches.items[descriptor];
+  if (watch->path && !is_in_transit(watch)) notify(settler_Event_lost, watch->path, true, 0);
+  free(watch->path);
+  *watch = (Watch){format("%s", path), identity(directory), false};
 }
 
 // Starts afresh, with no watches. The rescan adds them.
@@ -142,16 +156,12 @@ typedef struct { int watch; char *name; uint32_t cookie; int64_t deadline; } Che
 // The disk may only be ahead of the notifications, so a check that fails is repeated for this long.
 enum { RECHECK_MS = 100 };
 
-static Check *checks;
-static size_t check_count, check_capacity;
+static ARRAY(Check) checks;
 
 static void add_check(const struct inotify_event *event) {
-  if (check_count && checks[check_count - 1].cookie == event->cookie) free(checks[--check_count].name);
-  if (check_count == check_capacity) {
-    check_capacity = 2 * check_capacity + 1;
-    if (!(checks = realloc(checks, check_capacity * sizeof *checks))) errx(1, "out of memory");
-  }
-  checks[check_count++] = (Check){event->wd, format("%s", event->name), event->cookie, 0};
+  if (checks.size && checks.items[checks.size - 1].cookie == event->cookie) free(checks.items[--checks.size].name);
+  Check check = {event->wd, format("%s", event->name), event->cookie, 0};
+  PUSH(checks, check);
 }
 
 // Whether the library expects what a watched directory has under a name. It's false if that directory has moved.
@@ -173,13 +183,13 @@ static bool is_expected(const Watch *watch, const char *name, const char *path) 
 
 // Returns false if it has to be repeated.
 static bool try_check(Check *check) {
-  Watch *watch = &watches[check->watch];
+  Watch *watch = &watches.items[check->watch];
   if (!watch->path) return true;  // It's gone, or will be listed.
   char *path = join(watch->path, check->name);
-  bool is_in_transit = *path == '/', is_over = !is_in_transit && is_expected(watch, check->name, path);
+  bool is_over = !is_in_transit(watch) && is_expected(watch, check->name, path);
   if (!is_over && !check->deadline) check->deadline = now_ms() + RECHECK_MS;
   if (!is_over && now_ms() >= check->deadline) {
-    if (is_in_transit) watch->has_missed_events = true;
+    if (is_in_transit(watch)) watch->has_missed_events = true;
     else notify(settler_Event_lost, path, false, 0);
     is_over = true;
   }
@@ -189,27 +199,27 @@ static bool try_check(Check *check) {
 
 static void check_renames(void) {
   size_t kept = 0;
-  for (size_t i = 0; i < check_count; i++) {
-    if (try_check(&checks[i])) free(checks[i].name);
-    else checks[kept++] = checks[i];
+  for (size_t i = 0; i < checks.size; i++) {
+    if (try_check(&checks.items[i])) free(checks.items[i].name);
+    else checks.items[kept++] = checks.items[i];
   }
-  check_count = kept;
+  checks.size = kept;
 }
 
 static void pass_on(const struct inotify_event *event) {
-  Watch *watch = &watches[event->wd];
+  Watch *watch = &watches.items[event->wd];
   if (event->mask & IN_IGNORED) {
     free(watch->path);
     watch->path = NULL;
   }
   if (!event->len || !watch->path) return;  // What happens to a directory is also sent to its parent.
-  if (*watch->path == '/') {
+  if (is_in_transit(watch)) {
     watch->has_missed_events = true;
     return;
   }
 
   bool is_directory = event->mask & IN_ISDIR;
-  char *path = join(watch->path, event->name), *in_transit = format("/%u", event->cookie);
+  char *path = join(watch->path, event->name), *in_transit = transit_path(event->cookie);
   if (event->mask & IN_MOVE && !is_directory) add_check(event);
   if (event->mask & IN_CREATE) {
     notify(settler_Event_created, path, is_directory, 0);
@@ -248,7 +258,7 @@ static void drain(void) {
 
 // ---- Listings ----
 
-typedef struct { settler_Entry *entries; size_t size, capacity; } Listing;
+typedef ARRAY(settler_Entry) Listing;
 
 static settler_Entry entry(const char *path, const struct statx *file) {
   settler_Kind kind = S_ISDIR(file->stx_mode) ? settler_Kind_directory : settler_Kind_file;
@@ -261,14 +271,7 @@ static void list(const char *path, Listing *listing) {
   struct statx file;
   bool exists = describe(AT_FDCWD, on_disk, &file) == 0;
   if (!exists && (!*path || !has_changed())) err(1, "%s", on_disk);
-  if (exists && *path) {
-    if (listing->size == listing->capacity) {
-      listing->capacity = 2 * listing->capacity + 1;
-      listing->entries = realloc(listing->entries, listing->capacity * sizeof(settler_Entry));
-      if (!listing->entries) errx(1, "out of memory");
-    }
-    listing->entries[listing->size++] = entry(format("%s", path), &file);
-  }
+  if (exists && *path) PUSH(*listing, entry(format("%s", path), &file));
 
   if (exists && S_ISDIR(file.stx_mode)) {
     add_watch(path, on_disk, &file);
@@ -292,11 +295,11 @@ static void rescan(const char *top) {
   list(top, &listing);
 
   // A path that changes its kind during the walk can be listed as both. The next poll asks again.
-  settler_EntrySlice entries = {listing.entries, listing.size};
+  settler_EntrySlice entries = {listing.items, listing.size};
   settler_NothingOrProblem result = settler_Settler_rescanned(&settler, bytes(top), entries, now_ms());
   if (result.kind != settler_NothingOrProblem_ok) notify(settler_Event_lost, top, true, 0);
-  for (size_t i = 0; i < listing.size; i++) free((void *)listing.entries[i].path.data);
-  free(listing.entries);
+  for (size_t i = 0; i < listing.size; i++) free((void *)listing.items[i].path.data);
+  free(listing.items);
 }
 
 // ---- The backup ----
@@ -481,7 +484,9 @@ int main(int count, char **arguments) {
     fflush(stdout);
 
     settler_IntOrNone next = settler_Settler_next_poll(&settler);
-    if (check_count && (!next.is_some || checks[0].deadline < next.value)) next = (settler_IntOrNone){true, checks[0].deadline};
+    if (checks.size && (!next.is_some || checks.items[0].deadline < next.value)) {
+      next = (settler_IntOrNone){true, checks.items[0].deadline};
+    }
     int64_t wait = next.is_some ? next.value - now_ms() : 0;
     int timeout = !next.is_some ? -1 : wait < 0 ? 0 : wait < INT_MAX ? wait : INT_MAX;
     poll(&(struct pollfd){.fd = inotify, .events = POLLIN}, 1, timeout);
