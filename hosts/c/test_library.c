@@ -11,13 +11,15 @@
   ((condition) ? (void)0 : (fprintf(stderr, "%s:%d: failed: %s\n", __FILE__, __LINE__, #condition), exit(1)))
 
 enum { DIRECTORIES = 1000, FILES_EACH = 1000, FILES = DIRECTORIES * FILES_EACH, MANY = 200000, DEPTH = 2000 };
+enum { MAX_ENTRIES = 1 + DIRECTORIES + FILES };
 
 // Each storm takes a few seconds at most. If its time grew with the square of its size, it would take hours.
 enum { STORM_SECONDS = 60 };
 
 static const settler_Settings settings = {.quiet_ms = 500, .max_wait_ms = 10000};
-static settler_Settler settler;
+static settler_Settler settler;  // Each test has a new one, from `start` until it returns.
 static int64_t now;
+static clock_t step_start;
 
 static settler_Bytes bytes(const char *text) { return (settler_Bytes){(const uint8_t *)text, strlen(text)}; }
 
@@ -30,6 +32,40 @@ static const char *path(const char *format, ...) {
   vsnprintf(buffers[turn ^= 1], sizeof buffers[0], format, arguments);
   va_end(arguments);
   return buffers[turn];
+}
+
+// The entries of the next listing or old tree.
+static struct { settler_Entry entries[MAX_ENTRIES]; char paths[MAX_ENTRIES][24]; size_t size; } pending;
+
+static void add_entry(const char *at, settler_Kind kind, uint64_t identity, uint64_t stamp) {
+  EXPECT(pending.size < MAX_ENTRIES && strlen(at) < sizeof pending.paths[0]);
+  settler_Bytes kept = bytes(strcpy(pending.paths[pending.size], at));
+  pending.entries[pending.size++] = (settler_Entry){.path = kept, .kind = kind, .stamp = stamp, .identity = identity};
+}
+
+static settler_EntrySlice take_entries(void) {
+  settler_EntrySlice entries = {pending.entries, pending.size};
+  pending.size = 0;
+  return entries;
+}
+
+static void start_step(void) {
+  step_start = clock();
+  alarm(STORM_SECONDS);
+}
+
+// Makes a settler whose old tree is the entries that have been added.
+static void start(void) {
+  settler_SettlerOrProblem made = settler_Settler_new(&settings, take_entries());
+  EXPECT(made.kind == settler_SettlerOrProblem_ok);
+  settler = made.ok;
+  now = 0;
+  start_step();
+}
+
+// Passes in the entries that have been added, as a listing of `top`.
+static void list(const char *top) {
+  EXPECT(settler_Settler_rescanned(&settler, bytes(top), take_entries(), now).kind == settler_NothingOrProblem_ok);
 }
 
 static settler_NothingOrProblem try_notify(settler_Event event, settler_Bytes at, settler_Kind kind) {
@@ -59,19 +95,19 @@ static Counts poll_once(void) {
                   counts[settler_Instruction_rescan]};
 }
 
-// Checks what one quiet period brings, and prints the time taken since the last such check.
+// Ends a step of a test. Checks what one quiet period brings, and prints the time that the step took.
 static void expect_settled(const char *title, Counts expected) {
-  static clock_t start;
   now += settings.quiet_ms;
   Counts counts = poll_once(), nothing = {0}, later = poll_once();
+  printf("%6.2f s  %s\n", (double)(clock() - step_start) / CLOCKS_PER_SEC, title);
+  fflush(stdout);  // A failure below then comes after its title.
   EXPECT(memcmp(&counts, &expected, sizeof counts) == 0 && memcmp(&later, &nothing, sizeof later) == 0);
   EXPECT(!settler_Settler_next_poll(&settler).is_some);
-  printf("%6.2f s  %s\n", (double)(clock() - start) / CLOCKS_PER_SEC, title);
-  start = clock();
-  alarm(STORM_SECONDS);
+  start_step();
 }
 
 static void test_refusals_and_raw_names(void) {
+  start();
   settler_SettlerOrProblem made = settler_Settler_new(&(settler_Settings){2, 1}, (settler_EntrySlice){NULL, 0});
   EXPECT(made.kind == settler_SettlerOrProblem_failed && made.failed == settler_Problem_bad_settings);
 
@@ -98,29 +134,22 @@ static void test_refusals_and_raw_names(void) {
 }
 
 static void rescan_large_tree(void) {
-  static char paths[1 + DIRECTORIES + FILES][24];
-  static settler_Entry entries[1 + DIRECTORIES + FILES];
-  size_t count = 0;
-  entries[count++] = (settler_Entry){bytes("top"), settler_Kind_directory, 0, 0};
-  for (int directory = 0; directory < DIRECTORIES; directory++) {
-    for (int file = -1; file < FILES_EACH; file++, count++) {
-      strcpy(paths[count], file < 0 ? path("top/%d", directory) : path("top/%d/%d.txt", directory, file));
-      settler_Kind kind = file < 0 ? settler_Kind_directory : settler_Kind_file;
-      entries[count] = (settler_Entry){bytes(paths[count]), kind, 0, 0};
-    }
-  }
-
   notify(settler_Event_lost, "", settler_Kind_directory);
   EXPECT(poll_once().rescans == 1);
-  settler_EntrySlice listing = {entries, count};
-  EXPECT(settler_Settler_rescanned(&settler, bytes(""), listing, now).kind == settler_NothingOrProblem_ok);
+  add_entry("top", settler_Kind_directory, 0, 0);
+  for (int directory = 0; directory < DIRECTORIES; directory++) {
+    add_entry(path("top/%d", directory), settler_Kind_directory, 0, 0);
+    for (int file = 0; file < FILES_EACH; file++) add_entry(path("top/%d/%d.txt", directory, file), settler_Kind_file, 0, 0);
+  }
+  list("");
 }
 
 static void test_large_tree(void) {
+  start();
   rescan_large_tree();
   expect_settled("a million new files in a listing", (Counts){.creates = 1 + DIRECTORIES + FILES});
   rescan_large_tree();
-  expect_settled("the same listing again", (Counts){0});
+  expect_settled("a listing of a million files that haven't changed", (Counts){0});
 
   for (int i = 0; i < FILES; i++) notify(settler_Event_modified, path("top/7/%d.txt", i % 100), settler_Kind_file);
   expect_settled("a million writes to 100 files", (Counts){.updates = 100});
@@ -146,17 +175,22 @@ static void test_large_tree(void) {
   expect_settled("a cycle of 200,000 renames", (Counts){.moves = MANY + 1});
 }
 
+static void start_with_numbered_files(void) {
+  for (int i = 0; i < MANY; i++) add_entry(path("%d", i), settler_Kind_file, 0, 0);
+  start();
+}
+
 // Each step is small, so it mustn't cost more for all else that the picture has or is waiting for.
 static void test_small_steps(void) {
+  start_with_numbered_files();
   for (int i = 0; i < MANY; i++) {
     notify(settler_Event_created, path("new%d", i), settler_Kind_directory);
     notify(settler_Event_lost, path("new%d", i), settler_Kind_directory);
   }
   EXPECT(poll_once().rescans == MANY);
   for (int i = 0; i < MANY; i++) {
-    settler_Entry entry = {bytes(path("new%d", i)), settler_Kind_directory, 0, 0};
-    settler_EntrySlice listing = {&entry, 1};
-    EXPECT(settler_Settler_rescanned(&settler, entry.path, listing, now).kind == settler_NothingOrProblem_ok);
+    add_entry(path("new%d", i), settler_Kind_directory, 0, 0);
+    list(path("new%d", i));
   }
   expect_settled("200,000 small listings", (Counts){.creates = MANY});
 
@@ -167,8 +201,8 @@ static void test_small_steps(void) {
   expect_settled("200,000 polls while changes wait", (Counts){.deletes = MANY});
 }
 
-// It starts with the files that the cycle above left, which are named by their numbers.
 static void test_taken_spare_names(void) {
+  start_with_numbered_files();
   for (int i = 0; i < MANY; i++) notify(settler_Event_created, path(".settler-%d", i), settler_Kind_file);
   expect_settled("200,000 files with spare names", (Counts){.creates = MANY});
 
@@ -177,12 +211,13 @@ static void test_taken_spare_names(void) {
     renamed(path("%d", i + 1), path("%d", i), settler_Kind_file);
     renamed("swap", path("%d", i + 1), settler_Kind_file);
   }
-  expect_settled("100,000 swaps beside them", (Counts){.moves = 3 * MANY / 2});
+  expect_settled("100,000 swaps beside 200,000 files with spare names", (Counts){.moves = 3 * MANY / 2});
 }
 
 // As deep as a Linux path can be.
 static void test_deep_tree(void) {
-  static char deep[2 * DEPTH + 1];
+  start_with_numbered_files();
+  char deep[2 * DEPTH + 1] = "";
   for (int depth = 0; depth < DEPTH; depth++) {
     strcat(deep, depth ? "/d" : "d");
     notify(settler_Event_created, deep, settler_Kind_directory);
@@ -190,78 +225,73 @@ static void test_deep_tree(void) {
   expect_settled("2,000 nested directories", (Counts){.creates = DEPTH});
 }
 
-static void list(const char *top, const settler_Entry *entries, size_t count) {
-  settler_EntrySlice listing = {entries, count};
-  EXPECT(settler_Settler_rescanned(&settler, bytes(top), listing, now).kind == settler_NothingOrProblem_ok);
-}
+typedef enum { DISTINCT, SHARED } Identities;
 
-// Lists a tree that's one directory of files. The first file's identity is 10, and each adds `step`.
-static void list_directory(const char *name, uint64_t identity, int first_name, uint64_t step) {
-  static char paths[MANY][24];
-  static settler_Entry entries[1 + MANY];
-  entries[0] = (settler_Entry){bytes(name), settler_Kind_directory, 7, identity};
+// Adds a directory of numbered files, whose identities start from 10. The first is named `first_name`.
+static void add_directory(const char *name, uint64_t identity, int first_name, Identities files) {
+  add_entry(name, settler_Kind_directory, identity, 7);
   for (int i = 0; i < MANY; i++) {
-    strcpy(paths[i], path("%s/%d", name, (first_name + i) % MANY));
-    entries[1 + i] = (settler_Entry){bytes(paths[i]), settler_Kind_file, 7, 10 + i * step};
+    add_entry(path("%s/%d", name, (first_name + i) % MANY), settler_Kind_file, files == SHARED ? 10 : 10 + i, 7);
   }
-  list("", entries, 1 + MANY);
 }
 
 static void list_file(const char *name, uint64_t identity, uint64_t stamp) {
-  list(name, &(settler_Entry){bytes(name), settler_Kind_file, stamp, identity}, 1);
+  add_entry(name, settler_Kind_file, identity, stamp);
+  list(name);
 }
 
 static void test_listed_moves(void) {
-  list_directory("a", 1, 0, 1);
+  start();
+  add_directory("a", 1, 0, DISTINCT);
+  list("");
   expect_settled("200,000 new files with identities", (Counts){.creates = 1 + MANY});
-  list_directory("b", 1, 0, 1);
-  expect_settled("a listing in which their directory has moved", (Counts){.moves = 1});
-  list_directory("b", 1, 1, 1);
-  expect_settled("one in which they've moved in a cycle", (Counts){.moves = MANY + 1});
-  list_directory("c", 2, 0, 1);
-  expect_settled("one in which they're in a new directory", (Counts){.creates = 1, .moves = MANY, .deletes = 1});
+  add_directory("b", 1, 0, DISTINCT);
+  list("");
+  expect_settled("a listing in which a directory of 200,000 files has moved", (Counts){.moves = 1});
+  add_directory("b", 1, 1, DISTINCT);
+  list("");
+  expect_settled("a listing in which 200,000 files have moved in a cycle", (Counts){.moves = MANY + 1});
+  add_directory("c", 2, 0, DISTINCT);
+  list("");
+  expect_settled("a listing in which 200,000 files are in a new directory", (Counts){.creates = 1, .moves = MANY, .deletes = 1});
 
   for (int i = 0; i < MANY; i++) list_file(path("%d", i), 10 + i, 7);
-  for (int i = 0; i < MANY; i++) list(path("c/%d", i), NULL, 0);
+  for (int i = 0; i < MANY; i++) list(path("c/%d", i));
   expect_settled("200,000 moves in small listings, new ends first", (Counts){.moves = MANY});
-  for (int i = 0; i < MANY; i++) list(path("%d", i), NULL, 0);
+  for (int i = 0; i < MANY; i++) list(path("%d", i));
   for (int i = 0; i < MANY; i++) list_file(path("c/%d", i), 10 + i, 7);
-  expect_settled("and back, old ends first", (Counts){.moves = MANY});
+  expect_settled("200,000 moves in small listings, old ends first", (Counts){.moves = MANY});
 }
 
-// It starts with the files that those moves left.
 static void test_one_identity(void) {
-  list_directory("c", 2, 0, 0);
-  expect_settled("200,000 links to one file", (Counts){.updates = MANY - 1});
-  list_directory("d", 2, 0, 0);
-  expect_settled("a listing in which their directory has moved", (Counts){.moves = 1});
+  add_directory("c", 2, 0, DISTINCT);
+  start();
+  add_directory("c", 2, 0, SHARED);
+  list("");
+  expect_settled("a listing in which 200,000 files have become links to one", (Counts){.updates = MANY - 1});
+  add_directory("d", 2, 0, SHARED);
+  list("");
+  expect_settled("a listing in which a directory of 200,000 links has moved", (Counts){.moves = 1});
   for (int i = 0; i < MANY; i++) list_file(path("d/%d", i), 10, 8 + i);
-  expect_settled("a small listing of each, with a new stamp", (Counts){.updates = MANY});
+  expect_settled("a small listing of each of 200,000 links, with a new stamp", (Counts){.updates = MANY});
   for (int i = 0; i < MANY; i++) notify(settler_Event_modified, path("d/%d", i), settler_Kind_file);
-  expect_settled("a write to each", (Counts){.updates = MANY});
+  expect_settled("a write to each of 200,000 links", (Counts){.updates = MANY});
   for (int i = 0; i < MANY; i++) list_file(path("%d", i), 10, 7);
-  expect_settled("200,000 more links in small listings", (Counts){.creates = MANY, .updates = MANY});
-  list("", NULL, 0);
-  expect_settled("a listing without any of them", (Counts){.deletes = 1 + MANY});
-}
-
-// Lists the files f0, f1 and so on, which share an identity. Each has a stamp of its own.
-static void list_restamped(uint64_t first_stamp) {
-  static char paths[MANY][24];
-  static settler_Entry entries[MANY];
-  for (int i = 0; i < MANY; i++) {
-    entries[i] = (settler_Entry){bytes(strcpy(paths[i], path("f%d", i))), settler_Kind_file, first_stamp + i, 1};
-  }
-  list("", entries, MANY);
+  expect_settled("200,000 new links in small listings", (Counts){.creates = MANY, .updates = MANY});
+  list("");
+  expect_settled("a listing that lacks 400,000 links", (Counts){.deletes = 1 + MANY});
 }
 
 static void test_one_identity_with_many_stamps(void) {
-  list_restamped(7);
+  start();
+  for (int i = 0; i < MANY; i++) add_entry(path("f%d", i), settler_Kind_file, 1, 7 + i);
+  list("");
   expect_settled("200,000 new files with one identity and different stamps", (Counts){.creates = MANY});
-  list_restamped(1000007);
-  expect_settled("a listing in which each has another", (Counts){.updates = MANY});
-  list("", NULL, 0);
-  expect_settled("a listing without any of them", (Counts){.deletes = MANY});
+  for (int i = 0; i < MANY; i++) add_entry(path("f%d", i), settler_Kind_file, 1, 1000007 + i);
+  list("");
+  expect_settled("a listing that gives 200,000 files with one identity different new stamps", (Counts){.updates = MANY});
+  list("");
+  expect_settled("a listing that lacks 200,000 files with one identity and different stamps", (Counts){.deletes = MANY});
 }
 
 static void poll_until_settled(void) {
@@ -274,8 +304,7 @@ static void poll_until_settled(void) {
 // directories. What the earlier ones showed may be waiting or reported. None may take much longer than a plain one.
 static void test_drawn_listings(void) {
   enum { SIZE = 30000, LISTINGS = 80, SLOWDOWN = 30 };
-  static char paths[SIZE][24];
-  static settler_Entry entries[1 + SIZE];
+  start();
   const int counts[] = {1, 1, 2, 100, SIZE};
   clock_t plain = 0;
   srand(1);
@@ -283,21 +312,20 @@ static void test_drawn_listings(void) {
     const char *directory = rand() % 2 ? "a" : "b", *top = rand() % 3 ? directory : "";
     int identities = turn ? counts[rand() % 5] : SIZE, stamps = counts[rand() % 5], first_name = rand() % 2 * SIZE / 2;
     uint64_t first_stamp = rand() % 3;
-    entries[0] = (settler_Entry){bytes(directory), settler_Kind_directory, 7, rand() % 3};
+    add_entry(directory, settler_Kind_directory, rand() % 3, 7);
     for (int i = 0; i < SIZE; i++) {
-      strcpy(paths[i], path("%s/%d", directory, first_name + i));
-      entries[1 + i] = (settler_Entry){bytes(paths[i]), settler_Kind_file, first_stamp + rand() % stamps, 10 + i % identities};
+      add_entry(path("%s/%d", directory, first_name + i), settler_Kind_file, 10 + i % identities, first_stamp + rand() % stamps);
     }
 
-    clock_t start = clock();
-    list(top, entries, 1 + SIZE);
-    clock_t taken = clock() - start;
+    clock_t before = clock();
+    list(top);
+    clock_t taken = clock() - before;
     if (turn == 0) plain = taken;
     EXPECT(taken < SLOWDOWN * plain);
     if (rand() % 2) poll_until_settled();
   }
 
-  list("", NULL, 0);
+  list("");
   poll_until_settled();
   expect_settled("80 listings of 30,000 files, with drawn identities and stamps", (Counts){0});
 }
@@ -316,11 +344,13 @@ static void copy_new_directory(const char *name) {
 }
 
 static void test_receipts(void) {
+  start();
   copy_new_directory("a");
   for (int i = 0; i < MANY; i++) give_receipt(path("a/%d", i), 10 + i, 7);
   expect_settled("200,000 new files with receipts", (Counts){0});
-  list_directory("b", 1, 0, 1);
-  expect_settled("a listing in which they've moved", (Counts){.creates = 1, .moves = MANY, .deletes = 1});
+  add_directory("b", 1, 0, DISTINCT);
+  list("");
+  expect_settled("a listing in which 200,000 files with receipts have moved", (Counts){.creates = 1, .moves = MANY, .deletes = 1});
 
   copy_new_directory("links");
   for (int i = 0; i < MANY; i++) give_receipt(path("links/%d", i), 2, i);
@@ -331,24 +361,18 @@ static void test_receipts(void) {
     EXPECT(poll_once().creates == 1);
     give_receipt(path("links/more%d", i), 2, MANY - 1);
   }
-  expect_settled("200,000 more links, each with a poll of its own", (Counts){0});
-  list("", NULL, 0);
-  expect_settled("a listing without any of them", (Counts){.deletes = 2});
+  expect_settled("200,000 new links, each with a receipt and a poll of its own", (Counts){0});
+  list("");
+  expect_settled("a listing that lacks 600,000 files with identities", (Counts){.deletes = 2});
 }
 
 int main(void) {
-  settler_SettlerOrProblem made = settler_Settler_new(&settings, (settler_EntrySlice){NULL, 0});
-  EXPECT(made.kind == settler_SettlerOrProblem_ok);
-  settler = made.ok;
-  test_refusals_and_raw_names();
-  test_listed_moves();
-  test_one_identity();
-  test_drawn_listings();
-  test_one_identity_with_many_stamps();
-  test_receipts();
-  test_large_tree();
-  test_small_steps();
-  test_taken_spare_names();
-  test_deep_tree();
-  settler_drop_Settler(&settler);
+  void (*const tests[])(void) = {
+    test_refusals_and_raw_names, test_large_tree, test_small_steps, test_taken_spare_names, test_deep_tree,
+    test_listed_moves, test_one_identity, test_one_identity_with_many_stamps, test_drawn_listings, test_receipts,
+  };
+  for (size_t i = 0; i < sizeof tests / sizeof *tests; i++) {
+    tests[i]();
+    settler_drop_Settler(&settler);
+  }
 }
