@@ -1,116 +1,112 @@
 # File Change Settler
-A library for a backup daemon in C. It takes raw file notifications, keeps a picture of the directory tree, and waits for each path to go quiet. Then it returns `create`, `update`, `move` and `delete` instructions, or `rescan` if notifications were lost. The daemon keeps the watches, the clock and all file access.
+This is a library for backup daemons that are written in C. Saving one document can cause a storm of file notifications. The library takes them in, waits for each path to go quiet, and tells the daemon the few things that it has to do: `create`, `update`, `move`, `delete` or `rescan`. The daemon keeps the watches, the clock and all file access.
 
 | What happened | What you get |
 |-|-|
-| `.tmp` was written and renamed over `doc` | `update doc` |
-| `doc` was renamed to `doc~` and written anew, and `doc~` was deleted | `update doc` |
-| `dir/a` was written, and `dir` was renamed to `new` | `move dir new`, `update new/a` |
-| a listing shows `dir`'s identity at `new/dir` | `create new`, `move dir new/dir` |
-| `lock` was created and deleted | nothing |
-| `log` is written all the time | `update log`, at each maximum wait |
+| `.tmp` was written and renamed over `doc`. | `update doc` |
+| `dir/a` was written, and `dir` was renamed to `new`. | `move dir new`, `update new/a` |
+| `lock` was created and deleted. | nothing |
+| `log` is written all the time. | `update log`, at each maximum wait |
 
-## Build and try it
+## Try it
+This builds the library and [mirror.c](hosts/c/mirror.c), a sample daemon for Linux, and backs up a new directory for two seconds:
 ```sh
 stet build --lib c settler.stet -o dist/c
-cc -O2 -iquote dist/c hosts/c/save.c dist/c/libsettler.a -pthread -o dist/save
-dist/save    # 502 ms: update notes.txt
-```
-[save.c](hosts/c/save.c) is the smallest caller. [mirror.c](hosts/c/mirror.c) is a small daemon for Linux, which keeps a copy of a directory until you stop it:
-```sh
 cc -O2 -iquote dist/c hosts/c/mirror.c dist/c/libsettler.a -pthread -o dist/mirror
-mkdir -p tmp/work && timeout 2 dist/mirror tmp/work tmp/backup &
-sleep 0.5; echo hello > tmp/work/a.tmp; mv tmp/work/a.tmp tmp/work/a; wait
-# rescan .
-# create a
+demo=$(mktemp -d) && mkdir "$demo/source"
+timeout 2 dist/mirror "$demo/source" "$demo/backup" &
+sleep 0.5; echo hello > "$demo/source/a.tmp"; mv "$demo/source/a.tmp" "$demo/source/a"; wait
 ```
-It's a sample, and has limits that the library doesn't. It stops at a file that it can't read or a path that's too long for Linux, doesn't notice if the watched directory is deleted and made again, and slows down with tens of thousands of directories.
+The daemon prints `rescan .` and then `create a`. Its arguments are `SOURCE NEW_BACKUP [QUIET_MS MAX_WAIT_MS]`, and the times default to 500 and 10,000. **The backup directory has to be new,** and outside the source, since the daemon makes it. [save.c](hosts/c/save.c) is a smaller caller, which is built in the same way.
+
+## Terms
+- The **quiet period** is how long a path has to go unchanged before it's reported. One that keeps changing is reported at the **maximum wait**.
+- A **stamp** is a number that changes when a file does, such as a hash of its inode, size and ctime.
+- An **identity** is a number that survives a rename, such as a hash of the device, inode and time of birth, or zero for none. You promise that the same identity with the same stamp means the same contents.
+- A **listing** is what you find by walking a path. It has the kind, stamp and identity of that path and of all below it.
+- A **stand-in** is an empty file or directory that you put in the backup when what you're told to copy has gone. A later instruction mends it.
+- A **receipt** tells the library the stamp and identity of something that you copied.
 
 ## Calling it
-The generated `settler.h` documents each call. Paths are bytes, relative to the watched directory, as in `docs/a.txt`. Times are milliseconds on a clock that never goes back. Use a settler from one thread at a time.
+The generated `settler.h` documents each call, and [NOTES.md](NOTES.md) has the finer rules. Paths are bytes, relative to the watched directory. Times are milliseconds on a clock that never goes back. Use a settler from one thread at a time.
 
-Start with `settler_Settler_new`, which takes the quiet period, the maximum wait, and a listing of what the backup already has. If the disk may differ from that, notify `lost` for the empty path. Then loop:
-1. Pass **every** queued notification to `settler_Settler_notify`. Give the two halves of a rename the same cookie. After an overflow, notify `lost` for the empty path.
+Start with `settler_Settler_new`, which takes the two times and a listing of the backup. If the disk may differ from that, notify `lost` for the empty path. Then loop:
+1. Pass **every** queued notification to `settler_Settler_notify`, with the same cookie for both halves of a rename. After an overflow, notify `lost` for the empty path.
 2. Call `settler_Settler_poll`, apply its instructions in order, and free them with `settler_drop_InstructionList`.
-   - `create` and `update` name the path to copy, which is the same on the disk and in the backup. If it's no longer on the disk, leave an empty stand-in. A later instruction mends it. Otherwise you may give a [receipt](#receipts).
-   - `move` never overwrites. `move` and `delete` take a directory's contents with it.
-   - For `rescan`, list that path and all below it, and pass the listing to `settler_Settler_rescanned`. Pass in no notification between starting to list and that call, or the listing may undo it. Each entry has a stamp, such as a hash of its inode, size and ctime, which shows whether it has changed, and may have an identity.
+   - For `create` and `update`, copy the path, or leave a stand-in.
+   - `move` never overwrites. `move` and `delete` take a directory's contents along.
+   - For `rescan`, pass a listing of the path to `settler_Settler_rescanned`.
 3. Sleep until `settler_Settler_next_poll`, or until a notification comes.
 
-With inotify, use `IN_EXCL_UNLINK`, pass on `IN_CLOSE_WRITE` as `modified` for the sake of memory mappings, and notify `lost` for each new directory, since it had no watch at first. Add the watches as you list. For mappings, also follow the advice on open files under [Receipts](#receipts). [NOTES.md](NOTES.md) has the finer rules.
+**Identities are optional.** With them, a listing can show a move whose notifications were lost, and a write to one hard link reaches the others.
 
-**inotify drops an event that repeats the last one in its queue,** whatever their cookies. So after `mv a c`, something that's moved onto `c` from outside, or exchanged with it, may go unnotified.
-- For directories, add `IN_MOVE_SELF` to each watch. Ignore those events, which just keep the others apart.
-- For files, look at the path of each `IN_MOVED_TO`, and of each `IN_MOVED_FROM` that has none, wherever its directory is by then. Ask `settler_Settler_expects` about the identity that's there, if any. The disk may only be ahead of the queue, so if it says no, pass in what's queued and ask again. If it still says no a little later (100 ms in mirror.c), notify `lost` for that path. The identity should include the time of birth, from `statx`, since a new file often gets the inode that was just freed.
-- Without identities, notify `lost` for each such path. That costs a copy if your stamps include ctime.
+**Receipts are optional too.** After a copy, and before the next poll, pass `settler_Settler_copied` the path, with the kind, stamp and identity that you read just before copying. That counts as its last listing, so a rescan won't copy it again. Give none for a stand-in.
 
-## Identities
-Each entry of a listing or of the old tree may have an `identity`: a 64-bit number that survives a rename, such as a hash of its device, inode and time of birth. Zero means none, and without identities a lost rename is a deletion and a creation. You promise that the same identity with the same stamp means the same contents.
-- **A known identity at another path is a move,** if it has the same kind, and a listing or the first half of a rename shows that it has left its old path. The two ends may come in separate calls, in either order, until one of them is reported. Nothing waits in the hope of a pair.
-- A moved directory is one `move`. A file that a listing moves, alone or with its directory, is spared an `update` only if it has the identity and the stamp of its last listing, and wasn't written since. A different identity at an unchanged path is a different file.
-- An identity follows notified renames and writes. What a notification creates has none until it's listed or has a receipt, and a notified deletion forgets it.
-- **Hard links** may share an identity. It then shows no move, though its files go along with their directories. A write to one is a write to each.
+## Advice on inotify
+- Watch with `IN_EXCL_UNLINK`, and add the watches as you list. Notify `lost` for each new directory, since it had no watch at first.
+- **A write through a memory mapping** may change no stamp, so pass on `IN_CLOSE_WRITE` as `modified`. The close may go unnotified too. So if a file may be open for writing as you copy it, give a receipt with a stamp that no listing will show, such as the complement of its own, even if you give no other receipts. To tell, take a read lease and give it up at once, since Linux refuses one while there's a writer. Ignore the `SIGIO` that this may cause.
+- **inotify drops an event that repeats the last one in its queue,** whatever their cookies. So after `mv a c`, something that's moved onto `c` from outside, or exchanged with it, may go unnotified.
+  - For directories, add `IN_MOVE_SELF` to each watch and ignore those events, which just keep the others apart.
+  - For files, look at the path of each `IN_MOVED_TO`, and of each `IN_MOVED_FROM` that has none, wherever its directory is by then. Ask `settler_Settler_expects` about the identity that's there, which needs the time of birth from `statx`, since inodes are reused. If it says no, pass in what's queued and ask again. If it still says no about 100 ms later, notify `lost` for that path.
+  - Without identities, notify `lost` for each such path. That costs a copy if your stamps include ctime.
 
-## Receipts
-After a `create` or an `update`, and before the next poll, you may tell the library what you copied. Pass one entry, as in a listing, with the instruction's path and with the kind, stamp and identity that you read just before copying:
-```c
-fstat(input, &file);  // Then copy from `input`.
-settler_Entry receipt = {.path = path, .kind = settler_Kind_file, .stamp = stamp(&file), .identity = identity(&file)};
-settler_Settler_copied(&settler, &receipt, now_ms());
-```
-- **It counts as the last listing of what was copied.** A rescan doesn't copy the file again if it's unchanged, its moves are recognized, and it's known as a link. A new stamp at one link is a write to the others.
-- **If the file may be open for writing, give a stamp that no listing will show,** such as the complement of its own, even if you give no other receipts. A write through a memory mapping may change no stamp, and its close may go unnotified, so the next rescan has to copy it again. To tell, ask for a read lease just before you copy, and give it up at once. Linux refuses one while there's a writer. Ignore `SIGIO`, which a writer that opens the file in that instant causes.
-- Its identity may be zero, and a directory's receipt says nothing of its contents. Give none for a stand-in.
-- One that comes after the next poll, or doesn't have the path and kind of a `create` or an `update` of the latest, is ignored. Only a bad path or time is refused.
+## Limits of the library
+**These can leave the backup wrong:**
+- A notification that's passed in while you list is undone if the listing is older, so hold them back. Notify a loss by the next poll, or a stand-in may be taken for a good copy.
+- A receipt is taken on trust after a loss. Read it from the descriptor that you copy from, or an unnotified rename could leave the wrong contents.
+- A write through a memory mapping is backed up only at the file's close or a rescan. If the close isn't notified, a rescan finds the write only if the file was open when it was copied, or its stamp has changed since. A new mapping's first write changes the stamp on ext4, but may not on tmpfs.
+- A write doesn't pass to or from a hard link that no listing or receipt has shown. If a link is deleted before it's listed, the others miss a write to it that's unnotified or comes just after its exchange. They also miss an unnotified write in the middle of a listing that has already passed them.
+- Linux may notify a write that races with a rename under either name. The library can't match it up if one of the paths is reported in between, as is likely at a quiet period of 0, or the old name already has a new file. The backup then lacks that write until the file's next change or rescan.
+- A file that's copied in the middle of an atomic exchange may, very rarely, keep the wrong contents until it next changes. That takes a poll between the exchange's notifications, and two things that share an identity or are exchanged again at once.
+- An exchange whose first rename is lost is taken for a plain rename, if a listing and then a poll come before its second. The backup then lacks one of the paths until the next rescan. On Linux, passing in every queued notification before each poll avoids this.
 
-## Limits
-- **A copy without a receipt is made again by the next rescan,** unless a listing had shown that version before it was copied, and no other was awaited. Even with a receipt, a file is copied again if it or its directory is renamed between the poll that had it copied and the next, so poll again as soon as `next_poll` says.
-- **A receipt is taken on trust after a loss.** Read it from the descriptor that you copy from, as mirror.c does. If you read it by path, a rename that's never notified could come between that and the copy, and the backup would keep the wrong contents.
-- **A write through a memory mapping is backed up when the file is closed,** or by a rescan before then, since Linux notifies nothing sooner. If the close isn't notified either, the rescan finds the write only if the file was open when it was copied, or its stamp has changed since. A new mapping's first write changes it on ext4, but may not on tmpfs.
-- **Where mirror.c can't get a lease, it takes the file to be open,** so each rescan copies it again. That's so on a file system without leases, and for another user's file unless the daemon runs as root. A program that opens a file for writing with `O_NONBLOCK`, in the instant of its lease, gets `EWOULDBLOCK`.
-- **inotify says nothing of a write through a name that's deleted or outside the source.** So mirror.c misses one to an open file after `ln log log.1; rm log`, or after `O_TMPFILE` and `linkat`, until the next rescan.
-- **On a file system that keeps no time of birth,** mirror.c may keep the wrong file if a renamed one is at once replaced twice from outside, and the second replacement gets its inode. The next rescan mends that.
-- **A link that no listing or receipt has shown isn't known,** so a write doesn't reach it from the other links, or them from it. Nor do they learn of a write that's never notified, or is made just after an exchange of its link, if that link is deleted before it's listed. So it is with one that's never notified and is made in the middle of a listing that has already passed them.
-- **A stamp that includes ctime has a file copied again** when the file itself is renamed and a listing shows it, since a rename changes its ctime. A new link changes it too, so that link's receipt has the others copied again. mirror.c's stamps include it. The files in a moved directory aren't affected.
-- **A name that's removed and remade without a pause** is both a series of short-lived files and one that keeps changing. If the backup lacks it, and since its wait began it's been gone for longer than it was there, it produces nothing. So a new file that's rebuilt nonstop, and is mostly missing, isn't backed up until that stops. Otherwise whatever is there at the maximum wait is reported, however new, and that includes any path that the backup still has.
-- **A moved file isn't copied again merely because it moved.** Linux may notify a write that races with a rename under either name. The library matches it up, unless one of the paths is reported in between, as is likely at a quiet period of 0, or the old name already has a new file. Then the backup lacks that write until the file's next change or rescan.
-- **The daemon has to hold back notifications while it lists.** One that's passed in meanwhile is undone if the listing is older. It also has to notify a loss by the next poll, or a stand-in for a file that had moved may be taken for a good copy.
-- **A file that's copied in the middle of an atomic exchange may, very rarely, keep the wrong contents** until it next changes. That takes a poll between the exchange's notifications, and two things that have the same identity, or that are exchanged again at once.
-- **An exchange whose first rename is lost is taken for a plain rename,** if a listing and then a poll come before its second is notified. The backup then lacks one of the two paths until the next rescan. On Linux, listing a directory waits for an exchange in it to end, so passing in every queued notification before each poll avoids this.
-- **A write may be backed up later than the maximum wait,** if a listing shows where its file has moved before the move is notified. That's rare, and its wait then starts from that listing.
+**These can make it late:**
+- A name that's removed and remade without a pause produces nothing if the backup lacks it, and it has been gone for most of its wait. So a new file that's rebuilt nonstop may not be backed up until that stops. Otherwise whatever is there at the maximum wait is reported, however new.
+- A write may be backed up after the maximum wait, if a listing shows where its file has moved before the move is notified. Its wait then starts again from that listing.
 
-A notification takes from under one to a few microseconds, and moving a directory takes the same time whatever it holds. With identities there's more to do in two cases: the first write to a file visits its other links, and a directory's contents are searched if a timer wakes halfway through its rename while a listed move may be waiting for its old end. Taking in and reporting a million new files took about 3 s and 600 MB, or 5 s and 900 MB with identities. Giving each a receipt took 0.4 s and 70 MB more, or 1.3 s and 430 MB if it's the receipts that bring the identities. A listing of 200,000 entries that have all moved, or that share one identity, whatever their stamps, takes 1 to 2 s. The process aborts if memory runs out, unless you use the header's `settler_TRY`.
+**These cost extra copies:**
+- The next rescan repeats a copy that had no receipt, unless a listing had already shown that version and no other was awaited.
+- Even with a receipt, a file is copied again if it or its directory is renamed before the next poll, so poll as soon as you're told to.
+- If stamps include ctime, as the sample daemon's do, a file is copied again when a listing shows that it was itself renamed, or a receipt shows a new link to it.
+
+A notification takes up to a few microseconds, even for a move of a large directory. With identities, a file's first write also visits its links, and a poll halfway through a directory's rename may search its contents. A million new files take about 3 s and 600 MB, or 5 s and 900 MB with identities, and receipts add up to 1.3 s and 430 MB. A listing of 200,000 entries that have all moved, or that share an identity, takes up to 2 s. The process aborts if memory runs out, unless you use `settler_TRY`.
+
+## Limits of the sample daemon
+- It stops at a file that it can't read, or a path that's too long for Linux.
+- If its source is deleted and made again, it empties the backup, and then copies nothing more.
+- It keeps its watches on directories that are moved out of the source, and it slows down with tens of thousands of directories.
+- It fills in sparse files.
+- It misses a write through a short-lived link, as in `ln a b; echo new >> b; rm b`.
+- Until the next rescan, it misses a write through a name that's deleted or outside the source. That includes one to an open file after `ln log log.1; rm log`, or after `O_TMPFILE` and `linkat`.
+- Each rescan copies a file again if the daemon can't get a lease on it, as on a file system without leases, or for another user's file unless it runs as root. A program that opens a file for writing with `O_NONBLOCK`, in the instant of a lease, gets `EWOULDBLOCK`.
+- On a file system that keeps no time of birth, it may keep the wrong file until the next rescan. That takes a renamed file that's at once replaced twice from outside, where the second replacement gets its inode.
 
 ## What's proved, and what's tested
-The library keeps two trees: its *picture* of the disk, and its *record* of what the backup has. The proofs are about those. That the record starts as the old tree, and that the picture matches the disk after each call, is only tested. So is all of mirror.c.
+The library keeps two trees: its *picture* of the disk, and its *record* of what the backup has. The proofs are about those, and cover the calls that return.
 
-**Proved,** for calls that return:
-- **Each instruction can be applied as it comes.** What it names is in the record and of that kind, and a `create` or a `move` has a free path in a directory that exists. Nothing is proved of a `rescan`. [backup.stet](src/proofs/backup.stet) says what each instruction is taken to do.
-- **The instructions give exactly the picture's paths.** The record's paths change just as the instructions say, and in no other way. When `next_poll` is none, they're the picture's paths, with the same kinds. That may also be while a `rescan` is unanswered, and the picture is then out of date.
-- **A change in the picture is reported or undone by the maximum wait,** if you poll when `next_poll` says. Further changes at its path don't put that off. What's in a deleted directory goes with that directory. That a change keeps its deadline when its file is moved, or its directory is replaced, is only tested.
+**These are proved:**
+- **Each instruction can be applied as it comes.** What it names is in the record and of that kind, and a `create` or a `move` has a free path in a directory that exists. Nothing is proved of a `rescan`.
+- **The instructions give exactly the picture's paths.** The record's paths change only as the instructions say, which [backup.stet](src/proofs/backup.stet) spells out. When `next_poll` is none, they're the picture's paths and kinds, though the picture is out of date while a `rescan` is unanswered.
+- **A change in the picture is reported or undone by the maximum wait,** if you poll when you're told to. Further changes at its path don't put that off, and a deleted directory takes its contents with it. That a change keeps its deadline when its file is moved, or its directory is replaced, is only tested.
 - **A poll that comes a maximum wait after the previous call leaves nothing unreported,** unless a rename or a loss may have overlapped a copy or a listing.
-- **A write in the picture isn't forgotten.** It waits until a `create` or an `update` is made for its file, or the file is deleted, with the two exceptions below. That the poll goes on to return each such `update` is only tested.
-  - A file that's found to have moved is spared its copy just when both ends have the same identity and stamp, the old end has no unreported write, and none was notified at the new end. Finding the two ends, and keeping their identities and stamps up to date, are only tested.
+- **A write in the picture waits until a `create` or an `update` is made for its file, or the file is deleted.** That the poll then returns each such `update` is only tested. There are two exceptions:
+  - A moved file is spared its copy just when both ends have the same identity and stamp, the old end has no unreported write, and none was notified at the new end. Finding the ends, and keeping their identities and stamps up to date, are only tested.
   - A receipt may cancel a change that a listing showed, if the two have the same stamp and their identities don't differ. That it never cancels a notified write is only tested.
-- **No path is accepted that leads out of the watched directory.** A path is bad if it's absolute, has a zero byte, or has a name that's empty, `.` or `..`. The empty path is allowed only where it means the whole tree.
+- **No path is accepted that leads out of the watched directory.** A path is refused if it's absolute, has a zero byte, or has a name that's empty, `.` or `..`. The empty path is allowed only where it means the whole tree.
 - **A refused call changes nothing,** and a call is refused only for bad settings, a bad time, a bad path or a listing that isn't a tree. Telling whether a listing is a tree is only tested.
 
-**Checked on every call.** Those proofs rely on these checks, which abort if they fail. That would be a bug.
-- No `create` or `move` lands on a filled path or in a missing directory, and no `delete` takes with it a file that was moved elsewhere.
-- A file or a directory only takes over the backup's copy of another if it's new, and the other is deleted and of the same kind.
+**These are checked on every call,** and the proofs rely on them. A failure would be a bug, and aborts the process.
+- No `create` or `move` lands on a filled path or in a missing directory, and no `delete` takes along a file that was moved elsewhere.
+- Only something new takes over another's copy, and that other is deleted and of the same kind.
 - Only what's out of place is moved to a spare name, as in a swap, and no spare name is left behind.
-- Nothing is put in a deleted directory, the watched directory itself is never moved, deleted or named by a change, and whatever the library looks up in its trees exists.
+- Nothing is put in a deleted directory, no change names the watched directory itself, and whatever the library looks up exists.
 
-**Only tested:**
-- No call aborts or runs forever. Random stories send well-formed notifications, listings and receipts that fit no real disk, with reused cookies and identities, wrong kinds and directories moved below themselves.
-- The backup ends up with the disk's paths and contents, and each change on the disk is reported by the maximum wait. This is checked against a model disk in random stories, which include unasked polls, polls between the halves of a rename and writes that race with one, and in every story of up to four steps on a small tree.
-- Short-lived files produce nothing. The random stories check that for names that are used once, and for a lock whose name is used again and again. NOTES.md says where the maximum wait wins instead.
-- A change isn't reported before its path is quiet, unless the maximum wait or another instruction calls for it. Only fixed examples check that for files that last.
-- A rescan is asked for without delay, and the backup catches up after lost notifications, atomic exchanges, and changes in the middle of a copy or a listing. This is checked on the model, where polls and losses may come in the middle of a rename or an exchange, rescans may be answered late and stamps may repeat, and with mirror.c on real directories.
-- mirror.c backs up a write through a mapping whose close isn't notified. It follows every burst of three renames or exchanges among two names and the outside, and copies nothing for plain renames. What `expects` answers is checked there, and in fixed examples.
-- A listing takes about as long however its files share identities and stamps. This is timed on large listings, both fixed and drawn at random.
-- Editor saves, paired renames and moved directories give the short instructions above.
-- What was only moved isn't copied again, a write reaches each known link, and missing, shared or reused identities don't make the backup wrong. This is checked in fixed examples and random stories, and the first two with mirror.c as well.
-- A rescan doesn't copy again what has its receipt and was left alone, a receipt shows moves and links, and one that's late or doesn't fit is ignored. This is checked in fixed examples and in random stories whose receipts are prompt, out of order or missing, and all but the last with mirror.c as well.
+**The rest is only tested,** by fixed examples, by random stories on a model disk, and by running the sample daemon on real directories. That includes all of the daemon, and these rules:
+- The record starts as the old tree, and the picture matches the disk.
+- The backup gets the disk's paths and contents by the maximum wait. It catches up after losses, exchanges, and changes in the middle of a copy or a listing, and rescans are asked for without delay.
+- Saves, renames and moved directories give the short instructions above, short-lived files give none, and nothing is reported early without need.
+- What was only moved, or has a receipt and was left alone, isn't copied again. A write reaches each known link, and missing, shared or reused identities don't make the backup wrong.
+- `expects` answers as the header says, and a listing takes about as long however its files share identities and stamps.
+- No call aborts or runs forever, even on input that fits no real disk.
 
-About one in 100,000 of the harshest random stories still fails. Those that were read met the limits on a copy in the middle of an exchange, and on a late write.
+About one in 100,000 of the harshest random stories still fails. Those that were read met the limits on a copy in the middle of an exchange, and on a wait that starts again.
