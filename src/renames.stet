@@ -24,8 +24,7 @@ pub fn Departure.identity_as(self, kind: Kind) -> Identity? {
 }
 
 // Whether the picture of what left can be relied on. It has no path while it's in transit, so any
-// doubt that's raised meanwhile may be about it. `as_of` has the count of doubts that it's clear
-// of.
+// doubt that's raised meanwhile may be about it. `as_of` counts the doubts that it's clear of.
 type Trust = doubted | as_of(Int)
 
 // What has happened in a slot since its wait began.
